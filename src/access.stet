@@ -14,3 +14,26 @@ pub fn managed(state: State, user_id: Str, id: Str) -> Managed {
   if conversation.manager != user_id { fail error.not_found() }
   Managed { id, title: conversation.title }
 }
+
+// A client whose exchange the caller may see, because it's their own or they manage it.
+pub check Addressee { pub readonly id: Text, pub readonly conversation: Text }
+
+pub fn client_in(state: State, conversation: Managed, id: Str) -> Addressee {
+  claim succeeds == (state.clients.row(id) is some(row) and row.conversation == conversation.id)
+  claim if succeeds { result.id == id and result.conversation == conversation.id }
+
+  client = error.found(state.clients.get(id))
+  if client.conversation != conversation.id { fail error.not_found() }
+  Addressee { id, conversation: conversation.id }
+}
+
+// To server/api_keys, each client is a team of one. `team` is none if the key was just replaced.
+pub fn key_holder(state: State, team: Text?) -> Addressee {
+  claim if succeeds { team == result.id }
+  claim if succeeds {
+    state.clients.row(result.id)?.conversation == result.conversation
+  }
+
+  id = team else fail error.new(401, code: "key_revoked")
+  Addressee { id, conversation: state.client(id).conversation }
+}

@@ -4,7 +4,8 @@ import json { Json }
 import server/http { Created, Reply, Request, Response, SignedIn }
 import server/verbs { Verbs }
 import ./access
-import ./state { Conversation, Name, database, max_conversations }
+import ./question { Name, Question }
+import ./state { Conversation, database, max_conversations, opening_question }
 
 pub fn add_routes(edit router: http.Router<Text>) {
   router.write("POST /conversations", begin)
@@ -12,7 +13,7 @@ pub fn add_routes(edit router: http.Router<Text>) {
   router.read("GET /conversations/:id", show)
 }
 
-data NewConversation is Json { title: Name }
+data NewConversation is Json { title: Name, question: Question }
 data Listed is Json { id: Text, title: Text }
 data Listing is Json { conversations: List<Listed> }
 
@@ -24,6 +25,7 @@ fn begin(caller: SignedIn<Text>, request: Request, new: NewConversation) -> Resp
 
     id = tx.new_id()
     state.conversations.insert(id, Conversation { manager: tx.user_id, title: new.title })
+    state.questions.insert((id, opening_question), new.question)
     Created(Listed { id, title: new.title }).respond()
   })
 }

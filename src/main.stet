@@ -3,6 +3,10 @@
 //
 // What must never happen, and what stops it:
 // - A manager sees or changes another's conversation. `access.managed` and `State.rules`.
+// - A client sees anything of another's. A client's key opens only client_routes.stet, which shows
+//   only what exchange.stet makes of their own thread.
+// - A client is sent a question twice. Only `Thread.ask` can send one.
+// - Sent history changes. `State.rules` refuses that, whichever route tries.
 
 import cores
 import settings
@@ -13,12 +17,16 @@ import server/http
 import server/members
 import server/saved_state
 import ./accounts
+import ./client_routes
+import ./roster_routes
 import ./conversation_routes
 import ./state { database }
 
 fn add_routes(edit router: http.Router<Text>) {
   accounts.add_routes(edit router)
   conversation_routes.add_routes(edit router)
+  roster_routes.add_routes(edit router)
+  client_routes.add_routes(edit router)
   router.health("/healthz", () => true)
 }
 

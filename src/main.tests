@@ -1,15 +1,17 @@
 // These tests run the real server on a simulated network, disk and clock.
+import json
 import server/access_test { Customer }
 import server/request_search
 import server/scenarios { kill, start }
-import ./people { log_in, sign_up }
+import ./people { begin, log_in, sign_up }
 
 fn with_server(scene: fn()) { scenarios.run(main, scene) }
 
 test "a conversation outlasts a crash, and only its manager sees it" with scenarios {
   with_server(() => {
     (ann, bo) = (sign_up("ann"), sign_up("bo"))
-    id = ann.post("/conversations", `{"title":"Renewals"}`).text_at("id")
+    id = ann.post("/conversations", `{"title":"Renewals","question":{"text":"Renew?"}}`)
+      .text_at("id")
     kill()
     start([])
     expect ann.get("/conversations/{id}").text_at("title") == "Renewals"
@@ -19,10 +21,22 @@ test "a conversation outlasts a crash, and only its manager sees it" with scenar
   })
 }
 
-// A customer is one manager. The next tests find each route by themselves.
+// A customer is a manager and their clients. The next tests find each route by themselves.
 fn set_up_customer(name: Str) -> Customer {
   (manager, spare) = (sign_up(name), log_in(name))
-  Customer { people: [manager], leavers: [(spare, spare.new_request("POST", "/logout", ""))] }
+  desk = begin(
+    manager,
+    json.object().put("text", "Will you renew with {name}?").put("choices", ["Yes", "No"]).finish(),
+  )
+  (acme, gone) = (desk.add("{name}-acme"), desk.add("{name}-gone"))
+  Customer {
+    people: [manager, acme.caller],
+    refused: [(acme.caller, "/conversations/*")],
+    leavers: [
+      (spare, spare.new_request("POST", "/logout", "")),
+      (gone.caller, manager.new_request("POST", "{desk.path}/clients/{gone.id}/key", "")),
+    ],
+  }
 }
 
 test "each route keeps managers apart" with scenarios {

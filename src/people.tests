@@ -1,5 +1,6 @@
 // The people in a scene, and the steps that they take.
-import server/scenarios { TestClient, anonymous, as_user }
+import json
+import server/scenarios { Reply, TestClient, anonymous, as_user }
 
 pub fn sign_up(name: Str) -> TestClient {
   as_user(name).with_login(anonymous().post("/join", "name={name}&password={name}+password", :form))
@@ -8,4 +9,32 @@ pub fn sign_up(name: Str) -> TestClient {
 pub fn log_in(name: Str) -> TestClient {
   as_user(name)
     .with_login(anonymous().post("/login", "name={name}&password={name}+password", :form))
+}
+
+pub const renewal = `{"text":"Will you renew?","choices":["Yes","No"]}`
+
+// A conversation, as its manager calls it. Paths are relative to the conversation's.
+pub data Desk { manager: TestClient, path: Text }
+pub data Employer { id: Text, caller: TestClient }
+
+pub fn begin(manager: TestClient, question: Str = renewal) -> Desk {
+  begun = manager.post("/conversations", `{"title":"Renewals","question":` + question + "}")
+  Desk { manager, path: "/conversations/{begun.text_at("id")}" }
+}
+
+pub fn Desk.get(self, path: Str) -> Reply { @manager.get(@path + path) }
+pub fn Desk.post(self, path: Str, body: Str) -> Reply { @manager.post(@path + path, body) }
+
+pub fn Desk.add(self, name: Str) -> Employer {
+  added = @post("/clients", json.object().put("names", [name]).finish())
+  Employer {
+    id: added.text_at("clients.0.id"),
+    caller: as_user(name).with_login(added, "clients.0.key"),
+  }
+}
+
+// Returns the text of each message in their exchange.
+pub fn Employer.sees(self) -> List<Text> {
+  exchange = @caller.get("/messages")
+  List.filled_by(exchange.int_at("messages.size"), i => exchange.text_at("messages.{i}.text"))
 }

@@ -2,11 +2,13 @@
 import unicode
 import server/saved_state { Tx }
 import server/store
+import ./question { Name, Question }
+import ./thread { QuestionNumber, Thread }
 
 pub const max_conversations = 1_000  // for each manager
+pub const max_clients = 1_000        // for each conversation
 
-pub type Name = Text
-  where it.char_count() <= 200 and not unicode.trim(it).is_empty(), "needs 1 to 200 characters"
+pub const opening_question = QuestionNumber(1)
 
 // The title is for the manager, and clients never see it.
 pub data Conversation { manager: Text, title: Name }
@@ -19,14 +21,51 @@ pub ConversationIndexes is store.Indexes<Text, Conversation> {
   }
 }
 
+// A client is in one conversation. `key_id` names the key that they sign in with.
+pub data Client { conversation: Text, name: Name, key_id: Text }
+
+pub data ClientIndexes { conversation: store.Index<Text>, name: store.Index<(Text, Text)> }
+
+pub ClientIndexes is store.Indexes<Text, Client> {
+  fn add_keys(edit self, _id: Text, client: Client) {
+    @conversation.add(client.conversation)
+    @name.add_unique((client.conversation, unicode.name_key(client.name)))
+  }
+}
+
+// A conversation's id, and the number of one of its questions.
+pub type QuestionKey = (Text, QuestionNumber)
+
 pub type State {
   pub conversations: store.Table<Text, Conversation, store.InMemory, ConversationIndexes> =
     store.Table(),
+  pub questions: store.Table<QuestionKey, Question> = store.Table(),
+  pub clients: store.Table<Text, Client, store.InMemory, ClientIndexes> = store.Table(),
+  pub threads: store.Table<Text, Thread> = store.Table(),  // by client
 }
 
 pub State is store.Tables
 
 pub const database = saved_state.Database<State>.new()
+
+// These look up ids that came from other rows, and none of these rows is ever removed.
+pub fn State.client(self, id: Str) -> Client { @clients.get(id) else panic("no such client") }
+
+pub fn State.thread(self, client: Str) -> Thread {
+  @threads.get(client) else panic("no such thread")
+}
+
+pub fn State.question(self, conversation: Str, number: QuestionNumber) -> Question {
+  @questions.get((conversation, number)) else panic("no such question")
+}
+
+fn State.manages(self, user_id: Str, conversation: Str) -> Bool {
+  @conversations.get(conversation)?.manager == user_id
+}
+
+fn State.may_write_for(self, user_id: Str, client_id: Str) -> Bool {
+  @clients.get(client_id) is some(client) and @manages(user_id, client.conversation)
+}
 
 pub State is saved_state.Stored {
   keeps_members = true
@@ -34,12 +73,29 @@ pub State is saved_state.Stored {
   // This runs after every change. If a rule is broken, nothing is saved.
   fn rules(before: State, after: State, edit tx: Tx) {
     // A new table won't compile until it's listed here.
-    State { conversations } = after
+    State { conversations, questions, clients, threads } = after
 
     stays_with_manager = conversations.all_changes(before.conversations, (_, was, now) => {
       now?.manager == tx.user_id and (was is none or was?.manager == tx.user_id)
     })
 
     tx.guard_rule("a conversation stays with the manager who began it", stays_with_manager)
+
+    user = tx.user_id
+    by_manager = questions.all_changes(before.questions, ((id, _), _, _) => after.manages(user, id))
+      and clients.all_changes(before.clients, (id, _, _) => after.may_write_for(user, id))
+      and threads.all_changes(before.threads, (id, _, _) => after.may_write_for(user, id))
+
+    tx.guard_rule("only its manager changes a conversation", by_manager)
+
+    history_is_fixed = questions.all_old_rows(before.questions, _ => false)
+      and threads.all_changes(before.threads, (_, was, now) => {
+        now is some(thread) and thread.continues(was else Thread())
+      })
+      and clients.all_changes(before.clients, (_, was, now) => {
+        was is none or now?.conversation == was?.conversation
+      })
+
+    tx.guard_rule("sent history never changes", history_is_fixed)
   }
 }

@@ -1,11 +1,21 @@
 // These tests break each rule in `State.rules` on purpose. The routes never do, so nothing else
 // would notice if a rule were weakened or removed.
 
-// Ann manages the conversation "c".
+// Ann manages the conversation "c", and has sent its question to Acme.
 fn sample() -> State {
   var state = State {}
   state.conversations.insert("c", Conversation { manager: "ann", title: "Renewals" })
+  state.questions.insert(("c", opening_question), Question { text: "Will you renew?" })
+  state.clients.insert("acme", Client { conversation: "c", name: "Acme", key_id: "acme" })
+  state.threads.insert("acme", Thread())
+  ask(edit state, "acme", 1)
   state
+}
+
+fn ask(edit state: State, client: Str, number: Int) {
+  _ = state.threads.update(client, thread => {
+    _ = thread.ask(QuestionNumber(number), Moment.epoch())
+  })
 }
 
 // Returns the name of the rule that `user_id` breaks by making this edit to the sample.
@@ -24,4 +34,28 @@ test "a conversation stays with the manager who began it" {
   expect broken_by("bo", state => state.conversations.put("c", bos)) == rule
   expect broken_by("ann", state => state.conversations.put("c", bos)) == rule
   expect broken_by("ann", state => state.conversations.remove("c")) == rule
+}
+
+test "only its manager changes a conversation" {
+  rule = "only its manager changes a conversation"
+  key = ("c", QuestionNumber(2))
+  question = Question { text: "Why?" }
+  client = Client { conversation: "c", name: "Bolt", key_id: "bolt" }
+  expect broken_by("ann", state => state.questions.insert(key, question)) is none
+  expect broken_by("bo", state => state.questions.insert(key, question)) == rule
+  expect broken_by("bo", state => state.clients.insert("bolt", client)) == rule
+  expect broken_by("bo", state => ask(edit state, "acme", 2)) == rule
+}
+
+test "sent history never changes" {
+  rule = "sent history never changes"
+  key = ("c", opening_question)
+  expect broken_by("ann", state => state.questions.put(key, Question { text: "Why?" })) == rule
+  expect broken_by("ann", state => state.questions.remove(key)) == rule
+  expect broken_by("ann", state => state.threads.remove("acme")) == rule
+  expect broken_by("ann", state => state.threads.put("acme", Thread())) == rule
+
+  var backdated = Thread()
+  _ = backdated.ask(opening_question, Moment.epoch() - 1h)
+  expect broken_by("ann", state => state.threads.put("acme", backdated)) == rule
 }

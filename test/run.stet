@@ -24,7 +24,8 @@ fn main() {
   login = Login { name: "ann", password: "a long password" }
   token = api.post_json<Joined>("/join", json.encode(login)).token
   api.auth = web.bearer_from_secret(copy token, url)
-  begun = api.post_json<Begun>("/conversations", `{"title":"Renewals"}`)
+  begun =
+    api.post_json<Begun>("/conversations", `{"title":"Renewals","question":{"text":"Renew?"}}`)
 
   _ = exec.stop(server, :kill, 0s)
   server = start()

@@ -1,0 +1,18 @@
+// What a manager writes: the opening question, or a follow-up.
+import json { Json }
+import unicode
+
+pub fn is_written(text: Str, max_characters: Int) -> Bool {
+  text.char_count() <= max_characters and not unicode.trim(text).is_empty()
+}
+
+pub type Name = Text where is_written(it, 200), "needs 1 to 200 characters"
+pub type QuestionText = Text where is_written(it, 4_000), "needs 1 to 4,000 characters"
+pub type Choices = List<Name> where it.size <= 20 and all_differ(it), "needs up to 20 that differ"
+
+fn all_differ(names: [Name]) -> Bool {
+  Set.of(names.map(name => unicode.name_key(name))).size == names.size
+}
+
+// The choices are shown with the text. A client may state one, or write anything else.
+pub data Question is Json { text: QuestionText, choices: Choices = [] }

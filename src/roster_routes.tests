@@ -1,0 +1,45 @@
+import server/scenarios { as_user }
+import ./main
+import ./people { begin, sign_up }
+
+with scenarios
+
+test "each client gets a key of their own, and the opening question" {
+  scenarios.run(main.main, () => {
+    desk = begin(sign_up("ann"))
+    added = desk.post("/clients", `{"names":["Acme","Bolt"]}`)
+    expect added.text_at("clients.0.key") != added.text_at("clients.1.key")
+    seen = as_user("bolt").with_login(added, "clients.1.key").get("/messages")
+    expect seen.text_at("messages.0.text") == "Will you renew?"
+    expect seen.json_at("messages.0.choices") == `["Yes","No"]`
+    expect seen.body == desk.get("/clients/{added.text_at("clients.1.id")}/messages").body
+  })
+}
+
+test "a list with a name that's taken adds nobody" {
+  scenarios.run(main.main, () => {
+    desk = begin(sign_up("ann"))
+    _ = desk.add("Acme")
+    expect desk.post("/clients", `{"names":["Bolt","ACME "]}`).text_at("error") == "name_taken"
+    expect desk.post("/clients", `{"names":["Bolt","bolt"]}`).text_at("error") == "name_taken"
+    expect desk.get("/clients").int_at("clients.size") == 1
+  })
+}
+
+test "a new key opens the same exchange, and the old one stops working" {
+  scenarios.run(main.main, () => {
+    desk = begin(sign_up("ann"))
+    acme = desk.add("Acme")
+    renewed = as_user("acme").with_login(desk.post("/clients/{acme.id}/key", ""), "key")
+    expect acme.caller.get("/messages").status() == 401
+    expect renewed.get("/messages").int_at("messages.size") == 1
+  })
+}
+
+test "a client can't call a manager's routes, or a manager a client's" {
+  scenarios.run(main.main, () => {
+    desk = begin(sign_up("ann"))
+    expect desk.add("Acme").caller.get("{desk.path}/clients").status() == 401
+    expect desk.manager.get("/messages").status() == 401
+  })
+}
