@@ -8,6 +8,7 @@ import ./question { Name, Question }
 import ./state { Conversation, database, max_conversations, opening_question }
 
 pub fn add_routes(edit router: http.Router<Text>) {
+  // allow(mass-assignment): the manager writes every field of a question.
   router.write("POST /conversations", begin)
   router.read("GET /conversations", list)
   router.read("GET /conversations/:id", show)

@@ -12,7 +12,8 @@ pub data Message is Json {
   author: Author,
   at: Moment,
   text: Text,
-  choices: List<Text>,
+  choices: List<Text>? = none,  // in a manager's message
+  reply_to: Int? = none,        // in a client's
 }
 
 pub data Exchange is Json { messages: List<Message> }
@@ -30,6 +31,10 @@ fn message(state: State, client: Addressee, number: Int, entry: Entry) -> Messag
       question = state.question(client.conversation, asked)
       choices = question.choices.map(choice => Text(choice))
       Message { number, author: :manager, at: entry.at, text: question.text, choices }
+    }
+    :replied(to) => {
+      text = state.reply(client.id, number)
+      Message { number, author: :client, at: entry.at, text, reply_to: to }
     }
   }
 }

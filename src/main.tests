@@ -28,14 +28,12 @@ fn set_up_customer(name: Str) -> Customer {
     manager,
     json.object().put("text", "Will you renew with {name}?").put("choices", ["Yes", "No"]).finish(),
   )
-  (acme, gone) = (desk.add("{name}-acme"), desk.add("{name}-gone"))
+  acme = desk.add("{name}-acme")
+  acme.says("Yes, {name}")
   Customer {
     people: [manager, acme.caller],
     refused: [(acme.caller, "/conversations/*")],
-    leavers: [
-      (spare, spare.new_request("POST", "/logout", "")),
-      (gone.caller, manager.new_request("POST", "{desk.path}/clients/{gone.id}/key", "")),
-    ],
+    leavers: [(spare, spare.new_request("POST", "/logout", ""))],
   }
 }
 

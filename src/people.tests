@@ -38,3 +38,15 @@ pub fn Employer.sees(self) -> List<Text> {
   exchange = @caller.get("/messages")
   List.filled_by(exchange.int_at("messages.size"), i => exchange.text_at("messages.{i}.text"))
 }
+
+pub fn Employer.reply(self, to: Int, text: Str) -> Reply {
+  @caller.post("/messages", json.object().put("reply_to", to).put("text", text).finish())
+}
+
+// Answers the manager's latest message.
+pub fn Employer.says(self, text: Str) {
+  exchange = @caller.get("/messages")
+  var latest = exchange.int_at("messages.size")
+  while exchange.text_at("messages.{latest - 1}.author") != "manager" { latest -= 1 }
+  expect @reply(latest, text).status() == 201
+}

@@ -1,4 +1,4 @@
-// What a manager writes: the opening question, or a follow-up.
+// What a manager asks, and the texts that people write.
 import json { Json }
 import unicode
 
@@ -8,6 +8,7 @@ pub fn is_written(text: Str, max_characters: Int) -> Bool {
 
 pub type Name = Text where is_written(it, 200), "needs 1 to 200 characters"
 pub type QuestionText = Text where is_written(it, 4_000), "needs 1 to 4,000 characters"
+pub type ReplyText = Text where is_written(it, 2_000), "needs 1 to 2,000 characters"
 pub type Choices = List<Name> where it.size <= 20 and all_differ(it), "needs up to 20 that differ"
 
 fn all_differ(names: [Name]) -> Bool {

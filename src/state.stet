@@ -2,11 +2,12 @@
 import unicode
 import server/saved_state { Tx }
 import server/store
-import ./question { Name, Question }
+import ./question { Name, Question, ReplyText }
 import ./thread { QuestionNumber, Thread }
 
 pub const max_conversations = 1_000  // for each manager
 pub const max_clients = 1_000        // for each conversation
+pub const max_replies = 500          // for each client
 
 pub const opening_question = QuestionNumber(1)
 
@@ -41,7 +42,8 @@ pub type State {
     store.Table(),
   pub questions: store.Table<QuestionKey, Question> = store.Table(),
   pub clients: store.Table<Text, Client, store.InMemory, ClientIndexes> = store.Table(),
-  pub threads: store.Table<Text, Thread> = store.Table(),  // by client
+  pub threads: store.Table<Text, Thread> = store.Table(),            // by client
+  pub replies: store.Table<(Text, Int), ReplyText> = store.Table(),  // by client and message
 }
 
 pub State is store.Tables
@@ -59,12 +61,21 @@ pub fn State.question(self, conversation: Str, number: QuestionNumber) -> Questi
   @questions.get((conversation, number)) else panic("no such question")
 }
 
+pub fn State.reply(self, client: Str, message: Int) -> ReplyText {
+  @replies.get((client, message)) else panic("no such reply")
+}
+
 fn State.manages(self, user_id: Str, conversation: Str) -> Bool {
   @conversations.get(conversation)?.manager == user_id
 }
 
-fn State.may_write_for(self, user_id: Str, client_id: Str) -> Bool {
+fn State.manages_client(self, user_id: Str, client_id: Str) -> Bool {
   @clients.get(client_id) is some(client) and @manages(user_id, client.conversation)
+}
+
+// This is how server/api_keys names a key's holder.
+fn State.is_client(self, user_id: Str, client_id: Str) -> Bool {
+  @clients.get(client_id) is some(client) and user_id == "key:{client.key_id}"
 }
 
 pub State is saved_state.Stored {
@@ -73,7 +84,7 @@ pub State is saved_state.Stored {
   // This runs after every change. If a rule is broken, nothing is saved.
   fn rules(before: State, after: State, edit tx: Tx) {
     // A new table won't compile until it's listed here.
-    State { conversations, questions, clients, threads } = after
+    State { conversations, questions, clients, threads, replies } = after
 
     stays_with_manager = conversations.all_changes(before.conversations, (_, was, now) => {
       now?.manager == tx.user_id and (was is none or was?.manager == tx.user_id)
@@ -83,12 +94,19 @@ pub State is saved_state.Stored {
 
     user = tx.user_id
     by_manager = questions.all_changes(before.questions, ((id, _), _, _) => after.manages(user, id))
-      and clients.all_changes(before.clients, (id, _, _) => after.may_write_for(user, id))
-      and threads.all_changes(before.threads, (id, _, _) => after.may_write_for(user, id))
+      and clients.all_changes(before.clients, (id, _, _) => after.manages_client(user, id))
 
     tx.guard_rule("only its manager changes a conversation", by_manager)
 
+    is_private = replies.all_changes(before.replies, ((id, _), _, _) => after.is_client(user, id))
+      and threads.all_changes(before.threads, (id, _, _) => {
+        after.is_client(user, id) or after.manages_client(user, id)
+      })
+
+    tx.guard_rule("only a client and their manager write in an exchange", is_private)
+
     history_is_fixed = questions.all_old_rows(before.questions, _ => false)
+      and replies.all_old_rows(before.replies, _ => false)
       and threads.all_changes(before.threads, (_, was, now) => {
         now is some(thread) and thread.continues(was else Thread())
       })

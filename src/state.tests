@@ -1,7 +1,7 @@
 // These tests break each rule in `State.rules` on purpose. The routes never do, so nothing else
 // would notice if a rule were weakened or removed.
 
-// Ann manages the conversation "c", and has sent its question to Acme.
+// Ann manages the conversation "c", and Acme has answered its question.
 fn sample() -> State {
   var state = State {}
   state.conversations.insert("c", Conversation { manager: "ann", title: "Renewals" })
@@ -9,6 +9,8 @@ fn sample() -> State {
   state.clients.insert("acme", Client { conversation: "c", name: "Acme", key_id: "acme" })
   state.threads.insert("acme", Thread())
   ask(edit state, "acme", 1)
+  _ = state.threads.update("acme", thread => { _ = thread.reply(1, Moment.epoch()) })
+  state.replies.insert(("acme", 2), "Yes")
   state
 }
 
@@ -44,7 +46,16 @@ test "only its manager changes a conversation" {
   expect broken_by("ann", state => state.questions.insert(key, question)) is none
   expect broken_by("bo", state => state.questions.insert(key, question)) == rule
   expect broken_by("bo", state => state.clients.insert("bolt", client)) == rule
+  expect broken_by("key:acme", state => state.questions.insert(key, question)) == rule
+}
+
+test "only a client and their manager write in an exchange" {
+  rule = "only a client and their manager write in an exchange"
   expect broken_by("bo", state => ask(edit state, "acme", 2)) == rule
+  expect broken_by("key:bolt", state => ask(edit state, "acme", 2)) == rule
+  expect broken_by("key:acme", state => state.replies.insert(("acme", 3), "No")) is none
+  expect broken_by("key:bolt", state => state.replies.insert(("acme", 3), "No")) == rule
+  expect broken_by("ann", state => state.replies.insert(("acme", 3), "No")) == rule
 }
 
 test "sent history never changes" {
@@ -54,8 +65,11 @@ test "sent history never changes" {
   expect broken_by("ann", state => state.questions.remove(key)) == rule
   expect broken_by("ann", state => state.threads.remove("acme")) == rule
   expect broken_by("ann", state => state.threads.put("acme", Thread())) == rule
+  expect broken_by("key:acme", state => state.replies.put(("acme", 2), "No")) == rule
+  expect broken_by("key:acme", state => state.replies.remove(("acme", 2))) == rule
 
   var backdated = Thread()
   _ = backdated.ask(opening_question, Moment.epoch() - 1h)
+  _ = backdated.reply(1, Moment.epoch())
   expect broken_by("ann", state => state.threads.put("acme", backdated)) == rule
 }

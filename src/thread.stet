@@ -5,7 +5,8 @@ import server/store
 pub type QuestionNumber = distinct Int
 
 // The texts are stored apart, which keeps a thread small enough to rewrite for a whole group.
-pub type Said = asked(QuestionNumber)
+// A reply has the number of the message that it answers. Messages are numbered from 1.
+pub type Said = asked(QuestionNumber) | replied(to: Int)
 
 pub data Entry { at: Moment, said: Said }
 
@@ -24,6 +25,25 @@ pub fn Thread.ask(edit self, question: QuestionNumber, at: Moment) -> Bool {
   if @was_asked(question) { return false }
   @entries.push(Entry { at, said: :asked(question) })
   true
+}
+
+// Returns the question that this message asked, if there's such a message and it's the manager's.
+pub fn Thread.question_in(self, message: Int) -> QuestionNumber? {
+  if message < 1 { return none }
+  entry = try @entries.get(message - 1)
+  if entry.said is :asked(question) { question } else { none }
+}
+
+// Returns the new message's number.
+pub fn Thread.reply(edit self, to: Int, at: Moment) -> Int {
+  require @question_in(to) is not none
+
+  @entries.push(Entry { at, said: :replied(to) })
+  @entries.size
+}
+
+pub fn Thread.last_reply_to(self, message: Int) -> Int? {
+  @entries.find_last_where(entry => entry.said == :replied(message)).map(index => index + 1)
 }
 
 pub fn Thread.continues(self, earlier: Thread) -> Bool {

@@ -1,0 +1,52 @@
+import server/scenarios
+import server/two_worlds
+import ./main
+import ./people { begin, sign_up }
+
+with scenarios
+
+fn with_server(scene: fn()) { scenarios.run(main.main, scene) }
+
+test "a reply joins the client's own exchange, and nobody else's" {
+  with_server(() => {
+    desk = begin(sign_up("ann"))
+    (acme, bolt) = (desk.add("Acme"), desk.add("Bolt"))
+    sent = acme.reply(1, "Yes")
+    expect sent.status() == 201 and sent.int_at("messages.1.reply_to") == 1
+    expect sent.body == desk.get("/clients/{acme.id}/messages").body
+    expect acme.sees() == ["Will you renew?", "Yes"]
+    expect bolt.sees() == ["Will you renew?"]
+  })
+}
+
+test "a reply has words, and answers a message from the manager" {
+  with_server(() => {
+    acme = begin(sign_up("ann")).add("Acme")
+    acme.says("Yes")
+    for to in [Int.min_value(), 0, 2, 3] { expect acme.reply(to, "No").status() == 400 }
+    for text in ["", " \n", "a".repeat(2_001)] { expect acme.reply(1, text).status() == 400 }
+    expect acme.sees().size == 2
+  })
+}
+
+test "a retry is saved once, and a change of mind is added to the history" {
+  with_server(() => {
+    acme = begin(sign_up("ann")).add("Acme")
+    statuses = ["Yes", "Yes", "No", "Yes"].map(text => acme.reply(1, text).status())
+    expect statuses == [201, 200, 201, 201]
+    expect acme.sees() == ["Will you renew?", "Yes", "No", "Yes"]
+  })
+}
+
+test "a client can't tell whether another has replied" {
+  two_worlds.run(with_server, worlds => {
+    desk = begin(sign_up("ann"))
+    (acme, bolt) = (desk.add("Acme"), desk.add("Bolt"))
+    _ = worlds.secretly(
+      owner: desk.manager,
+      outsiders: [bolt.caller, sign_up("bo")],
+      () => acme.reply(1, "Yes"),
+    )
+    bolt.says("Yes")
+  })
+}
