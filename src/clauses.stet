@@ -1,0 +1,79 @@
+// Splits a reply into clauses and words, and knows the English words that turn its meaning.
+import unicode
+
+// Words are in lower case. A symbol, such as + or %, is a word by itself.
+pub data Clause { words: List<Text>, is_question: Bool = false }
+
+const negations = Set<Text>.of(
+  "no not never none nothing neither nor without cannot nope dont doesnt didnt wont wouldnt cant couldnt isnt arent havent".words()
+    .map(word => Text(word))
+)
+
+const hedges = Set<Text>.of(
+  "but if unless except however although though or maybe perhaps possibly probably might unsure depends depending provided assuming only".words()
+    .map(word => Text(word))
+)
+
+pub fn is_negation(word: Str) -> Bool { negations.has(word) or word.ends_with("n't") }
+pub fn is_hedge(word: Str) -> Bool { hedges.has(word) }
+
+pub fn Clause.is_negative(self) -> Bool { @words.any(word => is_negation(word)) }
+pub fn Clause.is_hedged(self) -> Bool { @is_question or @words.any(word => is_hedge(word)) }
+
+type Role = in_word | symbol | ends_word | ends_clause | ignored
+
+fn is_word_character(c: Char) -> Bool {
+  if Int(c) < 128 { return c is 'a'..='z' | '0'..='9' }
+  not c.is_space() and not unicode.is_punctuation_or_symbol(c)
+}
+
+// A character's role depends on its neighbors in "1,200.50", "-5", "won't" and "yes - thanks".
+fn role(before: Char, c: Char, after: Char) -> Role {
+  match c {
+    '.' if after.is_digit() and (before.is_digit() or not is_word_character(before)) => :in_word
+    ',' if before.is_digit() and after.is_digit() => :in_word
+    '\'' if is_word_character(before) and is_word_character(after) => :in_word
+    '-' if not is_word_character(before) and after is '0'..='9' | '$' | '£' | '€' | '.' => :in_word
+    '-' if before.is_space() or after.is_space() => :ends_clause
+    '.' | ',' | ';' | ':' | '!' | '?' | '(' | ')' | '\n' | '—' | '…' => :ends_clause
+    '-' | '\'' | '"' | '“' | '”' | '‘' | '/' | '*' => :ends_word
+    '$' | '£' | '€' => :ignored
+    else => if is_word_character(c) {
+      :in_word
+    } else if c.is_space() {
+      :ends_word
+    } else {
+      :symbol
+    }
+  }
+}
+
+fn plain_form(c: Char) -> Char {
+  match c {
+    '’' => '\''
+    '−' | '–' => '-'
+    else => c
+  }
+}
+
+pub fn split(text: Str) -> List<Clause> {
+  // The padding gives each character two neighbors, and ends the last clause.
+  characters = " {unicode.name_key(text)}\n ".char_list().map(c => plain_form(c))
+  var found = List<Clause>(), words = List<Text>(), word = ""
+  for at in 1..characters.size - 1 {
+    c = characters[at]
+    c_role = role(characters[at - 1], c, characters[at + 1])
+    if c_role is :in_word { word.push_char(c) }
+    if c_role is :in_word | :ignored { continue }
+
+    if not word.is_empty() { words.push(replace(edit word, "")) }
+    if c_role is :symbol { words.push("{c}") }
+    if c_role is :ends_clause and not words.is_empty() {
+      found.push(Clause { words: replace(edit words, []) })
+    }
+
+    if c == '?' and not found.is_empty() { found[found.size - 1].is_question = true }
+  }
+
+  found
+}

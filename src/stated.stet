@@ -1,0 +1,87 @@
+// Finds the choices and numbers that a reply states. A follow-up may be sent on the strength of
+// this, so where there's doubt, a reply states nothing.
+import unicode
+import ./clauses { Clause }
+import ./question { Name }
+
+fn without_courtesies(all: [Clause]) -> List<Clause> {
+  all.filter_map(clause => {
+    words = clause.words.filter(word => word != "please" and word != "thanks")
+    if words.is_empty() { none } else { Clause { words, is_question: clause.is_question } }
+  })
+}
+
+// A choice, prepared for looking for it in many replies.
+pub type Choice { name: Text, key: Text, clauses: List<Clause> }
+
+pub fn Choice.new(name: Name) -> Choice {
+  Choice { name, key: unicode.name_key(name), clauses: without_courtesies(clauses.split(name)) }
+}
+
+// Returns the clauses that are left if this choice is taken out, or none if it isn't among them.
+fn Choice.rest_of(self, said: [Clause]) -> List<Clause>? {
+  size = @clauses.size
+  if size == 0 { return none }
+  for at in 0..=said.size - size {
+    if said[at..at + size] == @clauses[..] { return copy said[..at] + said[at + size..] }
+  }
+
+  none
+}
+
+// A choice has to stand as a clause of its own, so "No, sorry" states No and "No problem" doesn't.
+// A reply that names several states them all, and so fits the group of each.
+pub fn choices(offered: [Choice], text: Str, all: [Clause]) -> List<Text> {
+  key = unicode.name_key(text)
+  if offered.first_where(choice => choice.key == key) is some(exact) { return [exact.name] }
+
+  said = without_courtesies(all)
+  whole = offered.filter(choice => not said.is_empty() and choice.clauses == said)
+  if not whole.is_empty() { return whole.map(choice => choice.name) }
+
+  named = offered.filter(choice => choice.rest_of(said) is not none)
+  if named is [choice] and choice.rest_of(said) is some(rest) {
+    is_refusal = choice.clauses.any(clause => clause.is_negative())
+    if rest.any(clause => clause.is_hedged() or (clause.is_negative() and not is_refusal)) {
+      return []
+    }
+  }
+
+  named.map(choice => choice.name)
+}
+
+pub type Number = Decimal(4)
+
+// With one of these, a number is a bound, a change or a multiple, and not the amount itself.
+const qualifiers = Set<Text>.of(
+  "< > ≤ ≥ + over under above below more less fewer than least most up down plus minus negative hundred thousand million billion dozen k m".words()
+    .map(word => Text(word))
+)
+
+fn looks_numeric(word: Str) -> Bool { word.get(0) is some(b) and b is '0'..='9' | '-' | '.' }
+
+fn read_number(word: Str) -> Number? {
+  if not word.bytes.any(b => b.is_digit()) { return none }
+  (whole, fraction) = word.cut('.')
+  parts = whole.split(',').list()
+  if parts.size > 1
+      and (parts[0].trim_prefix("-").size > 3 or parts[1..].any(part => part.size != 3)) {
+    return none
+  }
+
+  digits = if whole == "" or whole == "-" { "{whole}0" } else { parts.join("") }
+  Number.read(if fraction is some(places) { "{digits}.{places}" } else { digits })
+}
+
+// Returns every number in the reply, or none of them if one is unclear, as "50k" and "not 50" are.
+pub fn numbers(all: [Clause]) -> List<Number> {
+  var found = List<Number>()
+  for clause in all {
+    if clause.words.any(word => qualifiers.has(word)) { return [] }
+    written = clause.words.filter(word => looks_numeric(word))
+    if not written.is_empty() and (clause.is_question or clause.is_negative()) { return [] }
+    for word in written { found.push(read_number(word) else return []) }
+  }
+
+  found
+}
