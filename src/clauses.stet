@@ -4,15 +4,17 @@ import unicode
 // Words are in lower case. A symbol, such as + or %, is a word by itself.
 pub data Clause { words: List<Text>, is_question: Bool = false }
 
-const negations = Set<Text>.of(
-  "no not never none nothing neither nor without cannot nope dont doesnt didnt wont wouldnt cant couldnt isnt arent havent".words()
-    .map(word => Text(word))
-)
+pub fn word_set(words: Str) -> Set<Text> { Set.of(words.words().map(word => Text(word))) }
 
-const hedges = Set<Text>.of(
-  "but if unless except however although though or maybe perhaps possibly probably might unsure depends depending provided assuming only".words()
-    .map(word => Text(word))
-)
+const negations = word_set("""
+  no not never none nothing neither nor without cannot nope dont doesnt didnt wont wouldnt
+  cant couldnt isnt arent havent
+  """)
+
+const hedges = word_set("""
+  but if unless except however although though or maybe perhaps possibly probably might unsure
+  depends depending provided assuming only
+  """)
 
 pub fn is_negation(word: Str) -> Bool { negations.has(word) or word.ends_with("n't") }
 pub fn is_hedge(word: Str) -> Bool { hedges.has(word) }

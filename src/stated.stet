@@ -53,10 +53,10 @@ pub fn choices(offered: [Choice], text: Str, all: [Clause]) -> List<Text> {
 pub type Number = Decimal(4)
 
 // With one of these, a number is a bound, a change or a multiple, and not the amount itself.
-const qualifiers = Set<Text>.of(
-  "< > ≤ ≥ + over under above below more less fewer than least most up down plus minus negative hundred thousand million billion dozen k m".words()
-    .map(word => Text(word))
-)
+const qualifiers = clauses.word_set("""
+  < > ≤ ≥ + over under above below more less fewer than least most up down plus minus negative
+  hundred thousand million billion dozen k m
+  """)
 
 fn looks_numeric(word: Str) -> Bool { word.get(0) is some(b) and b is '0'..='9' | '-' | '.' }
 

@@ -1,0 +1,107 @@
+// Decides whether two replies are worded alike. They are if one says all that the other does and
+// little more, and they agree on each word that could reverse the meaning.
+import fnv
+import unicode
+import ./clauses { Clause, word_set }
+
+const fillers = word_set("""
+  a an the i we us our my me you your it its this that these those is are am was were be been
+  being do does did have has had will would shall to of for in on at as with and so just
+  really very quite way much far like want going think please thanks thank hi hello dear there
+  """)
+
+// Each of these belongs with the next word, so "from PPO to HMO" isn't "from HMO to PPO".
+const linking_words = word_set("from than over instead before after")
+
+const deciding_stems = word_set("""
+  yes cancel drop stop end terminat leav stay keep add remov switch chang declin refus reject
+  delay postpon later wait next more less fewer higher lower too increas decreas reduc rais
+  """)
+
+const max_extra_terms = 3
+
+// `terms` has a hash of each meaningful word, in rising order. `stance` is one hash of the terms
+// that have to agree exactly: negations, hedges, numbers, symbols and deciding words.
+pub type Wording { terms: List<u64>, stance: u64 }
+
+pub Wording is Equal
+
+// Gives "renew", "renews", "renewing" and "renewal" one form.
+fn stem(word: Str) -> Str {
+  var root = word
+  if root.size > 3 and not root.ends_with("ss") { root = root.trim_suffix("s") }
+  for ending in ["ing", "ed", "al", "e"] {
+    if root.strip_suffix(ending) is some(rest) and rest.size >= 3 {
+      is_doubled = rest.ends_with("pp") or rest.ends_with("tt") or rest.ends_with("nn")
+      return if is_doubled { rest[..rest.size - 1] } else { rest }
+    }
+  }
+
+  root
+}
+
+fn is_deciding(word: Str) -> Bool {
+  deciding_stems.has(stem(word))
+    or clauses.is_hedge(word)
+    or not word.chars.all(c => unicode.is_letter(c))
+}
+
+fn hashes(terms: [Text]) -> List<u64> {
+  var sorted = terms.map(term => fnv.hash_64(term.bytes))
+  sorted.sort()
+  sorted.dedup()
+  sorted
+}
+
+pub fn Wording.new(all: [Clause]) -> Wording {
+  var plain = List<Text>(), deciding = List<Text>()
+  for clause in all {
+    var pending = ""  // a negation or a linking word, which is waiting for its word
+    for written in clause.words {
+      (word, _) = written.cut('\'')
+      if clauses.is_negation(written) {
+        pending.add("not ")
+      } else if linking_words.has(word) {
+        pending.add("{word} ")
+      } else if not fillers.has(word) {
+        term = replace(edit pending, "") + stem(word)
+        if term.has(' ') or is_deciding(word) { deciding.push(term) } else { plain.push(term) }
+      }
+    }
+
+    if not pending.is_empty() { deciding.push(pending) }
+    if clause.is_question { deciding.push("?") }
+  }
+
+  // In a reply such as "We will", the fillers are all there is to go by.
+  if plain.is_empty() and deciding.is_empty() { deciding = all.flat_map(clause => clause.words) }
+
+  var stance = fnv.hash_64([])
+  for hash in hashes(deciding) { stance = fnv.hash_64(hash.le_bytes(), stance) }
+  Wording { terms: hashes(plain + deciding), stance }
+}
+
+pub fn Wording.is_empty(self) -> Bool { @terms.is_empty() }
+
+pub fn Wording.is_like(self, other: Wording) -> Bool {
+  if @stance != other.stance or @is_empty() { return false }
+  if @terms.size <= other.terms.size {
+    adds_little(@terms, other.terms)
+  } else {
+    adds_little(other.terms, @terms)
+  }
+}
+
+// Returns whether `longer` is `shorter` with a few more terms, and at most half as many again.
+fn adds_little(shorter: [u64], longer: [u64]) -> Bool {
+  extra = longer.size - shorter.size
+  if extra > max_extra_terms or 2 * extra > shorter.size { return false }
+
+  var matched = 0
+  for at, term in longer {
+    if matched == shorter.size { break }
+    if shorter[matched] == term { matched += 1 } else if at - matched >= extra { return false }
+  }
+
+  true
+}

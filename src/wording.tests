@@ -1,0 +1,53 @@
+fn alike(first: Str, second: Str) -> Bool {
+  Wording(clauses.split(first)).is_like(Wording(clauses.split(second)))
+}
+
+test "replies that say the same are alike" {
+  expect alike(
+    "The premiums are too high",
+    each(
+      "Premium's way too HIGH!",
+      "Too high, those premiums",
+      "Hi, our premiums are too high this year. Thanks",
+    ),
+  )
+  expect alike("We won't be renewing", each("We are not going to renew", "No renewal"))
+  expect alike("We're shopping around", "Still shopping around")
+  expect alike("Dropping dental", "Please drop dental")
+  expect alike("We will", "we will.")
+}
+
+test "replies that share words but differ in meaning aren't" {
+  plan = "renew the medical and dental plans"
+  expect not alike(
+    plan,
+    each("don't {plan}", "maybe {plan}", "{plan}?", "{plan} later", "cancel: {plan}"),
+  )
+  expect not alike("Keep medical, dental and vision", "Drop medical, dental and vision")
+  expect not alike("Renew dental, not vision", "Renew vision, not dental")
+  expect not alike("Move from the PPO to the HMO", "Move from the HMO to the PPO")
+  expect not alike("We have 50 staff", each("We have 500 staff", "We have 50+ staff"))
+  expect not alike("Dental", "Dental and vision")
+  expect not alike("We will", "You will")
+  expect not alike("...", "!")
+}
+
+test "likeness goes both ways, and words are like themselves" (first: Text, second: Text) {
+  expect alike(first, second) == alike(second, first)
+  expect alike(first, first) == not clauses.split(first).is_empty()
+}
+
+test "adds_little agrees with sets, for every two sets of up to seven terms" {
+  subsets = List.filled_by(
+    128,
+    bits => List.filled_by(7, i => u64(i)).filter(i => ((bits >> Int(i)) & 1) == 1),
+  )
+  for shorter in subsets {
+    for longer in subsets.filter(subset => subset.size >= shorter.size) {
+      expected = shorter.all(term => longer.has(term))
+        and longer.size <= shorter.size + 3
+        and 3 * shorter.size >= 2 * longer.size
+      expect adds_little(shorter, longer) == expected
+    }
+  }
+}
