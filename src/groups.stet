@@ -1,0 +1,84 @@
+// Groups, the rules that say which replies fit them, and where a reply goes as a result.
+import json { Json }
+import ./clauses
+import ./question { Name, Question, ReplyText }
+import ./stated { Choice, Number }
+import ./thread { QuestionNumber }
+import ./wording { Wording }
+
+// A group's number in its conversation. It's never used again.
+pub type GroupNumber = distinct Int
+
+// A reply fits a rule if it meets every part that's given. `min` and `max` are inclusive.
+pub data Rule is Json {
+  choice: Name? = none,
+  min: Number? = none,
+  max: Number? = none,
+  wording: ReplyText? = none,
+}
+
+// A group holds replies to one question. A reply fits it if it fits any of its rules.
+pub data Group { question: QuestionNumber, name: Name, rules: List<Rule> }
+
+// What the service makes of one reply.
+pub data Reading { choices: List<Text>, numbers: List<Number>, wording: Wording }
+
+// A rule, prepared for trying it on many replies.
+type Test { group: GroupNumber, rule: Rule, wording: Wording? }
+
+fn Test.passes(self, reading: Reading) -> Bool {
+  if @rule.choice is some(choice) and not reading.choices.has(choice) { return false }
+  if @rule.min is not none or @rule.max is not none {
+    if reading.numbers.is_empty() { return false }
+    if @rule.min is some(low) and reading.numbers.any(number => number < low) { return false }
+    if @rule.max is some(high) and reading.numbers.any(number => number > high) { return false }
+  }
+
+  if @wording is some(example) { example.is_like(reading.wording) } else { true }
+}
+
+// Sorts the replies to one question.
+pub type Sorter { offered: List<Choice>, tests: List<Test> }
+
+pub fn Sorter.new(question: Question, groups: [(GroupNumber, Group)]) -> Sorter {
+  var tests = List<Test>()
+  for (number, group) in groups {
+    for rule in group.rules {
+      wording = rule.wording.map(text => Wording(clauses.split(text)))
+      tests.push(Test { group: number, rule, wording })
+    }
+  }
+
+  Sorter { offered: question.choices.map(name => Choice(name)), tests }
+}
+
+pub fn Sorter.read(self, text: Str) -> Reading {
+  said = clauses.split(text)
+  Reading {
+    choices: stated.choices(@offered, text, said),
+    numbers: stated.numbers(said),
+    wording: Wording(said),
+  }
+}
+
+pub type Place =
+  | sorted(GroupNumber)                // It fits this group and no other.
+  | unsorted(fits: List<GroupNumber>)  // It fits several groups or none.
+  | wrote_again                        // The client has answered this question before.
+
+// Returns none if the reply is waiting for the manager.
+pub fn Place.group(self) -> GroupNumber? {
+  match self {
+    :sorted(group) => group
+    :unsorted(_) | :wrote_again => none
+  }
+}
+
+pub fn Sorter.place(self, reading: Reading) -> Place {
+  var fits = List<GroupNumber>()
+  for test in @tests {
+    if test.passes(reading) { _ = fits.push_unique(test.group) }
+  }
+
+  if fits is [only] { :sorted(only) } else { :unsorted(fits) }
+}
