@@ -1,6 +1,7 @@
 // Who may see and do what. Handlers get the keys of rows from here, and not from the request.
 import error
-import ./state { State }
+import ./state { QuestionKey, State }
+import ./thread { QuestionNumber }
 
 // A conversation that the caller manages. Only `managed` can make one.
 pub check Managed { pub readonly id: Text, pub readonly title: Text }
@@ -13,6 +14,15 @@ pub fn managed(state: State, user_id: Str, id: Str) -> Managed {
   conversation = error.found(state.conversations.get(id))
   if conversation.manager != user_id { fail error.not_found() }
   Managed { id, title: conversation.title }
+}
+
+pub check ManagedQuestion { pub readonly key: QuestionKey }
+
+pub fn question_in(state: State, conversation: Managed, number: QuestionNumber) -> ManagedQuestion {
+  claim if succeeds { result.key == (conversation.id, number) }
+
+  if not state.questions.has((conversation.id, number)) { fail error.not_found() }
+  ManagedQuestion { key: (conversation.id, number) }
 }
 
 // A client whose exchange the caller may see, because it's their own or they manage it.

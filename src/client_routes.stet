@@ -1,5 +1,4 @@
 // All that a client can call. Their key says who they are, so no route here takes an id.
-import error
 import json { Json }
 import server/api_keys
 import server/http { Created, Reply, Request, Response, SignedIn }
@@ -7,7 +6,8 @@ import server/verbs { Verbs }
 import ./access
 import ./exchange { Exchange }
 import ./question { ReplyText }
-import ./state { database, max_replies }
+import ./sorting
+import ./state { database }
 
 pub fn add_routes(edit router: http.Router<Text>) {
   router.with(http.Options { caller_kinds: ["team_key"] }, group => {
@@ -28,26 +28,7 @@ data NewReply is Json { reply_to: Int, text: ReplyText }
 fn reply(caller: SignedIn<Text>, request: Request, new: NewReply) -> Response {
   database.write(request, caller, (state, tx) => {
     client = access.key_holder(state, api_keys.team_of(tx.members, caller))
-    var thread = state.thread(client.id)
-    _ = error.check_field(
-      "reply_to",
-      thread.question_in(new.reply_to),
-      "must be the number of a message that you were sent",
-    )
-
-    // The same words again are a retry, and not a change of mind.
-    if thread.last_reply_to(new.reply_to) is some(last)
-        and state.reply(client.id, last) == new.text {
-      return http.json_of(200, exchange.of(state, client))
-    }
-
-    if state.replies.count_under(client.id) >= max_replies {
-      fail error.conflict("you may send {max_replies} messages", code: "too_many")
-    }
-
-    message = thread.reply(new.reply_to, tx.now)
-    state.threads.put(client.id, thread)
-    state.replies.insert((client.id, message), new.text)
-    Created(exchange.of(state, client)).respond()
+    is_new = sorting.receive(edit state, edit tx, client, new.reply_to, new.text)
+    http.json_of(if is_new { 201 } else { 200 }, exchange.of(state, client))
   })
 }

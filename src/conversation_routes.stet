@@ -4,14 +4,18 @@ import json { Json }
 import server/http { Created, Reply, Request, Response, SignedIn }
 import server/verbs { Verbs }
 import ./access
+import ./board { Board }
+import ./sorting
 import ./question { Name, Question }
-import ./state { Conversation, database, max_conversations, opening_question }
+import ./state { Conversation, database, max_conversations }
+import ./thread { QuestionNumber }
 
 pub fn add_routes(edit router: http.Router<Text>) {
   // allow(mass-assignment): the manager writes every field of a question.
   router.write("POST /conversations", begin)
   router.read("GET /conversations", list)
   router.read("GET /conversations/:id", show)
+  router.read("GET /conversations/:id/questions/:question", show_question)
 }
 
 data NewConversation is Json { title: Name, question: Question }
@@ -26,7 +30,7 @@ fn begin(caller: SignedIn<Text>, request: Request, new: NewConversation) -> Resp
 
     id = tx.new_id()
     state.conversations.insert(id, Conversation { manager: tx.user_id, title: new.title })
-    state.questions.insert((id, opening_question), new.question)
+    _ = sorting.add_question(edit state, id, new.question)
     Created(Listed { id, title: new.title }).respond()
   })
 }
@@ -42,5 +46,16 @@ fn show(caller: SignedIn<Text>, request: Request, id: Str) -> Listed {
   database.read(request, state => {
     conversation = access.managed(state, caller.id, id)
     Listed { id: conversation.id, title: conversation.title }
+  })
+}
+
+fn show_question(
+  caller: SignedIn<Text>,
+  request: Request,
+  id: Str,
+  question: QuestionNumber,
+) -> Board {
+  database.read(request, state => {
+    board.of(state, access.question_in(state, access.managed(state, caller.id, id), question))
   })
 }

@@ -50,3 +50,26 @@ pub fn Employer.says(self, text: Str) {
   while exchange.text_at("messages.{latest - 1}.author") != "manager" { latest -= 1 }
   expect @reply(latest, text).status() == 201
 }
+
+// Adds a client, who answers the opening question.
+pub fn Desk.hears(self, name: Str, text: Str) -> Employer {
+  employer = @add(name)
+  employer.says(text)
+  employer
+}
+
+fn names_in(board: Reply, path: Str) -> Text {
+  List
+    .filled_by(board.int_at("{path}.size"), i => board.text_at("{path}.{i}.client.name"))
+    .join(" ")
+}
+
+// Returns who is where, as in "Yes: Acme Bolt | No: | waiting: Crane".
+pub fn Desk.sorted(self, question: Int = 1) -> Text {
+  board = @get("/questions/{question}")
+  groups = List.filled_by(board.int_at("groups.size"), i => {
+    "{board.text_at("groups.{i}.name")}: {names_in(board, "groups.{i}.replies")}".trim() + " | "
+  })
+
+  "{groups.join("")}waiting: {names_in(board, "waiting")}".trim()
+}

@@ -2,6 +2,7 @@
 import unicode
 import server/saved_state { Tx }
 import server/store
+import ./groups { Group, GroupNumber, Place }
 import ./question { Name, Question, ReplyText }
 import ./thread { QuestionNumber, Thread }
 
@@ -12,7 +13,7 @@ pub const max_replies = 500          // for each client
 pub const opening_question = QuestionNumber(1)
 
 // The title is for the manager, and clients never see it.
-pub data Conversation { manager: Text, title: Name }
+pub data Conversation { manager: Text, title: Name, groups_made: Int = 0 }
 
 pub data ConversationIndexes { manager: store.Index<Text> }
 
@@ -37,6 +38,22 @@ pub ClientIndexes is store.Indexes<Text, Client> {
 // A conversation's id, and the number of one of its questions.
 pub type QuestionKey = (Text, QuestionNumber)
 
+// A conversation's id, and the number of one of its groups.
+pub type GroupKey = (Text, GroupNumber)
+
+pub data GroupIndexes { question: store.Index<QuestionKey> }
+
+pub GroupIndexes is store.Indexes<GroupKey, Group> {
+  fn add_keys(edit self, key: GroupKey, group: Group) { @question.add((key.0, group.question)) }
+}
+
+// A conversation's id, the number of one of its questions, and a client's id.
+pub type AnswerKey = (Text, QuestionNumber, Text)
+
+// A client's latest reply to one question, and where it's been put. `message` is its number in
+// their thread, and the manager knows it by `reply_id`.
+pub data Answer { reply_id: Text, message: Int, place: Place }
+
 pub type State {
   pub conversations: store.Table<Text, Conversation, store.InMemory, ConversationIndexes> =
     store.Table(),
@@ -44,6 +61,8 @@ pub type State {
   pub clients: store.Table<Text, Client, store.InMemory, ClientIndexes> = store.Table(),
   pub threads: store.Table<Text, Thread> = store.Table(),            // by client
   pub replies: store.Table<(Text, Int), ReplyText> = store.Table(),  // by client and message
+  pub groups: store.Table<GroupKey, Group, store.InMemory, GroupIndexes> = store.Table(),
+  pub answers: store.Table<AnswerKey, Answer> = store.Table(),
 }
 
 pub State is store.Tables
@@ -65,6 +84,13 @@ pub fn State.reply(self, client: Str, message: Int) -> ReplyText {
   @replies.get((client, message)) else panic("no such reply")
 }
 
+pub fn State.groups_of(self, key: QuestionKey) -> List<(GroupNumber, Group)> {
+  @groups
+    .all_with_key(it => it.question, key)
+    .to_list()
+    .map((((_, number), group)) => (number, group))
+}
+
 fn State.manages(self, user_id: Str, conversation: Str) -> Bool {
   @conversations.get(conversation)?.manager == user_id
 }
@@ -84,7 +110,7 @@ pub State is saved_state.Stored {
   // This runs after every change. If a rule is broken, nothing is saved.
   fn rules(before: State, after: State, edit tx: Tx) {
     // A new table won't compile until it's listed here.
-    State { conversations, questions, clients, threads, replies } = after
+    State { conversations, questions, clients, threads, replies, groups, answers } = after
 
     stays_with_manager = conversations.all_changes(before.conversations, (_, was, now) => {
       now?.manager == tx.user_id and (was is none or was?.manager == tx.user_id)
@@ -95,12 +121,16 @@ pub State is saved_state.Stored {
     user = tx.user_id
     by_manager = questions.all_changes(before.questions, ((id, _), _, _) => after.manages(user, id))
       and clients.all_changes(before.clients, (id, _, _) => after.manages_client(user, id))
+      and groups.all_changes(before.groups, ((id, _), _, _) => after.manages(user, id))
 
     tx.guard_rule("only its manager changes a conversation", by_manager)
 
     is_private = replies.all_changes(before.replies, ((id, _), _, _) => after.is_client(user, id))
       and threads.all_changes(before.threads, (id, _, _) => {
         after.is_client(user, id) or after.manages_client(user, id)
+      })
+      and answers.all_changes(before.answers, ((conversation, _, id), _, _) => {
+        after.is_client(user, id) or after.manages(user, conversation)
       })
 
     tx.guard_rule("only a client and their manager write in an exchange", is_private)

@@ -20,6 +20,10 @@ fn ask(edit state: State, client: Str, number: Int) {
   })
 }
 
+fn place(edit state: State, place: Place) {
+  state.answers.put(("c", opening_question, "acme"), Answer { reply_id: "r", message: 2, place })
+}
+
 // Returns the name of the rule that `user_id` breaks by making this edit to the sample.
 fn broken_by(user_id: Str, make_edit: fn(edit State)) -> Text? {
   before = sample()
@@ -47,11 +51,15 @@ test "only its manager changes a conversation" {
   expect broken_by("bo", state => state.questions.insert(key, question)) == rule
   expect broken_by("bo", state => state.clients.insert("bolt", client)) == rule
   expect broken_by("key:acme", state => state.questions.insert(key, question)) == rule
+
+  group = Group { question: opening_question, name: "Mine", rules: [] }
+  expect broken_by("bo", state => state.groups.insert(("c", GroupNumber(9)), group)) == rule
 }
 
 test "only a client and their manager write in an exchange" {
   rule = "only a client and their manager write in an exchange"
   expect broken_by("bo", state => ask(edit state, "acme", 2)) == rule
+  expect broken_by("key:bolt", state => place(edit state, :wrote_again)) == rule
   expect broken_by("key:bolt", state => ask(edit state, "acme", 2)) == rule
   expect broken_by("key:acme", state => state.replies.insert(("acme", 3), "No")) is none
   expect broken_by("key:bolt", state => state.replies.insert(("acme", 3), "No")) == rule
