@@ -1,6 +1,7 @@
 // Who may see and do what. Handlers get the keys of rows from here, and not from the request.
 import error
-import ./state { QuestionKey, State }
+import ./groups { GroupNumber }
+import ./state { GroupKey, QuestionKey, State }
 import ./thread { QuestionNumber }
 
 // A conversation that the caller manages. Only `managed` can make one.
@@ -23,6 +24,15 @@ pub fn question_in(state: State, conversation: Managed, number: QuestionNumber) 
 
   if not state.questions.has((conversation.id, number)) { fail error.not_found() }
   ManagedQuestion { key: (conversation.id, number) }
+}
+
+pub check ManagedGroup { pub readonly key: GroupKey }
+
+pub fn group_in(state: State, conversation: Managed, number: GroupNumber) -> ManagedGroup {
+  claim if succeeds { result.key == (conversation.id, number) }
+
+  if not state.groups.has((conversation.id, number)) { fail error.not_found() }
+  ManagedGroup { key: (conversation.id, number) }
 }
 
 // A client whose exchange the caller may see, because it's their own or they manage it.

@@ -22,6 +22,7 @@ pub data ShownGroup is Json {
   number: GroupNumber,
   name: Text,
   rules: List<Rule>,
+  follow_up: QuestionNumber?,
   replies: List<ShownReply>,
 }
 
@@ -54,7 +55,13 @@ pub fn of(state: State, managed: ManagedQuestion) -> Board {
 
   groups = state.groups_of(managed.key).map(((group_number, group)) => {
     replies = placed.get(group_number) else []
-    ShownGroup { number: group_number, name: group.name, rules: group.rules, replies }
+    ShownGroup {
+      number: group_number,
+      name: group.name,
+      rules: group.rules,
+      follow_up: group.follow_up,
+      replies,
+    }
   })
 
   question = state.question(conversation, number)

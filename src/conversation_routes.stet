@@ -5,6 +5,7 @@ import server/http { Created, Reply, Request, Response, SignedIn }
 import server/verbs { Verbs }
 import ./access
 import ./board { Board }
+import ./groups { GroupNumber }
 import ./sorting
 import ./question { Name, Question }
 import ./state { Conversation, database, max_conversations }
@@ -42,10 +43,25 @@ fn list(caller: SignedIn<Text>, request: Request) -> Listing {
   })
 }
 
-fn show(caller: SignedIn<Text>, request: Request, id: Str) -> Listed {
+data GroupSummary is Json { number: GroupNumber, name: Text, size: Int, follow_up: QuestionNumber? }
+data Branch is Json { number: QuestionNumber, text: Text, waiting: Int, groups: List<GroupSummary> }
+data Overview is Json { id: Text, title: Text, questions: List<Branch> }
+
+// The whole conversation: where each group leads, and where replies are waiting.
+fn show(caller: SignedIn<Text>, request: Request, id: Str) -> Overview {
   database.read(request, state => {
     conversation = access.managed(state, caller.id, id)
-    Listed { id: conversation.id, title: conversation.title }
+    questions = state.questions.all().under(conversation.id).to_list().map(((key, question)) => {
+      groups = state.groups_of(key).map(((number, group)) => {
+        size = state.answers.count_by(it => it.group, (conversation.id, number))
+        GroupSummary { number, name: group.name, size, follow_up: group.follow_up }
+      })
+
+      waiting = state.answers.count_by(it => it.waiting, key)
+      Branch { number: key.1, text: question.text, waiting, groups }
+    })
+
+    Overview { id: conversation.id, title: conversation.title, questions }
   })
 }
 

@@ -18,7 +18,12 @@ pub data Rule is Json {
 }
 
 // A group holds replies to one question. A reply fits it if it fits any of its rules.
-pub data Group { question: QuestionNumber, name: Name, rules: List<Rule> }
+pub data Group {
+  question: QuestionNumber,
+  name: Name,
+  rules: List<Rule>,
+  follow_up: QuestionNumber? = none,
+}
 
 // What the service makes of one reply.
 pub data Reading { choices: List<Text>, numbers: List<Number>, wording: Wording }

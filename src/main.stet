@@ -6,6 +6,7 @@
 // - A client sees anything of another's. A client's key opens only client_routes.stet, which shows
 //   only what exchange.stet makes of their own thread.
 // - A client is sent a question twice. Only `Thread.ask` can send one.
+// - A follow-up goes to someone outside its group, or misses someone inside. `State.rules`.
 // - Sent history changes. `State.rules` refuses that, whichever route tries.
 
 import cores
@@ -18,6 +19,7 @@ import server/members
 import server/saved_state
 import ./accounts
 import ./client_routes
+import ./follow_up_routes
 import ./roster_routes
 import ./conversation_routes
 import ./state { database }
@@ -26,6 +28,7 @@ fn add_routes(edit router: http.Router<Text>) {
   accounts.add_routes(edit router)
   conversation_routes.add_routes(edit router)
   roster_routes.add_routes(edit router)
+  follow_up_routes.add_routes(edit router)
   client_routes.add_routes(edit router)
   router.health("/healthz", () => true)
 }

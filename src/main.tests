@@ -30,6 +30,7 @@ fn set_up_customer(name: Str) -> Customer {
   )
   acme = desk.add("{name}-acme")
   acme.says("Yes, {name}")
+  _ = desk.follow_up(1, "Any changes for {name}?")
   Customer {
     people: [manager, acme.caller],
     refused: [(acme.caller, "/conversations/*")],

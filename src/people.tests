@@ -73,3 +73,18 @@ pub fn Desk.sorted(self, question: Int = 1) -> Text {
 
   "{groups.join("")}waiting: {names_in(board, "waiting")}".trim()
 }
+
+pub fn Desk.follow_up(self, group: Int, text: Str, choices: [Str] = []) -> Reply {
+  @post(
+    "/groups/{group}/follow-up",
+    json.object().put("text", text).put("choices", choices).finish(),
+  )
+}
+
+pub fn Desk.reuse(self, group: Int, question: Int) -> Reply {
+  @post("/groups/{group}/follow-up", json.object().put("question", question).finish())
+}
+
+pub fn Desk.withdraw(self, group: Int) -> Reply {
+  @manager.delete("{@path}/groups/{group}/follow-up")
+}

@@ -1,5 +1,6 @@
 // What a manager asks, and the texts that people write.
 import json { Json }
+import sha256
 import unicode
 
 pub fn is_written(text: Str, max_characters: Int) -> Bool {
@@ -17,3 +18,8 @@ fn all_differ(names: [Name]) -> Bool {
 
 // The choices are shown with the text. A client may state one, or write anything else.
 pub data Question is Json { text: QuestionText, choices: Choices = [] }
+
+// Two questions have the same fingerprint if their texts differ only in case and spacing.
+pub fn Question.fingerprint(self) -> [u8; 32] {
+  sha256.sha256(unicode.words(unicode.name_key(@text)).join(" ").bytes)
+}

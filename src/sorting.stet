@@ -2,14 +2,29 @@
 import error
 import server/saved_state { Tx }
 import ./access { Addressee }
+import ./follow_ups
 import ./groups { Group, GroupNumber, Place, Rule, Sorter }
 import ./question { Name, Question, ReplyText }
-import ./state { Answer, QuestionKey, State, max_replies }
+import ./state { Answer, QuestionKey, State, max_questions, max_replies }
 import ./thread { QuestionNumber }
 
 // Saves a new question, with a group for each of its choices.
 pub fn add_question(edit state: State, conversation: Str, question: Question) -> QuestionNumber {
-  number = QuestionNumber(state.questions.count_under(conversation) + 1)
+  // Under a second number, the same words could reach a client twice.
+  if state.questions.find(it => it.text, (conversation, question.fingerprint()))
+      is some(((_, same), _)) {
+    fail error.conflict(
+      "question {Int(same)} has this text: send that, or reword this",
+      code: "already_written",
+    )
+  }
+
+  count = state.questions.count_under(conversation)
+  if count >= max_questions {
+    fail error.conflict("a conversation may have {max_questions} questions", code: "too_many")
+  }
+
+  number = QuestionNumber(count + 1)
   state.questions.insert((conversation, number), question)
   for choice in question.choices {
     _ = add_group(edit state, (conversation, number), choice, [Rule { choice }])
@@ -65,11 +80,7 @@ pub fn receive(
     :wrote_again
   }
 
-  state.answers.put((client.conversation, question, client.id), Answer {
-    reply_id: tx.new_id(),
-    message,
-    place,
-  })
-
+  answer = Answer { reply_id: tx.new_id(), message, place }
+  follow_ups.settle(edit state, (client.conversation, question, client.id), answer, tx.now)
   true
 }

@@ -8,6 +8,7 @@ import ./thread { QuestionNumber, Thread }
 
 pub const max_conversations = 1_000  // for each manager
 pub const max_clients = 1_000        // for each conversation
+pub const max_questions = 1_000      // for each conversation
 pub const max_replies = 500          // for each client
 
 pub const opening_question = QuestionNumber(1)
@@ -38,6 +39,14 @@ pub ClientIndexes is store.Indexes<Text, Client> {
 // A conversation's id, and the number of one of its questions.
 pub type QuestionKey = (Text, QuestionNumber)
 
+pub data QuestionIndexes { text: store.Index<(Text, [u8; 32])> }
+
+pub QuestionIndexes is store.Indexes<QuestionKey, Question> {
+  fn add_keys(edit self, key: QuestionKey, question: Question) {
+    @text.add_unique((key.0, question.fingerprint()))
+  }
+}
+
 // A conversation's id, and the number of one of its groups.
 pub type GroupKey = (Text, GroupNumber)
 
@@ -54,15 +63,34 @@ pub type AnswerKey = (Text, QuestionNumber, Text)
 // their thread, and the manager knows it by `reply_id`.
 pub data Answer { reply_id: Text, message: Int, place: Place }
 
+pub data AnswerIndexes {
+  client: store.Index<Text>,
+  group: store.Index<GroupKey>,
+  waiting: store.Index<QuestionKey>,
+}
+
+pub AnswerIndexes is store.Indexes<AnswerKey, Answer> {
+  fn add_keys(edit self, key: AnswerKey, answer: Answer) {
+    (conversation, question, client) = key
+    @client.add(client)
+    if answer.place.group() is some(group) {
+      @group.add((conversation, group))
+    } else {
+      @waiting.add((conversation, question))
+    }
+  }
+}
+
 pub type State {
   pub conversations: store.Table<Text, Conversation, store.InMemory, ConversationIndexes> =
     store.Table(),
-  pub questions: store.Table<QuestionKey, Question> = store.Table(),
+  pub questions: store.Table<QuestionKey, Question, store.InMemory, QuestionIndexes> =
+    store.Table(),
   pub clients: store.Table<Text, Client, store.InMemory, ClientIndexes> = store.Table(),
   pub threads: store.Table<Text, Thread> = store.Table(),            // by client
   pub replies: store.Table<(Text, Int), ReplyText> = store.Table(),  // by client and message
   pub groups: store.Table<GroupKey, Group, store.InMemory, GroupIndexes> = store.Table(),
-  pub answers: store.Table<AnswerKey, Answer> = store.Table(),
+  pub answers: store.Table<AnswerKey, Answer, store.InMemory, AnswerIndexes> = store.Table(),
 }
 
 pub State is store.Tables
@@ -84,6 +112,16 @@ pub fn State.reply(self, client: Str, message: Int) -> ReplyText {
   @replies.get((client, message)) else panic("no such reply")
 }
 
+pub fn State.group(self, key: GroupKey) -> Group { @groups.get(key) else panic("no such group") }
+
+pub fn State.members_of(self, key: GroupKey) -> List<AnswerKey> {
+  @answers.all_with_key(it => it.group, key).keys()
+}
+
+pub fn State.follow_up_for(self, conversation: Str, place: Place) -> QuestionNumber? {
+  try @groups.read((conversation, try place.group()), group => group.follow_up)
+}
+
 pub fn State.groups_of(self, key: QuestionKey) -> List<(GroupNumber, Group)> {
   @groups
     .all_with_key(it => it.question, key)
@@ -102,6 +140,28 @@ fn State.manages_client(self, user_id: Str, client_id: Str) -> Bool {
 // This is how server/api_keys names a key's holder.
 fn State.is_client(self, user_id: Str, client_id: Str) -> Bool {
   @clients.get(client_id) is some(client) and user_id == "key:{client.key_id}"
+}
+
+// Returns whether one of the client's replies is in a group that has this follow-up.
+fn State.is_due(self, client: Str, question: QuestionNumber) -> Bool {
+  for row in @answers.all_with_key(it => it.client, client).reversed() {
+    if @follow_up_for(row.key().0, row.value().place) == question { return true }
+  }
+
+  false
+}
+
+// Returns whether this reply is waiting, or is in a group of its question's and has had that
+// group's follow-up.
+fn State.is_served(self, key: AnswerKey) -> Bool {
+  (conversation, question, client) = key
+  answer = @answers.get(key) else return false
+  number = answer.place.group() else return true
+  @groups.read((conversation, number), group => {
+    if group.question != question { return false }
+    follow_up = group.follow_up else return true
+    @thread(client).was_asked(follow_up)
+  }) else false
 }
 
 pub State is saved_state.Stored {
@@ -145,5 +205,20 @@ pub State is saved_state.Stored {
       })
 
     tx.guard_rule("sent history never changes", history_is_fixed)
+
+    only_what_is_due = threads.all_changes(before.threads, (client, was, now) => {
+      now is some(thread) and thread.questions_since(was else Thread()).all(question => {
+        question == opening_question or after.is_due(client, question)
+      })
+    })
+
+    tx.guard_rule("a follow-up goes only to the clients in its group", only_what_is_due)
+
+    nobody_is_missed = answers.all_changes(before.answers, (key, _, _) => after.is_served(key))
+      and groups.all_changes(before.groups, (key, _, _) => {
+        after.members_of(key).all(member => after.is_served(member))
+      })
+
+    tx.guard_rule("everyone in a group has had its follow-up", nobody_is_missed)
   }
 }

@@ -81,3 +81,31 @@ test "sent history never changes" {
   _ = backdated.reply(1, Moment.epoch())
   expect broken_by("ann", state => state.threads.put("acme", backdated)) == rule
 }
+
+// Adds the group 1, whose follow-up is question 2.
+fn add_group(edit state: State) {
+  state.questions.insert(("c", QuestionNumber(2)), Question { text: "Why?" })
+  group = Group { question: opening_question, name: "Yes", rules: [], follow_up: QuestionNumber(2) }
+  state.groups.insert(("c", GroupNumber(1)), group)
+}
+
+fn put_and_send(edit state: State, put: Place) {
+  add_group(edit state)
+  place(edit state, put)
+  ask(edit state, "acme", 2)
+}
+
+test "a follow-up goes only to the clients in its group" {
+  rule = "a follow-up goes only to the clients in its group"
+  expect broken_by("ann", state => put_and_send(edit state, :sorted(GroupNumber(1)))) is none
+  expect broken_by("ann", state => put_and_send(edit state, :unsorted([GroupNumber(1)]))) == rule
+}
+
+test "everyone in a group has had its follow-up" {
+  rule = "everyone in a group has had its follow-up"
+  expect broken_by("ann", state => place(edit state, :sorted(GroupNumber(7)))) == rule
+  expect broken_by("ann", state => {
+    add_group(edit state)
+    place(edit state, :sorted(GroupNumber(1)))
+  }) == rule
+}

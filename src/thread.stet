@@ -46,6 +46,16 @@ pub fn Thread.last_reply_to(self, message: Int) -> Int? {
   @entries.find_last_where(entry => entry.said == :replied(message)).map(index => index + 1)
 }
 
+// Returns the questions in the part of this thread that comes after `earlier`.
+pub fn Thread.questions_since(self, earlier: Thread) -> List<QuestionNumber> {
+  var questions = List<QuestionNumber>()
+  for index in earlier.entries.size..@entries.size {
+    if @entries[index].said is :asked(question) { questions.push(question) }
+  }
+
+  questions
+}
+
 pub fn Thread.continues(self, earlier: Thread) -> Bool {
   earlier.entries.size <= @entries.size and @entries[..earlier.entries.size] == earlier.entries[..]
 }

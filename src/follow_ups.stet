@@ -1,0 +1,49 @@
+// A group's follow-up goes to everyone who is in the group, whenever they get there.
+import json { Json }
+import ./access { ManagedGroup }
+import ./state { Answer, AnswerKey, State }
+import ./thread { QuestionNumber }
+
+// Saves where a reply has been put, and sends that group's follow-up if it has one.
+pub fn settle(edit state: State, key: AnswerKey, answer: Answer, now: Moment) {
+  (conversation, _, client) = key
+  state.answers.put(key, answer)
+  if state.follow_up_for(conversation, answer.place) is some(follow_up) {
+    _ = send(edit state, client, follow_up, now)
+  }
+}
+
+// Returns false if the client has already had it.
+fn send(edit state: State, client: Str, question: QuestionNumber, now: Moment) -> Bool {
+  var thread = state.thread(client)
+  if not thread.ask(question, now) { return false }
+  state.threads.put(client, thread)
+  true
+}
+
+pub data Delivery is Json { question: QuestionNumber, sent: Int, already_had: Int }
+
+// Makes the question the group's follow-up, and sends it to those who are there now.
+pub fn attach(
+  edit state: State,
+  group: ManagedGroup,
+  question: QuestionNumber,
+  now: Moment,
+) -> Delivery {
+  _ = state.groups.update(group.key, row => { row.follow_up = question })
+  var delivery = Delivery { question, sent: 0, already_had: 0 }
+  for (_, _, client) in state.members_of(group.key) {
+    if send(edit state, client, question, now) {
+      delivery.sent += 1
+    } else {
+      delivery.already_had += 1
+    }
+  }
+
+  delivery
+}
+
+// What was sent stays sent, but nobody else will get it through this group.
+pub fn withdraw(edit state: State, group: ManagedGroup) {
+  _ = state.groups.update(group.key, row => { row.follow_up = none })
+}
