@@ -26,13 +26,13 @@ pub fn question_in(state: State, conversation: Managed, number: QuestionNumber) 
   ManagedQuestion { key: (conversation.id, number) }
 }
 
-pub check ManagedGroup { pub readonly key: GroupKey }
+pub check ManagedGroup { pub readonly key: GroupKey, pub readonly question: QuestionKey }
 
 pub fn group_in(state: State, conversation: Managed, number: GroupNumber) -> ManagedGroup {
   claim if succeeds { result.key == (conversation.id, number) }
 
-  if not state.groups.has((conversation.id, number)) { fail error.not_found() }
-  ManagedGroup { key: (conversation.id, number) }
+  question = error.found(state.groups.read((conversation.id, number), group => group.question))
+  ManagedGroup { key: (conversation.id, number), question: (conversation.id, question) }
 }
 
 // A client whose exchange the caller may see, because it's their own or they manage it.

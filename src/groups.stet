@@ -16,6 +16,8 @@ pub data Rule is Json {
   max: Number? = none,
   wording: ReplyText? = none,
 }
+  where choice is not none or min is not none or max is not none or wording is not none,
+    "needs a choice, a min, a max or a wording"
 
 // A group holds replies to one question. A reply fits it if it fits any of its rules.
 pub data Group {
@@ -86,4 +88,12 @@ pub fn Sorter.place(self, reading: Reading) -> Place {
   }
 
   if fits is [only] { :sorted(only) } else { :unsorted(fits) }
+}
+
+// Returns where a reply goes after the groups have changed.
+pub fn Sorter.place_again(self, current: Place, text: Str) -> Place {
+  match current {
+    :sorted(_) | :unsorted(_) => @place(@read(text))
+    :wrote_again => current
+  }
 }

@@ -20,6 +20,7 @@ import server/saved_state
 import ./accounts
 import ./client_routes
 import ./follow_up_routes
+import ./group_routes
 import ./roster_routes
 import ./conversation_routes
 import ./state { database }
@@ -28,6 +29,7 @@ fn add_routes(edit router: http.Router<Text>) {
   accounts.add_routes(edit router)
   conversation_routes.add_routes(edit router)
   roster_routes.add_routes(edit router)
+  group_routes.add_routes(edit router)
   follow_up_routes.add_routes(edit router)
   client_routes.add_routes(edit router)
   router.health("/healthz", () => true)

@@ -31,6 +31,11 @@ fn set_up_customer(name: Str) -> Customer {
   acme = desk.add("{name}-acme")
   acme.says("Yes, {name}")
   _ = desk.follow_up(1, "Any changes for {name}?")
+  _ = desk.reuse(2, question: 2)
+  _ = desk.add_group(
+    "{name}'s small ones",
+    `[{"choice":"No","min":1,"max":5,"wording":"No, 3 staff"}]`,
+  )
   Customer {
     people: [manager, acme.caller],
     refused: [(acme.caller, "/conversations/*")],

@@ -88,3 +88,17 @@ pub fn Desk.reuse(self, group: Int, question: Int) -> Reply {
 pub fn Desk.withdraw(self, group: Int) -> Reply {
   @manager.delete("{@path}/groups/{group}/follow-up")
 }
+
+fn definition(name: Str, rules: Str) -> Text {
+  `{"name":` + json.quote(name) + `,"rules":` + rules + "}"
+}
+
+pub fn Desk.add_group(self, name: Str, rules: Str = "[]", question: Int = 1) -> Reply {
+  @post("/questions/{question}/groups", definition(name, rules))
+}
+
+pub fn Desk.redefine(self, group: Int, name: Str, rules: Str) -> Reply {
+  @manager.put("{@path}/groups/{group}", definition(name, rules))
+}
+
+pub fn Desk.remove(self, group: Int) -> Reply { @manager.delete("{@path}/groups/{group}") }

@@ -84,3 +84,14 @@ pub fn receive(
   follow_ups.settle(edit state, (client.conversation, question, client.id), answer, tx.now)
   true
 }
+
+// Sorts a question's replies by its groups as they are now.
+pub fn sort_again(edit state: State, key: QuestionKey, now: Moment) {
+  sorter = sorter_for(state, key)
+  for (answer_key, answer) in state.answers.all().under(key).to_list() {
+    place = sorter.place_again(answer.place, state.reply(answer_key.2, answer.message))
+    if place != answer.place {
+      follow_ups.settle(edit state, answer_key, Answer { ..answer, place }, now)
+    }
+  }
+}

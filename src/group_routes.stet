@@ -1,0 +1,59 @@
+// The routes by which a manager corrects the groups. Any of them may bring a reply into a group
+// that has a follow-up, which is then sent.
+import json { Json }
+import server/http { Created, Reply, Request, Response, SignedIn }
+import server/verbs { Verbs }
+import ./access
+import ./corrections
+import ./groups { GroupNumber, Rule }
+import ./question { Name }
+import ./state { database }
+import ./thread { QuestionNumber }
+
+pub fn add_routes(edit router: http.Router<Text>) {
+  // allow(mass-assignment): the manager writes every field of a rule.
+  router.write("POST /conversations/:id/questions/:question/groups", add)
+
+  // allow(mass-assignment): the same.
+  router.write("PUT /conversations/:id/groups/:group", redefine)
+  router.write("DELETE /conversations/:id/groups/:group", remove)
+}
+
+data Definition is Json { name: Name, rules: List<Rule> }
+data Added is Json { number: GroupNumber }
+
+fn add(
+  caller: SignedIn<Text>,
+  request: Request,
+  id: Str,
+  question: QuestionNumber,
+  new: Definition,
+) -> Response {
+  database.write(request, caller, (state, tx) => {
+    managed = access.question_in(state, access.managed(state, tx.user_id, id), question)
+    number = corrections.add(edit state, managed, new.name, new.rules, tx.now)
+    Created(Added { number }).respond()
+  })
+}
+
+fn redefine(
+  caller: SignedIn<Text>,
+  request: Request,
+  id: Str,
+  group: GroupNumber,
+  new: Definition,
+) -> Response {
+  database.write(request, caller, (state, tx) => {
+    managed = access.group_in(state, access.managed(state, tx.user_id, id), group)
+    corrections.redefine(edit state, managed, new.name, new.rules, tx.now)
+    http.empty(204)
+  })
+}
+
+fn remove(caller: SignedIn<Text>, request: Request, id: Str, group: GroupNumber) -> Response {
+  database.write(request, caller, (state, tx) => {
+    managed = access.group_in(state, access.managed(state, tx.user_id, id), group)
+    corrections.remove(edit state, managed, tx.now)
+    http.empty(204)
+  })
+}
