@@ -5,7 +5,7 @@ import ./groups { GroupNumber, Place, Rule }
 import ./state { Answer, State }
 import ./thread { QuestionNumber }
 
-pub type Reason = fits_none | fits_several | wrote_again
+pub type Reason = fits_none | fits_several | held | wrote_again
 
 pub data ShownClient is Json { id: Text, name: Text }
 
@@ -14,6 +14,7 @@ pub data ShownReply is Json {
   id: Text,
   client: ShownClient,
   text: Text,
+  by_hand: Bool? = none,
   reason: Reason? = none,
   fits: List<GroupNumber>? = none,
 }
@@ -72,7 +73,9 @@ pub fn of(state: State, managed: ManagedQuestion) -> Board {
 fn shown_reply(state: State, client: ShownClient, answer: Answer) -> ShownReply {
   reply = ShownReply { id: answer.reply_id, client, text: state.reply(client.id, answer.message) }
   match answer.place {
-    :sorted(_) => reply
+    :sorted(_) => ShownReply { ..reply, by_hand: false }
+    :placed(_) => ShownReply { ..reply, by_hand: true }
+    :held => ShownReply { ..reply, reason: :held }
     :unsorted([]) => ShownReply { ..reply, reason: :fits_none }
     :unsorted(fits) => ShownReply { ..reply, reason: :fits_several, fits }
     :wrote_again => ShownReply { ..reply, reason: :wrote_again }

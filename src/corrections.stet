@@ -6,6 +6,7 @@ import ./groups { GroupNumber, Place, Rule }
 import ./question { Name }
 import ./sorting
 import ./state { Answer, AnswerKey, QuestionKey, State, max_groups, max_rules }
+import ./follow_ups
 
 pub fn add(
   edit state: State,
@@ -31,8 +32,88 @@ pub fn redefine(edit state: State, group: ManagedGroup, name: Name, rules: [Rule
 }
 
 pub fn remove(edit state: State, group: ManagedGroup, now: Moment) {
+  move_hand_placed(edit state, group, :held, now)
   state.groups.remove(group.key)
   regroup(edit state, group.question, now)
+}
+
+// Gives `source`'s rules and replies to `target`, and removes it.
+pub fn merge(edit state: State, source: ManagedGroup, target: ManagedGroup, now: Moment) {
+  if source.key == target.key or source.question != target.question {
+    fail error.bad_request("into must be another group of the same question")
+  }
+
+  // Only the manager can say which follow-up the merged group's late responders should get.
+  merged = state.group(source.key)
+  if merged.follow_up is not none and merged.follow_up != state.group(target.key).follow_up {
+    fail error.conflict(
+      "withdraw this group's follow-up first, or it would be lost",
+      code: "has_follow_up",
+    )
+  }
+
+  _ = state.groups.update(target.key, row => {
+    for rule in merged.rules { _ = row.rules.push_unique(rule) }
+  })
+
+  move_hand_placed(edit state, source, :placed(target.key.1), now)
+  state.groups.remove(source.key)
+  regroup(edit state, source.question, now)
+}
+
+fn move_hand_placed(edit state: State, group: ManagedGroup, place: Place, now: Moment) {
+  for (key, answer) in state.answers.all_with_key(it => it.group, group.key).to_list() {
+    if answer.place is :placed(_) {
+      follow_ups.settle(edit state, key, Answer { ..answer, place }, now)
+    }
+  }
+}
+
+pub fn put_in(edit state: State, group: ManagedGroup, reply_ids: [Text], now: Moment) {
+  move(edit state, group.question, reply_ids, :placed(group.key.1), now)
+}
+
+pub fn hold(edit state: State, question: ManagedQuestion, reply_ids: [Text], now: Moment) {
+  move(edit state, question.key, reply_ids, :held, now)
+}
+
+fn move(edit state: State, question: QuestionKey, reply_ids: [Text], place: Place, now: Moment) {
+  for (key, answer) in latest_replies(state, question, reply_ids) {
+    follow_ups.settle(edit state, key, Answer { ..answer, place }, now)
+  }
+}
+
+// Adds the wording of these replies to the group's rules, so that others like them fit it too.
+pub fn learn(edit state: State, group: ManagedGroup, reply_ids: [Text], now: Moment) {
+  var row = state.group(group.key)
+  for (key, answer) in latest_replies(state, group.question, reply_ids) {
+    text = state.reply(key.2, answer.message)
+    if not clauses.split(text).is_empty() { _ = row.rules.push_unique(Rule { wording: text }) }
+  }
+
+  state.groups.put(group.key, row)
+  regroup(edit state, group.question, now)
+}
+
+// Fails if a client has written again since, so that the manager never files words unseen.
+fn latest_replies(
+  state: State,
+  question: QuestionKey,
+  reply_ids: [Text],
+) -> List<(AnswerKey, Answer)> {
+  wanted = Set.of(reply_ids)
+  found = state.answers.all()
+    .under(question)
+    .to_list()
+    .filter(((_, answer)) => wanted.has(answer.reply_id))
+  if found.size != wanted.size {
+    fail error.conflict(
+      "one of these isn't a client's latest reply to the question",
+      code: "stale_reply",
+    )
+  }
+
+  found
 }
 
 // Refuses a rule that no reply could fit, which is surely a mistake.

@@ -57,3 +57,78 @@ test "a question has at most 500 rules" {
     expect desk.add_group("More", `[{"min":1}]`).text_at("error") == "too_many"
   })
 }
+
+test "a client who's moved back and forth gets each follow-up once" {
+  with_server(() => {
+    desk = begin(sign_up("ann"))
+    acme = desk.hears("Acme", "Yes")
+    _ = desk.follow_up(1, "Any changes?")
+    _ = desk.follow_up(2, "Why not?")
+    for group in [2, 1, 2, 1] {
+      expect desk.put_in(group, desk.reply_of(acme)).status() == 204
+    }
+
+    expect acme.sees() == ["Will you renew?", "Yes", "Any changes?", "Why not?"]
+  })
+}
+
+test "what the manager has placed or held stays there when the rules change" {
+  with_server(() => {
+    desk = begin(sign_up("ann"))
+    (acme, bolt) = (desk.hears("Acme", "Yes"), desk.hears("Bolt", "Yes"))
+    _ = desk.put_in(2, desk.reply_of(acme))
+    expect desk.hold(desk.reply_of(bolt)).status() == 204
+    _ = desk.redefine(2, "No", "[]")
+    expect desk.sorted() == "Yes: | No: Acme | waiting: Bolt"
+
+    _ = desk.remove(2)
+    expect desk.sorted() == "Yes: | waiting: Acme Bolt"
+    expect desk.get("/questions/1").text_at("waiting.0.reason") == "held"
+  })
+}
+
+test "a move is refused if the client has written again, or the group is another question's" {
+  with_server(() => {
+    desk = begin(sign_up("ann"))
+    acme = desk.hears("Acme", "I suppose so")
+    seen = desk.reply_of(acme)
+    acme.says("On second thoughts, we're leaving")
+    expect desk.put_in(1, seen).text_at("error") == "stale_reply"
+
+    _ = desk.follow_up(1, "Which plan?", ["PPO"])
+    expect desk.put_in(3, desk.reply_of(acme)).text_at("error") == "stale_reply"
+    expect acme.sees().size == 3
+  })
+}
+
+test "a group learns from a correction only if it's asked to" {
+  with_server(() => {
+    desk = begin(sign_up("ann"))
+    acme = desk.hears("Acme", "Sign us up")
+    _ = desk.follow_up(1, "Any changes?")
+    _ = desk.put_in(1, desk.reply_of(acme))
+    bolt = desk.hears("Bolt", "Please sign me up")
+    expect desk.sorted() == "Yes: Acme | No: | waiting: Bolt"
+
+    _ = desk.put_in(1, desk.reply_of(acme), learn: true)
+    expect bolt.sees()[2..] == ["Any changes?"]
+    expect desk.hears("Crane", "sign us up!").sees()[2..] == ["Any changes?"]
+  })
+}
+
+test "merged groups share their rules, their replies and a follow-up" {
+  with_server(() => {
+    desk = begin(sign_up("ann"))
+    (acme, bolt) = (desk.hears("Acme", "Yes"), desk.hears("Bolt", "Call me"))
+    _ = desk.hears("Crane", "Yes. No.")
+    _ = desk.put_in(2, desk.reply_of(bolt))
+    _ = desk.follow_up(1, "Shall we meet?", ["Monday"])
+    expect desk.merge(1, into: 2).text_at("error") == "has_follow_up"
+    for other in [1, 3] { expect desk.merge(1, into: other).status() == 400 }
+
+    expect desk.merge(2, into: 1).status() == 204
+    late = desk.hears("Dyer", "No")
+    expect desk.sorted() == "Yes: Acme Bolt Crane Dyer | waiting:"
+    for employer in [acme, bolt, late] { expect employer.sees()[2..] == ["Shall we meet?"] }
+  })
+}

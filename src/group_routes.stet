@@ -17,6 +17,9 @@ pub fn add_routes(edit router: http.Router<Text>) {
   // allow(mass-assignment): the same.
   router.write("PUT /conversations/:id/groups/:group", redefine)
   router.write("DELETE /conversations/:id/groups/:group", remove)
+  router.write("POST /conversations/:id/groups/:group/merge", merge)
+  router.write("POST /conversations/:id/groups/:group/replies", put_in)
+  router.write("POST /conversations/:id/questions/:question/waiting", hold)
 }
 
 data Definition is Json { name: Name, rules: List<Rule> }
@@ -54,6 +57,58 @@ fn remove(caller: SignedIn<Text>, request: Request, id: Str, group: GroupNumber)
   database.write(request, caller, (state, tx) => {
     managed = access.group_in(state, access.managed(state, tx.user_id, id), group)
     corrections.remove(edit state, managed, tx.now)
+    http.empty(204)
+  })
+}
+
+data Merge is Json { into: GroupNumber }
+
+fn merge(
+  caller: SignedIn<Text>,
+  request: Request,
+  id: Str,
+  group: GroupNumber,
+  wanted: Merge,
+) -> Response {
+  database.write(request, caller, (state, tx) => {
+    conversation = access.managed(state, tx.user_id, id)
+    source = access.group_in(state, conversation, group)
+    target = access.group_in(state, conversation, wanted.into)
+    corrections.merge(edit state, source, target, tx.now)
+    http.empty(204)
+  })
+}
+
+// Learning is asked for, since a group of one may have a follow-up that's meant for nobody else.
+data Move is Json { replies: List<Text>, learn: Bool = false }
+
+fn put_in(
+  caller: SignedIn<Text>,
+  request: Request,
+  id: Str,
+  group: GroupNumber,
+  move: Move,
+) -> Response {
+  database.write(request, caller, (state, tx) => {
+    managed = access.group_in(state, access.managed(state, tx.user_id, id), group)
+    corrections.put_in(edit state, managed, move.replies, tx.now)
+    if move.learn { corrections.learn(edit state, managed, move.replies, tx.now) }
+    http.empty(204)
+  })
+}
+
+data Hold is Json { replies: List<Text> }
+
+fn hold(
+  caller: SignedIn<Text>,
+  request: Request,
+  id: Str,
+  question: QuestionNumber,
+  held: Hold,
+) -> Response {
+  database.write(request, caller, (state, tx) => {
+    managed = access.question_in(state, access.managed(state, tx.user_id, id), question)
+    corrections.hold(edit state, managed, held.replies, tx.now)
     http.empty(204)
   })
 }

@@ -71,13 +71,15 @@ pub fn Sorter.read(self, text: Str) -> Reading {
 pub type Place =
   | sorted(GroupNumber)                // It fits this group and no other.
   | unsorted(fits: List<GroupNumber>)  // It fits several groups or none.
+  | placed(GroupNumber)                // The manager put it there.
+  | held                               // The manager took it out of its group.
   | wrote_again                        // The client has answered this question before.
 
 // Returns none if the reply is waiting for the manager.
 pub fn Place.group(self) -> GroupNumber? {
   match self {
-    :sorted(group) => group
-    :unsorted(_) | :wrote_again => none
+    :sorted(group) | :placed(group) => group
+    :unsorted(_) | :held | :wrote_again => none
   }
 }
 
@@ -94,6 +96,6 @@ pub fn Sorter.place(self, reading: Reading) -> Place {
 pub fn Sorter.place_again(self, current: Place, text: Str) -> Place {
   match current {
     :sorted(_) | :unsorted(_) => @place(@read(text))
-    :wrote_again => current
+    :placed(_) | :held | :wrote_again => current
   }
 }

@@ -36,6 +36,9 @@ fn set_up_customer(name: Str) -> Customer {
     "{name}'s small ones",
     `[{"choice":"No","min":1,"max":5,"wording":"No, 3 staff"}]`,
   )
+  _ = desk.merge(desk.add_group("{name}'s spare").int_at("number"), into: 1)
+  _ = desk.hold(desk.reply_of(acme))
+  _ = desk.put_in(1, desk.reply_of(acme), learn: true)
   Customer {
     people: [manager, acme.caller],
     refused: [(acme.caller, "/conversations/*")],

@@ -102,3 +102,33 @@ pub fn Desk.redefine(self, group: Int, name: Str, rules: Str) -> Reply {
 }
 
 pub fn Desk.remove(self, group: Int) -> Reply { @manager.delete("{@path}/groups/{group}") }
+
+pub fn Desk.merge(self, group: Int, into: Int) -> Reply {
+  @post("/groups/{group}/merge", json.object().put("into", into).finish())
+}
+
+// Returns the id of the client's latest reply to the question.
+pub fn Desk.reply_of(self, employer: Employer, question: Int = 1) -> Text {
+  board = @get("/questions/{question}")
+  lists = List.filled_by(board.int_at("groups.size"), i => "groups.{i}.replies") + ["waiting"]
+  for list in lists {
+    for i in 0..board.int_at("{list}.size") {
+      if board.text_at("{list}.{i}.client.id") == employer.id {
+        return board.text_at("{list}.{i}.id")
+      }
+    }
+  }
+
+  panic("they haven't replied")
+}
+
+pub fn Desk.put_in(self, group: Int, reply_id: Str, learn: Bool = false) -> Reply {
+  @post(
+    "/groups/{group}/replies",
+    json.object().put("replies", [reply_id]).put("learn", learn).finish(),
+  )
+}
+
+pub fn Desk.hold(self, reply_id: Str, question: Int = 1) -> Reply {
+  @post("/questions/{question}/waiting", json.object().put("replies", [reply_id]).finish())
+}
