@@ -2,10 +2,11 @@
 import error
 import ./access { ManagedGroup, ManagedQuestion }
 import ./clauses
-import ./groups { GroupNumber, Place, Rule }
+import ./groups { GroupNumber, Place, Reading, Rule }
 import ./question { Name }
 import ./sorting
 import ./state { Answer, AnswerKey, QuestionKey, State, max_groups, max_rules }
+import ./suggest { Sample }
 import ./follow_ups
 
 pub fn add(
@@ -19,6 +20,42 @@ pub fn add(
   number = sorting.add_group(edit state, question.key, name, rules)
   regroup(edit state, question.key, now)
   number
+}
+
+pub type Basis = wording | number
+
+// Adds up to `limit` groups for the replies that fit none. They have no follow-ups yet, so nothing
+// is sent until the manager has looked them over.
+pub fn add_suggested(
+  edit state: State,
+  question: ManagedQuestion,
+  basis: Basis,
+  limit: Int,
+  now: Moment,
+) -> List<GroupNumber> {
+  sorter = sorting.sorter_for(state, question.key)
+  var loose = List<Sample>(), sorted = List<Reading>()
+  for (key, answer) in state.answers.all().under(question.key).to_list() {
+    text = state.reply(key.2, answer.message)
+    match answer.place {
+      :unsorted([]) => loose.push(Sample { text, reading: sorter.read(text) })
+      :sorted(_) => sorted.push(sorter.read(text))
+      :unsorted(_) | :placed(_) | :held | :wrote_again => {}
+    }
+  }
+
+  suggestions = match basis {
+    :wording => suggest.by_wording(loose, sorted, limit)
+    :number => suggest.by_number(loose, sorted, limit)
+  }
+
+  var added = List<GroupNumber>()
+  for found in suggestions {
+    added.push(sorting.add_group(edit state, question.key, found.name, [found.rule]))
+  }
+
+  regroup(edit state, question.key, now)
+  added
 }
 
 pub fn redefine(edit state: State, group: ManagedGroup, name: Name, rules: [Rule], now: Moment) {
@@ -64,7 +101,7 @@ pub fn merge(edit state: State, source: ManagedGroup, target: ManagedGroup, now:
 fn move_hand_placed(edit state: State, group: ManagedGroup, place: Place, now: Moment) {
   for (key, answer) in state.answers.all_with_key(it => it.group, group.key).to_list() {
     if answer.place is :placed(_) {
-      follow_ups.settle(edit state, key, Answer { ..answer, place }, now)
+      follow_ups.settle(edit state, key, Answer { ..answer, place: copy place }, now)
     }
   }
 }
@@ -79,7 +116,7 @@ pub fn hold(edit state: State, question: ManagedQuestion, reply_ids: [Text], now
 
 fn move(edit state: State, question: QuestionKey, reply_ids: [Text], place: Place, now: Moment) {
   for (key, answer) in latest_replies(state, question, reply_ids) {
-    follow_ups.settle(edit state, key, Answer { ..answer, place }, now)
+    follow_ups.settle(edit state, key, Answer { ..answer, place: copy place }, now)
   }
 }
 

@@ -4,7 +4,7 @@ import json { Json }
 import server/http { Created, Reply, Request, Response, SignedIn }
 import server/verbs { Verbs }
 import ./access
-import ./corrections
+import ./corrections { Basis }
 import ./groups { GroupNumber, Rule }
 import ./question { Name }
 import ./state { database }
@@ -20,6 +20,7 @@ pub fn add_routes(edit router: http.Router<Text>) {
   router.write("POST /conversations/:id/groups/:group/merge", merge)
   router.write("POST /conversations/:id/groups/:group/replies", put_in)
   router.write("POST /conversations/:id/questions/:question/waiting", hold)
+  router.write("POST /conversations/:id/questions/:question/sort", sort)
 }
 
 data Definition is Json { name: Name, rules: List<Rule> }
@@ -110,5 +111,23 @@ fn hold(
     managed = access.question_in(state, access.managed(state, tx.user_id, id), question)
     corrections.hold(edit state, managed, held.replies, tx.now)
     http.empty(204)
+  })
+}
+
+type GroupCount = Int where 1 <= it <= 20
+data Sort is Json { by: Basis, groups: GroupCount = 5 }
+data Sorted is Json { added: List<GroupNumber> }
+
+fn sort(
+  caller: SignedIn<Text>,
+  request: Request,
+  id: Str,
+  question: QuestionNumber,
+  wanted: Sort,
+) -> Response {
+  database.write(request, caller, (state, tx) => {
+    managed = access.question_in(state, access.managed(state, tx.user_id, id), question)
+    added = corrections.add_suggested(edit state, managed, wanted.by, wanted.groups, tx.now)
+    http.json_of(200, Sorted { added })
   })
 }

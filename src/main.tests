@@ -39,6 +39,7 @@ fn set_up_customer(name: Str) -> Customer {
   _ = desk.merge(desk.add_group("{name}'s spare").int_at("number"), into: 1)
   _ = desk.hold(desk.reply_of(acme))
   _ = desk.put_in(1, desk.reply_of(acme), learn: true)
+  _ = desk.redefine(2, "{name}'s leavers", `[{"choice":"No"},{"wording":"We're leaving"}]`)
   Customer {
     people: [manager, acme.caller],
     refused: [(acme.caller, "/conversations/*")],
