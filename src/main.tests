@@ -40,6 +40,8 @@ fn set_up_customer(name: Str) -> Customer {
   _ = desk.hold(desk.reply_of(acme))
   _ = desk.put_in(1, desk.reply_of(acme), learn: true)
   _ = desk.redefine(2, "{name}'s leavers", `[{"choice":"No"},{"wording":"We're leaving"}]`)
+  desk.add("{name}-bolt").says("3 at {name}")
+  _ = desk.post("/questions/1/sort", `{"by":"number"}`)
   Customer {
     people: [manager, acme.caller],
     refused: [(acme.caller, "/conversations/*")],

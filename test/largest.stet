@@ -1,0 +1,158 @@
+// Takes the built server through the largest conversation that its limits allow, and prints how
+// long each step takes. The replies are long and nearly the same, which is the slowest to sort.
+import exec
+import json { Json }
+import settings
+import web
+
+const client_count = 1_000
+
+data Joined is Json { token: Text }
+data Begun is Json { id: Text }
+data Client is Json { key: Text }
+data Added is Json { clients: List<Client> }
+data Message is Json { text: Text }
+data Exchange is Json { messages: List<Message> }
+data Reply is Json { id: Text }
+data Group is Json { number: Int, replies: List<Reply> }
+data Board is Json { groups: List<Group>, waiting: List<Reply> }
+data Delivery is Json { sent: Int }
+data Rule is Json { wording: Text }
+
+fn start() -> exec.Child {
+  program = settings.program("PROGRAM") else panic("PROGRAM isn't set")
+  options = exec.Start { output: :pipe, error: :discard, overrides: exec.any_environment() }
+  :started(server) = exec.start(program, options) else panic("the server didn't start")
+  if Exec.stream(server, :output)?.next() is none { panic("the server didn't start") }
+  server
+}
+
+fn timed<T: Owned, E>(name: Str, step: fn() -> T fails E) -> T fails E {
+  began = Clock.monotonic()
+  outcome = step()
+  Console.print("{name}: {(Clock.monotonic() - began).ms()} ms")
+  outcome
+}
+
+fn word(number: Int) -> Text {
+  "q"
+    + [number / 400, number / 20 % 20, number % 20]
+      .map(digit => "{"bcdfghjklmnpqrtvwxyz"[digit..digit + 1]}")
+      .join("")
+}
+
+// 2,000 characters. Two of these are alike if their `kind` is the same.
+fn long_reply(kind: Int) -> Text {
+  "7 " + (List.filled_by(398, i => word(i)) + [word(400 + kind)]).join(" ") + "...."
+}
+
+fn send(api: web.Client, method: Literal, path: Url, body: Text) {
+  _ = api.request(path, web.Request { method, body: :bytes("application/json", body) })
+}
+
+fn reply(client: web.Client, to: Int, text: Str) {
+  send(client, "POST", "/messages", json.object().put("reply_to", to).put("text", text).finish())
+}
+
+fn check_over_quota(api: web.Client, path: Url, body: Text) {
+  sent = api.send(path, web.Request { method: "POST", body: :bytes("application/json", body) })
+  if not (sent is :response(response) and response.status == 409) {
+    panic("a quota wasn't enforced")
+  }
+}
+
+fn follow_up(number: Int) -> Text {
+  json.object().put("text", "{number}".pad_end(4_000, '?')).finish()
+}
+
+fn main() {
+  url = settings.url("URL") else panic("URL isn't set")
+  var api = web.Client { site: web.site(url) }, server = start()
+  token = api.post_json<Joined>("/join", `{"name":"ann","password":"a long password"}`).token
+  api.auth = web.bearer_from_secret(token, url)
+  choices = List.filled_by(20, i => "{word(i)}, ".repeat(33))
+  question = json.object().put("text", "?".repeat(4_000)).put("choices", choices)
+  id = api.post_json<Begun>(
+    "/conversations",
+    json.object().put("title", "Renewals").object("question", question).finish(),
+  ).id
+
+  var clients = List<web.Client>()
+  for batch in 0..client_count / 250 {
+    names =
+      json.object().put("names", List.filled_by(250, i => "{batch}-{i}".pad_end(200, 'x'))).finish()
+    for client in timed(
+      "add 250 clients",
+      () => api.post_json<Added>("/conversations/{id}/clients", names),
+    ).clients {
+      clients.push(web.Client {
+        site: web.site(url),
+        auth: web.bearer_from_secret(client.key, url),
+      })
+    }
+  }
+
+  timed(
+    "all but one reply",
+    () => for index in 1..client_count { reply(clients[index], 1, long_reply(index / 2)) },
+  )
+  timed(
+    "sort by wording",
+    () => send(api, "POST", "/conversations/{id}/questions/1/sort", `{"by":"wording","groups":20}`),
+  )
+  timed(
+    "sort by number",
+    () => send(api, "POST", "/conversations/{id}/questions/1/sort", `{"by":"number"}`),
+  )
+
+  // With the 20 for the choices and the 20 that were found, these make 500 rules.
+  rules = json.object()
+    .put("name", "Many")
+    .put("rules", List.filled_by(460, i => Rule { wording: long_reply(40 + i) }))
+    .finish()
+  timed("add a group", () => send(api, "POST", "/conversations/{id}/questions/1/groups", rules))
+  timed("redefine it", () => send(api, "PUT", "/conversations/{id}/groups/41", rules))
+  timed("the last reply", () => reply(clients[0], 1, long_reply(50)))
+  timed("merge", () => send(api, "POST", "/conversations/{id}/groups/21/merge", `{"into":41}`))
+
+  board = timed("show the question", () => api.get_json<Board>("/conversations/{id}/questions/1"))
+  ids = (board.groups.flat_map(group => group.replies) + board.waiting).map(each => each.id)
+  all = json.object().put("replies", ids).finish()
+  timed("hold everyone", () => send(api, "POST", "/conversations/{id}/questions/1/waiting", all))
+  timed("move everyone", () => send(api, "POST", "/conversations/{id}/groups/41/replies", all))
+  delivery = timed(
+    "follow up",
+    () => api.post_json<Delivery>("/conversations/{id}/groups/41/follow-up", follow_up(2)),
+  )
+  if delivery.sent != client_count { panic("the follow-up missed someone") }
+
+  // One client has the longest exchange, which is 1,000 questions and 500 replies.
+  send(
+    api,
+    "POST",
+    "/conversations/{id}/groups/1/replies",
+    json.object().put("replies", [board.groups[board.groups.size - 1].replies[0].id]).finish(),
+  )
+  timed(
+    "998 more questions",
+    () => for number in 3..=1_000 {
+      send(api, "POST", "/conversations/{id}/groups/1/follow-up", follow_up(number))
+      _ = api.request("/conversations/{id}/groups/1/follow-up", web.Request { method: "DELETE" })
+    },
+  )
+
+  timed(
+    "499 more replies",
+    () => for number in 1..500 { reply(clients[0], number + 3, long_reply(number)) },
+  )
+  check_over_quota(api, "/conversations/{id}/clients", `{"names":["One more"]}`)
+  check_over_quota(api, "/conversations/{id}/groups/1/follow-up", follow_up(1_001))
+  check_over_quota(clients[0], "/messages", `{"reply_to":1,"text":"One more"}`)
+  _ = timed("show the conversation", () => api.get("/conversations/{id}"))
+
+  _ = exec.stop(server, :kill, 0s)
+  server = timed("restart", () => start())
+  exchange = timed("read the exchange", () => clients[0].get_json<Exchange>("/messages"))
+  if exchange.messages.size != 1_500 { panic("messages were lost") }
+  _ = exec.stop(server, :term, 10s)
+}
