@@ -4,7 +4,7 @@ import ./access { ManagedGroup, ManagedQuestion }
 import ./clauses
 import ./groups { GroupNumber, Place, Reading, Rule }
 import ./question { Name }
-import ./sorting
+import ./sorting { Readings }
 import ./state { Answer, AnswerKey, QuestionKey, State, max_groups, max_rules }
 import ./suggest { Sample }
 import ./follow_ups
@@ -14,11 +14,12 @@ pub fn add(
   question: ManagedQuestion,
   name: Name,
   rules: [Rule],
+  readings: Readings,
   now: Moment,
 ) -> GroupNumber {
   check_rules(state, question.key, rules)
   number = sorting.add_group(edit state, question.key, name, rules)
-  regroup(edit state, question.key, now)
+  regroup(edit state, question.key, readings, now)
   number
 }
 
@@ -31,16 +32,17 @@ pub fn add_suggested(
   question: ManagedQuestion,
   basis: Basis,
   limit: Int,
+  readings: Readings,
   now: Moment,
 ) -> List<GroupNumber> {
   sorter = sorting.sorter_for(state, question.key)
   var loose = List<Sample>(), sorted = List<Reading>()
   for (key, answer) in state.answers.all().under(question.key).to_list() {
-    text = state.reply(key.2, answer.message)
-    match answer.place {
-      :unsorted([]) => loose.push(Sample { text, reading: sorter.read(text) })
-      :sorted(_) => sorted.push(sorter.read(text))
-      :unsorted(_) | :placed(_) | :held | :wrote_again => {}
+    if not answer.place.is_automatic() { continue }
+    reading = readings.of(state, sorter, key, answer)
+    if answer.place is :sorted(_) { sorted.push(reading) }
+    if answer.place is :unsorted([]) {
+      loose.push(Sample { text: state.reply(key.2, answer.message), reading })
     }
   }
 
@@ -54,28 +56,41 @@ pub fn add_suggested(
     added.push(sorting.add_group(edit state, question.key, found.name, [found.rule]))
   }
 
-  regroup(edit state, question.key, now)
+  regroup(edit state, question.key, readings, now)
   added
 }
 
-pub fn redefine(edit state: State, group: ManagedGroup, name: Name, rules: [Rule], now: Moment) {
+pub fn redefine(
+  edit state: State,
+  group: ManagedGroup,
+  name: Name,
+  rules: [Rule],
+  readings: Readings,
+  now: Moment,
+) {
   check_rules(state, group.question, rules)
   _ = state.groups.update(group.key, row => {
     row.name = name
     row.rules = copy rules
   })
 
-  regroup(edit state, group.question, now)
+  regroup(edit state, group.question, readings, now)
 }
 
-pub fn remove(edit state: State, group: ManagedGroup, now: Moment) {
+pub fn remove(edit state: State, group: ManagedGroup, readings: Readings, now: Moment) {
   move_hand_placed(edit state, group, :held, now)
   state.groups.remove(group.key)
-  regroup(edit state, group.question, now)
+  regroup(edit state, group.question, readings, now)
 }
 
 // Gives `source`'s rules and replies to `target`, and removes it.
-pub fn merge(edit state: State, source: ManagedGroup, target: ManagedGroup, now: Moment) {
+pub fn merge(
+  edit state: State,
+  source: ManagedGroup,
+  target: ManagedGroup,
+  readings: Readings,
+  now: Moment,
+) {
   if source.key == target.key or source.question != target.question {
     fail error.bad_request("into must be another group of the same question")
   }
@@ -95,7 +110,7 @@ pub fn merge(edit state: State, source: ManagedGroup, target: ManagedGroup, now:
 
   move_hand_placed(edit state, source, :placed(target.key.1), now)
   state.groups.remove(source.key)
-  regroup(edit state, source.question, now)
+  regroup(edit state, source.question, readings, now)
 }
 
 fn move_hand_placed(edit state: State, group: ManagedGroup, place: Place, now: Moment) {
@@ -121,7 +136,13 @@ fn move(edit state: State, question: QuestionKey, reply_ids: [Text], place: Plac
 }
 
 // Adds the wording of these replies to the group's rules, so that others like them fit it too.
-pub fn learn(edit state: State, group: ManagedGroup, reply_ids: [Text], now: Moment) {
+pub fn learn(
+  edit state: State,
+  group: ManagedGroup,
+  reply_ids: [Text],
+  readings: Readings,
+  now: Moment,
+) {
   var row = state.group(group.key)
   for (key, answer) in latest_replies(state, group.question, reply_ids) {
     text = state.reply(key.2, answer.message)
@@ -129,7 +150,7 @@ pub fn learn(edit state: State, group: ManagedGroup, reply_ids: [Text], now: Mom
   }
 
   state.groups.put(group.key, row)
-  regroup(edit state, group.question, now)
+  regroup(edit state, group.question, readings, now)
 }
 
 // Fails if a client has written again since, so that the manager never files words unseen.
@@ -172,7 +193,7 @@ fn check_rules(state: State, key: QuestionKey, rules: [Rule]) {
 }
 
 // Each change to a question's groups or rules ends with this.
-fn regroup(edit state: State, key: QuestionKey, now: Moment) {
+fn regroup(edit state: State, key: QuestionKey, readings: Readings, now: Moment) {
   all = state.groups_of(key)
   if all.size > max_groups or all.sum(((_, group)) => group.rules.size) > max_rules {
     fail error.conflict(
@@ -181,5 +202,5 @@ fn regroup(edit state: State, key: QuestionKey, now: Moment) {
     )
   }
 
-  sorting.sort_again(edit state, key, now)
+  sorting.sort_again(edit state, key, readings, now)
 }

@@ -144,3 +144,15 @@ test "the service finds groups among the replies that fit none" {
     expect desk.sorted() == "Yes: C0 | No: | Too expensive: C1 C2 | 40 to 45: C4 C5 | waiting: C3"
   })
 }
+
+test "a retry of a removal gets the first response" {
+  with_server(() => {
+    desk = begin(sign_up("ann"))
+    retrying = desk.manager.with_header("idempotency-key", "k")
+    for _ in 0..2 {
+      expect retrying.delete("{desk.path}/groups/1").status() == 204
+    }
+
+    expect desk.remove(1).status() == 404
+  })
+}

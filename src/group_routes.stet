@@ -7,6 +7,7 @@ import ./access
 import ./corrections { Basis }
 import ./groups { GroupNumber, Rule }
 import ./question { Name }
+import ./sorting { Readings }
 import ./state { database }
 import ./thread { QuestionNumber }
 
@@ -23,6 +24,26 @@ pub fn add_routes(edit router: http.Router<Text>) {
   router.write("POST /conversations/:id/questions/:question/sort", sort)
 }
 
+fn read_question(
+  caller: SignedIn<Text>,
+  request: Request,
+  id: Str,
+  question: QuestionNumber,
+) -> Readings {
+  database.read(request, state => {
+    sorting.read_ahead(state, (access.managed(state, caller.id, id).id, question))
+  })
+}
+
+// A missing group is left for the write to refuse, since this may be a retry of its removal.
+fn read_group(caller: SignedIn<Text>, request: Request, id: Str, group: GroupNumber) -> Readings {
+  database.read(request, state => {
+    conversation = access.managed(state, caller.id, id)
+    row = state.groups.get((conversation.id, group)) else return Readings()
+    sorting.read_ahead(state, (conversation.id, row.question))
+  })
+}
+
 data Definition is Json { name: Name, rules: List<Rule> }
 data Added is Json { number: GroupNumber }
 
@@ -33,9 +54,10 @@ fn add(
   question: QuestionNumber,
   new: Definition,
 ) -> Response {
+  readings = read_question(caller, request, id, question)
   database.write(request, caller, (state, tx) => {
     managed = access.question_in(state, access.managed(state, tx.user_id, id), question)
-    number = corrections.add(edit state, managed, new.name, new.rules, tx.now)
+    number = corrections.add(edit state, managed, new.name, new.rules, readings, tx.now)
     Created(Added { number }).respond()
   })
 }
@@ -47,17 +69,19 @@ fn redefine(
   group: GroupNumber,
   new: Definition,
 ) -> Response {
+  readings = read_group(caller, request, id, group)
   database.write(request, caller, (state, tx) => {
     managed = access.group_in(state, access.managed(state, tx.user_id, id), group)
-    corrections.redefine(edit state, managed, new.name, new.rules, tx.now)
+    corrections.redefine(edit state, managed, new.name, new.rules, readings, tx.now)
     http.empty(204)
   })
 }
 
 fn remove(caller: SignedIn<Text>, request: Request, id: Str, group: GroupNumber) -> Response {
+  readings = read_group(caller, request, id, group)
   database.write(request, caller, (state, tx) => {
     managed = access.group_in(state, access.managed(state, tx.user_id, id), group)
-    corrections.remove(edit state, managed, tx.now)
+    corrections.remove(edit state, managed, readings, tx.now)
     http.empty(204)
   })
 }
@@ -71,11 +95,12 @@ fn merge(
   group: GroupNumber,
   wanted: Merge,
 ) -> Response {
+  readings = read_group(caller, request, id, group)
   database.write(request, caller, (state, tx) => {
     conversation = access.managed(state, tx.user_id, id)
     source = access.group_in(state, conversation, group)
     target = access.group_in(state, conversation, wanted.into)
-    corrections.merge(edit state, source, target, tx.now)
+    corrections.merge(edit state, source, target, readings, tx.now)
     http.empty(204)
   })
 }
@@ -90,10 +115,14 @@ fn put_in(
   group: GroupNumber,
   move: Move,
 ) -> Response {
+  readings = if move.learn { read_group(caller, request, id, group) } else { Readings() }
   database.write(request, caller, (state, tx) => {
     managed = access.group_in(state, access.managed(state, tx.user_id, id), group)
     corrections.put_in(edit state, managed, move.replies, tx.now)
-    if move.learn { corrections.learn(edit state, managed, move.replies, tx.now) }
+    if move.learn {
+      corrections.learn(edit state, managed, move.replies, readings, tx.now)
+    }
+
     http.empty(204)
   })
 }
@@ -125,9 +154,11 @@ fn sort(
   question: QuestionNumber,
   wanted: Sort,
 ) -> Response {
+  readings = read_question(caller, request, id, question)
   database.write(request, caller, (state, tx) => {
     managed = access.question_in(state, access.managed(state, tx.user_id, id), question)
-    added = corrections.add_suggested(edit state, managed, wanted.by, wanted.groups, tx.now)
+    added =
+      corrections.add_suggested(edit state, managed, wanted.by, wanted.groups, readings, tx.now)
     http.json_of(200, Sorted { added })
   })
 }

@@ -92,10 +92,10 @@ pub fn Sorter.place(self, reading: Reading) -> Place {
   if fits is [only] { :sorted(only) } else { :unsorted(fits) }
 }
 
-// Returns where a reply goes after the groups have changed.
-pub fn Sorter.place_again(self, current: Place, text: Str) -> Place {
-  match current {
-    :sorted(_) | :unsorted(_) => @place(@read(text))
-    :placed(_) | :held | :wrote_again => current
+// Returns whether the service may move the reply when the groups change.
+pub fn Place.is_automatic(self) -> Bool {
+  match self {
+    :sorted(_) | :unsorted(_) => true
+    :placed(_) | :held | :wrote_again => false
   }
 }

@@ -7,7 +7,7 @@
 //   only what exchange.stet makes of their own thread.
 // - A client is sent a question twice. Only `Thread.ask` can send one.
 // - A follow-up goes to someone outside its group, or misses someone inside. `State.rules`.
-// - The service moves a reply that the manager placed. `Sorter.place_again` leaves those alone.
+// - The service moves a reply that the manager placed. `sorting.sort_again` leaves those alone.
 // - Sent history changes. `State.rules` refuses that, whichever route tries.
 
 import cores

@@ -3,9 +3,9 @@ import error
 import server/saved_state { Tx }
 import ./access { Addressee }
 import ./follow_ups
-import ./groups { Group, GroupNumber, Place, Rule, Sorter }
+import ./groups { Group, GroupNumber, Place, Reading, Rule, Sorter }
 import ./question { Name, Question, ReplyText }
-import ./state { Answer, QuestionKey, State, max_questions, max_replies }
+import ./state { Answer, AnswerKey, QuestionKey, State, max_questions, max_replies }
 import ./thread { QuestionNumber }
 
 // Saves a new question, with a group for each of its choices.
@@ -85,11 +85,36 @@ pub fn receive(
   true
 }
 
+// Reading a thousand long replies takes too long for a change, which other writers wait for, so
+// it's done beforehand. A reading depends only on texts that never change, so it can't go stale.
+pub type Readings { by_reply: Map<Text, Reading> = Map() }
+
+pub fn Readings.new() -> Readings { Readings {} }
+
+pub fn read_ahead(state: State, key: QuestionKey) -> Readings {
+  question = state.questions.get(key) else return Readings()
+  sorter = Sorter(question, [])
+  var readings = Readings()
+  for (answer_key, answer) in state.answers.all().under(key).to_list() {
+    if answer.place.is_automatic() {
+      readings.by_reply[answer.reply_id] = sorter.read(state.reply(answer_key.2, answer.message))
+    }
+  }
+
+  readings
+}
+
+// A reply that has come in since is read now.
+pub fn Readings.of(self, state: State, sorter: Sorter, key: AnswerKey, answer: Answer) -> Reading {
+  @by_reply.get(answer.reply_id) else sorter.read(state.reply(key.2, answer.message))
+}
+
 // Sorts a question's replies by its groups as they are now.
-pub fn sort_again(edit state: State, key: QuestionKey, now: Moment) {
+pub fn sort_again(edit state: State, key: QuestionKey, readings: Readings, now: Moment) {
   sorter = sorter_for(state, key)
   for (answer_key, answer) in state.answers.all().under(key).to_list() {
-    place = sorter.place_again(answer.place, state.reply(answer_key.2, answer.message))
+    if not answer.place.is_automatic() { continue }
+    place = sorter.place(readings.of(state, sorter, answer_key, answer))
     if place != answer.place {
       follow_ups.settle(edit state, answer_key, Answer { ..answer, place }, now)
     }

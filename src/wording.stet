@@ -96,6 +96,7 @@ pub fn Wording.is_like(self, other: Wording) -> Bool {
 fn adds_little(shorter: [u64], longer: [u64]) -> Bool {
   extra = longer.size - shorter.size
   if extra > max_extra_terms or 2 * extra > shorter.size { return false }
+  if extra == 0 { return shorter == longer }
 
   var matched = 0
   for at, term in longer {
