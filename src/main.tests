@@ -42,6 +42,7 @@ fn set_up_customer(name: Str) -> Customer {
   _ = desk.redefine(2, "{name}'s leavers", `[{"choice":"No"},{"wording":"We're leaving"}]`)
   desk.add("{name}-bolt").says("3 at {name}")
   _ = desk.post("/questions/1/sort", `{"by":"number"}`)
+  desk.add("{name}-crane").says("9 at {name}")
   Customer {
     people: [manager, acme.caller],
     refused: [(acme.caller, "/conversations/*")],
