@@ -50,3 +50,32 @@ test "a client can't tell whether another has replied" {
     bolt.says("Yes")
   })
 }
+
+test "a client can't tell whether another shares their group" {
+  two_worlds.run(with_server, worlds => {
+    desk = begin(sign_up("ann"))
+    (acme, bolt) = (desk.add("Acme"), desk.hears("Bolt", "Yes"))
+    _ = worlds.secretly_either(
+      owner: desk.manager,
+      outsiders: [bolt.caller],
+      () => acme.reply(1, "Yes"),
+      () => acme.reply(1, "No"),
+    )
+    _ = desk.follow_up(1, "Any changes?")
+    bolt.says("None")
+  })
+}
+
+test "a client can't tell that another group has had a follow-up" {
+  two_worlds.run(with_server, worlds => {
+    desk = begin(sign_up("ann"))
+    (_, bolt) = (desk.hears("Acme", "No"), desk.hears("Bolt", "Yes"))
+    _ = worlds.secretly(
+      owner: desk.manager,
+      outsiders: [bolt.caller],
+      () => desk.follow_up(2, "Why not?"),
+    )
+    _ = desk.follow_up(1, "Any changes?")
+    bolt.says("None")
+  })
+}

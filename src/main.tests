@@ -1,9 +1,10 @@
 // These tests run the real server on a simulated network, disk and clock.
 import json
+import tasks
 import server/access_test { Customer }
 import server/request_search
-import server/scenarios { kill, start }
-import ./people { begin, log_in, sign_up }
+import server/scenarios { Reply, kill, start }
+import ./people { Desk, Employer, begin, log_in, sign_up }
 
 fn with_server(scene: fn()) { scenarios.run(main, scene) }
 
@@ -18,6 +19,71 @@ test "a conversation outlasts a crash, and only its manager sees it" with scenar
     expect ann.get("/conversations").text_at("conversations.0.id") == id
     expect bo.get("/conversations/{id}").status() == 404
     expect bo.get("/conversations").int_at("conversations.size") == 0
+  })
+}
+
+// `simulate` runs this many times. With `only: []`, just the order of the server's tasks changes.
+test "a reply that races with its group's follow-up gets it once" with scenarios {
+  with_server(() => {
+    desk = begin(sign_up("ann"))
+    employers = [desk.add("Acme"), desk.add("Bolt")]
+    statuses = simulate(only: [], () => tasks.map_index(5, i => match i {
+      0 | 1 => employers[0].reply(1, "Yes").status()
+      2 => employers[1].reply(1, "Yes").status()
+      else => desk.follow_up(1, "Follow-up {i}").status()
+    }))
+
+    expect statuses[..3].sorted() == [200, 201, 201] and statuses[3..].sorted() == [201, 409]
+    winner = if statuses[3] == 201 { "Follow-up 3" } else { "Follow-up 4" }
+    for employer in employers { expect employer.sees() == ["Will you renew?", "Yes", winner] }
+  })
+}
+
+test "a move that races with a change of mind never hides the new reply" with scenarios {
+  with_server(() => {
+    desk = begin(sign_up("ann"))
+    acme = desk.hears("Acme", "I suppose so")
+    seen = desk.reply_of(acme)
+    _ = simulate(only: [], () => tasks.all(() => desk.put_in(1, seen), () => acme.reply(1, "No")))
+    expect desk.sorted() == "Yes: | No: | waiting: Acme"
+  })
+}
+
+test "a reply that races with a new group ends up in it" with scenarios {
+  with_server(() => {
+    desk = begin(sign_up("ann"))
+    acme = desk.add("Acme")
+    _ = simulate(
+      only: [],
+      () => tasks.all(() => desk.add_group("Small", `[{"max":50}]`), () => acme.reply(1, "12")),
+    )
+    expect desk.sorted() == "Yes: | No: | Small: Acme | waiting:"
+  })
+}
+
+fn retriable_step(desk: Desk, late: Employer, step: Int) -> Reply {
+  if step == 0 { return late.reply(1, "Yes") }
+  Desk { ..desk, manager: desk.manager.with_header("idempotency-key", "k") }.follow_up(
+    1,
+    "Any changes?",
+  )
+}
+
+// Each run has a different fault: a crash, a power loss, a full disk or a failed sync.
+test "whatever fails, a follow-up reaches its whole group once" with scenarios {
+  with_server(() => {
+    desk = begin(sign_up("ann"))
+    (acme, bolt, late) = (desk.hears("Acme", "Yes"), desk.hears("Bolt", "Yes"), desk.add("Late"))
+    replies = simulate(() => tasks.map_index(2, step => retriable_step(desk, late, step)))
+
+    expect acme.sees() == bolt.sees()
+    if replies[0].end is :status(201) { expect late.sees() == acme.sees() }
+    if replies[1].end is :status(201) { expect acme.sees().size == 3 }
+
+    for step in 0..2 { _ = retriable_step(desk, late, step) }
+    for employer in [acme, bolt, late] {
+      expect employer.sees() == ["Will you renew?", "Yes", "Any changes?"]
+    }
   })
 }
 
