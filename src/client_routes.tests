@@ -1,7 +1,7 @@
 import server/scenarios
 import server/two_worlds
 import ./main
-import ./people { begin, sign_up }
+import ./people { Desk, Employer, begin, sign_up }
 
 with scenarios
 
@@ -51,6 +51,15 @@ test "a client can't tell whether another has replied" {
   })
 }
 
+// Sends the manager's requests that two_worlds can't make up by itself.
+fn pry(desk: Desk, outsider: Employer, other: Employer) {
+  forged = Desk { ..desk, manager: outsider.caller }
+  reply = desk.reply_of(other)
+  for tried in [forged.add_group("Mine"), forged.put_in(1, reply), forged.hold(reply)] {
+    expect tried.status() == 401
+  }
+}
+
 test "a client can't tell whether another shares their group" {
   two_worlds.run(with_server, worlds => {
     desk = begin(sign_up("ann"))
@@ -63,13 +72,14 @@ test "a client can't tell whether another shares their group" {
     )
     _ = desk.follow_up(1, "Any changes?")
     bolt.says("None")
+    pry(desk, bolt, acme)
   })
 }
 
 test "a client can't tell that another group has had a follow-up" {
   two_worlds.run(with_server, worlds => {
     desk = begin(sign_up("ann"))
-    (_, bolt) = (desk.hears("Acme", "No"), desk.hears("Bolt", "Yes"))
+    (acme, bolt) = (desk.hears("Acme", "No"), desk.hears("Bolt", "Yes"))
     _ = worlds.secretly(
       owner: desk.manager,
       outsiders: [bolt.caller],
@@ -77,5 +87,6 @@ test "a client can't tell that another group has had a follow-up" {
     )
     _ = desk.follow_up(1, "Any changes?")
     bolt.says("None")
+    pry(desk, bolt, acme)
   })
 }

@@ -2,6 +2,7 @@
 // messages are numbered within the thread, and never by the question that they show.
 import json { Json }
 import ./access { Addressee }
+import ./question { Choices }
 import ./state { State }
 import ./thread { Entry }
 
@@ -12,25 +13,51 @@ pub data Message is Json {
   author: Author,
   at: Moment,
   text: Text,
-  choices: List<Text>? = none,  // in a manager's message
-  reply_to: Int? = none,        // in a client's
+  choices: Choices? = none,  // in a manager's message
+  reply_to: Int? = none,     // in a client's
 }
 
 pub data Exchange is Json { messages: List<Message> }
 
 pub fn of(state: State, client: Addressee) -> Exchange {
+  // It shows the client's whole thread, and nothing else.
+  claim state.threads.row(client.id) is some(own)
+    and result.messages.size == own.entries.size
+    and every index, entry in own.entries {
+      shows(state, client, index + 1, entry, result.messages[index])
+    }
+
   thread = state.thread(client.id)
   var messages = List<Message>()
   for index, entry in thread.entries { messages.push(message(state, client, index + 1, entry)) }
   Exchange { messages }
 }
 
+spec fn shows(state: State, client: Addressee, number: Int, entry: Entry, shown: Message) -> Bool {
+  shown.number == number and shown.at == entry.at and match entry.said {
+    :asked(asked) => state.questions.row((client.conversation, asked)) is some(question)
+      and shown.author is :manager
+      and shown.text == question.text
+      and shown.choices == question.choices
+      and shown.reply_to is none
+    :replied(to) => state.replies.row((client.id, number)) == shown.text
+      and shown.author is :client
+      and shown.choices is none
+      and shown.reply_to == to
+  }
+}
+
 fn message(state: State, client: Addressee, number: Int, entry: Entry) -> Message {
   match entry.said {
     :asked(asked) => {
       question = state.question(client.conversation, asked)
-      choices = question.choices.map(choice => Text(choice))
-      Message { number, author: :manager, at: entry.at, text: question.text, choices }
+      Message {
+        number,
+        author: :manager,
+        at: entry.at,
+        text: question.text,
+        choices: question.choices,
+      }
     }
     :replied(to) => {
       text = state.reply(client.id, number)

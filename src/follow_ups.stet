@@ -6,6 +6,20 @@ import ./thread { QuestionNumber }
 
 // Saves where a reply has been put, and sends that group's follow-up if it has one.
 pub fn settle(edit state: State, key: AnswerKey, answer: Answer, now: Moment) {
+  claim state.answers.row(key) == answer
+  claim state.answers.differs_only_at(old state.answers, key)
+
+  // The client has had the follow-up, and nobody else is sent anything.
+  claim if answer.place.group() is some(group)
+      and state.groups.row((key.0, group))?.follow_up is some(follow_up) {
+    state.threads.row(key.2) is some(thread) and thread.was_asked(follow_up)
+  }
+
+  claim state.threads.differs_only_at(old state.threads, key.2)
+
+  // Nothing is sent for a reply that's waiting.
+  claim if answer.place.group() is none { identical(state.threads, old state.threads) }
+
   (conversation, _, client) = key
   state.answers.put(key, answer)
   if state.follow_up_for(conversation, answer.place) is some(follow_up) {

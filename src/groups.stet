@@ -34,6 +34,16 @@ pub data Reading { choices: List<Text>, numbers: List<Number>, wording: Wording 
 type Test { group: GroupNumber, rule: Rule, wording: Wording? }
 
 fn Test.passes(self, reading: Reading) -> Bool {
+  // A reply never fits a choice that it didn't state, or a range without a number that's inside it.
+  claim if result and @rule.choice is some(choice) { reading.choices.has(choice) }
+  claim if result and @rule.min is some(low) {
+    reading.numbers.size > 0 and every n in reading.numbers { n >= low }
+  }
+
+  claim if result and @rule.max is some(high) {
+    reading.numbers.size > 0 and every n in reading.numbers { n <= high }
+  }
+
   if @rule.choice is some(choice) and not reading.choices.has(choice) { return false }
   if @rule.min is not none or @rule.max is not none {
     if reading.numbers.is_empty() { return false }
@@ -84,6 +94,25 @@ pub fn Place.group(self) -> GroupNumber? {
 }
 
 pub fn Sorter.place(self, reading: Reading) -> Place {
+  // A sorted reply fits its group and no other.
+  claim if result is :sorted(group) {
+    (any test in @tests { test.group == group and test.passes(reading) }) and every test in @tests {
+      if test.passes(reading) { test.group == group }
+    }
+  }
+
+  // Any other fits none, or two that differ.
+  claim if result is not :sorted(_) {
+    result is :unsorted(fits)
+      and (every test in @tests {
+        if test.passes(reading) { fits.has(test.group) }
+      })
+      and (every group in fits {
+        any test in @tests { test.group == group and test.passes(reading) }
+      })
+      and (fits.is_empty() or (fits.size >= 2 and fits[0] != fits[1]))
+  }
+
   var fits = List<GroupNumber>()
   for test in @tests {
     if test.passes(reading) { _ = fits.push_unique(test.group) }

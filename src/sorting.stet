@@ -111,6 +111,14 @@ pub fn Readings.of(self, state: State, sorter: Sorter, key: AnswerKey, answer: A
 
 // Sorts a question's replies by its groups as they are now.
 pub fn sort_again(edit state: State, key: QuestionKey, readings: Readings, now: Moment) {
+  // What the manager has placed or held stays where it is.
+  claim every other: AnswerKey {
+    if (old state).answers.row(other) is some(was)
+        and was.place is :placed(_) | :held | :wrote_again {
+      state.answers.row(other) == was
+    }
+  }
+
   sorter = sorter_for(state, key)
   for (answer_key, answer) in state.answers.all().under(key).to_list() {
     if not answer.place.is_automatic() { continue }

@@ -206,7 +206,8 @@ pub State is saved_state.Stored {
         was is none or now?.conversation == was?.conversation
       })
 
-    tx.guard_rule("sent history never changes", history_is_fixed)
+    kept_history = tx.keeps_rule("sent history never changes", history_is_fixed)
+    proved require kept_history
 
     only_what_is_due = threads.all_changes(before.threads, (client, was, now) => {
       now is some(thread) and thread.questions_since(was else Thread()).all(question => {

@@ -11,6 +11,13 @@ pub type Said = asked(QuestionNumber) | replied(to: Int)
 pub data Entry { at: Moment, said: Said }
 
 pub type Thread { pub readonly entries: List<Entry> = [] }
+  // No question is sent twice.
+  // allow(slow-guard): the quotas keep a thread to 1,500 entries, and only the store reads one.
+  claim every later, entry in @entries {
+    if entry.said is :asked(_) {
+      every earlier in 0..later { @entries[earlier].said != entry.said }
+    }
+  }
 
 pub Thread is store.Row, Equal
 
@@ -22,6 +29,11 @@ pub fn Thread.was_asked(self, question: QuestionNumber) -> Bool {
 
 // Sends the question, unless the client has already had it. Returns whether it was sent.
 pub fn Thread.ask(edit self, question: QuestionNumber, at: Moment) -> Bool {
+  claim @was_asked(question)
+  claim result == not (old self).was_asked(question)
+  claim @entries
+    == if result { old @entries + [Entry { at, said: :asked(question) }] } else { old @entries }
+
   if @was_asked(question) { return false }
   @entries.push(Entry { at, said: :asked(question) })
   true
