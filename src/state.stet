@@ -8,7 +8,7 @@ import ./thread { QuestionNumber, Thread }
 
 pub const max_conversations = 1_000  // for each manager
 pub const max_clients = 1_000        // for each conversation
-pub const max_questions = 1_000      // for each conversation
+pub const max_questions = 500        // for each conversation
 pub const max_groups = 500           // for each question
 pub const max_rules = 500            // for each question, in all of its groups
 pub const max_replies = 500          // for each client

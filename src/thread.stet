@@ -12,7 +12,7 @@ pub data Entry { at: Moment, said: Said }
 
 pub type Thread { pub readonly entries: List<Entry> = [] }
   // No question is sent twice.
-  // allow(slow-guard): the quotas keep a thread to 1,500 entries, and only the store reads one.
+  // allow(slow-guard): the quotas keep a thread to 1,000 entries, and only the store reads one.
   claim every later, entry in @entries {
     if entry.said is :asked(_) {
       every earlier in 0..later { @entries[earlier].said != entry.said }

@@ -126,7 +126,7 @@ fn main() {
   )
   if delivery.sent != client_count { panic("the follow-up missed someone") }
 
-  // One client has the longest exchange, which is 1,000 questions and 500 replies.
+  // One client has the longest exchange, which is 500 questions and 500 replies.
   send(
     api,
     "POST",
@@ -134,8 +134,8 @@ fn main() {
     json.object().put("replies", [board.groups[board.groups.size - 1].replies[0].id]).finish(),
   )
   timed(
-    "998 more questions",
-    () => for number in 3..=1_000 {
+    "498 more questions",
+    () => for number in 3..=500 {
       send(api, "POST", "/conversations/{id}/groups/1/follow-up", follow_up(number))
       _ = api.request("/conversations/{id}/groups/1/follow-up", web.Request { method: "DELETE" })
     },
@@ -143,16 +143,19 @@ fn main() {
 
   timed(
     "499 more replies",
-    () => for number in 1..500 { reply(clients[0], number + 3, long_reply(number)) },
+    () => for number in 1..500 { reply(clients[0], min(number + 3, 501), long_reply(number)) },
   )
   check_over_quota(api, "/conversations/{id}/clients", `{"names":["One more"]}`)
-  check_over_quota(api, "/conversations/{id}/groups/1/follow-up", follow_up(1_001))
+  check_over_quota(api, "/conversations/{id}/groups/1/follow-up", follow_up(501))
   check_over_quota(clients[0], "/messages", `{"reply_to":1,"text":"One more"}`)
+  another = `{"title":"Another","question":{"text":"Well?"}}`
+  for _ in 1..1_000 { send(api, "POST", "/conversations", another) }
+  check_over_quota(api, "/conversations", another)
   _ = timed("show the conversation", () => api.get("/conversations/{id}"))
 
   _ = exec.stop(server, :kill, 0s)
   server = timed("restart", () => start())
   exchange = timed("read the exchange", () => clients[0].get_json<Exchange>("/messages"))
-  if exchange.messages.size != 1_500 { panic("messages were lost") }
+  if exchange.messages.size != 1_000 { panic("messages were lost") }
   _ = exec.stop(server, :term, 10s)
 }
