@@ -43,3 +43,14 @@ test "a client can't call a manager's routes, or a manager a client's" {
     expect desk.manager.get("/messages").status() == 401
   })
 }
+
+test "a retry adds nobody twice, and isn't shown keys that were never saved" {
+  scenarios.run(main.main, () => {
+    desk = begin(sign_up("ann"))
+    retrying = desk.manager.with_header("idempotency-key", "k")
+    expect retrying.post("{desk.path}/clients", `{"names":["Acme","Bolt"]}`).status() == 201
+    again = retrying.post("{desk.path}/clients", `{"names":["Acme","Bolt"]}`)
+    expect again.status() == 409 and again.text_at("error") == "already_done"
+    expect desk.get("/clients").int_at("clients.size") == 2
+  })
+}
