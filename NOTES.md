@@ -14,3 +14,20 @@
 5. I get the follow-up that was written for my group, however late I answer.
 6. Once I've placed a reply by hand, the service doesn't move it.
 7. No other manager can see or change my conversations.
+
+## Other rules
+- A client belongs to one conversation, and their name is unique in it, whatever its case. The manager is shown their key, so could write as them.
+- A client never sees the conversation's title. Follow-ups are sent as written, so keeping other clients' words and names out of them is up to the manager.
+- A follow-up that arrives at once does show a client that it was written beforehand.
+- A reply that's the same as the client's last one to that message is a retry. It gets 200, and isn't saved again.
+- Two questions in a conversation can't have the same text, apart from case and spacing. The second gets 409 `already_written`, and the manager can send the first instead.
+- A client who reaches a follow-up that they've already had is sent nothing, and their earlier answer to it stands.
+- Regrouping a reply doesn't move the client's replies to other questions, so they stay in the later groups of a branch that they've left, until the manager moves them.
+- Any change to a question's groups sorts its replies again, apart from those that the manager placed or held, or whose client wrote again. One that then fits a single group gets its follow-up at once.
+- When a group is removed, the replies that were placed in it by hand wait.
+- A group that has a follow-up can only be merged into one with the same follow-up. Otherwise the manager withdraws it first.
+- Moving a reply gets 409 `stale_reply` if its client has since written again.
+- Groups that the service finds have no follow-up yet, and never take a reply from another group. One by wording needs at least two replies.
+- A number has at most four decimal places, with commas for thousands. Units and currencies are ignored.
+- A name, a title or a choice has up to 200 characters, a reply 2,000 and a question 4,000, with up to 20 choices. A request's body has up to 1 MiB.
+- Quotas, past which a request gets 409 `too_many`: 1,000 conversations for a manager, 1,000 clients and 500 questions in a conversation, 500 groups and 500 rules for a question, and 500 replies from a client.

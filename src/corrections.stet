@@ -2,12 +2,12 @@
 import error
 import ./access { ManagedGroup, ManagedQuestion }
 import ./clauses
+import ./follow_ups
 import ./groups { GroupNumber, Place, Reading, Rule }
 import ./question { Name }
 import ./sorting { Readings }
 import ./state { Answer, AnswerKey, QuestionKey, State, max_groups, max_rules }
 import ./suggest { Sample }
-import ./follow_ups
 
 pub fn add(
   edit state: State,
