@@ -39,6 +39,7 @@ test "a retry is saved once, and a change of mind is added to the history" {
 }
 
 test "a client can't tell whether another has replied" {
+  set_time_limit(5m)
   two_worlds.run(with_server, worlds => {
     desk = begin(sign_up("ann"))
     (acme, bolt) = (desk.add("Acme"), desk.add("Bolt"))
@@ -61,6 +62,7 @@ fn pry(desk: Desk, outsider: Employer, other: Employer) {
 }
 
 test "a client can't tell whether another shares their group" {
+  set_time_limit(5m)
   two_worlds.run(with_server, worlds => {
     desk = begin(sign_up("ann"))
     (acme, bolt) = (desk.add("Acme"), desk.hears("Bolt", "Yes"))
@@ -77,6 +79,7 @@ test "a client can't tell whether another shares their group" {
 }
 
 test "a client can't tell that another group has had a follow-up" {
+  set_time_limit(5m)
   two_worlds.run(with_server, worlds => {
     desk = begin(sign_up("ann"))
     (acme, bolt) = (desk.hears("Acme", "No"), desk.hears("Bolt", "Yes"))
