@@ -74,6 +74,15 @@ pub fn Desk.sorted(self, question: Int = 1) -> Text {
   "{groups.join("")}waiting: {names_in(board, "waiting")}".trim()
 }
 
+// Returns why each waiting reply waits, as in ["needs_check [1]", "fits_none"].
+pub fn Desk.reasons(self) -> List<Text> {
+  board = json.parse(@get("/questions/1").body)
+  board.at("waiting").items().map(reply => {
+    (reason, fits) = (reply.at("reason").text(), reply.at("fits"))
+    if fits.has_value() { "{reason} {fits.json()}" } else { reason }
+  })
+}
+
 pub fn Desk.follow_up(self, group: Int, text: Str, choices: [Str] = []) -> Reply {
   @post(
     "/groups/{group}/follow-up",
