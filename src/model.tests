@@ -1,5 +1,5 @@
 // Compares the service with a plain model of the spec, over generated conversations. The model
-// sorts every reply afresh after each step, and calls none of the service's code.
+// works out each reply's group afresh after each step, and calls none of the service's code.
 import error
 import server/saved_state { Tx }
 import ./access
@@ -12,27 +12,38 @@ import ./sorting
 import ./state { Client, Conversation, State, opening_question }
 import ./thread { QuestionNumber, Thread }
 
-type Who = acme | bolt | crane
+pub type Who = acme | bolt | crane
 
-table Say   | words: Str {
-  yes       | "Yes please"
-  no        | "No, sorry"
-  both      | "Medical: yes. Dental: no."
-  twelve    | "We have 12 staff"
-  yes_large | "Yes, for 300"
-  pricey    | "It's far too expensive"
-  odd       | "Call me"
+table Say    | words: Str {
+  yes        | "Yes please"
+  no         | "No, sorry"
+  just_no    | "No, thank you"
+  both       | "Medical: yes. Dental: no."
+  twelve     | "We have 12 staff"
+  just_12    | "We have 12"
+  yes_large  | "Yes, for 300"
+  pricey     | "It's far too expensive"
+  pricey_now | "Too expensive now"
+  odd        | "Call me"
 }
 
 type Kind = is_yes | is_no | up_to_50 | from_10 | about_price
 
 table fits(kind: Kind, say: Say) -> Bool {
-  :is_yes      | :yes or :both or :yes_large => true
-  :is_no       | :no or :both                => true
-  :up_to_50    | :twelve                     => true
-  :from_10     | :twelve or :yes_large       => true
-  :about_price | :pricey                     => true
-  _            | _                           => false
+  :is_yes      | :yes or :both or :yes_large       => true
+  :is_no       | :no or :just_no or :both          => true
+  :up_to_50    | :twelve or :just_12               => true
+  :from_10     | :twelve or :just_12 or :yes_large => true
+  :about_price | :pricey or :pricey_now            => true
+  _            | _                                 => false
+}
+
+table is_plain(kind: Kind, say: Say) -> Bool {
+  :is_yes               | :yes     => true
+  :is_no                | :just_no => true
+  :up_to_50 or :from_10 | :just_12 => true
+  :about_price          | :pricey  => true
+  _                     | _        => false
 }
 
 fn Kind.rule(self) -> Rule {
@@ -59,7 +70,7 @@ type Step =
   | hold(Who, question: u8)
 
 data ModelGroup { question: Int, kinds: List<Kind>, follow_up: Int? = none }
-type Decision = automatic | put(Int) | waits
+type Decision = automatic | needs_check | put(Int) | waits
 data ModelAnswer { say: Say, decision: Decision }
 
 data Model {
@@ -99,18 +110,40 @@ fn Model.group_of(self, question: Int, answer: ModelAnswer) -> Int? {
   match answer.decision {
     :automatic => if fitting.size == 1 { fitting[0] } else { none }
     :put(number) => number
-    :waits => none
+    :needs_check | :waits => none
   }
 }
 
+// The manager's own sending reaches the whole group.
+fn Model.send_to_group(edit self, number: Int, follow_up: Int) {
+  for (client, question), answer in copy @answers {
+    if @group_of(question, answer) == number {
+      _ = @seen[client].push_unique("Question {follow_up}")
+    }
+  }
+}
+
+// The service's sorting sends only for a plain reply.
 fn Model.deliver(edit self) {
   for (client, question), answer in copy @answers {
-    follow_up = @groups.get(@group_of(question, answer) else continue)?.follow_up else continue
-    _ = @seen[client].push_unique("Question {follow_up}")
+    group = copy (@groups.get(@group_of(question, answer) else continue) else continue)
+    follow_up = "Question {group.follow_up else continue}"
+    if @seen[client].has(follow_up) { continue }
+    if answer.decision is :put(_) or group.kinds.any(kind => is_plain(kind, answer.say)) {
+      @seen[client].push(follow_up)
+    } else {
+      @answers[(client, question)] = ModelAnswer { ..answer, decision: :needs_check }
+    }
   }
 }
 
-fn numbered(number: Int) -> Question {
+fn Model.sort_again(edit self, question: Int) {
+  for (_, asked), edit answer in @answers {
+    if asked == question and answer.decision is :needs_check { answer.decision = :automatic }
+  }
+}
+
+pub fn numbered(number: Int) -> Question {
   Question { text: "Question {number}", choices: ["Yes", "No"] }
 }
 
@@ -144,6 +177,7 @@ fn take_step(edit model: Model, edit state: State, edit tx: Tx, step: Step) {
       managed = access.question_in(state, conversation, QuestionNumber(question))
       _ = corrections.add(edit state, managed, "Group", [kind.rule()], sorting.Readings(), tx.now)
       model.add_group(question, kind)
+      model.sort_again(question)
     }
     :hold(who, pick) => {
       question = Int(pick) % model.questions + 1
@@ -180,12 +214,14 @@ fn take_group_step(edit model: Model, edit state: State, now: Moment, step: Step
     :write(_) if group.follow_up is none => {
       model.add_question()
       group.follow_up = model.questions
+      model.send_to_group(number, model.questions)
       question = sorting.add_question(edit state, "c", numbered(model.questions))
       _ = follow_ups.attach(edit state, managed, question, now)
     }
     :reuse(_, pick) if group.follow_up is none => {
       question = Int(pick) % model.questions + 1
       group.follow_up = question
+      model.send_to_group(number, question)
       _ = follow_ups.attach(edit state, managed, QuestionNumber(question), now)
     }
     :withdraw(_) => {
@@ -194,6 +230,7 @@ fn take_group_step(edit model: Model, edit state: State, now: Moment, step: Step
     }
     :redefine(_, kind) => {
       group.kinds = [kind]
+      model.sort_again(group.question)
       corrections.redefine(edit state, managed, "Group", [kind.rule()], readings, now)
     }
     :put_in(who, _) => {
@@ -203,6 +240,7 @@ fn take_group_step(edit model: Model, edit state: State, now: Moment, step: Step
     }
     :remove(_) => {
       corrections.remove(edit state, managed, readings, now)
+      model.sort_again(group.question)
       return model.remove_group(number, :waits)
     }
     :merge(_, pick) => {
@@ -210,7 +248,7 @@ fn take_group_step(edit model: Model, edit state: State, now: Moment, step: Step
         model.groups.keys().filter(other => model.groups.get(other)?.question == group.question)
       into = siblings[Int(pick) % siblings.size]
       target = access.group_in(state, conversation, GroupNumber(into))
-      edit kept = model.groups.get(into) else panic("it was picked")
+      var kept = model.groups.get(into) else panic("it was picked")
       if into == number or (group.follow_up is not none and group.follow_up != kept.follow_up) {
         expect corrections.merge(edit state, managed, target, readings, now) fails error.Error {
           ..,
@@ -220,7 +258,10 @@ fn take_group_step(edit model: Model, edit state: State, now: Moment, step: Step
       }
 
       corrections.merge(edit state, managed, target, readings, now)
+      if kept.follow_up is some(question) { model.send_to_group(number, question) }
       kept.kinds += group.kinds
+      model.groups[into] = kept
+      model.sort_again(group.question)
       return model.remove_group(number, :put(into))
     }
     else => return
@@ -229,22 +270,28 @@ fn take_group_step(edit model: Model, edit state: State, now: Moment, step: Step
   model.groups[number] = group
 }
 
-fn reply_id(state: State, who: Who, question: Int) -> Text {
+pub fn reply_id(state: State, who: Who, question: Int) -> Text {
   state.answers.get(("c", QuestionNumber(question), who.name))?.reply_id else panic("they replied")
 }
 
-test "every client sees what the model says, and is in the group that it says" (steps: List<Step>) {
-  var model = Model {}, state = State {}, tx = saved_state.fake_tx("ann", Moment.epoch())
-  model.add_question()
+// Ann's conversation "c", in which every client has been sent question 1.
+pub fn opened() -> State {
+  var state = State {}
   state.conversations.insert("c", Conversation { manager: "ann", title: "Renewals" })
   _ = sorting.add_question(edit state, "c", numbered(1))
   for who in Who.all {
     var thread = Thread()
-    _ = thread.ask(opening_question, tx.now)
+    _ = thread.ask(opening_question, Moment.epoch())
     state.clients.insert(who.name, Client { conversation: "c", name: who.name, key_id: who.name })
     state.threads.insert(who.name, thread)
   }
 
+  state
+}
+
+test "every client sees what the model says, and is in the group that it says" (steps: List<Step>) {
+  var model = Model {}, state = opened(), tx = saved_state.fake_tx("ann", Moment.epoch())
+  model.add_question()
   for step in steps {
     take_step(edit model, edit state, edit tx, step)
     model.deliver()
