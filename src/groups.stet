@@ -2,7 +2,7 @@
 import json { Json }
 import ./clauses
 import ./question { Name, Question, ReplyText }
-import ./stated { Choice, Number }
+import ./stated { Bare, Choice, Number }
 import ./thread { QuestionNumber }
 import ./wording { Wording }
 
@@ -28,7 +28,7 @@ pub data Group {
 }
 
 // What the service makes of one reply.
-pub data Reading { choices: List<Text>, numbers: List<Number>, wording: Wording }
+pub data Reading { choices: List<Text>, numbers: List<Number>, wording: Wording, bare: List<Bare> }
 
 // A rule, prepared for trying it on many replies.
 type Test { group: GroupNumber, rule: Rule, wording: Wording? }
@@ -54,6 +54,13 @@ fn Test.passes(self, reading: Reading) -> Bool {
   if @wording is some(example) { example.is_like(reading.wording) } else { true }
 }
 
+// Returns whether the reply's meaningful words are just what the rule asks for.
+fn Test.asks_for_all_of(self, reading: Reading) -> Bool {
+  if @wording is some(example) { return example == reading.wording }
+  has_range = @rule.min is not none or @rule.max is not none
+  reading.bare.any(bare => bare.choice == @rule.choice and bare.has_number == has_range)
+}
+
 // Sorts the replies to one question.
 pub type Sorter { offered: List<Choice>, tests: List<Test> }
 
@@ -61,8 +68,8 @@ pub fn Sorter.new(question: Question, groups: [(GroupNumber, Group)]) -> Sorter 
   var tests = List<Test>()
   for (number, group) in groups {
     for rule in group.rules {
-      wording = rule.wording.map(text => Wording(clauses.split(text)))
-      tests.push(Test { group: number, rule, wording })
+      example = rule.wording.map(text => Wording(clauses.split(text)))
+      tests.push(Test { group: number, rule, wording: example })
     }
   }
 
@@ -71,11 +78,18 @@ pub fn Sorter.new(question: Question, groups: [(GroupNumber, Group)]) -> Sorter 
 
 pub fn Sorter.read(self, text: Str) -> Reading {
   said = clauses.split(text)
+  terms = wording.terms_of(said)
   Reading {
     choices: stated.choices(@offered, text, said),
     numbers: stated.numbers(said),
-    wording: Wording(said),
+    bare: stated.bare_answers(@offered, terms),
+    wording: Wording.with_terms(said, terms),
   }
+}
+
+// A reply is plain if its meaningful words are just what is asked for by a rule that it fits.
+pub fn Sorter.is_plain(self, reading: Reading) -> Bool {
+  @tests.any(test => test.asks_for_all_of(reading) and test.passes(reading))
 }
 
 pub type Place =

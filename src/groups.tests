@@ -1,3 +1,5 @@
+import ./question { Choices }
+
 // Sorts a reply among groups that have these rules, and are numbered from 1.
 fn place_of(text: Str, rules: [List<Rule>]) -> Place {
   groups = List.filled_by(rules.size, i => {
@@ -36,4 +38,77 @@ test "a reply has to meet every part of a rule" {
   rules: List<List<Rule>> = [[Rule { choice: "Yes", min: 100 }]]
   expect place_of("Yes, for 120 staff", rules) == :sorted(first)
   expect place_of(each("Yes", "Yes, for 12 staff", "No, for 120 staff"), rules) == :unsorted([])
+}
+
+// Returns whether the reply is plain. It has to fit the group that has these rules.
+fn is_plain_for(rules: [Rule], text: Str, choices: Choices = ["Yes", "No"]) -> Bool {
+  group = Group { question: QuestionNumber(1), name: "A group", rules: copy rules }
+  sorter = Sorter(Question { text: "Well?", choices }, [(first, group)])
+  expect sorter.place(sorter.read(text)) == :sorted(first)
+  sorter.is_plain(sorter.read(text))
+}
+
+test "a choice is plain with nothing but fillers beside it" {
+  rules = [Rule { choice: "No" }]
+  for text in ["no", "No thanks!", "Hi, no, thank you"] { expect is_plain_for(rules, text) }
+  for text in ["No, sorry", "No, 12", "No, we won't", "No. No.", "No, 👍"] {
+    expect not is_plain_for(rules, text)
+  }
+}
+
+test "a choice is plain whatever words it's made of" {
+  offered: Choices = ["A", "We will", "Yes, with changes", "<50", "50", "Not sure?", "?"]
+  for choice in offered { expect is_plain_for([Rule { choice }], choice, offered) }
+  for choice in offered[..6] {
+    expect is_plain_for([Rule { choice }], "Hello. {choice}, thanks", offered)
+    expect not is_plain_for([Rule { choice }], "Undecided. {choice}", offered)
+  }
+}
+
+test "a choice that's sent back as it was offered is always plain" (choice: Name) {
+  expect is_plain_for([Rule { choice }], choice, [choice])
+}
+
+test "one number is plain, with or without a currency or percent sign" {
+  rules = [Rule { max: 5_000 }]
+  for text in ["45", "It's -2.5%", "45 %", "45％", "$1,200.50", "45 €", "¥500", "₹ 500", "45¢"] {
+    expect is_plain_for(rules, text)
+  }
+
+  for text in ["45 staff", "40-60", "45, 45", "after 45", "No, 45", "#45", "45°", "45. And you?"] {
+    expect not is_plain_for(rules, text)
+  }
+}
+
+test "a choice and one number are plain in either order" {
+  rules = [Rule { choice: "Yes", min: 100 }]
+  for text in ["Yes, 120", "120%. Yes please"] { expect is_plain_for(rules, text) }
+  for text in ["Yes, 120 staff", "120, yes, 120"] { expect not is_plain_for(rules, text) }
+
+  // A number that's part of the choice isn't the one that the range asks for.
+  tiered = [Rule { choice: "Tier 2", max: 50 }]
+  expect is_plain_for(tiered, "Tier 2, 30", ["Tier 2"])
+  expect is_plain_for(tiered, "30, tier 2", ["Tier 2"])
+  expect not is_plain_for(tiered, "Tier 2", ["Tier 2"])
+}
+
+test "a wording is plain with the example's meaningful words, once each and in order" {
+  rules = [Rule { wording: "We won't renew the dental plan" }]
+  expect is_plain_for(rules, "Not renewing our dental plans, thanks")
+  for text in [
+    "Dental plan: won't renew",
+    "Won't renew dental plan, dental",
+    "Won't renew dental",
+  ] {
+    expect not is_plain_for(rules, text)
+  }
+
+  expect is_plain_for([Rule { wording: "We will" }], "we will!")
+  expect not is_plain_for([Rule { wording: "We will" }], "Will we")
+}
+
+test "a reply is plain only by a rule that it fits" {
+  rules = [Rule { choice: "Yes" }, Rule { choice: "Yes", min: 100 }]
+  expect is_plain_for(rules, "Yes, 120")
+  expect not is_plain_for(rules, "Yes, 12")
 }

@@ -3,6 +3,7 @@
 import unicode
 import ./clauses { Clause }
 import ./question { Name }
+import ./wording { Term }
 
 fn without_courtesies(all: [Clause]) -> List<Clause> {
   all.filter_map(clause => {
@@ -12,10 +13,16 @@ fn without_courtesies(all: [Clause]) -> List<Clause> {
 }
 
 // A choice, prepared for looking for it in many replies.
-pub type Choice { name: Text, key: Text, clauses: List<Clause> }
+pub type Choice { name: Text, key: Text, clauses: List<Clause>, terms: List<Term> }
 
 pub fn Choice.new(name: Name) -> Choice {
-  Choice { name, key: unicode.name_key(name), clauses: without_courtesies(clauses.split(name)) }
+  said = clauses.split(name)
+  Choice {
+    name,
+    key: unicode.name_key(name),
+    clauses: without_courtesies(said),
+    terms: wording.terms_of(said),
+  }
 }
 
 // Returns the clauses that are left if this choice is taken out, or none if it isn't among them.
@@ -84,4 +91,36 @@ pub fn numbers(all: [Clause]) -> List<Number> {
   }
 
   found
+}
+
+// An answer that has no meaningful words besides a choice, one number, or the two together.
+pub data Bare { choice: Text?, has_number: Bool }
+
+// Returns each bare answer that these terms amount to. There may be several, as when "50" is also
+// one of the choices.
+pub fn bare_answers(offered: [Choice], terms: [Term]) -> List<Bare> {
+  var found = List<Bare>()
+  if is_one_number(terms) { found.push(Bare { choice: none, has_number: true }) }
+  for choice in offered {
+    rest = terms.strip_prefix(choice.terms) else terms.strip_suffix(choice.terms) else continue
+    if rest.is_empty() or is_one_number(rest) {
+      found.push(Bare { choice: choice.name, has_number: not rest.is_empty() })
+    }
+  }
+
+  found
+}
+
+fn is_one_number(terms: [Term]) -> Bool {
+  match terms {
+    [only] => is_number(only)
+    [first, last] => (is_sign(first) and is_number(last)) or (is_number(first) and is_sign(last))
+    else => false
+  }
+}
+
+fn is_number(term: Term) -> Bool { read_number(term.text) is not none }
+
+fn is_sign(term: Term) -> Bool {
+  term.text.chars.all(c => c is '%' | '％' or unicode.category(c) is :currency_symbol)
 }

@@ -21,8 +21,9 @@ const deciding_stems = word_set("""
 const max_extra_terms = 3
 
 // `terms` has a hash of each meaningful word, in rising order. `stance` is one hash of the terms
-// that have to agree exactly: negations, hedges, numbers, symbols and deciding words.
-pub type Wording { terms: List<u64>, stance: u64 }
+// that have to agree exactly: negations, hedges, numbers, symbols and deciding words. `sequence` is
+// one hash of them all as they were written, so equal wordings have their words in the same order.
+pub type Wording { terms: List<u64>, stance: u64, sequence: u64 }
 
 pub Wording is Equal
 
@@ -46,15 +47,12 @@ fn is_deciding(word: Str) -> Bool {
     or not word.chars.all(c => unicode.is_letter(c))
 }
 
-fn hashes(terms: [Text]) -> List<u64> {
-  var sorted = terms.map(term => fnv.hash_64(term.bytes))
-  sorted.sort()
-  sorted.dedup()
-  sorted
-}
+// A meaningful word's stem, with any negations and linking words that belong to it.
+pub data Term { text: Text, is_deciding: Bool = true }
 
-pub fn Wording.new(all: [Clause]) -> Wording {
-  var plain = List<Text>(), deciding = List<Text>()
+// Returns the meaningful words, in the order that they were written.
+pub fn terms_of(all: [Clause]) -> List<Term> {
+  var terms = List<Term>()
   for clause in all {
     var pending = ""  // a negation or a linking word, which is waiting for its word
     for written in clause.words {
@@ -64,21 +62,44 @@ pub fn Wording.new(all: [Clause]) -> Wording {
       } else if linking_words.has(word) {
         pending.add("{word} ")
       } else if not fillers.has(word) {
-        term = replace(edit pending, "") + stem(word)
-        if term.has(' ') or is_deciding(word) { deciding.push(term) } else { plain.push(term) }
+        text = replace(edit pending, "") + stem(word)
+        terms.push(Term { is_deciding: text.has(' ') or is_deciding(word), text })
       }
     }
 
-    if not pending.is_empty() { deciding.push(pending) }
-    if clause.is_question { deciding.push("?") }
+    if not pending.is_empty() { terms.push(Term { text: pending }) }
+    if clause.is_question { terms.push(Term { text: "?" }) }
   }
 
-  // In a reply such as "We will", the fillers are all there is to go by.
-  if plain.is_empty() and deciding.is_empty() { deciding = all.flat_map(clause => clause.words) }
+  terms
+}
 
-  var stance = fnv.hash_64([])
-  for hash in hashes(deciding) { stance = fnv.hash_64(hash.le_bytes(), stance) }
-  Wording { terms: hashes(plain + deciding), stance }
+fn Term.hash(self) -> u64 { fnv.hash_64(@text.bytes) }
+
+fn as_set(take hashes: List<u64>) -> List<u64> {
+  hashes.sort()
+  hashes.dedup()
+  hashes
+}
+
+fn combined(hashes: [u64]) -> u64 {
+  var all = fnv.hash_64([])
+  for hash in hashes { all = fnv.hash_64(hash.le_bytes(), all) }
+  all
+}
+
+pub fn Wording.new(all: [Clause]) -> Wording { Wording.with_terms(all, terms_of(all)) }
+
+// This is for a caller that already has `terms_of(all)`.
+pub fn Wording.with_terms(all: [Clause], take terms: List<Term>) -> Wording {
+  // In a reply such as "We will", the fillers are all there is to go by.
+  if terms.is_empty() {
+    terms = all.flat_map(clause => clause.words).map(text => Term { text })
+  }
+
+  hashes = terms.map(term => term.hash())
+  deciding = terms.filter_map(term => if term.is_deciding { some(term.hash()) } else { none })
+  Wording { sequence: combined(hashes), stance: combined(as_set(deciding)), terms: as_set(hashes) }
 }
 
 pub fn Wording.is_empty(self) -> Bool { @terms.is_empty() }
