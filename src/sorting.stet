@@ -56,6 +56,22 @@ pub fn receive(
   to: Int,
   text: ReplyText,
 ) -> Bool {
+  // The client is sent a follow-up only for a plain reply, and a first one always gets it.
+  claim every follow_up: QuestionNumber {
+    if has_had(state, client.id, follow_up) and not has_had(old state, client.id, follow_up) {
+      reply_earns(old state, client, to, text, follow_up)
+    }
+  }
+
+  claim every follow_up: QuestionNumber {
+    if succeeds
+        and (old state).threads.row(client.id) is some(earlier_thread)
+        and earlier_thread.last_reply_to(to) is none
+        and reply_earns(old state, client, to, text, follow_up) {
+      has_had(state, client.id, follow_up)
+    }
+  }
+
   var thread = state.thread(client.id)
   question = error.check_field(
     "reply_to",
@@ -119,6 +135,8 @@ pub fn sort_again(edit state: State, key: QuestionKey, readings: Readings, now: 
     }
   }
 
+  claim sent_only_for_plain_replies(old state, state, key, readings)
+
   sorter = sorter_for(state, key)
   for (answer_key, answer) in state.answers.all().under(key).to_list() {
     if not answer.place.is_automatic() { continue }
@@ -127,4 +145,55 @@ pub fn sort_again(edit state: State, key: QuestionKey, readings: Readings, now: 
       follow_ups.settle(edit state, answer_key, Answer { ..answer, place }, now)
     }
   }
+}
+
+// The reply is plain, and fits just one group, which has this follow-up.
+spec fn earns(state: State, key: QuestionKey, reading: Reading, follow_up: QuestionNumber) -> Bool {
+  sorter = sorter_for(state, key)
+  sorter.is_plain(reading)
+    and sorter.place(reading) is :sorted(group)
+    and state.groups.row((key.0, group))?.follow_up == follow_up
+}
+
+spec fn reply_earns(
+  state: State,
+  client: Addressee,
+  to: Int,
+  text: Str,
+  follow_up: QuestionNumber,
+) -> Bool {
+  asked = state.threads.row(client.id)?.question_in(to) else return false
+  key = (client.conversation, asked)
+  earns(state, key, sorter_for(state, key).read(text), follow_up)
+}
+
+// Whoever was sent a follow-up had a reply to this question that earned it.
+spec fn sent_only_for_plain_replies(
+  before: State,
+  after: State,
+  key: QuestionKey,
+  readings: Readings,
+) -> Bool {
+  every client: Text, follow_up: QuestionNumber {
+    if has_had(after, client, follow_up) and not has_had(before, client, follow_up) {
+      before.answers.row((key.0, key.1, client)) is some(answer)
+        and reading_of(before, readings, sorter_for(before, key), client, answer) is some(reading)
+        and earns(before, key, reading, follow_up)
+    }
+  }
+}
+
+spec fn has_had(state: State, client: Text, question: QuestionNumber) -> Bool {
+  state.threads.row(client) is some(thread) and thread.was_asked(question)
+}
+
+spec fn reading_of(
+  state: State,
+  readings: Readings,
+  sorter: Sorter,
+  client: Text,
+  answer: Answer,
+) -> Reading? {
+  readings.by_reply.get(answer.reply_id)
+    else state.replies.row((client, answer.message)).map(text => sorter.read(text))
 }
