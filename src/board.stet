@@ -5,7 +5,7 @@ import ./groups { GroupNumber, Place, Rule }
 import ./state { Answer, State }
 import ./thread { QuestionNumber }
 
-pub type Reason = fits_none | fits_several | held | wrote_again
+pub type Reason = fits_none | fits_several | needs_check | held | wrote_again
 
 pub data ShownClient is Json { id: Text, name: Text }
 
@@ -78,6 +78,7 @@ fn shown_reply(state: State, client: ShownClient, answer: Answer) -> ShownReply 
     :held => ShownReply { ..reply, reason: :held }
     :unsorted([]) => ShownReply { ..reply, reason: :fits_none }
     :unsorted(fits) => ShownReply { ..reply, reason: :fits_several, fits }
+    :needs_check(group) => ShownReply { ..reply, reason: :needs_check, fits: [group] }
     :wrote_again => ShownReply { ..reply, reason: :wrote_again }
   }
 }

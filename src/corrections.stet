@@ -40,7 +40,7 @@ pub fn add_suggested(
   for (key, answer) in state.answers.all().under(question.key).to_list() {
     if not answer.place.is_automatic() { continue }
     reading = readings.of(state, sorter, key, answer)
-    if answer.place is :sorted(_) { sorted.push(reading) }
+    if answer.place is :sorted(_) | :needs_check(_) { sorted.push(reading) }
     if answer.place is :unsorted([]) {
       loose.push(Sample { text: state.reply(key.2, answer.message), reading })
     }
@@ -78,7 +78,12 @@ pub fn redefine(
 }
 
 pub fn remove(edit state: State, group: ManagedGroup, readings: Readings, now: Moment) {
-  move_hand_placed(edit state, group, :held, now)
+  for (key, answer) in members(state, group) {
+    if answer.place is :placed(_) {
+      follow_ups.settle(edit state, key, Answer { ..answer, place: :held }, now)
+    }
+  }
+
   state.groups.remove(group.key)
   regroup(edit state, group.question, readings, now)
 }
@@ -108,17 +113,19 @@ pub fn merge(
     for rule in merged.rules { _ = row.rules.push_unique(rule) }
   })
 
-  move_hand_placed(edit state, source, :placed(target.key.1), now)
+  // The manager brings these along, so they get the follow-up whether or not they're plain.
+  into = target.key.1
+  for (key, answer) in members(state, source) {
+    place: Place = if answer.place is :placed(_) { :placed(into) } else { :sorted(into) }
+    follow_ups.settle(edit state, key, Answer { ..answer, place }, now)
+  }
+
   state.groups.remove(source.key)
   regroup(edit state, source.question, readings, now)
 }
 
-fn move_hand_placed(edit state: State, group: ManagedGroup, place: Place, now: Moment) {
-  for (key, answer) in state.answers.all_with_key(it => it.group, group.key).to_list() {
-    if answer.place is :placed(_) {
-      follow_ups.settle(edit state, key, Answer { ..answer, place: copy place }, now)
-    }
-  }
+fn members(state: State, group: ManagedGroup) -> List<(AnswerKey, Answer)> {
+  state.answers.all_with_key(it => it.group, group.key).to_list()
 }
 
 pub fn put_in(edit state: State, group: ManagedGroup, reply_ids: [Text], now: Moment) {

@@ -21,7 +21,7 @@ test "a group divides by number, and replies wait while its ranges overlap" {
   with_server(() => {
     desk = begin(sign_up("ann"), `{"text":"How many staff?"}`)
     _ = desk.add_group("All", `[{"min":1}]`)
-    (acme, bolt) = (desk.hears("Acme", "About 12"), desk.hears("Bolt", "1,200 staff"))
+    (acme, bolt) = (desk.hears("Acme", "About 12"), desk.hears("Bolt", "We have 1,200"))
     _ = desk.follow_up(1, "Thanks")
     _ = desk.add_group("Large", `[{"min":51}]`)
     _ = desk.follow_up(2, "Shall we meet?")
@@ -120,7 +120,7 @@ test "merged groups share their rules, their replies and a follow-up" {
   with_server(() => {
     desk = begin(sign_up("ann"))
     (acme, bolt) = (desk.hears("Acme", "Yes"), desk.hears("Bolt", "Call me"))
-    _ = desk.hears("Crane", "Yes. No.")
+    crane = desk.hears("Crane", "Yes. No.")
     _ = desk.put_in(2, desk.reply_of(bolt))
     _ = desk.follow_up(1, "Shall we meet?", ["Monday"])
     expect desk.merge(1, into: 2).text_at("error") == "has_follow_up"
@@ -128,8 +128,11 @@ test "merged groups share their rules, their replies and a follow-up" {
 
     expect desk.merge(2, into: 1).status() == 204
     late = desk.hears("Dyer", "No")
-    expect desk.sorted() == "Yes: Acme Bolt Crane Dyer | waiting:"
     for employer in [acme, bolt, late] { expect employer.sees()[2..] == ["Shall we meet?"] }
+
+    // Crane was in neither group, so their reply is only sorted again, and it isn't plain.
+    expect desk.sorted() == "Yes: Acme Bolt Dyer | waiting: Crane"
+    expect desk.reasons() == ["needs_check [1]"] and crane.sees().size == 2
   })
 }
 

@@ -1,6 +1,7 @@
 // A group's follow-up goes to everyone who is in the group, whenever they get there.
 import json { Json }
 import ./access { ManagedGroup }
+import ./groups { Place }
 import ./state { Answer, AnswerKey, State }
 import ./thread { QuestionNumber }
 
@@ -17,6 +18,14 @@ pub fn settle(edit state: State, key: AnswerKey, answer: Answer, now: Moment) {
 
   claim state.threads.differs_only_at(old state.threads, key.2)
 
+  // Nothing but that follow-up is sent.
+  claim every asked: QuestionNumber {
+    if state.threads.row(key.2)?.was_asked(asked) == true
+        and (old state).threads.row(key.2)?.was_asked(asked) != true {
+      answer.place.group() is some(group) and state.groups.row((key.0, group))?.follow_up == asked
+    }
+  }
+
   // Nothing is sent for a reply that's waiting.
   claim if answer.place.group() is none { identical(state.threads, old state.threads) }
 
@@ -25,6 +34,13 @@ pub fn settle(edit state: State, key: AnswerKey, answer: Answer, now: Moment) {
   if state.follow_up_for(conversation, answer.place) is some(follow_up) {
     _ = send(edit state, client, follow_up, now)
   }
+}
+
+// Returns whether settling the reply there would send its client anything.
+pub fn would_send(state: State, key: AnswerKey, place: Place) -> Bool {
+  (conversation, _, client) = key
+  state.follow_up_for(conversation, place) is some(follow_up)
+    and not state.thread(client).was_asked(follow_up)
 }
 
 // Returns false if the client has already had it.

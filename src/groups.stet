@@ -98,12 +98,13 @@ pub type Place =
   | placed(GroupNumber)                // The manager put it there.
   | held                               // The manager took it out of its group.
   | wrote_again                        // The client has answered this question before.
+  | needs_check(GroupNumber)           // It fits just this group, but isn't plain.
 
 // Returns none if the reply is waiting for the manager.
 pub fn Place.group(self) -> GroupNumber? {
   match self {
     :sorted(group) | :placed(group) => group
-    :unsorted(_) | :held | :wrote_again => none
+    :unsorted(_) | :held | :wrote_again | :needs_check(_) => none
   }
 }
 
@@ -138,7 +139,7 @@ pub fn Sorter.place(self, reading: Reading) -> Place {
 // Returns whether the service may move the reply when the groups change.
 pub fn Place.is_automatic(self) -> Bool {
   match self {
-    :sorted(_) | :unsorted(_) => true
+    :sorted(_) | :unsorted(_) | :needs_check(_) => true
     :placed(_) | :held | :wrote_again => false
   }
 }

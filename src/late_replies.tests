@@ -141,3 +141,49 @@ test "a merge brings along a reply that isn't plain" {
     expect desk.get("/questions/1").json_at("groups.0.replies.0.by_hand") == "false"
   })
 }
+
+test "any reply joins a group whose follow-up its client has had" {
+  with_server(() => {
+    desk = begin(sign_up("ann"))
+    _ = desk.follow_up(1, "Which plan?", ["PPO"])
+    _ = desk.reuse(3, question: 2)
+    acme = desk.hears("Acme", "Yes")
+    acme.says("PPO, same as last year")
+    expect desk.sorted(2) == "PPO: Acme | waiting:" and acme.sees().size == 4
+  })
+}
+
+test "a reply that needs a check is sorted again when the groups change" {
+  with_server(() => {
+    desk = ask_for_size()
+    acme = desk.hears("Acme", "12 staff")
+    _ = desk.add_group("Tiny", `[{"max":20}]`)
+    expect desk.reasons() == ["fits_several [1,2]"]
+    _ = desk.remove(2)
+    expect desk.reasons() == ["needs_check [1]"] and acme.sees().size == 2
+
+    _ = desk.put_in(1, desk.reply_of(desk.hears("Bolt", "We have 12 staff")), learn: true)
+    expect desk.sorted() == "Small: Acme Bolt | waiting:"
+    expect acme.sees()[2..] == ["To Small"]
+  })
+}
+
+test "rewriting a follow-up doesn't send it for a reply that needs a check" {
+  with_server(() => {
+    desk = ask_for_size()
+    acme = desk.hears("Acme", "Back on Jan 15")
+    _ = desk.withdraw(1)
+    expect desk.follow_up(1, "To Small, without the typo").int_at("sent") == 0
+    expect desk.reasons() == ["needs_check [1]"] and acme.sees().size == 2
+  })
+}
+
+test "a group that the service finds doesn't take a reply that needs a check" {
+  with_server(() => {
+    desk = begin(sign_up("ann"))
+    _ = desk.follow_up(1, "To Yes")
+    for text in ["Yes, 20", "10", "30"] { expect sent_for(desk, text) == [] }
+    _ = desk.post("/questions/1/sort", `{"by":"number","groups":1}`)
+    expect desk.reasons() == ["needs_check [1]", "fits_none"]
+  })
+}

@@ -7,6 +7,7 @@
 //   only what exchange.stet makes of their own thread.
 // - A client is sent a question twice. Only `Thread.ask` can send one.
 // - A follow-up goes to someone outside its group, or misses someone inside. `State.rules`.
+// - Sorting sends a follow-up for a reply that isn't plain. `sorting.checked` makes that one wait.
 // - The service moves a reply that the manager placed. `sorting.sort_again` leaves those alone.
 // - Sent history changes. `State.rules` refuses that, whichever route tries.
 

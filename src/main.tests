@@ -39,6 +39,22 @@ test "a reply that races with its group's follow-up gets it once" with scenarios
   })
 }
 
+test "a reply that isn't plain, and races with the follow-up, gets it or else waits"
+    with scenarios {
+  with_server(() => {
+    desk = begin(sign_up("ann"))
+    acme = desk.add("Acme")
+    (_, written) = simulate(
+      only: [],
+      () => tasks.all(() => acme.reply(1, "Yes, in March"), () => desk.follow_up(1, "Changes?")),
+    )
+
+    was_in_group = written.int_at("sent") == 1
+    expect acme.sees()[2..] == if was_in_group { ["Changes?"] } else { [] }
+    expect desk.reasons() == if was_in_group { [] } else { ["needs_check [1]"] }
+  })
+}
+
 test "a move that races with a change of mind never hides the new reply" with scenarios {
   with_server(() => {
     desk = begin(sign_up("ann"))

@@ -47,6 +47,16 @@ pub fn sorter_for(state: State, key: QuestionKey) -> Sorter {
   Sorter(state.question(key.0, key.1), state.groups_of(key))
 }
 
+// Returns where a reply goes, given the place that it fits. A follow-up can't be taken back, so a
+// reply that isn't plain waits instead of being sent one.
+fn checked(state: State, key: AnswerKey, fitted: Place, is_plain: Bool) -> Place {
+  if fitted is :sorted(group) and not is_plain and follow_ups.would_send(state, key, fitted) {
+    :needs_check(group)
+  } else {
+    fitted
+  }
+}
+
 // Adds a client's reply to their thread, and sorts it. Returns false if it only repeats their last
 // reply to that message, which is a retry and not a change of mind.
 pub fn receive(
@@ -89,15 +99,17 @@ pub fn receive(
   state.threads.put(client.id, thread)
   state.replies.insert((client.id, message), text)
 
+  key = (client.conversation, question, client.id)
   place: Place = if earlier is none {
     sorter = sorter_for(state, (client.conversation, question))
-    sorter.place(sorter.read(text))
+    reading = sorter.read(text)
+    checked(state, key, sorter.place(reading), sorter.is_plain(reading))
   } else {
     :wrote_again
   }
 
   answer = Answer { reply_id: tx.new_id(), message, place }
-  follow_ups.settle(edit state, (client.conversation, question, client.id), answer, tx.now)
+  follow_ups.settle(edit state, key, answer, tx.now)
   true
 }
 
@@ -139,8 +151,24 @@ pub fn sort_again(edit state: State, key: QuestionKey, readings: Readings, now: 
 
   sorter = sorter_for(state, key)
   for (answer_key, answer) in state.answers.all().under(key).to_list() {
+    invariant sent_only_for_plain_replies(old state, state, key, readings)
+
     if not answer.place.is_automatic() { continue }
-    place = sorter.place(readings.of(state, sorter, answer_key, answer))
+    reading = readings.of(state, sorter, answer_key, answer)
+    fitted = sorter.place(reading)
+    if fitted == answer.place { continue }
+
+    place = checked(state, answer_key, fitted, sorter.is_plain(reading))
+    prove answer_key == (key.0, key.1, answer_key.2)
+    prove (old state).answers.row(answer_key) == answer
+    prove reading_of(old state, readings, sorter, answer_key.2, answer) is some(read)
+      and identical(read, reading)
+    prove if place.group() is some(group)
+        and (old state).groups.row((key.0, group))?.follow_up is some(follow_up)
+        and not has_had(state, answer_key.2, follow_up) {
+      earns(old state, key, reading, follow_up)
+    }
+
     if place != answer.place {
       follow_ups.settle(edit state, answer_key, Answer { ..answer, place }, now)
     }

@@ -23,7 +23,8 @@ const max_extra_terms = 3
 // `terms` has a hash of each meaningful word, in rising order. `stance` is one hash of the terms
 // that have to agree exactly: negations, hedges, numbers, symbols and deciding words. `sequence` is
 // one hash of them all as they were written, so equal wordings have their words in the same order.
-pub type Wording { terms: List<u64>, stance: u64, sequence: u64 }
+// It comes first, so that `==` seldom has to go further.
+pub type Wording { sequence: u64, stance: u64, terms: List<u64> }
 
 pub Wording is Equal
 
