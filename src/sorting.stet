@@ -159,6 +159,8 @@ pub fn sort_again(edit state: State, key: QuestionKey, readings: Readings, now: 
     if fitted == answer.place { continue }
 
     place = checked(state, answer_key, fitted, sorter.is_plain(reading))
+
+    // This is the client's reply that the claim speaks of, and it has earned whatever it's sent.
     prove answer_key == (key.0, key.1, answer_key.2)
     prove (old state).answers.row(answer_key) == answer
     prove reading_of(old state, readings, sorter, answer_key.2, answer) is some(read)
