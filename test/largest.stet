@@ -13,7 +13,7 @@ data Client is Json { key: Text }
 data Added is Json { clients: List<Client> }
 data Message is Json { text: Text }
 data Exchange is Json { messages: List<Message> }
-data Reply is Json { id: Text }
+data Reply is Json { id: Text, reason: Text? }
 data Group is Json { number: Int, replies: List<Reply> }
 data Board is Json { groups: List<Group>, waiting: List<Reply> }
 data Delivery is Json { sent: Int }
@@ -96,6 +96,21 @@ fn main() {
     "all but one reply",
     () => for index in 1..client_count { reply(clients[index], 1, long_reply(index / 2)) },
   )
+
+  // Every reply has a number in this range, and none is plain.
+  send(api, "POST", "/conversations/{id}/groups/1/follow-up", follow_up(2))
+  timed("redefine, so that all need a check", () => {
+    send(api, "PUT", "/conversations/{id}/groups/1", `{"name":"Some","rules":[{"min":1}]}`)
+  })
+
+  waiting = api.get_json<Board>("/conversations/{id}/questions/1").waiting
+  if waiting.count(each => each.reason == "needs_check") != client_count - 1 {
+    panic("a reply that isn't plain didn't wait")
+  }
+
+  send(api, "PUT", "/conversations/{id}/groups/1", `{"name":"None","rules":[{"max":0}]}`)
+  _ = api.request("/conversations/{id}/groups/1/follow-up", web.Request { method: "DELETE" })
+
   timed(
     "sort by wording",
     () => send(api, "POST", "/conversations/{id}/questions/1/sort", `{"by":"wording","groups":20}`),
@@ -122,7 +137,7 @@ fn main() {
   timed("move everyone", () => send(api, "POST", "/conversations/{id}/groups/41/replies", all))
   delivery = timed(
     "follow up",
-    () => api.post_json<Delivery>("/conversations/{id}/groups/41/follow-up", follow_up(2)),
+    () => api.post_json<Delivery>("/conversations/{id}/groups/41/follow-up", `{"question":2}`),
   )
   if delivery.sent != client_count { panic("the follow-up missed someone") }
 
