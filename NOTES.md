@@ -1,21 +1,22 @@
 # Notes
 
 ## Open questions about the spec
-- **Are late responders "offered" a follow-up, or is the manager asked first?** It's sent to them at once, if their reply fits exactly one group. A message can't be taken back, so replies are read cautiously, and a doubtful one waits.
-- **What if a client answers the same message twice?** They may have changed their mind, so they leave their group and wait for the manager. That also stops a client from trying answers to find out what others have said.
-- **Who may be a manager?** Anyone who can reach the service may sign up, and sees only their own conversations.
-- **May anything be erased?** Sent history never changes, so no conversation, client or account can be deleted. A duty to erase personal data would need an exception to that rule.
+None.
 
 ## Rules that must always hold
 1. I never see another client's reply, or learn who is in my group.
 2. I get each follow-up at most once, however often I'm regrouped.
 3. If my reply fits several groups or none, it waits for the manager, and I'm sent nothing because of it.
 4. What I was sent, and what I wrote, never changes.
-5. I get the follow-up that was written for my group, however late I answer.
+5. I get the follow-up that was written for my group, however late I join it. If my late reply is plain and fits one group, I get it at once.
 6. Once I've placed a reply by hand, the service doesn't move it.
 7. No other manager can see or change my conversations.
+8. I'm sent a follow-up only if the manager wrote it to a group that I was in, or moved or merged my reply there, or my reply is plain and fits that group alone.
 
 ## Other rules
+- Anyone who can reach the service may sign up as a manager.
+- Nothing is erased: no conversation, client or account can be deleted.
+- A client who gives a second, different answer to a message leaves their group and waits for the manager. That also stops them from trying answers to find out what others have said.
 - A client belongs to one conversation, and their name is unique in it, whatever its case. The manager is shown their key, so could write as them.
 - A client never sees the conversation's title. Follow-ups are sent as written, so keeping other clients' words and names out of them is up to the manager.
 - A follow-up that arrives at once does show a client that it was written beforehand.
@@ -23,11 +24,14 @@
 - Two questions in a conversation can't have the same text, apart from case and spacing. The second gets 409 `already_written`, and the manager can send the first instead.
 - A client who reaches a follow-up that they've already had is sent nothing, and their earlier answer to it stands.
 - Regrouping a reply doesn't move the client's replies to other questions, so they stay in the later groups of a branch that they've left, until the manager moves them.
-- Any change to a question's groups sorts its replies again, apart from those that the manager placed or held, or whose client wrote again. One that then fits a single group gets its follow-up at once.
+- Any change to a question's groups or their rules sorts its replies again, apart from those that the manager placed or held, or whose client wrote again. A plain one that then fits a single group gets its follow-up at once.
+- Writing or withdrawing a follow-up doesn't sort replies again, so one that needs a check goes on waiting while the follow-up is rewritten.
+- A merge brings along the replies that were in the merged group. One that was waiting, even because it fitted both groups, is only sorted again, and needs a check if it isn't plain.
+- A choice or a number that's said twice, as in "Yes, yes", isn't plain. Nor does a number inside a choice, as in "Tier 2", count as the one that a range asks for.
 - When a group is removed, the replies that were placed in it by hand wait.
 - A group that has a follow-up can only be merged into one with the same follow-up. Otherwise the manager withdraws it first.
 - Moving a reply gets 409 `stale_reply` if its client has since written again.
-- Groups that the service finds have no follow-up yet, and never take a reply from another group. One by wording needs at least two replies.
+- Groups that the service finds have no follow-up yet, and never take a reply that's in another group or needs a check for one. One by wording needs at least two replies.
 - A number has at most four decimal places, with commas for thousands. Units and currencies are ignored.
 - A name, a title or a choice has up to 200 characters, a reply 2,000 and a question 4,000, with up to 20 choices. A request's body has up to 1 MiB.
 - Quotas, past which a request gets 409 `too_many`: 1,000 conversations for a manager, 1,000 clients and 500 questions in a conversation, 500 groups and 500 rules for a question, and 500 replies from a client.
