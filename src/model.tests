@@ -3,47 +3,60 @@
 import error
 import server/saved_state { Tx }
 import ./access
-import ./corrections
+import ./corrections { Basis }
 import ./exchange
 import ./follow_ups
-import ./groups { GroupNumber, Rule }
+import ./groups { GroupNumber, Place, Rule }
 import ./question { Question }
 import ./sorting
 import ./state { Client, Conversation, State, opening_question }
+import ./stated { Number }
 import ./thread { QuestionNumber, Thread }
 
 pub type Who = acme | bolt | crane
 
-table Say    | words: Str {
-  yes        | "Yes please"
-  no         | "No, sorry"
-  just_no    | "No, thank you"
-  both       | "Medical: yes. Dental: no."
-  twelve     | "We have 12 staff"
-  just_12    | "We have 12"
-  yes_large  | "Yes, for 300"
-  pricey     | "It's far too expensive"
-  pricey_now | "Too expensive now"
-  odd        | "Call me"
+table Say    | words: Str                  | number: Int? {
+  yes        | "Yes please"                | none
+  no         | "No, sorry"                 | none
+  just_no    | "No, thank you"             | none
+  both       | "Medical: yes. Dental: no." | none
+  twelve     | "We have 12 staff"          | 12
+  just_12    | "We have 12"                | 12
+  just_45    | "45"                        | 45
+  yes_large  | "Yes, for 300"              | 300
+  pricey     | "It's far too expensive"    | none
+  pricey_now | "Too expensive now"         | none
+  odd        | "Call me"                   | none
 }
 
-type Kind = is_yes | is_no | up_to_50 | from_10 | about_price
-
-table fits(kind: Kind, say: Say) -> Bool {
-  :is_yes      | :yes or :both or :yes_large       => true
-  :is_no       | :no or :just_no or :both          => true
-  :up_to_50    | :twelve or :just_12               => true
-  :from_10     | :twelve or :just_12 or :yes_large => true
-  :about_price | :pricey or :pricey_now            => true
-  _            | _                                 => false
+fn are_alike(first: Say, second: Say) -> Bool {
+  first == second or [first, second].all(say => say is :pricey | :pricey_now)
 }
 
-table is_plain(kind: Kind, say: Say) -> Bool {
-  :is_yes               | :yes     => true
-  :is_no                | :just_no => true
-  :up_to_50 or :from_10 | :just_12 => true
-  :about_price          | :pricey  => true
-  _                     | _        => false
+// The manager writes the first five. The last two are learned from a reply, or found.
+type Kind = is_yes | is_no | up_to_50 | from_10 | about_price | like(Say) | between(u16, u16)
+type Written = Kind where it is not :like(_) | :between(_, _)
+
+fn fits(kind: Kind, say: Say) -> Bool {
+  match kind {
+    :is_yes => say is :yes | :both | :yes_large
+    :is_no => say is :no | :just_no | :both
+    :up_to_50 => say.number is some(number) and number <= 50
+    :from_10 => say.number is some(number) and number >= 10
+    :about_price => are_alike(say, :pricey)
+    :like(example) => are_alike(say, example)
+    :between(low, high) => say.number is some(number) and low <= number <= high
+  }
+}
+
+fn is_plain(kind: Kind, say: Say) -> Bool {
+  fits(kind, say) and match kind {
+    :is_yes => say is :yes
+    :is_no => say is :just_no
+    :up_to_50 | :from_10 | :between(_, _) => say is :just_12 | :just_45
+    :about_price => say is :pricey
+    :like(example) => say == example
+  }
 }
 
 fn Kind.rule(self) -> Rule {
@@ -53,6 +66,8 @@ fn Kind.rule(self) -> Rule {
     :up_to_50 => Rule { max: 50 }
     :from_10 => Rule { min: 10 }
     :about_price => Rule { wording: "Too expensive" }
+    :like(example) => Rule { wording: example.words }
+    :between(low, high) => Rule { min: Number.read("{low}"), max: Number.read("{high}") }
   }
 }
 
@@ -62,12 +77,14 @@ type Step =
   | write(group: u8)
   | reuse(group: u8, question: u8)
   | withdraw(group: u8)
-  | add(question: u8, Kind)
-  | redefine(group: u8, Kind)
+  | add(question: u8, Written)
+  | redefine(group: u8, Written)
   | remove(group: u8)
   | merge(group: u8, into: u8)
   | put_in(Who, group: u8)
+  | learn(Who, group: u8)
   | hold(Who, question: u8)
+  | find(question: u8, Basis, is_one: Bool)
 
 data ModelGroup { question: Int, kinds: List<Kind>, follow_up: Int? = none }
 type Decision = automatic | needs_check | put(Int) | waits
@@ -98,15 +115,18 @@ fn Model.remove_group(edit self, number: Int, instead: Decision) {
   }
 }
 
-fn Model.group_of(self, question: Int, answer: ModelAnswer) -> Int? {
-  fitting = @groups.filter_map((number, group) => {
-    if group.question == question and group.kinds.any(kind => fits(kind, answer.say)) {
+fn Model.fitting(self, question: Int, say: Say) -> List<Int> {
+  @groups.filter_map((number, group) => {
+    if group.question == question and group.kinds.any(kind => fits(kind, say)) {
       some(number)
     } else {
       none
     }
   })
+}
 
+fn Model.group_of(self, question: Int, answer: ModelAnswer) -> Int? {
+  fitting = @fitting(question, answer.say)
   match answer.decision {
     :automatic => if fitting.size == 1 { fitting[0] } else { none }
     :put(number) => number
@@ -186,13 +206,18 @@ fn take_step(edit model: Model, edit state: State, edit tx: Tx, step: Step) {
       managed = access.question_in(state, conversation, QuestionNumber(question))
       corrections.hold(edit state, managed, [reply_id(state, who, question)], tx.now)
     }
+    :find(pick, basis, is_one) => {
+      question = Int(pick) % model.questions + 1
+      find_groups(edit model, edit state, tx.now, question, basis, if is_one { 1 } else { 5 })
+    }
     :write(pick)
         | :reuse(pick, _)
         | :withdraw(pick)
         | :redefine(pick, _)
         | :remove(pick)
         | :merge(pick, _)
-        | :put_in(_, pick) => {
+        | :put_in(_, pick)
+        | :learn(_, pick) => {
       if model.groups.is_empty() { return }
       take_group_step(
         edit model,
@@ -233,10 +258,16 @@ fn take_group_step(edit model: Model, edit state: State, now: Moment, step: Step
       model.sort_again(group.question)
       corrections.redefine(edit state, managed, "Group", [kind.rule()], readings, now)
     }
-    :put_in(who, _) => {
+    :put_in(who, _) | :learn(who, _) => {
       edit answer = model.answers.get((Int(who), group.question)) else return
       answer.decision = :put(number)
-      corrections.put_in(edit state, managed, [reply_id(state, who, group.question)], now)
+      moved = [reply_id(state, who, group.question)]
+      corrections.put_in(edit state, managed, moved, now)
+      if step is :learn(_, _) {
+        group.kinds.push(:like(answer.say))
+        model.sort_again(group.question)
+        corrections.learn(edit state, managed, moved, readings, now)
+      }
     }
     :remove(_) => {
       corrections.remove(edit state, managed, readings, now)
@@ -270,6 +301,48 @@ fn take_group_step(edit model: Model, edit state: State, now: Moment, step: Step
   model.groups[number] = group
 }
 
+// The spec leaves it to the service which groups it finds, so the model takes those that it's
+// given, and expects of them what NOTES.md promises.
+fn find_groups(
+  edit model: Model,
+  edit state: State,
+  now: Moment,
+  question: Int,
+  basis: Basis,
+  limit: Int,
+) {
+  var loose = List<Say>(), sorted = List<Say>()
+  for (_, asked), answer in model.answers {
+    if asked != question or answer.decision is :put(_) | :waits { continue }
+    fitting = model.fitting(question, answer.say)
+    if fitting.size == 0 { loose.push(answer.say) }
+    if fitting.size == 1 { sorted.push(answer.say) }
+  }
+
+  numbers = Say.all.filter_map(say => say.number).map(number => u16(number))
+  possible = match basis {
+    :wording => loose.map(say => Kind.like(say))
+    :number => numbers.flat_map(low => numbers.map(high => Kind.between(low, high)))
+  }
+
+  least = if basis is :wording { 2 } else { 1 }
+  allowed = possible.filter(kind => {
+    loose.count(say => fits(kind, say)) >= least and not sorted.any(say => fits(kind, say))
+  })
+
+  managed = access.question_in(state, access.managed(state, "ann", "c"), QuestionNumber(question))
+  readings = sorting.read_ahead(state, managed.key)
+  added = corrections.add_suggested(edit state, managed, basis, limit, readings, now)
+  expect added.size <= limit and added.is_empty() == allowed.is_empty()
+  for number in added {
+    rules = state.group(("c", number)).rules
+    found = allowed.first_where(kind => rules == [kind.rule()]) else panic("it isn't allowed")
+    model.add_group(question, found)
+  }
+
+  model.sort_again(question)
+}
+
 pub fn reply_id(state: State, who: Who, question: Int) -> Text {
   state.answers.get(("c", QuestionNumber(question), who.name))?.reply_id else panic("they replied")
 }
@@ -289,10 +362,31 @@ pub fn opened() -> State {
   state
 }
 
-test "every client sees what the model says, and is in the group that it says" (steps: List<Step>) {
-  var model = Model {}, state = opened(), tx = saved_state.fake_tx("ann", Moment.epoch())
+fn Model.shown_place(self, question: Int, answer: ModelAnswer) -> Text {
+  match answer.decision {
+    :put(number) => "placed in {number}"
+    :waits => "left for the manager"
+    :needs_check => "needs a check for {@fitting(question, answer.say)}"
+    :automatic => "fits {@fitting(question, answer.say).sorted()}"
+  }
+}
+
+fn shown_place(place: Place) -> Text {
+  match place {
+    :placed(number) => "placed in {Int(number)}"
+    :held | :wrote_again => "left for the manager"
+    :needs_check(number) => "needs a check for [{Int(number)}]"
+    :sorted(number) => "fits [{Int(number)}]"
+    :unsorted(numbers) => "fits {numbers.map(number => Int(number))}"
+  }
+}
+
+fn compare(steps: [Step]) {
+  var model = Model {}, state = opened()
+  var tx = saved_state.fake_tx("ann", Moment.epoch())
   model.add_question()
   for step in steps {
+    before = copy state
     take_step(edit model, edit state, edit tx, step)
     model.deliver()
     for who in Who.all {
@@ -301,8 +395,39 @@ test "every client sees what the model says, and is in the group that it says" (
     }
 
     for (client, question), answer in model.answers {
-      saved = state.answers.get(("c", QuestionNumber(question), Who.all[client].name))
-      expect saved?.place.group().map(number => Int(number)) == model.group_of(question, answer)
+      key = ("c", QuestionNumber(question), Who.all[client].name)
+      saved = state.answers.get(key) else panic("a reply was lost")
+      expect saved.place.group().map(number => Int(number)) == model.group_of(question, answer)
+      expect shown_place(saved.place) == model.shown_place(question, answer)
+    }
+
+    // A rule that's too strict would refuse a fair step.
+    user = if step is :reply(who, _, _) { "key:{who.name}" } else { "ann" }
+    var judged = saved_state.fake_tx(user, Moment.epoch())
+    saved_state.run_rules(before, state, edit judged)
+    expect judged.broken_rule is none
+  }
+}
+
+test "every client sees what the model says, and is in the group that it says" (steps: List<Step>) {
+  compare(steps)
+}
+
+// Random steps seldom bring three replies together, which is what learning and finding work on.
+test "learning and finding agree with the model, whatever three clients have said" {
+  for first in Say.all {
+    for second in Say.all {
+      for third in Say.all {
+        replies: List<Step> = [
+          :reply(:acme, 0, first),
+          :reply(:bolt, 0, second),
+          :reply(:crane, 0, third),
+        ]
+        compare(replies + [:write(0), :learn(:acme, 0), :find(0, :number, true), :write(2)])
+        compare(
+          replies + [:find(0, :wording, true), :find(0, :number, false), :write(0), :merge(2, 0)]
+        )
+      }
     }
   }
 }
