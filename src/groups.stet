@@ -30,10 +30,67 @@ pub data Group {
 // What the service makes of one reply.
 pub data Reading { choices: List<Text>, numbers: List<Number>, wording: Wording, bare: List<Bare> }
 
+// Reads the replies to one question.
+pub type Reader { offered: List<Choice> }
+
+pub fn Reader.new(question: Question) -> Reader {
+  Reader { offered: question.choices.map(name => Choice(name)) }
+}
+
+pub fn Reader.read(self, text: Str) -> Reading {
+  said = clauses.split(text)
+  terms = wording.terms_of(said)
+  Reading {
+    choices: stated.choices(@offered, text, said),
+    numbers: stated.numbers(said),
+    bare: stated.bare_answers(@offered, terms),
+    wording: Wording.with_terms(said, terms),
+  }
+}
+
+fn Rule.example(self) -> Wording? { Wording(clauses.split(try @wording)) }
+
+pub spec fn Rule.is_met_by(self, reading: Reading) -> Bool {
+  opaque
+  (if @choice is some(choice) { reading.choices.has(choice) })
+    and (if @min is some(low) {
+      reading.numbers.size > 0 and every n in reading.numbers { n >= low }
+    })
+    and (if @max is some(high) {
+      reading.numbers.size > 0 and every n in reading.numbers { n <= high }
+    })
+    and (if @example() is some(example) { example.is_like(reading.wording) })
+}
+
+// The reply meets the rule, and has no meaningful words but those that it asks for.
+pub spec fn Rule.is_plainly_met_by(self, reading: Reading) -> Bool {
+  opaque
+
+  claim if result { @is_met_by(reading) }
+
+  @is_met_by(reading) and match @example() {
+    some(example) => reading.wording == example
+    none => any bare in reading.bare {
+      bare.choice == @choice and bare.has_number == (@min is not none or @max is not none)
+    }
+  }
+}
+
+pub spec fn Group.is_fitted_by(self, reading: Reading) -> Bool {
+  any rule in @rules { rule.is_met_by(reading) }
+}
+
+pub spec fn Group.is_plainly_fitted_by(self, reading: Reading) -> Bool {
+  any rule in @rules { rule.is_plainly_met_by(reading) }
+}
+
 // A rule, prepared for trying it on many replies.
 type Test { group: GroupNumber, rule: Rule, wording: Wording? }
+  claim identical(@wording, @rule.example())
 
 fn Test.passes(self, reading: Reading) -> Bool {
+  claim result == @rule.is_met_by(reading)
+
   // A reply never fits a choice that it didn't state, or a range without a number that's inside it.
   claim if result and @rule.choice is some(choice) { reading.choices.has(choice) }
   claim if result and @rule.min is some(low) {
@@ -56,39 +113,72 @@ fn Test.passes(self, reading: Reading) -> Bool {
 
 // Returns whether the reply's meaningful words are just what the rule asks for.
 fn Test.asks_for_all_of(self, reading: Reading) -> Bool {
+  claim (result and @rule.is_met_by(reading)) == @rule.is_plainly_met_by(reading)
+
   if @wording is some(example) { return example == reading.wording }
   has_range = @rule.min is not none or @rule.max is not none
   reading.bare.any(bare => bare.choice == @rule.choice and bare.has_number == has_range)
 }
 
 // Sorts the replies to one question.
-pub type Sorter { offered: List<Choice>, tests: List<Test> }
+pub type Sorter { pub readonly reader: Reader, tests: List<Test> }
+
+pub spec fn Sorter.fits(self, group: GroupNumber, reading: Reading) -> Bool {
+  any test in @tests { test.group == group and test.rule.is_met_by(reading) }
+}
+
+pub spec fn Sorter.fits_plainly(self, group: GroupNumber, reading: Reading) -> Bool {
+  any test in @tests { test.group == group and test.rule.is_plainly_met_by(reading) }
+}
 
 pub fn Sorter.new(question: Question, groups: [(GroupNumber, Group)]) -> Sorter {
+  claim identical(result.reader, Reader(question))
+
+  // It goes by every rule of these groups, and by no other.
+  claim every wanted: GroupNumber, reading: Reading {
+    result.fits(wanted, reading)
+      == any (number, group) in groups { number == wanted and group.is_fitted_by(reading) }
+  }
+
+  claim every wanted: GroupNumber, reading: Reading {
+    result.fits_plainly(wanted, reading)
+      == any (number, group) in groups { number == wanted and group.is_plainly_fitted_by(reading) }
+  }
+
   var tests = List<Test>()
   for (number, group) in groups {
     for rule in group.rules {
-      example = rule.wording.map(text => Wording(clauses.split(text)))
-      tests.push(Test { group: number, rule, wording: example })
+      tests.push(Test { group: number, rule, wording: rule.example() })
     }
   }
 
-  Sorter { offered: question.choices.map(name => Choice(name)), tests }
+  prove every (number, group) in groups {
+    every rule in group.rules {
+      any test in tests { test.group == number and identical(test.rule, rule) }
+    }
+  }
+
+  prove every test in tests {
+    any (number, group) in groups {
+      number == test.group and any rule in group.rules { identical(rule, test.rule) }
+    }
+  }
+
+  Sorter { reader: Reader(question), tests }
 }
 
-pub fn Sorter.read(self, text: Str) -> Reading {
-  said = clauses.split(text)
-  terms = wording.terms_of(said)
-  Reading {
-    choices: stated.choices(@offered, text, said),
-    numbers: stated.numbers(said),
-    bare: stated.bare_answers(@offered, terms),
-    wording: Wording.with_terms(said, terms),
-  }
-}
+pub fn Sorter.read(self, text: Str) -> Reading { @reader.read(text) }
 
 // A reply is plain if its meaningful words are just what is asked for by a rule that it fits.
 pub fn Sorter.is_plain(self, reading: Reading) -> Bool {
+  claim every group: GroupNumber {
+    if @fits_plainly(group, reading) { result }
+  }
+
+  claim if result {
+    any test in @tests { @fits_plainly(test.group, reading) }
+  }
+
   @tests.any(test => test.asks_for_all_of(reading) and test.passes(reading))
 }
 
@@ -111,25 +201,25 @@ pub fn Place.group(self) -> GroupNumber? {
 pub fn Sorter.place(self, reading: Reading) -> Place {
   // A sorted reply fits its group and no other.
   claim if result is :sorted(group) {
-    (any test in @tests { test.group == group and test.passes(reading) }) and every test in @tests {
-      if test.passes(reading) { test.group == group }
-    }
+    every other: GroupNumber { @fits(other, reading) == (other == group) }
   }
 
   // Any other fits none, or two that differ.
   claim if result is not :sorted(_) {
     result is :unsorted(fits)
-      and (every test in @tests {
-        if test.passes(reading) { fits.has(test.group) }
-      })
-      and (every group in fits {
-        any test in @tests { test.group == group and test.passes(reading) }
-      })
+      and (every group: GroupNumber { @fits(group, reading) == fits.has(group) })
       and (fits.is_empty() or (fits.size >= 2 and fits[0] != fits[1]))
   }
 
   var fits = List<GroupNumber>()
-  for test in @tests {
+  for done, test in @tests {
+    invariant every earlier in @tests[..done] {
+      if earlier.rule.is_met_by(reading) { fits.has(earlier.group) }
+    }
+
+    invariant every group in fits { @fits(group, reading) }
+    invariant if fits.size >= 2 { fits[0] != fits[1] }
+
     if test.passes(reading) { _ = fits.push_unique(test.group) }
   }
 

@@ -2,8 +2,9 @@
 import error
 import server/saved_state { Tx }
 import ./access { Addressee }
+import ./fitting
 import ./follow_ups
-import ./groups { Group, GroupNumber, Place, Reading, Rule, Sorter }
+import ./groups { Group, GroupNumber, Place, Reader, Reading, Rule, Sorter }
 import ./question { Name, Question, ReplyText }
 import ./state { Answer, AnswerKey, QuestionKey, State, max_questions, max_replies }
 import ./thread { QuestionNumber }
@@ -44,6 +45,9 @@ pub fn add_group(edit state: State, key: QuestionKey, name: Name, rules: [Rule])
 }
 
 pub fn sorter_for(state: State, key: QuestionKey) -> Sorter {
+  claim fitting.goes_by(result, state.groups, key)
+  claim state.questions.row(key) is some(question) and identical(result.reader, Reader(question))
+
   Sorter(state.question(key.0, key.1), state.groups_of(key))
 }
 
@@ -103,7 +107,32 @@ pub fn receive(
   place: Place = if earlier is none {
     sorter = sorter_for(state, (client.conversation, question))
     reading = sorter.read(text)
-    checked(state, key, sorter.place(reading), sorter.is_plain(reading))
+    prove (old state).questions.row((client.conversation, question)) is some(asked)
+      and identical(reading, Reader(asked).read(text))
+    prove (old state).threads.row(client.id)?.question_in(to) == question
+    prove identical(state.groups, old state.groups)
+    (fitted, is_plain) = (sorter.place(reading), sorter.is_plain(reading))
+    proof fitting.sorts_rightly(
+      sorter,
+      state.groups,
+      (client.conversation, question),
+      reading,
+      fitted,
+      is_plain,
+    )
+    prove every follow_up: QuestionNumber {
+      reply_earns(old state, client, to, text, follow_up)
+        == earns(old state, (client.conversation, question), reading, follow_up)
+    }
+
+    prove every follow_up: QuestionNumber {
+      reply_earns(old state, client, to, text, follow_up)
+        == (is_plain
+          and fitted is :sorted(group)
+          and state.groups.row((key.0, group))?.follow_up == follow_up)
+    }
+
+    checked(state, key, fitted, is_plain)
   } else {
     :wrote_again
   }
@@ -158,7 +187,9 @@ pub fn sort_again(edit state: State, key: QuestionKey, readings: Readings, now: 
     fitted = sorter.place(reading)
     if fitted == answer.place { continue }
 
-    place = checked(state, answer_key, fitted, sorter.is_plain(reading))
+    is_plain = sorter.is_plain(reading)
+    proof fitting.sorts_rightly(sorter, state.groups, key, reading, fitted, is_plain)
+    place = checked(state, answer_key, fitted, is_plain)
 
     // This is the client's reply that the claim speaks of, and it has earned whatever it's sent.
     prove answer_key == (key.0, key.1, answer_key.2)
@@ -179,10 +210,10 @@ pub fn sort_again(edit state: State, key: QuestionKey, readings: Readings, now: 
 
 // The reply is plain, and fits just one group, which has this follow-up.
 spec fn earns(state: State, key: QuestionKey, reading: Reading, follow_up: QuestionNumber) -> Bool {
-  sorter = sorter_for(state, key)
-  sorter.is_plain(reading)
-    and sorter.place(reading) is :sorted(group)
-    and state.groups.row((key.0, group))?.follow_up == follow_up
+  any number: GroupNumber {
+    fitting.is_plain_in(state.groups, key, number, reading)
+      and state.groups.row((key.0, number))?.follow_up == follow_up
+  }
 }
 
 spec fn reply_earns(
@@ -194,7 +225,8 @@ spec fn reply_earns(
 ) -> Bool {
   asked = state.threads.row(client.id)?.question_in(to) else return false
   key = (client.conversation, asked)
-  earns(state, key, sorter_for(state, key).read(text), follow_up)
+  state.questions.row(key) is some(question)
+    and earns(state, key, Reader(question).read(text), follow_up)
 }
 
 // Whoever was sent a follow-up had a reply to this question that earned it.

@@ -125,6 +125,17 @@ pub fn State.follow_up_for(self, conversation: Str, place: Place) -> QuestionNum
 }
 
 pub fn State.groups_of(self, key: QuestionKey) -> List<(GroupNumber, Group)> {
+  // It has all of the question's groups, and no others.
+  claim every (number, group) in result {
+    identical(@groups.row((key.0, number)), some(group)) and group.question == key.1
+  }
+
+  claim every number: GroupNumber {
+    if @groups.row((key.0, number))?.question == key.1 {
+      any (listed, _) in result { listed == number }
+    }
+  }
+
   @groups
     .all_with_key(it => it.question, key)
     .to_list()

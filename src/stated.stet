@@ -99,6 +99,16 @@ pub data Bare { choice: Text?, has_number: Bool }
 // Returns each bare answer that these terms amount to. There may be several, as when "50" is also
 // one of the choices.
 pub fn bare_answers(offered: [Choice], terms: [Term]) -> List<Bare> {
+  // No meaningful word is left over.
+  claim every bare in result {
+    match bare.choice {
+      none => bare.has_number and is_one_number(terms)
+      some(name) => any choice in offered {
+        choice.name == name and choice.is_all_of(terms, bare.has_number)
+      }
+    }
+  }
+
   var found = List<Bare>()
   if is_one_number(terms) { found.push(Bare { choice: none, has_number: true }) }
   for choice in offered {
@@ -111,7 +121,23 @@ pub fn bare_answers(offered: [Choice], terms: [Term]) -> List<Bare> {
   found
 }
 
+// The terms are this choice's, with nothing else but any number that comes after or before them.
+spec fn Choice.is_all_of(self, terms: [Term], has_number: Bool) -> Bool {
+  if not has_number { return terms == @terms }
+  extra = terms.size - @terms.size
+  extra > 0
+    and ((terms[..@terms.size] == @terms and is_one_number(terms[@terms.size..]))
+      or (terms[extra..] == @terms and is_one_number(terms[..extra])))
+}
+
 fn is_one_number(terms: [Term]) -> Bool {
+  // A number may have a sign beside it, but no other word.
+  claim if result {
+    1 <= terms.size <= 2
+      and terms.any(term => is_number(term))
+      and terms.all(term => is_number(term) or is_sign(term))
+  }
+
   match terms {
     [only] => is_number(only)
     [first, last] => (is_sign(first) and is_number(last)) or (is_number(first) and is_sign(last))
