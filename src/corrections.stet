@@ -3,9 +3,10 @@ import error
 import ./access { ManagedGroup, ManagedQuestion }
 import ./clauses
 import ./follow_ups
-import ./groups { GroupNumber, Place, Reading, Rule }
+import ./groups { GroupNumber, Place, Reader, Reading, Rule }
 import ./question { Name }
-import ./sorting { Readings }
+import ./readings { Readings }
+import ./sorting
 import ./state { Answer, AnswerKey, QuestionKey, State, max_groups, max_rules }
 import ./suggest { Sample }
 
@@ -35,15 +36,14 @@ pub fn add_suggested(
   readings: Readings,
   now: Moment,
 ) -> List<GroupNumber> {
-  sorter = sorting.sorter_for(state, question.key)
+  reader = Reader(state.question(question.key.0, question.key.1))
   var loose = List<Sample>(), sorted = List<Reading>()
   for (key, answer) in state.answers.all().under(question.key).to_list() {
     if not answer.place.is_automatic() { continue }
-    reading = readings.of(state, sorter, key, answer)
+    text = state.reply(key.2, answer.message)
+    reading = readings.of(reader, text)
     if answer.place is :sorted(_) | :needs_check(_) { sorted.push(reading) }
-    if answer.place is :unsorted([]) {
-      loose.push(Sample { text: state.reply(key.2, answer.message), reading })
-    }
+    if answer.place is :unsorted([]) { loose.push(Sample { text, reading }) }
   }
 
   suggestions = match basis {

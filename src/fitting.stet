@@ -1,10 +1,16 @@
 // What it means for a reply to fit a stored group. Only claims use this, and it goes by the rows
 // themselves, so that a slip in an index or in the sorter can't change it too.
 import server/store
-import ./groups { Group, GroupNumber, Place, Reading, Sorter }
-import ./state { GroupIndexes, GroupKey, QuestionKey }
+import ./groups { Group, GroupNumber, Place, Reader, Reading, Sorter }
+import ./state { Answer, AnswerKey, GroupIndexes, GroupKey, QuestionKey, State }
 
 pub type Groups = store.Table<GroupKey, Group, store.InMemory, GroupIndexes>
+
+// What the service makes of the text that's stored for this reply.
+pub spec fn reading_of(state: State, key: AnswerKey, answer: Answer) -> Reading? {
+  question = try state.questions.row((key.0, key.1))
+  Reader(question).read(try state.replies.row((key.2, answer.message)))
+}
 
 // The group is one of this question's, and the reply fits one of its rules.
 pub spec fn fits(all: Groups, key: QuestionKey, number: GroupNumber, reading: Reading) -> Bool {

@@ -7,7 +7,7 @@ import ./access
 import ./corrections { Basis }
 import ./groups { GroupNumber, Rule }
 import ./question { Name }
-import ./sorting { Readings }
+import ./readings { Readings, read_ahead }
 import ./state { database }
 import ./thread { QuestionNumber }
 
@@ -31,7 +31,7 @@ fn read_question(
   question: QuestionNumber,
 ) -> Readings {
   database.read(request, state => {
-    sorting.read_ahead(state, (access.managed(state, caller.id, id).id, question))
+    read_ahead(state, (access.managed(state, caller.id, id).id, question))
   })
 }
 
@@ -40,7 +40,7 @@ fn read_group(caller: SignedIn<Text>, request: Request, id: Str, group: GroupNum
   database.read(request, state => {
     conversation = access.managed(state, caller.id, id)
     row = state.groups.get((conversation.id, group)) else return Readings()
-    sorting.read_ahead(state, (conversation.id, row.question))
+    read_ahead(state, (conversation.id, row.question))
   })
 }
 

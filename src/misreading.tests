@@ -7,7 +7,8 @@ import ./exchange
 import ./follow_ups
 import ./groups { GroupNumber, Rule }
 import ./model { numbered, opened, reply_id }
-import ./sorting { Readings }
+import ./readings { Readings, read_ahead }
+import ./sorting
 import ./state { State, opening_question }
 
 table Ask            | clauses: Str {
@@ -85,7 +86,7 @@ fn sorted_in(way: Way, ask: Ask, text: Str) -> State {
   _ = follow_ups.attach(edit state, target, follow_up, tx.now)
   reply(edit state, edit tx, "acme", text)
 
-  readings = sorting.read_ahead(state, ("c", opening_question))
+  readings = read_ahead(state, ("c", opening_question))
   match way {
     :arrives => {}
     :redefined => redefine(edit state, 1, [ask.rule()])

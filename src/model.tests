@@ -8,6 +8,7 @@ import ./exchange
 import ./follow_ups
 import ./groups { GroupNumber, Place, Rule }
 import ./question { Question }
+import ./readings { Readings, read_ahead }
 import ./sorting
 import ./state { Client, Conversation, State, opening_question }
 import ./stated { Number }
@@ -195,7 +196,7 @@ fn take_step(edit model: Model, edit state: State, edit tx: Tx, step: Step) {
     :add(pick, kind) => {
       question = Int(pick) % model.questions + 1
       managed = access.question_in(state, conversation, QuestionNumber(question))
-      _ = corrections.add(edit state, managed, "Group", [kind.rule()], sorting.Readings(), tx.now)
+      _ = corrections.add(edit state, managed, "Group", [kind.rule()], Readings(), tx.now)
       model.add_group(question, kind)
       model.sort_again(question)
     }
@@ -233,7 +234,7 @@ fn take_step(edit model: Model, edit state: State, edit tx: Tx, step: Step) {
 fn take_group_step(edit model: Model, edit state: State, now: Moment, step: Step, number: Int) {
   conversation = access.managed(state, "ann", "c")
   managed = access.group_in(state, conversation, GroupNumber(number))
-  readings = sorting.read_ahead(state, managed.question)
+  readings = read_ahead(state, managed.question)
   var group = model.groups.get(number) else panic("it was picked")
   match step {
     :write(_) if group.follow_up is none => {
@@ -331,7 +332,7 @@ fn find_groups(
   })
 
   managed = access.question_in(state, access.managed(state, "ann", "c"), QuestionNumber(question))
-  readings = sorting.read_ahead(state, managed.key)
+  readings = read_ahead(state, managed.key)
   added = corrections.add_suggested(edit state, managed, basis, limit, readings, now)
   expect added.size <= limit and added.is_empty() == allowed.is_empty()
   for number in added {

@@ -6,6 +6,7 @@ import ./fitting
 import ./follow_ups
 import ./groups { Group, GroupNumber, Place, Reader, Reading, Rule, Sorter }
 import ./question { Name, Question, ReplyText }
+import ./readings { Readings }
 import ./state { Answer, AnswerKey, QuestionKey, State, max_questions, max_replies }
 import ./thread { QuestionNumber }
 
@@ -142,30 +143,6 @@ pub fn receive(
   true
 }
 
-// Reading a thousand long replies takes too long for a change, which other writers wait for, so
-// it's done beforehand. A reading depends only on texts that never change, so it can't go stale.
-pub type Readings { by_reply: Map<Text, Reading> = Map() }
-
-pub fn Readings.new() -> Readings { Readings {} }
-
-pub fn read_ahead(state: State, key: QuestionKey) -> Readings {
-  question = state.questions.get(key) else return Readings()
-  sorter = Sorter(question, [])
-  var readings = Readings()
-  for (answer_key, answer) in state.answers.all().under(key).to_list() {
-    if answer.place.is_automatic() {
-      readings.by_reply[answer.reply_id] = sorter.read(state.reply(answer_key.2, answer.message))
-    }
-  }
-
-  readings
-}
-
-// A reply that has come in since is read now.
-pub fn Readings.of(self, state: State, sorter: Sorter, key: AnswerKey, answer: Answer) -> Reading {
-  @by_reply.get(answer.reply_id) else sorter.read(state.reply(key.2, answer.message))
-}
-
 // Sorts a question's replies by its groups as they are now.
 pub fn sort_again(edit state: State, key: QuestionKey, readings: Readings, now: Moment) {
   // What the manager has placed or held stays where it is.
@@ -176,14 +153,14 @@ pub fn sort_again(edit state: State, key: QuestionKey, readings: Readings, now: 
     }
   }
 
-  claim sent_only_for_plain_replies(old state, state, key, readings)
+  claim sent_only_for_plain_replies(old state, state, key)
 
   sorter = sorter_for(state, key)
   for (answer_key, answer) in state.answers.all().under(key).to_list() {
-    invariant sent_only_for_plain_replies(old state, state, key, readings)
+    invariant sent_only_for_plain_replies(old state, state, key)
 
     if not answer.place.is_automatic() { continue }
-    reading = readings.of(state, sorter, answer_key, answer)
+    reading = readings.of(sorter.reader, state.reply(answer_key.2, answer.message))
     fitted = sorter.place(reading)
     if fitted == answer.place { continue }
 
@@ -194,7 +171,7 @@ pub fn sort_again(edit state: State, key: QuestionKey, readings: Readings, now: 
     // This is the client's reply that the claim speaks of, and it has earned whatever it's sent.
     prove answer_key == (key.0, key.1, answer_key.2)
     prove (old state).answers.row(answer_key) == answer
-    prove reading_of(old state, readings, sorter, answer_key.2, answer) is some(read)
+    prove fitting.reading_of(old state, answer_key, answer) is some(read)
       and identical(read, reading)
     prove if place.group() is some(group)
         and (old state).groups.row((key.0, group))?.follow_up is some(follow_up)
@@ -230,16 +207,11 @@ spec fn reply_earns(
 }
 
 // Whoever was sent a follow-up had a reply to this question that earned it.
-spec fn sent_only_for_plain_replies(
-  before: State,
-  after: State,
-  key: QuestionKey,
-  readings: Readings,
-) -> Bool {
+spec fn sent_only_for_plain_replies(before: State, after: State, key: QuestionKey) -> Bool {
   every client: Text, follow_up: QuestionNumber {
     if has_had(after, client, follow_up) and not has_had(before, client, follow_up) {
       before.answers.row((key.0, key.1, client)) is some(answer)
-        and reading_of(before, readings, sorter_for(before, key), client, answer) is some(reading)
+        and fitting.reading_of(before, (key.0, key.1, client), answer) is some(reading)
         and earns(before, key, reading, follow_up)
     }
   }
@@ -247,15 +219,4 @@ spec fn sent_only_for_plain_replies(
 
 spec fn has_had(state: State, client: Text, question: QuestionNumber) -> Bool {
   state.threads.row(client) is some(thread) and thread.was_asked(question)
-}
-
-spec fn reading_of(
-  state: State,
-  readings: Readings,
-  sorter: Sorter,
-  client: Text,
-  answer: Answer,
-) -> Reading? {
-  readings.by_reply.get(answer.reply_id)
-    else state.replies.row((client, answer.message)).map(text => sorter.read(text))
 }
