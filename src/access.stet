@@ -28,8 +28,15 @@ pub fn question_in(state: State, conversation: Managed, number: QuestionNumber) 
 
 pub check ManagedGroup { pub readonly key: GroupKey, pub readonly question: QuestionKey }
 
+// The group is still there, as it was when the caller was let in.
+pub spec fn ManagedGroup.is_in(self, state: State) -> Bool {
+  @key.0 == @question.0 and state.groups.row(@key)?.question == @question.1
+}
+
 pub fn group_in(state: State, conversation: Managed, number: GroupNumber) -> ManagedGroup {
-  claim if succeeds { result.key == (conversation.id, number) }
+  claim if succeeds {
+    result.key == (conversation.id, number) and result.is_in(state)
+  }
 
   question = error.found(state.groups.read((conversation.id, number), group => group.question))
   ManagedGroup { key: (conversation.id, number), question: (conversation.id, question) }

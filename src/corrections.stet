@@ -2,8 +2,10 @@
 import error
 import ./access { ManagedGroup, ManagedQuestion }
 import ./clauses
+import ./fitting
 import ./follow_ups
 import ./groups { GroupNumber, Place, Reader, Reading, Rule }
+import ./promises
 import ./question { Name }
 import ./readings { Readings }
 import ./sorting
@@ -18,8 +20,11 @@ pub fn add(
   readings: Readings,
   now: Moment,
 ) -> GroupNumber {
+  claim if succeeds { promises.are_kept(old state, state) }
+
   check_rules(state, question.key, rules)
   number = sorting.add_group(edit state, question.key, name, rules)
+  proof fitting.stays_in_place(old state, state)
   regroup(edit state, question.key, readings, now)
   number
 }
@@ -36,6 +41,8 @@ pub fn add_suggested(
   readings: Readings,
   now: Moment,
 ) -> List<GroupNumber> {
+  claim if succeeds { promises.are_kept(old state, state) }
+
   reader = Reader(state.question(question.key.0, question.key.1))
   var loose = List<Sample>(), sorted = List<Reading>()
   for (key, answer) in state.answers.all().under(question.key).to_list() {
@@ -53,9 +60,12 @@ pub fn add_suggested(
 
   var added = List<GroupNumber>()
   for found in suggestions {
+    invariant fitting.regroups_only(old state.groups, state.groups, question.key)
+
     added.push(sorting.add_group(edit state, question.key, found.name, [found.rule]))
   }
 
+  proof fitting.stays_in_place(old state, state)
   regroup(edit state, question.key, readings, now)
   added
 }
@@ -68,23 +78,36 @@ pub fn redefine(
   readings: Readings,
   now: Moment,
 ) {
+  proved require group.is_in(state)
+  claim if succeeds { promises.are_kept(old state, state) }
+
   check_rules(state, group.question, rules)
   _ = state.groups.update(group.key, row => {
     row.name = name
     row.rules = copy rules
   })
 
+  proof fitting.stays_in_place(old state, state)
   regroup(edit state, group.question, readings, now)
 }
 
 pub fn remove(edit state: State, group: ManagedGroup, readings: Readings, now: Moment) {
+  proved require group.is_in(state)
+  claim if succeeds { promises.are_kept(old state, state) }
+
   for (key, answer) in members(state, group) {
+    invariant promises.only_adds_to(old state.threads, state.threads)
+    invariant only_decides(old state, state)
+
     if answer.place is :placed(_) {
       follow_ups.settle(edit state, key, Answer { ..answer, place: :held }, now)
     }
   }
 
   state.groups.remove(group.key)
+  prove fitting.regroups_only(old state.groups, state.groups, group.question)
+  proof fitting.stays_in_place(old state, state)
+  prove if fitting.all_in_place(old state) { fitting.in_place_but_for(state, group.question) }
   regroup(edit state, group.question, readings, now)
 }
 
@@ -96,6 +119,9 @@ pub fn merge(
   readings: Readings,
   now: Moment,
 ) {
+  proved require source.is_in(state), target.is_in(state)
+  claim if succeeds { promises.are_kept(old state, state) }
+
   if source.key == target.key or source.question != target.question {
     fail error.bad_request("into must be another group of the same question")
   }
@@ -109,18 +135,29 @@ pub fn merge(
     )
   }
 
-  _ = state.groups.update(target.key, row => {
-    for rule in merged.rules { _ = row.rules.push_unique(rule) }
-  })
+  _ = state.groups.update(target.key, row => row.add_rules(merged.rules))
 
   // The manager brings these along, so they get the follow-up whether or not they're plain.
   into = target.key.1
   for (key, answer) in members(state, source) {
+    invariant promises.only_adds_to(old state.threads, state.threads)
+    invariant every other: AnswerKey {
+      identical(state.answers.row(other), (old state).answers.row(other))
+        or (other.0 == source.key.0
+          and (old state).answers.row(other) is some(was)
+          and was.place.group() == source.key.1
+          and state.answers.row(other) is some(moved)
+          and moved.place.is_automatic() == was.place.is_automatic())
+    }
+
     place: Place = if answer.place is :placed(_) { :placed(into) } else { :sorted(into) }
     follow_ups.settle(edit state, key, Answer { ..answer, place }, now)
   }
 
   state.groups.remove(source.key)
+  prove fitting.regroups_only(old state.groups, state.groups, source.question)
+  proof fitting.stays_in_place(old state, state)
+  prove if fitting.all_in_place(old state) { fitting.in_place_but_for(state, source.question) }
   regroup(edit state, source.question, readings, now)
 }
 
@@ -137,8 +174,21 @@ pub fn hold(edit state: State, question: ManagedQuestion, reply_ids: [Text], now
 }
 
 fn move(edit state: State, question: QuestionKey, reply_ids: [Text], place: Place, now: Moment) {
+  proved require not place.is_automatic()
+  claim if succeeds { promises.are_kept(old state, state) }
+
   for (key, answer) in latest_replies(state, question, reply_ids) {
+    invariant promises.only_adds_to(old state.threads, state.threads)
+    invariant only_decides(old state, state)
+
     follow_ups.settle(edit state, key, Answer { ..answer, place: copy place }, now)
+  }
+}
+
+spec fn only_decides(before: State, after: State) -> Bool {
+  every key: AnswerKey {
+    identical(after.answers.row(key), before.answers.row(key))
+      or (after.answers.row(key) is some(answer) and not answer.place.is_automatic())
   }
 }
 
@@ -150,6 +200,9 @@ pub fn learn(
   readings: Readings,
   now: Moment,
 ) {
+  proved require group.is_in(state)
+  claim if succeeds { promises.are_kept(old state, state) }
+
   var row = state.group(group.key)
   for (key, answer) in latest_replies(state, group.question, reply_ids) {
     text = state.reply(key.2, answer.message)
@@ -157,6 +210,7 @@ pub fn learn(
   }
 
   state.groups.put(group.key, row)
+  proof fitting.stays_in_place(old state, state)
   regroup(edit state, group.question, readings, now)
 }
 
@@ -201,6 +255,9 @@ fn check_rules(state: State, key: QuestionKey, rules: [Rule]) {
 
 // Each change to a question's groups or rules ends with this.
 fn regroup(edit state: State, key: QuestionKey, readings: Readings, now: Moment) {
+  claim promises.only_adds_to(old state.threads, state.threads)
+  claim if succeeds and fitting.in_place_but_for(old state, key) { fitting.all_in_place(state) }
+
   all = state.groups_of(key)
   if all.size > max_groups or all.sum(((_, group)) => group.rules.size) > max_rules {
     fail error.conflict(

@@ -1,7 +1,9 @@
 // A group's follow-up goes to everyone who is in the group, whenever they get there.
 import json { Json }
 import ./access { ManagedGroup }
+import ./fitting
 import ./groups { Place }
+import ./promises
 import ./state { Answer, AnswerKey, State }
 import ./thread { QuestionNumber }
 
@@ -16,6 +18,7 @@ pub fn settle(edit state: State, key: AnswerKey, answer: Answer, now: Moment) {
     state.threads.row(key.2) is some(thread) and thread.was_asked(follow_up)
   }
 
+  claim promises.only_adds_to(old state.threads, state.threads)
   claim state.threads.differs_only_at(old state.threads, key.2)
 
   // Nothing but that follow-up is sent.
@@ -60,6 +63,8 @@ pub fn attach(
   question: QuestionNumber,
   now: Moment,
 ) -> Delivery {
+  claim promises.are_kept(old state, state)
+
   _ = state.groups.update(group.key, row => { row.follow_up = question })
   var delivery = Delivery { question, sent: 0, already_had: 0 }
   for (_, _, client) in state.members_of(group.key) {
@@ -70,6 +75,7 @@ pub fn attach(
     }
   }
 
+  proof fitting.stays_in_place(old state, state)
   delivery
 }
 

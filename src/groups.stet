@@ -27,6 +27,14 @@ pub data Group {
   follow_up: QuestionNumber? = none,
 }
 
+pub fn Group.add_rules(edit self, more: [Rule]) {
+  claim every rule: Rule {
+    @rules.has(rule) == ((old @rules).has(rule) or more.has(rule))
+  }
+
+  for rule in more { _ = @rules.push_unique(rule) }
+}
+
 // What the service makes of one reply.
 pub data Reading { choices: List<Text>, numbers: List<Number>, wording: Wording, bare: List<Bare> }
 
@@ -48,10 +56,24 @@ pub fn Reader.read(self, text: Str) -> Reading {
   }
 }
 
-fn Rule.example(self) -> Wording? { Wording(clauses.split(try @wording)) }
+// A rule for every route may only name code that returns, and this code could run out of memory. So
+// claims go by these, which are none if it doesn't.
+pub spec fn reader_for(question: Question) -> Reader? {
+  if Reader.new(question) returns _ { some(Reader(question)) } else { none }
+}
+
+pub spec fn Reader.reading_of(self, text: Str) -> Reading? {
+  if @read(text) returns _ { some(@read(text)) } else { none }
+}
+
+fn wording_of(text: Str) -> Wording { Wording(clauses.split(text)) }
+
+spec fn Rule.example(self) -> Wording? {
+  text = try @wording
+  if wording_of(text) returns _ { some(wording_of(text)) } else { none }
+}
 
 pub spec fn Rule.is_met_by(self, reading: Reading) -> Bool {
-  opaque
   (if @choice is some(choice) { reading.choices.has(choice) })
     and (if @min is some(low) {
       reading.numbers.size > 0 and every n in reading.numbers { n >= low }
@@ -64,8 +86,6 @@ pub spec fn Rule.is_met_by(self, reading: Reading) -> Bool {
 
 // The reply meets the rule, and has no meaningful words but those that it asks for.
 pub spec fn Rule.is_plainly_met_by(self, reading: Reading) -> Bool {
-  opaque
-
   claim if result { @is_met_by(reading) }
 
   @is_met_by(reading) and match @example() {
@@ -132,7 +152,7 @@ pub spec fn Sorter.fits_plainly(self, group: GroupNumber, reading: Reading) -> B
 }
 
 pub fn Sorter.new(question: Question, groups: [(GroupNumber, Group)]) -> Sorter {
-  claim identical(result.reader, Reader(question))
+  claim identical(reader_for(question), some(result.reader))
 
   // It goes by every rule of these groups, and by no other.
   claim every wanted: GroupNumber, reading: Reading {
@@ -148,7 +168,7 @@ pub fn Sorter.new(question: Question, groups: [(GroupNumber, Group)]) -> Sorter 
   var tests = List<Test>()
   for (number, group) in groups {
     for rule in group.rules {
-      tests.push(Test { group: number, rule, wording: rule.example() })
+      tests.push(Test { group: number, rule, wording: rule.wording.map(text => wording_of(text)) })
     }
   }
 

@@ -6,7 +6,7 @@ import ./state { QuestionKey, State }
 // A reading is kept under the text that it's of, so it can't go stale or be given to another reply.
 pub type Readings { reader: Reader? = none, by_text: Map<Text, Reading> = Map() }
   claim every text, reading in @by_text {
-    @reader is some(reader) and identical(reading, reader.read(text))
+    @reader is some(reader) and identical(reader.reading_of(text), some(reading))
   }
 
 pub fn Readings.new() -> Readings { Readings {} }
@@ -16,7 +16,7 @@ pub fn read_ahead(state: State, key: QuestionKey) -> Readings {
   reader = Reader(question)
   var by_text = Map<Text, Reading>()
   for (answer_key, answer) in state.answers.all().under(key).to_list() {
-    invariant every text, reading in by_text { identical(reading, reader.read(text)) }
+    invariant every text, reading in by_text { identical(reader.reading_of(text), some(reading)) }
 
     if not answer.place.is_automatic() { continue }
     text = state.reply(answer_key.2, answer.message)
@@ -28,7 +28,7 @@ pub fn read_ahead(state: State, key: QuestionKey) -> Readings {
 
 // A reply that has come in since is read now.
 pub fn Readings.of(self, reader: Reader, text: Str) -> Reading {
-  claim identical(result, reader.read(text))
+  claim identical(reader.reading_of(text), some(result))
 
   if @reader is some(used) and used == reader and @by_text.get(text) is some(reading) {
     return reading

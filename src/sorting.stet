@@ -5,6 +5,7 @@ import ./access { Addressee }
 import ./fitting
 import ./follow_ups
 import ./groups { Group, GroupNumber, Place, Reader, Reading, Rule, Sorter }
+import ./promises
 import ./question { Name, Question, ReplyText }
 import ./readings { Readings }
 import ./state { Answer, AnswerKey, QuestionKey, State, max_questions, max_replies }
@@ -12,6 +13,13 @@ import ./thread { QuestionNumber }
 
 // Saves a new question, with a group for each of its choices.
 pub fn add_question(edit state: State, conversation: Str, question: Question) -> QuestionNumber {
+  claim if succeeds {
+    (old state).questions.row((conversation, result)) is none
+      and state.questions.differs_only_at(old state.questions, (conversation, result))
+  }
+
+  claim if succeeds { promises.are_kept(old state, state) }
+
   // Under a second number, the same words could reach a client twice.
   if state.questions.find(it => it.text, (conversation, question.fingerprint()))
       is some(((_, same), _)) {
@@ -29,13 +37,18 @@ pub fn add_question(edit state: State, conversation: Str, question: Question) ->
   number = QuestionNumber(count + 1)
   state.questions.insert((conversation, number), question)
   for choice in question.choices {
+    invariant fitting.regroups_only(old state.groups, state.groups, (conversation, number))
+
     _ = add_group(edit state, (conversation, number), choice, [Rule { choice }])
   }
 
+  proof fitting.stays_in_place(old state, state)
   number
 }
 
 pub fn add_group(edit state: State, key: QuestionKey, name: Name, rules: [Rule]) -> GroupNumber {
+  claim fitting.regroups_only(old state.groups, state.groups, key)
+
   (conversation, question) = key
   var row = state.conversations.get(conversation) else panic("no such conversation")
   row.groups_made += 1
@@ -47,7 +60,8 @@ pub fn add_group(edit state: State, key: QuestionKey, name: Name, rules: [Rule])
 
 pub fn sorter_for(state: State, key: QuestionKey) -> Sorter {
   claim fitting.goes_by(result, state.groups, key)
-  claim state.questions.row(key) is some(question) and identical(result.reader, Reader(question))
+  claim state.questions.row(key) is some(question)
+    and identical(groups.reader_for(question), some(result.reader))
 
   Sorter(state.question(key.0, key.1), state.groups_of(key))
 }
@@ -87,6 +101,8 @@ pub fn receive(
     }
   }
 
+  claim if succeeds { promises.are_kept(old state, state) }
+
   var thread = state.thread(client.id)
   question = error.check_field(
     "reply_to",
@@ -108,8 +124,9 @@ pub fn receive(
   place: Place = if earlier is none {
     sorter = sorter_for(state, (client.conversation, question))
     reading = sorter.read(text)
+    prove identical(sorter.reader.reading_of(text), some(reading))
     prove (old state).questions.row((client.conversation, question)) is some(asked)
-      and identical(reading, Reader(asked).read(text))
+      and identical(some(reading), fitting.read(asked, text))
     prove (old state).threads.row(client.id)?.question_in(to) == question
     prove identical(state.groups, old state.groups)
     (fitted, is_plain) = (sorter.place(reading), sorter.is_plain(reading))
@@ -140,6 +157,7 @@ pub fn receive(
 
   answer = Answer { reply_id: tx.new_id(), message, place }
   follow_ups.settle(edit state, key, answer, tx.now)
+  prove fitting.is_in_place(state, key)
   true
 }
 
@@ -154,34 +172,65 @@ pub fn sort_again(edit state: State, key: QuestionKey, readings: Readings, now: 
   }
 
   claim sent_only_for_plain_replies(old state, state, key)
+  claim promises.only_adds_to(old state.threads, state.threads)
+  claim if fitting.in_place_but_for(old state, key) { fitting.all_in_place(state) }
 
   sorter = sorter_for(state, key)
-  for (answer_key, answer) in state.answers.all().under(key).to_list() {
+  rows = state.answers.all().under(key).to_list()
+  prove every (answer_key, _) in rows { answer_key == (key.0, key.1, answer_key.2) }
+  for done, (answer_key, answer) in rows {
+    invariant promises.only_adds_to(old state.threads, state.threads)
     invariant sent_only_for_plain_replies(old state, state, key)
+    invariant every other: AnswerKey {
+      identical(state.answers.row(other), (old state).answers.row(other))
+        or ((other.0, other.1) == key and fitting.is_in_place(state, other))
+    }
+
+    invariant every earlier in 0..done { fitting.is_in_place(state, rows[earlier].0) }
+    invariant every later in done..rows.size {
+      identical(state.answers.row(rows[later].0), some(rows[later].1))
+    }
 
     if not answer.place.is_automatic() { continue }
     reading = readings.of(sorter.reader, state.reply(answer_key.2, answer.message))
-    fitted = sorter.place(reading)
-    if fitted == answer.place { continue }
+    prove identical(fitting.reading_of(state, answer_key, answer), some(reading))
+    sort_one(edit state, answer_key, answer, sorter, reading, now)
+  }
+}
 
-    is_plain = sorter.is_plain(reading)
-    proof fitting.sorts_rightly(sorter, state.groups, key, reading, fitted, is_plain)
-    place = checked(state, answer_key, fitted, is_plain)
+fn sort_one(
+  edit state: State,
+  key: AnswerKey,
+  answer: Answer,
+  sorter: Sorter,
+  reading: Reading,
+  now: Moment,
+) {
+  proved require fitting.goes_by(sorter, state.groups, (key.0, key.1))
+  proved require identical(state.answers.row(key), some(answer))
+  claim promises.only_adds_to(old state.threads, state.threads)
+  claim state.answers.row(key) is some(saved)
+    and saved.message == answer.message
+    and saved.place.is_automatic()
+    and fitting.suits(state.groups, (key.0, key.1), reading, saved.place)
+  claim every other: AnswerKey {
+    other == key or identical(state.answers.row(other), (old state).answers.row(other))
+  }
 
-    // This is the client's reply that the claim speaks of, and it has earned whatever it's sent.
-    prove answer_key == (key.0, key.1, answer_key.2)
-    prove (old state).answers.row(answer_key) == answer
-    prove fitting.reading_of(old state, answer_key, answer) is some(read)
-      and identical(read, reading)
-    prove if place.group() is some(group)
-        and (old state).groups.row((key.0, group))?.follow_up is some(follow_up)
-        and not has_had(state, answer_key.2, follow_up) {
-      earns(old state, key, reading, follow_up)
+  claim every client: Text, follow_up: QuestionNumber {
+    if has_had(state, client, follow_up) and not has_had(old state, client, follow_up) {
+      client == key.2 and earns(state, (key.0, key.1), reading, follow_up)
     }
+  }
 
-    if place != answer.place {
-      follow_ups.settle(edit state, answer_key, Answer { ..answer, place }, now)
-    }
+  fitted = sorter.place(reading)
+  spec is_plain = sorter.is_plain(reading)
+  proof fitting.sorts_rightly(sorter, state.groups, (key.0, key.1), reading, fitted, is_plain)
+  if fitted == answer.place { return }
+
+  place = checked(state, key, fitted, sorter.is_plain(reading))
+  if place != answer.place {
+    follow_ups.settle(edit state, key, Answer { ..answer, place }, now)
   }
 }
 
@@ -203,7 +252,8 @@ spec fn reply_earns(
   asked = state.threads.row(client.id)?.question_in(to) else return false
   key = (client.conversation, asked)
   state.questions.row(key) is some(question)
-    and earns(state, key, Reader(question).read(text), follow_up)
+    and fitting.read(question, text) is some(reading)
+    and earns(state, key, reading, follow_up)
 }
 
 // Whoever was sent a follow-up had a reply to this question that earned it.

@@ -2,7 +2,9 @@
 import unicode
 import server/saved_state { Tx }
 import server/store
+import ./fitting
 import ./groups { Group, GroupNumber, Place }
+import ./promises
 import ./question { Name, Question, ReplyText }
 import ./thread { QuestionNumber, Thread }
 
@@ -182,6 +184,12 @@ pub State is saved_state.Stored {
 
   // This runs after every change. If a rule is broken, nothing is saved.
   fn rules(before: State, after: State, edit tx: Tx) {
+    // These are proved for every route. To test them here would take reading each reply again.
+    if not tx.skips_proof {
+      proof fitting.stays_in_place(before, after)
+      proved require promises.are_kept(before, after)
+    }
+
     // A new table won't compile until it's listed here.
     State { conversations, questions, clients, threads, replies, groups, answers } = after
 

@@ -106,6 +106,9 @@ pub fn Wording.with_terms(all: [Clause], take terms: List<Term>) -> Wording {
 pub fn Wording.is_empty(self) -> Bool { @terms.is_empty() }
 
 pub fn Wording.is_like(self, other: Wording) -> Bool {
+  claim never panics
+  claim terminates
+
   if @stance != other.stance or @is_empty() { return false }
   if @terms.size <= other.terms.size {
     adds_little(@terms, other.terms)
