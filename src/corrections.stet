@@ -9,7 +9,7 @@ import ./promises
 import ./question { Name }
 import ./readings { Readings }
 import ./sorting
-import ./state { Answer, AnswerKey, QuestionKey, State, max_groups, max_rules }
+import ./state { Answer, AnswerKey, GroupKey, QuestionKey, State, max_groups, max_rules }
 import ./suggest { Sample }
 
 pub fn add(
@@ -20,6 +20,7 @@ pub fn add(
   readings: Readings,
   now: Moment,
 ) -> GroupNumber {
+  claim promises.leaves_decisions(old state, state)
   claim if succeeds { promises.are_kept(old state, state) }
 
   check_rules(state, question.key, rules)
@@ -41,6 +42,7 @@ pub fn add_suggested(
   readings: Readings,
   now: Moment,
 ) -> List<GroupNumber> {
+  claim promises.leaves_decisions(old state, state)
   claim if succeeds { promises.are_kept(old state, state) }
 
   reader = Reader(state.question(question.key.0, question.key.1))
@@ -80,6 +82,7 @@ pub fn redefine(
 ) {
   proved require group.is_in(state)
   claim if succeeds { promises.are_kept(old state, state) }
+  claim promises.leaves_decisions(old state, state)
 
   check_rules(state, group.question, rules)
   _ = state.groups.update(group.key, row => {
@@ -95,7 +98,22 @@ pub fn remove(edit state: State, group: ManagedGroup, readings: Readings, now: M
   proved require group.is_in(state)
   claim if succeeds { promises.are_kept(old state, state) }
 
-  for (key, answer) in members(state, group) {
+  // Those that were placed in it are held, and the manager's other decisions stand.
+  claim if succeeds { moves_only_placed(old state, state, group.key, :held) }
+
+  rows = members(state, group)
+  for done, (key, answer) in rows {
+    invariant every i in 0..done {
+      if rows[i].1.place is :placed(_) {
+        state.answers.row(rows[i].0) == Answer { ..rows[i].1, place: :held }
+      }
+    }
+
+    invariant every other: AnswerKey {
+      identical(state.answers.row(other), (old state).answers.row(other))
+        or any i in 0..done { rows[i].0 == other and rows[i].1.place is :placed(_) }
+    }
+
     invariant promises.only_adds_to(old state.threads, state.threads)
     invariant only_decides(old state, state)
 
@@ -122,6 +140,11 @@ pub fn merge(
   proved require source.is_in(state), target.is_in(state)
   claim if succeeds { promises.are_kept(old state, state) }
 
+  // Those that were placed in it are placed in the target, and the manager's other decisions stand.
+  claim if succeeds {
+    moves_only_placed(old state, state, source.key, :placed(target.key.1))
+  }
+
   if source.key == target.key or source.question != target.question {
     fail error.bad_request("into must be another group of the same question")
   }
@@ -139,7 +162,15 @@ pub fn merge(
 
   // The manager brings these along, so they get the follow-up whether or not they're plain.
   into = target.key.1
-  for (key, answer) in members(state, source) {
+  rows = members(state, source)
+  for done, (key, answer) in rows {
+    invariant every i in 0..done {
+      state.answers.row(rows[i].0) == Answer {
+        ..rows[i].1,
+        place: if rows[i].1.place is :placed(_) { :placed(into) } else { :sorted(into) },
+      }
+    }
+
     invariant promises.only_adds_to(old state.threads, state.threads)
     invariant every other: AnswerKey {
       identical(state.answers.row(other), (old state).answers.row(other))
@@ -161,7 +192,28 @@ pub fn merge(
   regroup(edit state, source.question, readings, now)
 }
 
+spec fn moves_only_placed(before: State, after: State, from: GroupKey, to: Place) -> Bool {
+  every key: AnswerKey {
+    if before.answers.row(key) is some(was) and promises.is_left_to_manager(was) {
+      is_moved = key.0 == from.0 and was.place == :placed(from.1)
+      after.answers.row(key) == if is_moved { Answer { ..was, place: to } } else { was }
+    }
+  }
+}
+
 fn members(state: State, group: ManagedGroup) -> List<(AnswerKey, Answer)> {
+  claim every (key, answer) in result {
+    identical(state.answers.row(key), some(answer))
+      and key.0 == group.key.0
+      and answer.place.group() == group.key.1
+  }
+
+  claim every key: AnswerKey {
+    if key.0 == group.key.0 and state.answers.row(key)?.place.group() == group.key.1 {
+      any (listed, _) in result { listed == key }
+    }
+  }
+
   state.answers.all_with_key(it => it.group, group.key).to_list()
 }
 
@@ -177,7 +229,27 @@ fn move(edit state: State, question: QuestionKey, reply_ids: [Text], place: Plac
   proved require not place.is_automatic()
   claim if succeeds { promises.are_kept(old state, state) }
 
-  for (key, answer) in latest_replies(state, question, reply_ids) {
+  // It moves the replies that the manager named, and no others.
+  claim if succeeds {
+    every key: AnswerKey {
+      if (old state).answers.row(key) is some(was) {
+        is_named = (key.0, key.1) == question and reply_ids.has(was.reply_id)
+        state.answers.row(key) == if is_named { Answer { ..was, place } } else { was }
+      }
+    }
+  }
+
+  rows = latest_replies(state, question, reply_ids)
+  for done, (key, answer) in rows {
+    invariant every i in 0..done {
+      state.answers.row(rows[i].0) == Answer { ..rows[i].1, place }
+    }
+
+    invariant every other: AnswerKey {
+      identical(state.answers.row(other), (old state).answers.row(other))
+        or any i in 0..done { rows[i].0 == other }
+    }
+
     invariant promises.only_adds_to(old state.threads, state.threads)
     invariant only_decides(old state, state)
 
@@ -202,6 +274,7 @@ pub fn learn(
 ) {
   proved require group.is_in(state)
   claim if succeeds { promises.are_kept(old state, state) }
+  claim promises.leaves_decisions(old state, state)
 
   var row = state.group(group.key)
   for (key, answer) in latest_replies(state, group.question, reply_ids) {
@@ -220,6 +293,24 @@ fn latest_replies(
   question: QuestionKey,
   reply_ids: [Text],
 ) -> List<(AnswerKey, Answer)> {
+  claim if succeeds {
+    every (key, answer) in result {
+      identical(state.answers.row(key), some(answer))
+        and (key.0, key.1) == question
+        and reply_ids.has(answer.reply_id)
+    }
+  }
+
+  claim if succeeds {
+    every key: AnswerKey {
+      if (key.0, key.1) == question
+          and state.answers.row(key) is some(answer)
+          and reply_ids.has(answer.reply_id) {
+        any (listed, _) in result { listed == key }
+      }
+    }
+  }
+
   wanted = Set.of(reply_ids)
   found = state.answers.all()
     .under(question)
@@ -256,6 +347,8 @@ fn check_rules(state: State, key: QuestionKey, rules: [Rule]) {
 // Each change to a question's groups or rules ends with this.
 fn regroup(edit state: State, key: QuestionKey, readings: Readings, now: Moment) {
   claim promises.only_adds_to(old state.threads, state.threads)
+  claim promises.leaves_decisions(old state, state)
+  claim promises.takes_back_none(old state, state)
   claim if succeeds and fitting.in_place_but_for(old state, key) { fitting.all_in_place(state) }
 
   all = state.groups_of(key)

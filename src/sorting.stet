@@ -121,6 +121,7 @@ pub fn receive(
   state.replies.insert((client.id, message), text)
 
   key = (client.conversation, question, client.id)
+  if earlier is none and state.answers.has(key) { panic("an answer isn't in its client's thread") }
   place: Place = if earlier is none {
     sorter = sorter_for(state, (client.conversation, question))
     reading = sorter.read(text)
@@ -164,12 +165,8 @@ pub fn receive(
 // Sorts a question's replies by its groups as they are now.
 pub fn sort_again(edit state: State, key: QuestionKey, readings: Readings, now: Moment) {
   // What the manager has placed or held stays where it is.
-  claim every other: AnswerKey {
-    if (old state).answers.row(other) is some(was)
-        and was.place is :placed(_) | :held | :wrote_again {
-      state.answers.row(other) == was
-    }
-  }
+  claim promises.leaves_decisions(old state, state)
+  claim promises.takes_back_none(old state, state)
 
   claim sent_only_for_plain_replies(old state, state, key)
   claim promises.only_adds_to(old state.threads, state.threads)

@@ -228,6 +228,22 @@ pub State is saved_state.Stored {
     kept_history = tx.keeps_rule("sent history never changes", history_is_fixed)
     proved require kept_history
 
+    stays_by_hand = answers.all_changes(before.answers, (_, was, now) => {
+      now is some(answer)
+        and (was?.place is not some(:placed(_) | :held | :wrote_again)
+          or not answer.place.is_automatic())
+    })
+
+    kept_by_hand =
+      tx.keeps_rule("the service never takes a reply back from the manager", stays_by_hand)
+    proved require kept_by_hand
+
+    placed_by_manager = answers.all_changes(before.answers, ((conversation, _, _), _, now) => {
+      now?.place is not some(:placed(_) | :held) or after.manages(user, conversation)
+    })
+
+    tx.guard_rule("only the manager places or holds a reply", placed_by_manager)
+
     only_what_is_due = threads.all_changes(before.threads, (client, was, now) => {
       now is some(thread) and thread.questions_since(was else Thread()).all(question => {
         question == opening_question or after.is_due(client, question)

@@ -26,7 +26,10 @@ fn place(edit state: State, place: Place) {
 
 // Returns the name of the rule that `user_id` breaks by making this edit to the sample.
 fn broken_by(user_id: Str, make_edit: fn(edit State)) -> Text? {
-  before = sample()
+  broken_in(sample(), user_id, make_edit)
+}
+
+fn broken_in(before: State, user_id: Str, make_edit: fn(edit State)) -> Text? {
   var after = copy before, tx = saved_state.fake_tx(user_id, Moment.epoch())
   make_edit(edit after)
   saved_state.run_rules(before, after, edit tx)
@@ -80,6 +83,39 @@ test "sent history never changes" {
   _ = backdated.ask(opening_question, Moment.epoch() - 1h)
   _ = backdated.reply(1, Moment.epoch())
   expect broken_by("ann", state => state.threads.put("acme", backdated)) == rule
+}
+
+// The sample, with a group 1 that has no follow-up, and with Acme's reply in this place.
+fn sample_with(put: Place) -> State {
+  var state = sample()
+  group = Group { question: opening_question, name: "Yes", rules: [] }
+  state.groups.insert(("c", GroupNumber(1)), group)
+  place(edit state, put)
+  state
+}
+
+test "the service never takes a reply back from the manager" {
+  rule = "the service never takes a reply back from the manager"
+  group = GroupNumber(1)
+  decided: List<Place> = [:placed(group), :held, :wrote_again]
+  automatic: List<Place> = [:sorted(group), :unsorted([]), :needs_check(group)]
+  for was in decided + automatic {
+    for now in decided + automatic {
+      expect broken_in(sample_with(was), "ann", state => place(edit state, now))
+        == if decided.has(was) and automatic.has(now) { some(rule) } else { none }
+    }
+
+    key = ("c", opening_question, "acme")
+    expect broken_in(sample_with(was), "ann", state => state.answers.remove(key)) == rule
+  }
+}
+
+test "only the manager places or holds a reply" {
+  rule = "only the manager places or holds a reply"
+  before = sample_with(:unsorted([]))
+  expect broken_in(before, "key:acme", state => place(edit state, :wrote_again)) is none
+  expect broken_in(before, "key:acme", state => place(edit state, :held)) == rule
+  expect broken_in(before, "key:acme", state => place(edit state, :placed(GroupNumber(1)))) == rule
 }
 
 // Adds the group 1, whose follow-up is question 2.
