@@ -11,6 +11,7 @@ import ./readings { Readings }
 import ./sorting
 import ./state { Answer, AnswerKey, GroupKey, QuestionKey, State, max_groups, max_rules }
 import ./suggest { Sample }
+import ./thread { QuestionNumber }
 
 pub fn add(
   edit state: State,
@@ -103,6 +104,7 @@ pub fn remove(edit state: State, group: ManagedGroup, readings: Readings, now: M
 
   rows = members(state, group)
   for done, (key, answer) in rows {
+    invariant identical(state.threads, old state.threads)
     invariant every i in 0..done {
       if rows[i].1.place is :placed(_) {
         state.answers.row(rows[i].0) == Answer { ..rows[i].1, place: :held }
@@ -145,6 +147,15 @@ pub fn merge(
     moves_only_placed(old state, state, source.key, :placed(target.key.1))
   }
 
+  // Every reply that was in it is in the target.
+  claim if succeeds and fitting.all_in_place(old state) {
+    every key: AnswerKey {
+      if follow_ups.is_member(old state, key, source.key) {
+        follow_ups.is_member(state, key, target.key)
+      }
+    }
+  }
+
   if source.key == target.key or source.question != target.question {
     fail error.bad_request("into must be another group of the same question")
   }
@@ -164,6 +175,13 @@ pub fn merge(
   into = target.key.1
   rows = members(state, source)
   for done, (key, answer) in rows {
+    invariant every client: Text, follow_up: QuestionNumber {
+      if promises.is_sent(old state, state, client, follow_up) {
+        state.groups.row(target.key)?.follow_up == follow_up
+          and any i in 0..done { rows[i].0.2 == client }
+      }
+    }
+
     invariant every i in 0..done {
       state.answers.row(rows[i].0) == Answer {
         ..rows[i].1,
@@ -189,7 +207,39 @@ pub fn merge(
   prove fitting.regroups_only(old state.groups, state.groups, source.question)
   proof fitting.stays_in_place(old state, state)
   prove if fitting.all_in_place(old state) { fitting.in_place_but_for(state, source.question) }
+  prove promises.is_merged(old state, state, source.key.0, source.key.1, into)
+  proof fitting.merging_keeps_fit(
+    old state.groups,
+    state.groups,
+    source.question,
+    source.key.1,
+    into,
+  )
+  prove if fitting.all_in_place(old state) {
+    every (key, _) in rows { fitting.is_in_place(state, key) }
+  }
+
+  spec moved = state
   regroup(edit state, source.question, readings, now)
+  prove if fitting.all_in_place(old state) {
+    every (key, _) in rows { follow_ups.is_member(state, key, target.key) }
+  }
+
+  prove if fitting.all_in_place(old state) {
+    every client: Text, follow_up: QuestionNumber {
+      if promises.is_sent(old state, moved, client, follow_up) {
+        any (key, _) in rows {
+          key.2 == client and promises.is_owed(old state, state, key, follow_up)
+        }
+      }
+    }
+  }
+
+  prove every client: Text, follow_up: QuestionNumber {
+    if promises.is_sent(moved, state, client, follow_up) {
+      promises.is_owed(old state, state, (source.question.0, source.question.1, client), follow_up)
+    }
+  }
 }
 
 spec fn moves_only_placed(before: State, after: State, from: GroupKey, to: Place) -> Bool {
@@ -239,8 +289,18 @@ fn move(edit state: State, question: QuestionKey, reply_ids: [Text], place: Plac
     }
   }
 
+  claim if succeeds { sends_only_for_placed(old state, state, question) }
+
   rows = latest_replies(state, question, reply_ids)
   for done, (key, answer) in rows {
+    invariant every client: Text, follow_up: QuestionNumber {
+      if promises.is_sent(old state, state, client, follow_up) {
+        place is :placed(number)
+          and state.groups.row((question.0, number))?.follow_up == follow_up
+          and state.answers.row((question.0, question.1, client))?.place == place
+      }
+    }
+
     invariant every i in 0..done {
       state.answers.row(rows[i].0) == Answer { ..rows[i].1, place }
     }
@@ -254,6 +314,15 @@ fn move(edit state: State, question: QuestionKey, reply_ids: [Text], place: Plac
     invariant only_decides(old state, state)
 
     follow_ups.settle(edit state, key, Answer { ..answer, place: copy place }, now)
+  }
+}
+
+spec fn sends_only_for_placed(before: State, after: State, question: QuestionKey) -> Bool {
+  every client: Text, follow_up: QuestionNumber {
+    if promises.is_sent(before, after, client, follow_up) {
+      after.answers.row((question.0, question.1, client))?.place is some(:placed(_))
+        and promises.leads_to(after, (question.0, question.1, client), follow_up)
+    }
   }
 }
 
@@ -275,6 +344,10 @@ pub fn learn(
   proved require group.is_in(state)
   claim if succeeds { promises.are_kept(old state, state) }
   claim promises.leaves_decisions(old state, state)
+  claim promises.sends_only_for_plain(old state, state, group.question)
+  claim every key: GroupKey {
+    state.groups.row(key)?.follow_up == (old state).groups.row(key)?.follow_up
+  }
 
   var row = state.group(group.key)
   for (key, answer) in latest_replies(state, group.question, reply_ids) {
@@ -349,6 +422,8 @@ fn regroup(edit state: State, key: QuestionKey, readings: Readings, now: Moment)
   claim promises.only_adds_to(old state.threads, state.threads)
   claim promises.leaves_decisions(old state, state)
   claim promises.takes_back_none(old state, state)
+  claim promises.leaves_sorted(old state, state)
+  claim promises.sends_only_for_plain(old state, state, key)
   claim if succeeds and fitting.in_place_but_for(old state, key) { fitting.all_in_place(state) }
 
   all = state.groups_of(key)

@@ -184,3 +184,30 @@ spec fn is_untouched(before: State, after: State, key: AnswerKey) -> Bool {
     and identical(reading_of(before, key, answer), reading_of(after, key, answer))
     and have_same_rules(before.groups, after.groups, (key.0, key.1))
 }
+
+// A reply that fitted only the source of a merge fits only its target.
+pub proof fn merging_keeps_fit(
+  before: Groups,
+  after: Groups,
+  key: QuestionKey,
+  source: GroupNumber,
+  target: GroupNumber,
+) {
+  require rules_in(before, key, source) is some(moved)
+    and rules_in(after, key, target) is some(kept)
+    and every rule in moved { kept.has(rule) }
+  require rules_in(after, key, source) is none
+  require every other: GroupNumber {
+    other == source
+      or other == target
+      or identical(rules_in(before, key, other), rules_in(after, key, other))
+  }
+
+  claim every reading: Reading {
+    if fits_only(before, key, source, reading) { fits_only(after, key, target, reading) }
+  }
+
+  prove every reading: Reading {
+    if fits(before, key, source, reading) { fits(after, key, target, reading) }
+  }
+}

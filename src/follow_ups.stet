@@ -4,7 +4,7 @@ import ./access { ManagedGroup }
 import ./fitting
 import ./groups { Place }
 import ./promises
-import ./state { Answer, AnswerKey, State }
+import ./state { Answer, AnswerKey, GroupKey, State }
 import ./thread { QuestionNumber }
 
 // Saves where a reply has been put, and sends that group's follow-up if it has one.
@@ -63,11 +63,25 @@ pub fn attach(
   question: QuestionNumber,
   now: Moment,
 ) -> Delivery {
+  proved require group.is_in(state)
   claim promises.are_kept(old state, state)
+  claim state.groups.row(group.key)?.follow_up == question
+
+  // It reaches everyone in the group, and nobody else is sent anything.
+  claim every key: AnswerKey {
+    if is_member(state, key, group.key) { promises.has_had(state, key.2, question) }
+  }
+
+  claim sends_only_to(old state, state, group.key, question)
 
   _ = state.groups.update(group.key, row => { row.follow_up = question })
   var delivery = Delivery { question, sent: 0, already_had: 0 }
-  for (_, _, client) in state.members_of(group.key) {
+  members = state.members_of(group.key)
+  for done, (_, _, client) in members {
+    invariant promises.only_adds_to(old state.threads, state.threads)
+    invariant every i in 0..done { promises.has_had(state, members[i].2, question) }
+    invariant sends_only_to(old state, state, group.key, question)
+
     if send(edit state, client, question, now) {
       delivery.sent += 1
     } else {
@@ -77,6 +91,23 @@ pub fn attach(
 
   proof fitting.stays_in_place(old state, state)
   delivery
+}
+
+pub spec fn is_member(state: State, key: AnswerKey, group: GroupKey) -> Bool {
+  key.0 == group.0 and state.answers.row(key)?.place.group() == group.1
+}
+
+spec fn sends_only_to(
+  before: State,
+  after: State,
+  group: GroupKey,
+  question: QuestionNumber,
+) -> Bool {
+  every client: Text, sent: QuestionNumber {
+    if promises.is_sent(before, after, client, sent) {
+      sent == question and any key: AnswerKey { key.2 == client and is_member(before, key, group) }
+    }
+  }
 }
 
 // What was sent stays sent, but nobody else will get it through this group.

@@ -2,15 +2,18 @@
 // `State.rules` demands it, and each function that makes a whole change claims it.
 import server/store
 import ./fitting
-import ./state { Answer, AnswerKey, State }
-import ./thread { Thread }
+import ./groups { GroupNumber }
+import ./state { Answer, AnswerKey, QuestionKey, State, opening_question }
+import ./thread { QuestionNumber, Thread }
 
 type Threads = store.Table<Text, Thread>
 
 pub spec fn are_kept(before: State, after: State) -> Bool {
   only_adds_to(before.threads, after.threads)
     and takes_back_none(before, after)
-    and if fitting.all_in_place(before) { fitting.all_in_place(after) }
+    and if fitting.all_in_place(before) {
+      fitting.all_in_place(after) and sends_only_what_is_owed(before, after)
+    }
 }
 
 pub spec fn only_adds_to(before: Threads, after: Threads) -> Bool {
@@ -39,6 +42,89 @@ pub spec fn takes_back_none(before: State, after: State) -> Bool {
 pub spec fn leaves_decisions(before: State, after: State) -> Bool {
   every key: AnswerKey {
     if before.answers.row(key) is some(was) and is_left_to_manager(was) {
+      after.answers.row(key) == was
+    }
+  }
+}
+
+pub spec fn has_had(state: State, client: Text, question: QuestionNumber) -> Bool {
+  state.threads.row(client) is some(thread) and thread.was_asked(question)
+}
+
+pub spec fn is_sent(before: State, after: State, client: Text, question: QuestionNumber) -> Bool {
+  has_had(after, client, question) and not has_had(before, client, question)
+}
+
+pub spec fn sends_only_what_is_owed(before: State, after: State) -> Bool {
+  every client: Text, question: QuestionNumber {
+    if is_sent(before, after, client, question) and question != opening_question {
+      any key: AnswerKey { key.2 == client and is_owed(before, after, key, question) }
+    }
+  }
+}
+
+// The reply is in a group that has this follow-up, and either it's plain or the manager chose that.
+pub spec fn is_owed(
+  before: State,
+  after: State,
+  key: AnswerKey,
+  follow_up: QuestionNumber,
+) -> Bool {
+  answer = after.answers.row(key) else return false
+  number = answer.place.group() else return false
+  was_in = before.answers.row(key)?.place.group()
+  after.groups.row((key.0, number))?.follow_up == follow_up
+    and (is_plain_in_its_group(after, key)
+      or answer.place is :placed(_)  // The manager moved it there,
+      or was_in == number            // or wrote to the group that it was in,
+      // or merged that.
+      or (was_in is some(source) and is_merged(before, after, key.0, source, number)))
+}
+
+// The stored reply fits its group and no other, and is plain by one of that group's rules.
+pub spec fn is_plain_in_its_group(state: State, key: AnswerKey) -> Bool {
+  state.answers.row(key) is some(answer)
+    and answer.place is :sorted(number)
+    and fitting.reading_of(state, key, answer) is some(reading)
+    and fitting.is_plain_in(state.groups, (key.0, key.1), number, reading)
+}
+
+// The source is gone, and the target has all of its rules.
+pub spec fn is_merged(
+  before: State,
+  after: State,
+  conversation: Text,
+  source: GroupNumber,
+  target: GroupNumber,
+) -> Bool {
+  before.groups.row((conversation, source)) is some(merged)
+    and after.groups.row((conversation, source)) is none
+    and after.groups.row((conversation, target)) is some(kept)
+    and every rule in merged.rules { kept.rules.has(rule) }
+}
+
+// Whoever is sent a follow-up has a plain reply to this question, in a group with that follow-up.
+pub spec fn sends_only_for_plain(before: State, after: State, key: QuestionKey) -> Bool {
+  every client: Text, follow_up: QuestionNumber {
+    if is_sent(before, after, client, follow_up) {
+      is_plain_in_its_group(after, (key.0, key.1, client))
+        and leads_to(after, (key.0, key.1, client), follow_up)
+    }
+  }
+}
+
+// The reply is in a group that has this follow-up.
+pub spec fn leads_to(state: State, key: AnswerKey, follow_up: QuestionNumber) -> Bool {
+  state.answers.row(key)?.place.group() is some(number)
+    and state.groups.row((key.0, number))?.follow_up == follow_up
+}
+
+// A reply that's in the only group that it fits stays there.
+pub spec fn leaves_sorted(before: State, after: State) -> Bool {
+  every key: AnswerKey {
+    if before.answers.row(key) is some(was)
+        and was.place is :sorted(_)
+        and fitting.is_in_place(before, key) {
       after.answers.row(key) == was
     }
   }

@@ -5,10 +5,10 @@ import ./access { Addressee }
 import ./fitting
 import ./follow_ups
 import ./groups { Group, GroupNumber, Place, Reader, Reading, Rule, Sorter }
-import ./promises
+import ./promises { has_had }
 import ./question { Name, Question, ReplyText }
 import ./readings { Readings }
-import ./state { Answer, AnswerKey, QuestionKey, State, max_questions, max_replies }
+import ./state { Answer, AnswerKey, GroupKey, QuestionKey, State, max_questions, max_replies }
 import ./thread { QuestionNumber }
 
 // Saves a new question, with a group for each of its choices.
@@ -17,6 +17,8 @@ pub fn add_question(edit state: State, conversation: Str, question: Question) ->
     (old state).questions.row((conversation, result)) is none
       and state.questions.differs_only_at(old state.questions, (conversation, result))
   }
+
+  claim only_adds_groups(old state, state)
 
   claim if succeeds { promises.are_kept(old state, state) }
 
@@ -37,6 +39,7 @@ pub fn add_question(edit state: State, conversation: Str, question: Question) ->
   number = QuestionNumber(count + 1)
   state.questions.insert((conversation, number), question)
   for choice in question.choices {
+    invariant only_adds_groups(old state, state)
     invariant fitting.regroups_only(old state.groups, state.groups, (conversation, number))
 
     _ = add_group(edit state, (conversation, number), choice, [Rule { choice }])
@@ -48,6 +51,7 @@ pub fn add_question(edit state: State, conversation: Str, question: Question) ->
 
 pub fn add_group(edit state: State, key: QuestionKey, name: Name, rules: [Rule]) -> GroupNumber {
   claim fitting.regroups_only(old state.groups, state.groups, key)
+  claim only_adds_groups(old state, state)
 
   (conversation, question) = key
   var row = state.conversations.get(conversation) else panic("no such conversation")
@@ -56,6 +60,12 @@ pub fn add_group(edit state: State, key: QuestionKey, name: Name, rules: [Rule])
   state.conversations.put(conversation, row)
   state.groups.insert((conversation, number), Group { question, name, rules: copy rules })
   number
+}
+
+spec fn only_adds_groups(before: State, after: State) -> Bool {
+  every key: GroupKey {
+    before.groups.row(key) is none or identical(after.groups.row(key), before.groups.row(key))
+  }
 }
 
 pub fn sorter_for(state: State, key: QuestionKey) -> Sorter {
@@ -159,6 +169,14 @@ pub fn receive(
   answer = Answer { reply_id: tx.new_id(), message, place }
   follow_ups.settle(edit state, key, answer, tx.now)
   prove fitting.is_in_place(state, key)
+  prove every other: Text, follow_up: QuestionNumber {
+    if promises.is_sent(old state, state, other, follow_up) {
+      other == client.id
+        and promises.is_plain_in_its_group(state, key)
+        and promises.is_owed(old state, state, key, follow_up)
+    }
+  }
+
   true
 }
 
@@ -168,7 +186,8 @@ pub fn sort_again(edit state: State, key: QuestionKey, readings: Readings, now: 
   claim promises.leaves_decisions(old state, state)
   claim promises.takes_back_none(old state, state)
 
-  claim sent_only_for_plain_replies(old state, state, key)
+  claim promises.leaves_sorted(old state, state)
+  claim promises.sends_only_for_plain(old state, state, key)
   claim promises.only_adds_to(old state.threads, state.threads)
   claim if fitting.in_place_but_for(old state, key) { fitting.all_in_place(state) }
 
@@ -177,7 +196,8 @@ pub fn sort_again(edit state: State, key: QuestionKey, readings: Readings, now: 
   prove every (answer_key, _) in rows { answer_key == (key.0, key.1, answer_key.2) }
   for done, (answer_key, answer) in rows {
     invariant promises.only_adds_to(old state.threads, state.threads)
-    invariant sent_only_for_plain_replies(old state, state, key)
+    invariant promises.leaves_sorted(old state, state)
+    invariant promises.sends_only_for_plain(old state, state, key)
     invariant every other: AnswerKey {
       identical(state.answers.row(other), (old state).answers.row(other))
         or ((other.0, other.1) == key and fitting.is_in_place(state, other))
@@ -190,7 +210,6 @@ pub fn sort_again(edit state: State, key: QuestionKey, readings: Readings, now: 
 
     if not answer.place.is_automatic() { continue }
     reading = readings.of(sorter.reader, state.reply(answer_key.2, answer.message))
-    prove identical(fitting.reading_of(state, answer_key, answer), some(reading))
     sort_one(edit state, answer_key, answer, sorter, reading, now)
   }
 }
@@ -205,7 +224,12 @@ fn sort_one(
 ) {
   proved require fitting.goes_by(sorter, state.groups, (key.0, key.1))
   proved require identical(state.answers.row(key), some(answer))
+  proved require identical(fitting.reading_of(state, key, answer), some(reading))
   claim promises.only_adds_to(old state.threads, state.threads)
+  claim if answer.place is :sorted(_) and fitting.is_in_place(old state, key) {
+    state.answers.row(key) == answer
+  }
+
   claim state.answers.row(key) is some(saved)
     and saved.message == answer.message
     and saved.place.is_automatic()
@@ -216,7 +240,9 @@ fn sort_one(
 
   claim every client: Text, follow_up: QuestionNumber {
     if has_had(state, client, follow_up) and not has_had(old state, client, follow_up) {
-      client == key.2 and earns(state, (key.0, key.1), reading, follow_up)
+      client == key.2
+        and promises.is_plain_in_its_group(state, key)
+        and promises.leads_to(state, key, follow_up)
     }
   }
 
@@ -251,19 +277,4 @@ spec fn reply_earns(
   state.questions.row(key) is some(question)
     and fitting.read(question, text) is some(reading)
     and earns(state, key, reading, follow_up)
-}
-
-// Whoever was sent a follow-up had a reply to this question that earned it.
-spec fn sent_only_for_plain_replies(before: State, after: State, key: QuestionKey) -> Bool {
-  every client: Text, follow_up: QuestionNumber {
-    if has_had(after, client, follow_up) and not has_had(before, client, follow_up) {
-      before.answers.row((key.0, key.1, client)) is some(answer)
-        and fitting.reading_of(before, (key.0, key.1, client), answer) is some(reading)
-        and earns(before, key, reading, follow_up)
-    }
-  }
-}
-
-spec fn has_had(state: State, client: Text, question: QuestionNumber) -> Bool {
-  state.threads.row(client) is some(thread) and thread.was_asked(question)
 }
