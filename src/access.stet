@@ -1,17 +1,45 @@
 // Who may see and do what. Handlers get the keys of rows from here, and not from the request.
 import error
+import server/api_keys
+import server/http { SignedIn }
+import server/members { Members }
+import server/saved_state { Tx }
 import ./groups { GroupNumber }
 import ./state { GroupKey, QuestionKey, State }
 import ./thread { QuestionNumber }
 
-// A conversation that the caller manages. Only `managed` can make one.
+// A conversation that the caller manages. It takes the server's own word for who is calling, and
+// never a text, so no route can pass someone else's id.
 pub check Managed { pub readonly id: Text, pub readonly title: Text }
 
-// Someone else's conversation gets 404, as if it didn't exist.
-pub fn managed(state: State, user_id: Str, id: Str) -> Managed {
-  claim succeeds == (state.conversations.row(id) is some(row) and row.manager == user_id)
-  claim if succeeds { result.id == id }
+pub fn managed(state: State, caller: SignedIn<Text>, id: Str) -> Managed {
+  claim succeeds == manages(state, caller.id, id)
+  claim if succeeds {
+    result.id == id and state.conversations.row(id)?.title == result.title
+  }
 
+  claim if fails refusal { is_not_found(refusal) }
+
+  managed_by(state, caller.id, id)
+}
+
+// The same, inside a change.
+pub fn writable(state: State, tx: Tx, id: Str) -> Managed {
+  claim succeeds == manages(state, tx.user_id, id)
+  claim if succeeds { result.id == id }
+  claim if fails refusal { is_not_found(refusal) }
+
+  managed_by(state, tx.user_id, id)
+}
+
+pub spec fn manages(state: State, user_id: Str, id: Str) -> Bool {
+  state.conversations.row(id) is some(row) and row.manager == user_id
+}
+
+// Someone else's row gets the very same refusal as one that doesn't exist.
+pub spec fn is_not_found(refusal: error.Error) -> Bool { identical(refusal, error.not_found()) }
+
+fn managed_by(state: State, user_id: Str, id: Str) -> Managed {
   conversation = error.found(state.conversations.get(id))
   if conversation.manager != user_id { fail error.not_found() }
   Managed { id, title: conversation.title }
@@ -20,7 +48,9 @@ pub fn managed(state: State, user_id: Str, id: Str) -> Managed {
 pub check ManagedQuestion { pub readonly key: QuestionKey }
 
 pub fn question_in(state: State, conversation: Managed, number: QuestionNumber) -> ManagedQuestion {
+  claim succeeds == (state.questions.row((conversation.id, number)) is not none)
   claim if succeeds { result.key == (conversation.id, number) }
+  claim if fails refusal { is_not_found(refusal) }
 
   if not state.questions.has((conversation.id, number)) { fail error.not_found() }
   ManagedQuestion { key: (conversation.id, number) }
@@ -34,6 +64,7 @@ pub spec fn ManagedGroup.is_in(self, state: State) -> Bool {
 }
 
 pub fn group_in(state: State, conversation: Managed, number: GroupNumber) -> ManagedGroup {
+  claim succeeds == (state.groups.row((conversation.id, number)) is not none)
   claim if succeeds {
     result.key == (conversation.id, number) and result.is_in(state)
   }
@@ -48,19 +79,25 @@ pub check Addressee { pub readonly id: Text, pub readonly conversation: Text }
 pub fn client_in(state: State, conversation: Managed, id: Str) -> Addressee {
   claim succeeds == (state.clients.row(id) is some(row) and row.conversation == conversation.id)
   claim if succeeds { result.id == id and result.conversation == conversation.id }
+  claim if fails refusal { is_not_found(refusal) }
 
   client = error.found(state.clients.get(id))
   if client.conversation != conversation.id { fail error.not_found() }
   Addressee { id, conversation: conversation.id }
 }
 
-// To server/api_keys, each client is a team of one. `team` is none if the key was just replaced.
-pub fn key_holder(state: State, team: Text?) -> Addressee {
-  claim if succeeds { team == result.id }
+// To server/api_keys, each client is a team of one. A key that was just replaced has no team.
+pub fn key_holder(state: State, all: Members, caller: SignedIn<Text>) -> Addressee {
+  claim succeeds == (api_keys.team_of(all, caller) is not none)
   claim if succeeds {
-    state.clients.row(result.id)?.conversation == result.conversation
+    api_keys.team_of(all, caller) == result.id
+      and state.clients.row(result.id)?.conversation == result.conversation
   }
 
-  id = team else fail error.new(401, code: "key_revoked")
+  claim if fails refusal { identical(refusal, revoked()) }
+
+  id = api_keys.team_of(all, caller) else fail revoked()
   Addressee { id, conversation: state.client(id).conversation }
 }
+
+pub fn revoked() -> error.Error { error.new(401, code: "key_revoked") }

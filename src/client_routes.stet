@@ -1,6 +1,5 @@
 // All that a client can call. Their key says who they are, so no route here takes an id.
 import json { Json }
-import server/api_keys
 import server/http { Created, Reply, Request, Response, SignedIn }
 import server/verbs { Verbs }
 import ./access
@@ -17,8 +16,8 @@ pub fn add_routes(edit router: http.Router<Text>) {
 }
 
 fn list(caller: SignedIn<Text>, request: Request) -> Exchange {
-  client_id = api_keys.team_of(database.members(), caller)
-  database.read(request, state => exchange.of(state, access.key_holder(state, client_id)))
+  members = database.members()
+  database.read(request, state => exchange.of(state, access.key_holder(state, members, caller)))
 }
 
 // `reply_to` is required, since another message may arrive while the client is writing.
@@ -27,7 +26,7 @@ data NewReply is Json { reply_to: Int, text: ReplyText }
 // Responds with the whole exchange, which may now end with a follow-up.
 fn reply(caller: SignedIn<Text>, request: Request, new: NewReply) -> Response {
   database.write(request, caller, (state, tx) => {
-    client = access.key_holder(state, api_keys.team_of(tx.members, caller))
+    client = access.key_holder(state, tx.members, caller)
     is_new = sorting.receive(edit state, edit tx, client, new.reply_to, new.text)
     http.json_of(if is_new { 201 } else { 200 }, exchange.of(state, client))
   })

@@ -50,7 +50,7 @@ data Overview is Json { id: Text, title: Text, questions: List<Branch> }
 // The whole conversation: where each group leads, and where replies are waiting.
 fn show(caller: SignedIn<Text>, request: Request, id: Str) -> Overview {
   database.read(request, state => {
-    conversation = access.managed(state, caller.id, id)
+    conversation = access.managed(state, caller, id)
     questions = state.questions.all().under(conversation.id).to_list().map(((key, question)) => {
       groups = state.groups_of(key).map(((number, group)) => {
         size = state.answers.count_by(it => it.group, (conversation.id, number))
@@ -72,6 +72,6 @@ fn show_question(
   question: QuestionNumber,
 ) -> Board {
   database.read(request, state => {
-    board.of(state, access.question_in(state, access.managed(state, caller.id, id), question))
+    board.of(state, access.question_in(state, access.managed(state, caller, id), question))
   })
 }

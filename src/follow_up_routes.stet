@@ -32,7 +32,7 @@ fn write(
   new: FollowUp,
 ) -> Response {
   database.write(request, caller, (state, tx) => {
-    conversation = access.managed(state, tx.user_id, id)
+    conversation = access.writable(state, tx, id)
     managed = access.group_in(state, conversation, group)
     if state.group(managed.key).follow_up is some(written) {
       fail error.conflict(
@@ -55,7 +55,7 @@ fn write(
 
 fn withdraw(caller: SignedIn<Text>, request: Request, id: Str, group: GroupNumber) -> Response {
   database.write(request, caller, (state, tx) => {
-    managed = access.group_in(state, access.managed(state, tx.user_id, id), group)
+    managed = access.group_in(state, access.writable(state, tx, id), group)
     tx.allow_when_full()
     follow_ups.withdraw(edit state, managed)
     http.empty(204)

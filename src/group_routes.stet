@@ -31,14 +31,14 @@ fn read_question(
   question: QuestionNumber,
 ) -> Readings {
   database.read(request, state => {
-    read_ahead(state, (access.managed(state, caller.id, id).id, question))
+    read_ahead(state, (access.managed(state, caller, id).id, question))
   })
 }
 
 // A missing group is left for the write to refuse, since this may be a retry of its removal.
 fn read_group(caller: SignedIn<Text>, request: Request, id: Str, group: GroupNumber) -> Readings {
   database.read(request, state => {
-    conversation = access.managed(state, caller.id, id)
+    conversation = access.managed(state, caller, id)
     row = state.groups.get((conversation.id, group)) else return Readings()
     read_ahead(state, (conversation.id, row.question))
   })
@@ -56,7 +56,7 @@ fn add(
 ) -> Response {
   readings = read_question(caller, request, id, question)
   database.write(request, caller, (state, tx) => {
-    managed = access.question_in(state, access.managed(state, tx.user_id, id), question)
+    managed = access.question_in(state, access.writable(state, tx, id), question)
     number = corrections.add(edit state, managed, new.name, new.rules, readings, tx.now)
     Created(Added { number }).respond()
   })
@@ -71,7 +71,7 @@ fn redefine(
 ) -> Response {
   readings = read_group(caller, request, id, group)
   database.write(request, caller, (state, tx) => {
-    managed = access.group_in(state, access.managed(state, tx.user_id, id), group)
+    managed = access.group_in(state, access.writable(state, tx, id), group)
     corrections.redefine(edit state, managed, new.name, new.rules, readings, tx.now)
     http.empty(204)
   })
@@ -80,7 +80,7 @@ fn redefine(
 fn remove(caller: SignedIn<Text>, request: Request, id: Str, group: GroupNumber) -> Response {
   readings = read_group(caller, request, id, group)
   database.write(request, caller, (state, tx) => {
-    managed = access.group_in(state, access.managed(state, tx.user_id, id), group)
+    managed = access.group_in(state, access.writable(state, tx, id), group)
     corrections.remove(edit state, managed, readings, tx.now)
     http.empty(204)
   })
@@ -97,7 +97,7 @@ fn merge(
 ) -> Response {
   readings = read_group(caller, request, id, group)
   database.write(request, caller, (state, tx) => {
-    conversation = access.managed(state, tx.user_id, id)
+    conversation = access.writable(state, tx, id)
     source = access.group_in(state, conversation, group)
     target = access.group_in(state, conversation, wanted.into)
     corrections.merge(edit state, source, target, readings, tx.now)
@@ -117,7 +117,7 @@ fn put_in(
 ) -> Response {
   readings = if move.learn { read_group(caller, request, id, group) } else { Readings() }
   database.write(request, caller, (state, tx) => {
-    managed = access.group_in(state, access.managed(state, tx.user_id, id), group)
+    managed = access.group_in(state, access.writable(state, tx, id), group)
     corrections.put_in(edit state, managed, move.replies, tx.now)
     if move.learn {
       corrections.learn(edit state, managed, move.replies, readings, tx.now)
@@ -137,7 +137,7 @@ fn hold(
   held: Hold,
 ) -> Response {
   database.write(request, caller, (state, tx) => {
-    managed = access.question_in(state, access.managed(state, tx.user_id, id), question)
+    managed = access.question_in(state, access.writable(state, tx, id), question)
     corrections.hold(edit state, managed, held.replies, tx.now)
     http.empty(204)
   })
@@ -156,7 +156,7 @@ fn sort(
 ) -> Response {
   readings = read_question(caller, request, id, question)
   database.write(request, caller, (state, tx) => {
-    managed = access.question_in(state, access.managed(state, tx.user_id, id), question)
+    managed = access.question_in(state, access.writable(state, tx, id), question)
     added =
       corrections.add_suggested(edit state, managed, wanted.by, wanted.groups, readings, tx.now)
     http.json_of(200, Sorted { added })

@@ -6,7 +6,7 @@ import ./corrections
 import ./exchange
 import ./follow_ups
 import ./groups { GroupNumber, Rule }
-import ./model { numbered, opened, reply_id }
+import ./model { addressee, anns, numbered, opened, reply_id }
 import ./readings { Readings, read_ahead }
 import ./sorting
 import ./state { State, opening_question }
@@ -64,7 +64,7 @@ fn insert(edit clauses: List<Text>, insertions: Insertions, from: [Str]) {
 type Way = arrives | redefined | learned | rival_removed | rival_redefined | rival_merged
 
 fn group(state: State, number: Int) -> ManagedGroup {
-  access.group_in(state, access.managed(state, "ann", "c"), GroupNumber(number))
+  access.group_in(state, anns(state), GroupNumber(number))
 }
 
 fn redefine(edit state: State, number: Int, rules: [Rule]) {
@@ -72,7 +72,7 @@ fn redefine(edit state: State, number: Int, rules: [Rule]) {
 }
 
 fn reply(edit state: State, edit tx: Tx, client: Text, text: Str) {
-  _ = sorting.receive(edit state, edit tx, access.key_holder(state, client), 1, text)
+  _ = sorting.receive(edit state, edit tx, addressee(state, client), 1, text)
 }
 
 // Returns the state after Acme's reply has been sorted in this way. Group 1 has a follow-up.
@@ -119,7 +119,7 @@ test "however a reply comes to be sorted, it's sent the follow-up exactly if it'
     has_wording = ask.rule().wording is not none or way is :learned
     is_plain = additions.is_empty() and (is_in_order or not has_wording)
     state = sorted_in(way, ask, text)
-    seen = exchange.of(state, access.key_holder(state, "acme")).messages.map(each => each.text)
+    seen = exchange.of(state, addressee(state, "acme")).messages.map(each => each.text)
     expect seen[2..] == if is_plain { ["Question 2"] } else { [] }
     expect state.answers.get(("c", opening_question, "acme"))?.place.group()
       == if is_plain { some(GroupNumber(1)) } else { none }

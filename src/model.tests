@@ -170,20 +170,14 @@ pub fn numbered(number: Int) -> Question {
 
 // Takes the step in the model and in the service, unless there's nothing for it to act on.
 fn take_step(edit model: Model, edit state: State, edit tx: Tx, step: Step) {
-  conversation = access.managed(state, "ann", "c")
+  conversation = anns(state)
   match step {
     :reply(who, pick, say) => {
       seen = model.seen[Int(who)]
       asked = List.filled_by(model.questions, i => i + 1).filter(n => seen.has("Question {n}"))
       question = asked[Int(pick) % asked.size]
       to = (seen.find("Question {question}") else panic("it was asked")) + 1
-      _ = sorting.receive(
-        edit state,
-        edit tx,
-        access.key_holder(state, Text(who.name)),
-        to,
-        say.words,
-      )
+      _ = sorting.receive(edit state, edit tx, addressee(state, who.name), to, say.words)
       earlier = model.answers.get((Int(who), question))?.say
       if earlier == say { return }
       model.answers[(Int(who), question)] = ModelAnswer {
@@ -232,7 +226,7 @@ fn take_step(edit model: Model, edit state: State, edit tx: Tx, step: Step) {
 }
 
 fn take_group_step(edit model: Model, edit state: State, now: Moment, step: Step, number: Int) {
-  conversation = access.managed(state, "ann", "c")
+  conversation = anns(state)
   managed = access.group_in(state, conversation, GroupNumber(number))
   readings = read_ahead(state, managed.question)
   var group = model.groups.get(number) else panic("it was picked")
@@ -331,7 +325,7 @@ fn find_groups(
     loose.count(say => fits(kind, say)) >= least and not sorted.any(say => fits(kind, say))
   })
 
-  managed = access.question_in(state, access.managed(state, "ann", "c"), QuestionNumber(question))
+  managed = access.question_in(state, anns(state), QuestionNumber(question))
   readings = read_ahead(state, managed.key)
   added = corrections.add_suggested(edit state, managed, basis, limit, readings, now)
   expect added.size <= limit and added.is_empty() == allowed.is_empty()
@@ -346,6 +340,14 @@ fn find_groups(
 
 pub fn reply_id(state: State, who: Who, question: Int) -> Text {
   state.answers.get(("c", QuestionNumber(question), who.name))?.reply_id else panic("they replied")
+}
+
+pub fn anns(state: State) -> access.Managed {
+  access.writable(state, saved_state.fake_tx("ann", Moment.epoch()), "c")
+}
+
+pub fn addressee(state: State, client: Str) -> access.Addressee {
+  access.client_in(state, anns(state), client)
 }
 
 // Ann's conversation "c", in which every client has been sent question 1.
@@ -391,7 +393,7 @@ fn compare(steps: [Step]) {
     take_step(edit model, edit state, edit tx, step)
     model.deliver()
     for who in Who.all {
-      shown = exchange.of(state, access.key_holder(state, Text(who.name)))
+      shown = exchange.of(state, addressee(state, who.name))
       expect shown.messages.map(message => message.text) == model.seen[Int(who)]
     }
 

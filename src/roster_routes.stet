@@ -27,7 +27,7 @@ data Listing is Json { clients: List<Listed> }
 fn add(caller: SignedIn<Text>, request: Request, id: Str, new: NewClients) -> Response {
   tokens = new.names.map(_ => auth.new_token())
   var response = database.write(request, caller, (state, tx) => {
-    conversation = access.managed(state, tx.user_id, id)
+    conversation = access.writable(state, tx, id)
     if state.clients.count_by(it => it.conversation, conversation.id) + new.names.size
         > max_clients {
       fail error.conflict("a conversation may have {max_clients} clients", code: "too_many")
@@ -61,7 +61,7 @@ fn add(caller: SignedIn<Text>, request: Request, id: Str, new: NewClients) -> Re
 
 fn list(caller: SignedIn<Text>, request: Request, id: Str) -> Listing {
   database.read(request, state => {
-    conversation = access.managed(state, caller.id, id)
+    conversation = access.managed(state, caller, id)
     rows = state.clients.all_with_key(it => it.conversation, conversation.id).to_list()
     Listing { clients: rows.map(((client_id, row)) => Listed { id: client_id, name: row.name }) }
   })
@@ -71,7 +71,7 @@ fn list(caller: SignedIn<Text>, request: Request, id: Str) -> Listing {
 fn replace_key(caller: SignedIn<Text>, request: Request, id: Str, client: Str) -> Response {
   token = auth.new_token()
   database.write(request, caller, (state, tx) => {
-    addressee = access.client_in(state, access.managed(state, tx.user_id, id), client)
+    addressee = access.client_in(state, access.writable(state, tx, id), client)
     tx.allow_when_full()
     api_keys.revoke_team_keys(edit tx, addressee.id)
     key = api_keys.add(edit tx, caller, "client", token, rights: :team(addressee.id))
@@ -82,6 +82,6 @@ fn replace_key(caller: SignedIn<Text>, request: Request, id: Str, client: Str) -
 
 fn show_exchange(caller: SignedIn<Text>, request: Request, id: Str, client: Str) -> Exchange {
   database.read(request, state => {
-    exchange.of(state, access.client_in(state, access.managed(state, caller.id, id), client))
+    exchange.of(state, access.client_in(state, access.managed(state, caller, id), client))
   })
 }
