@@ -1,12 +1,16 @@
 // All that a client can call. Their key says who they are, so no route here takes an id.
+// privacy.stet proves what `own_exchange` and `take_reply` depend on, so put any new logic in
+// those.
 import json { Json }
 import server/http { Created, Reply, Request, Response, SignedIn }
+import server/members { Members }
+import server/saved_state { Tx }
 import server/verbs { Verbs }
 import ./access
 import ./exchange { Exchange }
 import ./question { ReplyText }
 import ./sorting
-import ./state { database }
+import ./state { State, database }
 
 pub fn add_routes(edit router: http.Router<Text>) {
   router.with(http.Options { caller_kinds: ["team_key"] }, group => {
@@ -16,18 +20,33 @@ pub fn add_routes(edit router: http.Router<Text>) {
 }
 
 fn list(caller: SignedIn<Text>, request: Request) -> Exchange {
+  claim if succeeds {
+    any own_exchange(_, _, _) returned shown { identical(result, shown) }
+  }
+
   members = database.members()
-  database.read(request, state => exchange.of(state, access.key_holder(state, members, caller)))
+  database.read(request, state => own_exchange(state, members, caller))
+}
+
+pub fn own_exchange(state: State, all: Members, caller: SignedIn<Text>) -> Exchange {
+  exchange.of(state, access.key_holder(state, all, caller))
 }
 
 // `reply_to` is required, since another message may arrive while the client is writing.
-data NewReply is Json { reply_to: Int, text: ReplyText }
+pub data NewReply is Json { reply_to: Int, text: ReplyText }
+
+fn reply(caller: SignedIn<Text>, request: Request, new: NewReply) -> Response {
+  database.write(request, caller, (state, tx) => take_reply(edit state, edit tx, caller, new))
+}
 
 // Responds with the whole exchange, which may now end with a follow-up.
-fn reply(caller: SignedIn<Text>, request: Request, new: NewReply) -> Response {
-  database.write(request, caller, (state, tx) => {
-    client = access.key_holder(state, tx.members, caller)
-    is_new = sorting.receive(edit state, edit tx, client, new.reply_to, new.text)
-    http.json_of(if is_new { 201 } else { 200 }, exchange.of(state, client))
-  })
+pub fn take_reply(
+  edit state: State,
+  edit tx: Tx,
+  caller: SignedIn<Text>,
+  new: NewReply,
+) -> Response {
+  client = access.key_holder(state, tx.members, caller)
+  is_new = sorting.receive(edit state, edit tx, client, new.reply_to, new.text)
+  http.json_of(if is_new { 201 } else { 200 }, exchange.of(state, client))
 }

@@ -29,6 +29,10 @@ pub fn settle(edit state: State, key: AnswerKey, answer: Answer, now: Moment) {
     }
   }
 
+  claim if (old state).threads.row(key.2) is some(was) {
+    state.threads.row(key.2) is some(thread) and thread.adds_at_most_a_question(was.entries, now)
+  }
+
   // Nothing is sent for a reply that's waiting.
   claim if answer.place.group() is none { identical(state.threads, old state.threads) }
 

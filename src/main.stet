@@ -23,6 +23,7 @@ import ./accounts
 import ./client_routes
 import ./follow_up_routes
 import ./group_routes
+import ./privacy
 import ./roster_routes
 import ./conversation_routes
 import ./state { database }

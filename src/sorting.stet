@@ -9,7 +9,7 @@ import ./promises { has_had }
 import ./question { Name, Question, ReplyText }
 import ./readings { Readings }
 import ./state { Answer, AnswerKey, GroupKey, QuestionKey, State, max_questions, max_replies }
-import ./thread { QuestionNumber }
+import ./thread { Entry, QuestionNumber }
 
 // Saves a new question, with a group for each of its choices.
 pub fn add_question(edit state: State, conversation: Str, question: Question) -> QuestionNumber {
@@ -86,6 +86,22 @@ fn checked(state: State, key: AnswerKey, fitted: Place, is_plain: Bool) -> Place
   }
 }
 
+// Returns the question that a reply answers, or none if it's a retry.
+pub fn admit(state: State, client: Str, to: Int, text: Str) -> QuestionNumber? {
+  thread = state.thread(client)
+  question = error.check_field(
+    "reply_to",
+    thread.question_in(to),
+    "must be the number of a message that you were sent",
+  )
+  if thread.last_reply_to(to) is some(last) and state.reply(client, last) == text { return none }
+  if state.replies.count_under(client) >= max_replies {
+    fail error.conflict("you may send {max_replies} messages", code: "too_many")
+  }
+
+  question
+}
+
 // Adds a client's reply to their thread, and sorts it. Returns false if it only repeats their last
 // reply to that message, which is a retry and not a change of mind.
 pub fn receive(
@@ -113,19 +129,38 @@ pub fn receive(
 
   claim if succeeds { promises.are_kept(old state, state) }
 
-  var thread = state.thread(client.id)
-  question = error.check_field(
-    "reply_to",
-    thread.question_in(to),
-    "must be the number of a message that you were sent",
-  )
-
-  earlier = thread.last_reply_to(to)
-  if earlier is some(last) and state.reply(client.id, last) == text { return false }
-  if state.replies.count_under(client.id) >= max_replies {
-    fail error.conflict("you may send {max_replies} messages", code: "too_many")
+  // Whether it's taken, and what any refusal says, is up to `admit`.
+  claim if admit(old state, client.id, to, text) fails expected {
+    fails refusal and identical(refusal, expected)
   }
 
+  claim if admit(old state, client.id, to, text) returns asked {
+    succeeds and result == (asked is not none)
+  }
+
+  // A retry changes nothing. Any other is added to the thread as written, with at most a follow-up.
+  claim if succeeds and not result { identical(state, old state) }
+  claim if succeeds and result {
+    (old state).threads.row(client.id) is some(was)
+      and state.threads.row(client.id) is some(now)
+      and now.adds_at_most_a_question(
+        was.entries + [Entry { at: old tx.now, said: :replied(to) }],
+        old tx.now,
+      )
+      and state.replies.differs_only_at(old state.replies, (client.id, was.entries.size + 1))
+      and state.replies.row((client.id, was.entries.size + 1)) == text
+  }
+
+  // A second answer to a message waits for the manager, and so earns nothing.
+  claim every follow_up: QuestionNumber {
+    if promises.is_sent(old state, state, client.id, follow_up) {
+      (old state).threads.row(client.id) is some(was) and was.last_reply_to(to) is none
+    }
+  }
+
+  question = admit(state, client.id, to, text) else return false
+  var thread = state.thread(client.id)
+  earlier = thread.last_reply_to(to)
   message = thread.reply(to, tx.now)
   state.threads.put(client.id, thread)
   state.replies.insert((client.id, message), text)

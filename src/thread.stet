@@ -72,6 +72,15 @@ pub fn Thread.continues(self, earlier: Thread) -> Bool {
   earlier.entries.size <= @entries.size and @entries[..earlier.entries.size] == earlier.entries[..]
 }
 
+// It's these entries, and at most one more, which is a question that was sent at this time.
+pub spec fn Thread.adds_at_most_a_question(self, earlier: [Entry], at: Moment) -> Bool {
+  @entries == earlier
+    or (@entries.size == earlier.size + 1
+      and @entries[..earlier.size] == earlier
+      and @entries[earlier.size].at == at
+      and @entries[earlier.size].said is :asked(_))
+}
+
 test "a question is sent once" {
   var thread = Thread()
   expect thread.ask(QuestionNumber(1), Moment.epoch())
