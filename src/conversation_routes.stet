@@ -3,12 +3,12 @@ import error
 import json { Json }
 import server/http { Created, Reply, Request, Response, SignedIn }
 import server/verbs { Verbs }
-import ./access
+import ./access { Managed }
 import ./board { Board }
 import ./groups { GroupNumber }
 import ./sorting
 import ./question { Name, Question }
-import ./state { Conversation, database, max_conversations }
+import ./state { Conversation, QuestionKey, State, database, max_conversations }
 import ./thread { QuestionNumber }
 
 pub fn add_routes(edit router: http.Router<Text>) {
@@ -37,10 +37,28 @@ fn begin(caller: SignedIn<Text>, request: Request, new: NewConversation) -> Resp
 }
 
 fn list(caller: SignedIn<Text>, request: Request) -> Listing {
-  database.read(request, state => {
-    own = state.conversations.all_with_key(it => it.manager, caller.id).to_list()
-    Listing { conversations: own.map(((id, row)) => Listed { id, title: row.title }) }
-  })
+  claim if succeeds {
+    any listing(_, _) returned shown { identical(result, shown) }
+  }
+
+  database.read(request, state => listing(state, caller))
+}
+
+fn listing(state: State, caller: SignedIn<Text>) -> Listing {
+  // It has all of the caller's conversations, and no others.
+  claim every listed in result.conversations {
+    access.manages(state, caller.id, listed.id)
+      and state.conversations.row(listed.id)?.title == listed.title
+  }
+
+  claim every id: Text {
+    if access.manages(state, caller.id, id) {
+      any listed in result.conversations { listed.id == id }
+    }
+  }
+
+  own = state.conversations.all_with_key(it => it.manager, caller.id).to_list()
+  Listing { conversations: own.map(((id, row)) => Listed { id, title: row.title }) }
 }
 
 data GroupSummary is Json { number: GroupNumber, name: Text, size: Int, follow_up: QuestionNumber? }
@@ -49,20 +67,46 @@ data Overview is Json { id: Text, title: Text, questions: List<Branch> }
 
 // The whole conversation: where each group leads, and where replies are waiting.
 fn show(caller: SignedIn<Text>, request: Request, id: Str) -> Overview {
-  database.read(request, state => {
-    conversation = access.managed(state, caller, id)
-    questions = state.questions.all().under(conversation.id).to_list().map(((key, question)) => {
-      groups = state.groups_of(key).map(((number, group)) => {
-        size = state.answers.count_by(it => it.group, (conversation.id, number))
-        GroupSummary { number, name: group.name, size, follow_up: group.follow_up }
-      })
+  claim if succeeds {
+    any overview(_, _) returned shown { identical(result, shown) }
+  }
 
-      waiting = state.answers.count_by(it => it.waiting, key)
-      Branch { number: key.1, text: question.text, waiting, groups }
-    })
+  database.read(request, state => overview(state, access.managed(state, caller, id)))
+}
 
-    Overview { id: conversation.id, title: conversation.title, questions }
+fn overview(state: State, conversation: Managed) -> Overview {
+  // All that it shows is of this conversation.
+  claim result.id == conversation.id and result.title == conversation.title
+  claim every shown in result.questions { is_branch_of(state, conversation.id, shown) }
+
+  rows = state.questions.all().under(conversation.id).to_list()
+  questions = rows.map(((key, question)) => branch(state, key, question))
+  Overview { id: conversation.id, title: conversation.title, questions }
+}
+
+fn branch(state: State, key: QuestionKey, question: Question) -> Branch {
+  claim if identical(state.questions.row(key), some(question)) {
+    is_branch_of(state, key.0, result)
+  }
+
+  groups = state.groups_of(key).map(((number, group)) => {
+    size = state.answers.count_by(it => it.group, (key.0, number))
+    GroupSummary { number, name: group.name, size, follow_up: group.follow_up }
   })
+
+  waiting = state.answers.count_by(it => it.waiting, key)
+  Branch { number: key.1, text: question.text, waiting, groups }
+}
+
+spec fn is_branch_of(state: State, id: Text, shown: Branch) -> Bool {
+  state.questions.row((id, shown.number))?.text == shown.text
+    and shown.waiting == state.answers.count_by(it => it.waiting, (id, shown.number))
+    and every summary in shown.groups {
+      state.groups.row((id, summary.number)) is some(group)
+        and summary.name == group.name
+        and summary.follow_up == group.follow_up
+        and summary.size == state.answers.count_by(it => it.group, (id, summary.number))
+    }
 }
 
 fn show_question(
@@ -71,6 +115,10 @@ fn show_question(
   id: Str,
   question: QuestionNumber,
 ) -> Board {
+  claim if succeeds {
+    any board.of(_, _) returned shown { identical(result, shown) }
+  }
+
   database.read(request, state => {
     board.of(state, access.question_in(state, access.managed(state, caller, id), question))
   })

@@ -5,10 +5,11 @@ import server/api_keys
 import server/auth
 import server/http { Created, Reply, Request, Response, SignedIn }
 import server/verbs { Verbs }
-import ./access
+import ./access { Managed }
+import ./board
 import ./exchange { Exchange }
 import ./question { Name }
-import ./state { Client, database, max_clients, opening_question }
+import ./state { Client, State, database, max_clients, opening_question }
 import ./thread { Thread }
 
 pub fn add_routes(edit router: http.Router<Text>) {
@@ -60,11 +61,21 @@ fn add(caller: SignedIn<Text>, request: Request, id: Str, new: NewClients) -> Re
 }
 
 fn list(caller: SignedIn<Text>, request: Request, id: Str) -> Listing {
-  database.read(request, state => {
-    conversation = access.managed(state, caller, id)
-    rows = state.clients.all_with_key(it => it.conversation, conversation.id).to_list()
-    Listing { clients: rows.map(((client_id, row)) => Listed { id: client_id, name: row.name }) }
-  })
+  claim if succeeds {
+    any listing(_, _) returned shown { identical(result, shown) }
+  }
+
+  database.read(request, state => listing(state, access.managed(state, caller, id)))
+}
+
+fn listing(state: State, conversation: Managed) -> Listing {
+  // It has only this conversation's clients.
+  claim every listed in result.clients {
+    board.is_client_of(state, conversation.id, listed.id, listed.name)
+  }
+
+  rows = state.clients.all_with_key(it => it.conversation, conversation.id).to_list()
+  Listing { clients: rows.map(((id, row)) => Listed { id, name: row.name }) }
 }
 
 // For a key that was lost, or that reached the wrong person. The old one stops working.
@@ -81,6 +92,10 @@ fn replace_key(caller: SignedIn<Text>, request: Request, id: Str, client: Str) -
 }
 
 fn show_exchange(caller: SignedIn<Text>, request: Request, id: Str, client: Str) -> Exchange {
+  claim if succeeds {
+    any exchange.of(_, _) returned shown { identical(result, shown) }
+  }
+
   database.read(request, state => {
     exchange.of(state, access.client_in(state, access.managed(state, caller, id), client))
   })
