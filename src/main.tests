@@ -4,6 +4,7 @@ import tasks
 import server/access_test { Customer }
 import server/request_search
 import server/scenarios { Reply, kill, start }
+import server/two_worlds
 import ./people { Desk, Employer, begin, log_in, sign_up }
 
 fn with_server(scene: fn()) { scenarios.run(main, scene) }
@@ -135,6 +136,26 @@ fn set_up_customer(name: Str) -> Customer {
 test "each route keeps managers apart" with scenarios {
   set_time_limit(5m)
   access_test.run(with_server, set_up_customer)
+}
+
+// Names and questions are unique only within a conversation, so Bo can use all of Ann's.
+test "a manager can't tell what another has asked, or been told" with scenarios {
+  set_time_limit(5m)
+  two_worlds.run(with_server, worlds => {
+    (ann, bo) = (sign_up("ann"), sign_up("bo"))
+    (anns, bos) = (begin(ann), begin(bo))
+    _ = worlds.secretly(owner: ann, outsiders: [bo], () => {
+      _ = anns.hears("Acme", "Too expensive")
+      _ = anns.hears("Bolt", "Yes")
+      anns.follow_up(1, "Any changes?")
+    })
+
+    acme = bos.hears("Acme", "Too expensive")
+    expect bos.post("/questions/1/sort", `{"by":"wording"}`).body == `{"added":[]}`
+    expect bos.add_group("Price").int_at("number") == 3
+    expect bos.put_in(1, bos.reply_of(acme), learn: true).status() == 204
+    expect bos.follow_up(1, "Any changes?").body == `{"question":2,"sent":1,"already_had":0}`
+  })
 }
 
 // This fails if a generated request breaks a rule in state.stet, causes a panic or gets a 500.

@@ -138,6 +138,14 @@ pub fn receive(
     succeeds and result == (asked is not none)
   }
 
+  // Within the quota, any first answer to a message that the client was sent is taken.
+  claim if (old state).threads.row(client.id) is some(own)
+      and own.question_in(to) is not none
+      and own.last_reply_to(to) is none
+      and (old state).replies.count_in(:under(client.id)) < max_replies {
+    succeeds and result
+  }
+
   // A retry changes nothing. Any other is added to the thread as written, with at most a follow-up.
   claim if succeeds and not result { identical(state, old state) }
   claim if succeeds and result {
