@@ -116,7 +116,6 @@ pub fn remove(edit state: State, group: ManagedGroup, readings: Readings, now: M
         or any i in 0..done { rows[i].0 == other and rows[i].1.place is :placed(_) }
     }
 
-    invariant promises.only_adds_to(old state.threads, state.threads)
     invariant only_decides(old state, state)
 
     if answer.place is :placed(_) {
@@ -125,7 +124,6 @@ pub fn remove(edit state: State, group: ManagedGroup, readings: Readings, now: M
   }
 
   state.groups.remove(group.key)
-  prove fitting.regroups_only(old state.groups, state.groups, group.question)
   proof fitting.stays_in_place(old state, state)
   prove if fitting.all_in_place(old state) { fitting.in_place_but_for(state, group.question) }
   regroup(edit state, group.question, readings, now)
@@ -207,7 +205,6 @@ pub fn merge(
   prove fitting.regroups_only(old state.groups, state.groups, source.question)
   proof fitting.stays_in_place(old state, state)
   prove if fitting.all_in_place(old state) { fitting.in_place_but_for(state, source.question) }
-  prove promises.is_merged(old state, state, source.key.0, source.key.1, into)
   proof fitting.merging_keeps_fit(
     old state.groups,
     state.groups,
@@ -215,16 +212,16 @@ pub fn merge(
     source.key.1,
     into,
   )
+
+  // Those that were brought along fit only the target, so sorting again leaves them there.
   prove if fitting.all_in_place(old state) {
     every (key, _) in rows { fitting.is_in_place(state, key) }
   }
 
   spec moved = state
   regroup(edit state, source.question, readings, now)
-  prove if fitting.all_in_place(old state) {
-    every (key, _) in rows { follow_ups.is_member(state, key, target.key) }
-  }
 
+  // Whoever was sent something was either brought along, or has a plain reply.
   prove if fitting.all_in_place(old state) {
     every client: Text, follow_up: QuestionNumber {
       if promises.is_sent(old state, moved, client, follow_up) {
@@ -326,6 +323,7 @@ spec fn sends_only_for_placed(before: State, after: State, question: QuestionKey
   }
 }
 
+// Any reply that has changed is now left to the manager.
 spec fn only_decides(before: State, after: State) -> Bool {
   every key: AnswerKey {
     identical(after.answers.row(key), before.answers.row(key))

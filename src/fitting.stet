@@ -111,22 +111,6 @@ pub proof fn sorts_rightly(
   claim every number: GroupNumber {
     is_plain_in(all, key, number, reading) == (place == :sorted(number) and is_plain)
   }
-
-  prove every number: GroupNumber {
-    sorter.fits(number, reading) == fits(all, key, number, reading)
-  }
-
-  prove every number: GroupNumber {
-    sorter.fits_plainly(number, reading) == fits_plainly(all, key, number, reading)
-  }
-
-  prove every number: GroupNumber {
-    if sorter.fits_plainly(number, reading) { sorter.fits(number, reading) }
-  }
-
-  prove if place is :unsorted(numbers) and numbers.size >= 2 {
-    fits(all, key, numbers[0], reading) and fits(all, key, numbers[1], reading)
-  }
 }
 
 // Whatever else differs, this question has the same groups in both, with the same rules.
@@ -155,14 +139,6 @@ proof fn same_rules_suit_alike(
 ) {
   require have_same_rules(before, after, key)
   claim suits(before, key, reading, place) == suits(after, key, reading, place)
-
-  prove every number: GroupNumber {
-    fits(before, key, number, reading) == fits(after, key, number, reading)
-  }
-
-  prove every number: GroupNumber {
-    fits_only(before, key, number, reading) == fits_only(after, key, number, reading)
-  }
 }
 
 // A reply stays in place through any change that leaves it, and its question's rules, alone.
@@ -205,9 +181,5 @@ pub proof fn merging_keeps_fit(
 
   claim every reading: Reading {
     if fits_only(before, key, source, reading) { fits_only(after, key, target, reading) }
-  }
-
-  prove every reading: Reading {
-    if fits(before, key, source, reading) { fits(after, key, target, reading) }
   }
 }

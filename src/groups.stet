@@ -57,7 +57,8 @@ pub fn Reader.read(self, text: Str) -> Reading {
 }
 
 // A rule for every route may only name code that returns, and this code could run out of memory. So
-// claims go by these, which are none if it doesn't.
+// claims go by these, which are none if it doesn't. No spec function that leads here can be
+// `opaque`.
 pub spec fn reader_for(question: Question) -> Reader? {
   if Reader.new(question) returns _ { some(Reader(question)) } else { none }
 }

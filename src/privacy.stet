@@ -79,6 +79,7 @@ pub fn replying_tells_nothing(
   proved require identical(tx, other_tx)
   claim result
 
+  // Both runs take the reply or refuse it alike, and then add the same follow-up to the thread.
   spec team = api_keys.team_of(tx.members, caller)
   prove if team is some(client) and one.threads.row(client) is not none {
     if sorting.admit(one, client, new.reply_to, new.text) returns asked

@@ -16,8 +16,6 @@ pub fn read_ahead(state: State, key: QuestionKey) -> Readings {
   reader = Reader(question)
   var by_text = Map<Text, Reading>()
   for (answer_key, answer) in state.answers.all().under(key).to_list() {
-    invariant every text, reading in by_text { identical(reader.reading_of(text), some(reading)) }
-
     if not answer.place.is_automatic() { continue }
     text = state.reply(answer_key.2, answer.message)
     by_text[text] = reader.read(text)

@@ -178,11 +178,11 @@ pub fn receive(
   place: Place = if earlier is none {
     sorter = sorter_for(state, (client.conversation, question))
     reading = sorter.read(text)
+
+    // This is the reading that the claims speak of.
     prove identical(sorter.reader.reading_of(text), some(reading))
     prove (old state).questions.row((client.conversation, question)) is some(asked)
       and identical(some(reading), fitting.read(asked, text))
-    prove (old state).threads.row(client.id)?.question_in(to) == question
-    prove identical(state.groups, old state.groups)
     (fitted, is_plain) = (sorter.place(reading), sorter.is_plain(reading))
     proof fitting.sorts_rightly(
       sorter,
@@ -197,13 +197,6 @@ pub fn receive(
         == earns(old state, (client.conversation, question), reading, follow_up)
     }
 
-    prove every follow_up: QuestionNumber {
-      reply_earns(old state, client, to, text, follow_up)
-        == (is_plain
-          and fitted is :sorted(group)
-          and state.groups.row((key.0, group))?.follow_up == follow_up)
-    }
-
     checked(state, key, fitted, is_plain)
   } else {
     :wrote_again
@@ -211,7 +204,6 @@ pub fn receive(
 
   answer = Answer { reply_id: tx.new_id(), message, place }
   follow_ups.settle(edit state, key, answer, tx.now)
-  prove fitting.is_in_place(state, key)
   prove every other: Text, follow_up: QuestionNumber {
     if promises.is_sent(old state, state, other, follow_up) {
       other == client.id
@@ -229,6 +221,7 @@ pub fn sort_again(edit state: State, key: QuestionKey, readings: Readings, now: 
   claim promises.leaves_decisions(old state, state)
   claim promises.takes_back_none(old state, state)
 
+  // Every other reply goes where the rules put it, and is sent something only if it's plain.
   claim promises.leaves_sorted(old state, state)
   claim promises.sends_only_for_plain(old state, state, key)
   claim promises.only_adds_to(old state.threads, state.threads)
@@ -282,7 +275,7 @@ fn sort_one(
   }
 
   claim every client: Text, follow_up: QuestionNumber {
-    if has_had(state, client, follow_up) and not has_had(old state, client, follow_up) {
+    if promises.is_sent(old state, state, client, follow_up) {
       client == key.2
         and promises.is_plain_in_its_group(state, key)
         and promises.leads_to(state, key, follow_up)
