@@ -21,6 +21,7 @@ pub fn add(
   readings: Readings,
   now: Moment,
 ) -> GroupNumber {
+  claim promises.sends_only_for_plain(old state, state, question.key)
   claim promises.leaves_decisions(old state, state)
   claim if succeeds { promises.are_kept(old state, state) }
 
@@ -43,6 +44,7 @@ pub fn add_suggested(
   readings: Readings,
   now: Moment,
 ) -> List<GroupNumber> {
+  claim promises.sends_only_for_plain(old state, state, question.key)
   claim promises.leaves_decisions(old state, state)
   claim if succeeds { promises.are_kept(old state, state) }
 
@@ -84,6 +86,7 @@ pub fn redefine(
   proved require group.is_in(state)
   claim if succeeds { promises.are_kept(old state, state) }
   claim promises.leaves_decisions(old state, state)
+  claim promises.sends_only_for_plain(old state, state, group.question)
 
   check_rules(state, group.question, rules)
   _ = state.groups.update(group.key, row => {
@@ -98,6 +101,7 @@ pub fn redefine(
 pub fn remove(edit state: State, group: ManagedGroup, readings: Readings, now: Moment) {
   proved require group.is_in(state)
   claim if succeeds { promises.are_kept(old state, state) }
+  claim promises.sends_only_for_plain(old state, state, group.question)
 
   // Those that were placed in it are held, and the manager's other decisions stand.
   claim if succeeds { moves_only_placed(old state, state, group.key, :held) }

@@ -2,6 +2,7 @@
 // themselves, so that a slip in an index or in the sorter can't change it too.
 import server/store
 import ./groups { Group, GroupNumber, Place, Reader, Reading, Rule, Sorter }
+import ./promises
 import ./question { Question }
 import ./state { Answer, AnswerKey, GroupIndexes, GroupKey, QuestionKey, State }
 
@@ -67,7 +68,7 @@ pub spec fn suits(all: Groups, key: QuestionKey, reading: Reading, place: Place)
 // The reply is where the rules put it, unless it's been left to the manager.
 pub spec fn is_in_place(state: State, key: AnswerKey) -> Bool {
   answer = state.answers.row(key) else return true
-  if not answer.place.is_automatic() { return true }
+  if promises.is_left_to_manager(answer) { return true }
   reading_of(state, key, answer) is some(reading)
     and suits(state.groups, (key.0, key.1), reading, answer.place)
 }
