@@ -24,6 +24,7 @@ table Say    | words: Str                  | number: Int? {
   twelve     | "We have 12 staff"          | 12
   just_12    | "We have 12"                | 12
   just_45    | "45"                        | 45
+  yes_small  | "Yes, for 20"               | 20
   yes_large  | "Yes, for 300"              | 300
   pricey     | "It's far too expensive"    | none
   pricey_now | "Too expensive now"         | none
@@ -40,7 +41,7 @@ type Written = Kind where it is not :like(_) | :between(_, _)
 
 fn fits(kind: Kind, say: Say) -> Bool {
   match kind {
-    :is_yes => say is :yes | :both | :yes_large
+    :is_yes => say is :yes | :both | :yes_small | :yes_large
     :is_no => say is :no | :just_no | :both
     :up_to_50 => say.number is some(number) and number <= 50
     :from_10 => say.number is some(number) and number >= 10
@@ -426,6 +427,7 @@ test "learning and finding agree with the model, whatever three clients have sai
           :reply(:bolt, 0, second),
           :reply(:crane, 0, third),
         ]
+        compare([Step.write(0)] + replies + [:find(0, :number, true)])
         compare(replies + [:write(0), :learn(:acme, 0), :find(0, :number, true), :write(2)])
         compare(
           replies + [:find(0, :wording, true), :find(0, :number, false), :write(0), :merge(2, 0)]
