@@ -2,13 +2,16 @@
 // answers, while every client sees a private exchange.
 //
 // What must never happen, and what stops it:
-// - A manager sees or changes another's conversation. `access.managed` and `State.rules`.
-// - A client sees anything of another's. A client's key opens only client_routes.stet, which shows
-//   only what exchange.stet makes of their own thread.
+// - A manager sees or changes another's conversation. `access.managed`, the claims on what each GET
+//   builds, and `State.rules`.
+// - A client sees anything of another's. A client's key opens only client_routes.stet, and
+//   privacy.stet proves that its responses don't depend on any other client.
 // - A client is sent a question twice. Only `Thread.ask` can send one.
 // - A follow-up goes to someone outside its group, or misses someone inside. `State.rules`.
-// - Sorting sends a follow-up for a reply that isn't plain. `sorting.checked` makes that one wait.
-// - The service moves a reply that the manager placed. `sorting.sort_again` leaves those alone.
+// - A reply is sorted into a group that isn't the only one it fits. `promises.are_kept`.
+// - Sorting sends a follow-up for a reply that isn't plain. `sorting.checked` makes that one wait,
+//   and `promises.are_kept` covers every other way to send one.
+// - The service moves a reply that the manager placed. `State.rules`, and each correction's claims.
 // - Sent history changes. `State.rules` refuses that, whichever route tries.
 
 import cores
