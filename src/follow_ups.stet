@@ -73,7 +73,7 @@ pub fn attach(
 
   // It reaches everyone in the group, and nobody else is sent anything.
   claim every key: AnswerKey {
-    if is_member(state, key, group.key) { promises.has_had(state, key.2, question) }
+    if is_member(old state, key, group.key) { promises.has_had(state, key.2, question) }
   }
 
   claim sends_only_to(old state, state, group.key, question)
