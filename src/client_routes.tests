@@ -1,4 +1,4 @@
-import server/scenarios
+import server/scenarios { count_writes_containing }
 import server/two_worlds
 import ./main
 import ./people { Desk, Employer, begin, sign_up }
@@ -91,5 +91,18 @@ test "a client can't tell that another group has had a follow-up" {
     _ = desk.follow_up(1, "Any changes?")
     bolt.says("None")
     pry(desk, bolt, acme)
+  })
+}
+
+test "retries under new idempotency keys don't save more copies of the exchange" {
+  with_server(() => {
+    acme = begin(sign_up("ann")).hears("Acme", "A long answer. ".repeat(100))
+    acme.says("Yes")
+    saved = count_writes_containing("A long answer.")
+    for key in ["a", "b", "c"] {
+      expect acme.with_idempotency_key(key).reply(1, "Yes").status() == 200
+    }
+
+    expect count_writes_containing("A long answer.") == saved
   })
 }

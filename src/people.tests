@@ -43,6 +43,10 @@ pub fn Employer.reply(self, to: Int, text: Str) -> Reply {
   @caller.post("/messages", json.object().put("reply_to", to).put("text", text).finish())
 }
 
+pub fn Employer.with_idempotency_key(self, key: Str) -> Employer {
+  Employer { ..self, caller: @caller.with_header("idempotency-key", key) }
+}
+
 // Answers the manager's latest message.
 pub fn Employer.says(self, text: Str) {
   exchange = @caller.get("/messages")
