@@ -106,3 +106,16 @@ test "retries under new idempotency keys don't save more copies of the exchange"
     expect count_writes_containing("A long answer.") == saved
   })
 }
+
+test "a reply that's repeated under its key is saved once, however long the exchange is" {
+  with_server(() => {
+    acme = begin(sign_up("ann")).add("Acme")
+    text = "👍".repeat(each(1, 2_000))
+    expect acme.with_idempotency_key("k").reply(1, text).status() == 201
+    acme.says("No")
+    repeated = acme.with_idempotency_key("k").reply(1, text)
+    expect repeated.status() == 201 and repeated.text_at("messages.1.text") == text
+    expect acme.sees() == ["Will you renew?", text, "No"]
+    expect acme.with_idempotency_key("k").reply(1, "Yes").text_at("error") == "key_reused"
+  })
+}

@@ -50,7 +50,9 @@ fn main() {
   system.private_file_modes()  // so that this machine's other users can't read what it saves
   host = settings.host("HOST") else "127.0.0.1"
   port = settings.port("PORT") else 8080
-  http_config = http.Config { max_body: 1 << 20, logged_params: ["id"] }
+
+  // A write's response is saved with its idempotency key, where no quota counts it.
+  http_config = http.Config { max_body: 1 << 20, max_kept_response: 2_000, logged_params: ["id"] }
 
   // Check the settings first, since opening the data may upgrade it, and that can't be undone.
   http_config.validate(host)

@@ -23,6 +23,16 @@ test "a conversation outlasts a crash, and only its manager sees it" with scenar
   })
 }
 
+// JSON takes six bytes for each of these characters.
+test "the longest response that a manager can ask for again is kept" with scenarios {
+  with_server(() => {
+    ann = sign_up("ann").with_header("idempotency-key", "k")
+    body = `{"title":"` + `\u0001`.repeat(200) + `","question":{"text":"Renew?"}}`
+    (first, again) = (ann.post("/conversations", body), ann.post("/conversations", body))
+    expect again.status() == 201 and again.body == first.body
+  })
+}
+
 // `simulate` runs this many times. With `only: []`, just the order of the server's tasks changes.
 test "a reply that races with its group's follow-up gets it once" with scenarios {
   with_server(() => {
