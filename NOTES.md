@@ -20,7 +20,7 @@ None.
 - A client belongs to one conversation, and their name is unique in it, whatever its case. The manager is shown their key, so could write as them.
 - A client never sees the conversation's title. Follow-ups are sent as written, so keeping other clients' words and names out of them is up to the manager.
 - A follow-up that arrives at once does show a client that it was written beforehand.
-- A reply that's the same as the client's last one to that message is a retry. It gets 200, and isn't saved again.
+- A reply that's the same as the client's last one to that message is a retry. It gets 200, and isn't saved again. One that repeats an `idempotency-key` gets its first status, with the exchange as it is now.
 - Two questions in a conversation can't have the same text, apart from case and spacing. The second gets 409 `already_written`, and the manager can send the first instead.
 - A client who reaches a follow-up that they've already had is sent nothing, and their earlier answer to it stands.
 - Regrouping a reply doesn't move the client's replies to other questions, so they stay in the later groups of a branch that they've left, until the manager moves them.

@@ -35,11 +35,15 @@ pub fn own_exchange(state: State, all: Members, caller: SignedIn<Text>) -> Excha
 // `reply_to` is required, since another message may arrive while the client is writing.
 pub data NewReply is Json { reply_to: Int, text: ReplyText }
 
+// Responds with the whole exchange, which may now end with a follow-up.
 fn reply(caller: SignedIn<Text>, request: Request, new: NewReply) -> Response {
-  database.write(request, caller, (state, tx) => take_reply(edit state, edit tx, caller, new))
+  taken =
+    database.write(request, caller, (state, tx) => take_reply(edit state, edit tx, caller, new))
+  if taken.status is not 200 | 201 { return taken }
+  http.json_of(taken.status, own_exchange(database.state(), database.members(), caller))
 }
 
-// Responds with the whole exchange, which may now end with a follow-up.
+// This response is saved with the request's idempotency key, so it has just a status.
 pub fn take_reply(
   edit state: State,
   edit tx: Tx,
@@ -48,5 +52,5 @@ pub fn take_reply(
 ) -> Response {
   client = access.key_holder(state, tx.members, caller)
   is_new = sorting.receive(edit state, edit tx, client, new.reply_to, new.text)
-  http.json_of(if is_new { 201 } else { 200 }, exchange.of(state, client))
+  http.empty(if is_new { 201 } else { 200 })
 }

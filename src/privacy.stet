@@ -79,6 +79,11 @@ pub fn replying_tells_nothing(
   proved require identical(tx, other_tx)
   claim result
 
+  // The exchange that's then shown is the same too, by `looking_tells_nothing`.
+  claim if api_keys.team_of(old tx.members, caller) is some(client) {
+    agree_on_own_rows(one, other, client) and agree_on_what_was_asked(one, other, client)
+  }
+
   // Both runs take the reply or refuse it alike, and then add the same follow-up to the thread.
   spec team = api_keys.team_of(tx.members, caller)
   prove if team is some(client) and one.threads.row(client) is not none {
@@ -111,7 +116,6 @@ pub fn replying_tells_nothing(
     )
   }
 
-  prove if team is some(client) and first is :replied(_) { agree_on_own_rows(one, other, client) }
   proof_only(identical(first, second))
 }
 
