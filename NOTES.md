@@ -26,6 +26,7 @@ None.
 - Regrouping a reply doesn't move the client's replies to other questions, so they stay in the later groups of a branch that they've left, until the manager moves them.
 - Any change to a question's groups or their rules sorts its replies again, apart from those that the manager placed or held, or whose client wrote again. A plain one that then fits a single group gets its follow-up at once.
 - Writing or withdrawing a follow-up doesn't sort replies again, so one that needs a check goes on waiting while the follow-up is rewritten.
+- When the service starts, a reply that the new release reads differently moves to where it now fits. Nothing is sent, so if that group has a follow-up, the reply needs a check even if it's plain.
 - A merge brings along the replies that were in the merged group. One that was waiting, even because it fitted both groups, is only sorted again, and needs a check if it isn't plain.
 - A choice or a number that's said twice, as in "Yes, yes", isn't plain. Nor does a number inside a choice, as in "Tier 2", count as the one that a range asks for.
 - When a group is removed, the replies that were placed in it by hand wait.

@@ -8,3 +8,6 @@ limits src/main.stet
   may edit ($DATA or data) including $MORE_DATA
   // A change that skipped its proof could break the rules that `State.rules` only proves.
   nobody may use saved_state.Tx.skip_proof
+  // An operator can act as any manager, which only the sorting at a start may do.
+  only src/main may use saved_state.OpenStore.operator
+  only src/upgrade may use saved_state.Tx.act_for

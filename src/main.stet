@@ -8,7 +8,8 @@
 //   privacy.stet proves that its responses don't depend on any other client.
 // - A client is sent a question twice. Only `Thread.ask` can send one.
 // - A follow-up goes to someone outside its group, or misses someone inside. `State.rules`.
-// - A reply is sorted into a group that isn't the only one it fits. `promises.are_kept`.
+// - A reply is sorted into a group that isn't the only one it fits. `promises.are_kept`, and
+//   upgrade.stet for those that an earlier release sorted.
 // - Sorting sends a follow-up for a reply that isn't plain. `sorting.checked` makes that one wait,
 //   and `promises.are_kept` covers every other way to send one.
 // - The service moves a reply that the manager placed. `State.rules`, and each correction's claims.
@@ -30,6 +31,7 @@ import ./privacy
 import ./roster_routes
 import ./conversation_routes
 import ./state { database }
+import ./upgrade
 
 fn add_routes(edit router: http.Router<Text>) {
   accounts.add_routes(edit router)
@@ -56,7 +58,10 @@ fn main() {
 
   // Check the settings first, since opening the data may upgrade it, and that can't be undone.
   http_config.validate(host)
-  with saved_state.Store = database.open() {
+  opened = database.open()
+  operator = opened.operator()
+  with saved_state.Store = take opened {
+    upgrade.refit_replies(operator)
     cores.each(config.core_count(port), _ => {
       http.serve(
         host,

@@ -293,6 +293,49 @@ fn sort_one(
   }
 }
 
+// Moves just those of a question's replies that aren't where they fit. Nobody asked for this, so
+// one that would be sent a follow-up waits for a check, even if it's plain.
+pub fn refit(edit state: State, key: QuestionKey, readings: Readings) {
+  claim every client: Text { fitting.is_in_place(state, (key.0, key.1, client)) }
+  claim identical(state.threads, old state.threads)
+  claim promises.leaves_decisions(old state, state)
+  claim promises.are_kept(old state, state)
+
+  sorter = sorter_for(state, key)
+  rows = state.answers.all().under(key).to_list()
+  prove every (answer_key, _) in rows { answer_key == (key.0, key.1, answer_key.2) }
+  for done, (answer_key, answer) in rows {
+    invariant promises.leaves_decisions(old state, state)
+    invariant promises.takes_back_none(old state, state)
+    invariant every other: AnswerKey {
+      identical(state.answers.row(other), (old state).answers.row(other))
+        or fitting.is_in_place(state, other)
+    }
+
+    invariant every earlier in 0..done { fitting.is_in_place(state, rows[earlier].0) }
+    invariant every later in done..rows.size {
+      identical(state.answers.row(rows[later].0), some(rows[later].1))
+    }
+
+    if not answer.place.is_automatic() { continue }
+    reading = readings.of(sorter.reader, state.reply(answer_key.2, answer.message))
+    prove identical(fitting.reading_of(state, answer_key, answer), some(reading))
+    place = refitted(state, answer_key, answer.place, sorter, reading)
+    if place != answer.place { state.answers.put(answer_key, Answer { ..answer, place }) }
+  }
+}
+
+fn refitted(state: State, key: AnswerKey, was: Place, sorter: Sorter, reading: Reading) -> Place {
+  proved require fitting.goes_by(sorter, state.groups, (key.0, key.1))
+  claim result.is_automatic() and fitting.suits(state.groups, (key.0, key.1), reading, result)
+
+  fitted = sorter.place(reading)
+  spec is_plain = sorter.is_plain(reading)
+  proof fitting.sorts_rightly(sorter, state.groups, (key.0, key.1), reading, fitted, is_plain)
+  if was is :needs_check(group) and fitted == :sorted(group) { return was }
+  checked(state, key, fitted, is_plain: false)
+}
+
 // The reply is plain, and fits just one group, which has this follow-up.
 spec fn earns(state: State, key: QuestionKey, reading: Reading, follow_up: QuestionNumber) -> Bool {
   any number: GroupNumber {

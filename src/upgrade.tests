@@ -101,3 +101,15 @@ test "wherever replies were left, a start puts them where they fit, and sends no
     expect desk.get("/questions/2").int_at("unanswered.size") == 0
   })
 }
+
+test "a start leaves a reply waiting while its group's follow-up is being rewritten" {
+  scenarios.run(main.main, () => {
+    desk = begin(sign_up("ann"))
+    _ = desk.follow_up(1, "Any changes?")
+    _ = desk.hears("Acme", "Yes, in March")
+    _ = desk.withdraw(1)
+    kill()
+    start([])
+    expect desk.reasons() == ["needs_check [1]"]
+  })
+}
