@@ -1,0 +1,19 @@
+// Replies that a careless reading would take for a different answer.
+import server/scenarios
+import ./main
+import ./people { begin, sign_up }
+
+with scenarios
+
+test "punctuation doesn't earn a client the follow-up for a number that they didn't write" {
+  scenarios.run(main.main, () => {
+    desk = begin(sign_up("ann"), `{"text":"How much?"}`)
+    _ = desk.follow_up(desk.add_group("Small", `[{"max":50}]`).int_at("number"), "Small")
+    _ = desk.follow_up(desk.add_group("Large", `[{"min":51}]`).int_at("number"), "Large")
+    for text in ["We have...120", "We have--120"] {
+      expect desk.hears(text, text).sees()[2..] == ["Large"]
+    }
+
+    for text in ["10€50", "0,500", "-¥500"] { expect desk.hears(text, text).sees().size == 2 }
+  })
+}
