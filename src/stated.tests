@@ -43,3 +43,30 @@ test "a reply with an unclear number states none" {
 }
 
 test "any number reads back" (number: Number) { expect counted("It's {number}.") == [number] }
+
+test "the punctuation that leads up to a number isn't part of it" (whole: u16) {
+  for lead in [" ", ".", "..", "...", "…", "-", "--", "—", " - ", ":", ",", " (all)-", " (all)."] {
+    expect counted("Staff{lead}{whole}") == counted("{whole}")
+  }
+}
+
+test "two numbers are read as they're written, or not at all" (first: u16, second: u16) {
+  for unit in ["", "%", " %", "€", " €", "$$", "¥"] {
+    for joint in ["", " ", "-", "–", " -", "--", " - ", "-$", "...", "/", " to "] {
+      if unit == "" and joint == "" { continue }
+      found = counted("{first}{unit}{joint}{second}{unit}")
+      expect found.is_empty() or found == counted("{first}") + counted("{second}")
+    }
+  }
+}
+
+test "no currency hides a minus sign" (whole: u16) {
+  for currency in ["$", "£", "€", "¥", "₹", "₩", "$ ", "¥ "] {
+    found = counted("It's -{currency}{whole}")
+    expect found.is_empty() or found == counted("-{whole}")
+  }
+}
+
+test "a comma after a zero doesn't mark thousands" {
+  expect counted("{each("0", "-0", "00")},{each(1, 50, 999).zero_pad(3)}") == []
+}
