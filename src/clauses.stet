@@ -29,17 +29,25 @@ fn is_word_character(c: Char) -> Bool {
   not c.is_space() and not unicode.is_punctuation_or_symbol(c)
 }
 
+pub fn is_currency(c: Char) -> Bool { unicode.category(c) is :currency_symbol }
+
+// A point or a hyphen may begin a number, unless it's punctuation, as in "have...5" and "1%-5%".
+fn may_begin_number(before: Char, c: Char) -> Bool {
+  not is_word_character(before) and before != c and before is not ')' | '%'
+}
+
 // A character's role depends on its neighbors in "1,200.50", "-5", "won't" and "yes - thanks".
 fn role(before: Char, c: Char, after: Char) -> Role {
   match c {
-    '.' if after.is_digit() and (before.is_digit() or not is_word_character(before)) => :in_word
+    '.' if after.is_digit() and (before.is_digit() or may_begin_number(before, c)) => :in_word
     ',' if before.is_digit() and after.is_digit() => :in_word
     '\'' if is_word_character(before) and is_word_character(after) => :in_word
-    '-' if not is_word_character(before) and after is '0'..='9' | '$' | '£' | '€' | '.' => :in_word
+    '-' if may_begin_number(before, c) and (after is '0'..='9' | '.' or is_currency(after)) =>
+      :in_word
     '-' if before.is_space() or after.is_space() => :ends_clause
     '.' | ',' | ';' | ':' | '!' | '?' | '(' | ')' | '\n' | '—' | '…' => :ends_clause
     '-' | '\'' | '"' | '“' | '”' | '‘' | '/' | '*' => :ends_word
-    '$' | '£' | '€' => :ignored
+    '$' | '£' | '€' => if before.is_digit() { :ends_word } else { :ignored }
     else => if is_word_character(c) {
       :in_word
     } else if c.is_space() {

@@ -71,8 +71,9 @@ fn read_number(word: Str) -> Number? {
   if not word.bytes.any(b => b.is_digit()) { return none }
   (whole, fraction) = word.cut('.')
   parts = whole.split(',').list()
+  leading = parts[0].trim_prefix("-")
   if parts.size > 1
-      and (parts[0].trim_prefix("-").size > 3 or parts[1..].any(part => part.size != 3)) {
+      and (leading.size > 3 or leading.starts_with("0") or parts[1..].any(part => part.size != 3)) {
     return none
   }
 
@@ -80,11 +81,22 @@ fn read_number(word: Str) -> Number? {
   Number.read(if fraction is some(places) { "{digits}.{places}" } else { digits })
 }
 
+// "40 -60" may be a range, or two numbers of which one is negative.
+fn has_unclear_minus(clause: Clause) -> Bool {
+  var follows_number = false
+  for word in clause.words {
+    if follows_number and word.starts_with("-") { return true }
+    follows_number = looks_numeric(word) or (follows_number and is_sign(word))
+  }
+
+  false
+}
+
 // Returns every number in the reply, or none of them if one is unclear, as "50k" and "not 50" are.
 pub fn numbers(all: [Clause]) -> List<Number> {
   var found = List<Number>()
   for clause in all {
-    if clause.words.any(word => qualifiers.has(word)) { return [] }
+    if clause.words.any(word => qualifiers.has(word)) or has_unclear_minus(clause) { return [] }
     written = clause.words.filter(word => looks_numeric(word))
     if not written.is_empty() and (clause.is_question or clause.is_negative()) { return [] }
     for word in written { found.push(read_number(word) else return []) }
@@ -135,18 +147,19 @@ fn is_one_number(terms: [Term]) -> Bool {
   claim if result {
     1 <= terms.size <= 2
       and terms.any(term => is_number(term))
-      and terms.all(term => is_number(term) or is_sign(term))
+      and terms.all(term => is_number(term) or is_sign(term.text))
   }
 
   match terms {
     [only] => is_number(only)
-    [first, last] => (is_sign(first) and is_number(last)) or (is_number(first) and is_sign(last))
+    [first, last] =>
+      (is_sign(first.text) and is_number(last)) or (is_number(first) and is_sign(last.text))
     else => false
   }
 }
 
 fn is_number(term: Term) -> Bool { read_number(term.text) is not none }
 
-fn is_sign(term: Term) -> Bool {
-  term.text.chars.all(c => c is '%' | '％' or unicode.category(c) is :currency_symbol)
+fn is_sign(word: Str) -> Bool {
+  word.chars.all(c => c is '%' | '％' or clauses.is_currency(c))
 }
