@@ -17,3 +17,14 @@ test "punctuation doesn't earn a client the follow-up for a number that they did
     for text in ["10€50", "0,500", "-¥500"] { expect desk.hears(text, text).sees().size == 2 }
   })
 }
+
+test "a hedged reply waits, even if it names two choices that share a group" {
+  scenarios.run(main.main, () => {
+    desk = begin(sign_up("ann"), `{"text":"Which plan?","choices":["Gold","Silver"]}`)
+    _ = desk.merge(2, into: 1)
+    _ = desk.hears("Acme", "Gold, Silver: neither")
+    _ = desk.hears("Bolt", "Gold, Silver, but only if the price drops")
+    _ = desk.hears("Crane", "Gold, Silver")
+    expect desk.sorted() == "Gold: Crane | waiting: Acme Bolt"
+  })
+}
