@@ -17,6 +17,16 @@ test "a choice that's hedged, asked or contradicted isn't stated" {
 
 test "a reply may state several choices" { expect chosen("Medical: yes. Dental: no.") == "Yes|No" }
 
+test "however many choices are named, a hedge or a denial anywhere undoes them all" {
+  offered: [Str] = ["Gold", "Silver", "Bronze, with dental", "None"]
+  named = offered[..each(1..=4)]
+  expect chosen(named.join(". "), offered) == named.join("|")
+
+  var said = named.map(name => Text(name))
+  said.insert(each(0..=named.size), each("Maybe", "If it's cheaper", "Not this year", "Which?"))
+  expect chosen(said.join(". "), offered) == ""
+}
+
 test "choices that overlap, or are only symbols, are told apart" {
   offered: [Str] = ["Yes", "Yes, with changes", "<50", ">50", "?", "Thanks"]
   for name in offered { expect chosen(name, offered) == name }
