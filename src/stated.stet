@@ -25,15 +25,14 @@ pub fn Choice.new(name: Name) -> Choice {
   }
 }
 
-// Returns the clauses that are left if this choice is taken out, or none if it isn't among them.
-fn Choice.rest_of(self, said: [Clause]) -> List<Clause>? {
+fn Choice.is_among(self, said: [Clause]) -> Bool {
   size = @clauses.size
-  if size == 0 { return none }
+  if size == 0 { return false }
   for at in 0..=said.size - size {
-    if said[at..at + size] == @clauses[..] { return copy said[..at] + said[at + size..] }
+    if said[at..at + size] == @clauses[..] { return true }
   }
 
-  none
+  false
 }
 
 // A choice has to stand as a clause of its own, so "No, sorry" states No and "No problem" doesn't.
@@ -46,12 +45,11 @@ pub fn choices(offered: [Choice], text: Str, all: [Clause]) -> List<Text> {
   whole = offered.filter(choice => not said.is_empty() and choice.clauses == said)
   if not whole.is_empty() { return whole.map(choice => choice.name) }
 
-  named = offered.filter(choice => choice.rest_of(said) is not none)
-  if named is [choice] and choice.rest_of(said) is some(rest) {
-    is_refusal = choice.clauses.any(clause => clause.is_negative())
-    if rest.any(clause => clause.is_hedged() or (clause.is_negative() and not is_refusal)) {
-      return []
-    }
+  named = offered.filter(choice => choice.is_among(said))
+  is_refusal = named.all(choice => choice.clauses.any(clause => clause.is_negative()))
+  for clause in said {
+    casts_doubt = clause.is_hedged() or (clause.is_negative() and not is_refusal)
+    if casts_doubt and not named.any(choice => choice.clauses.has(clause)) { return [] }
   }
 
   named.map(choice => choice.name)
