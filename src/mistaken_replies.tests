@@ -28,3 +28,14 @@ test "a hedged reply waits, even if it names two choices that share a group" {
     expect desk.sorted() == "Gold: Crane | waiting: Acme Bolt"
   })
 }
+
+test "a reply isn't plain if it differs after an apostrophe, or opens with a question mark" {
+  scenarios.run(main.main, () => {
+    desk = begin(sign_up("ann"))
+    _ = desk.add_group("Referred", `[{"wording":"Ask O'Brien"},{"wording":"We have 1'200"}]`)
+    _ = desk.follow_up(1, "Any changes?")
+    _ = desk.follow_up(3, "We'll be in touch")
+    texts = ["Ask O'Neil", "We have 1'900", "??? Yes", "We'll ask O’Brien"]
+    expect texts.map(text => desk.hears(text, text).sees().size) == [2, 2, 2, 3]
+  })
+}
