@@ -32,6 +32,16 @@ test "replies that share words but differ in meaning aren't" {
   expect not alike("...", "!")
 }
 
+test "no letter, digit, symbol or question mark is lost, wherever it's put" {
+  text = "We'll ask O'Brien, it's 1'200 (or -5%)."
+  for at in 0..=text.size {
+    for added in ["x", "7", "👍", "?"] {
+      changed = "{text[..at]}{added}{text[at..]}"
+      expect terms_of(clauses.split(changed)) != terms_of(clauses.split(text))
+    }
+  }
+}
+
 test "likeness goes both ways, and words are like themselves" (first: Text, second: Text) {
   expect alike(first, second) == alike(second, first)
   expect alike(first, first) == not clauses.split(first).is_empty()
