@@ -69,7 +69,7 @@ fn plain_form(c: Char) -> Char {
 pub fn split(text: Str) -> List<Clause> {
   // The padding gives each character two neighbors, and ends the last clause.
   characters = " {unicode.name_key(text)}\n ".char_list().map(c => plain_form(c))
-  var found = List<Clause>(), words = List<Text>(), word = ""
+  var found = List<Clause>(), words = List<Text>(), word = "", is_first_a_question = false
   for at in 1..characters.size - 1 {
     c = characters[at]
     c_role = role(characters[at - 1], c, characters[at + 1])
@@ -82,8 +82,15 @@ pub fn split(text: Str) -> List<Clause> {
       found.push(Clause { words: replace(edit words, []) })
     }
 
-    if c == '?' and not found.is_empty() { found[found.size - 1].is_question = true }
+    if c == '?' {
+      if edit found.last() is some(last) {
+        last.is_question = true
+      } else {
+        is_first_a_question = true
+      }
+    }
   }
 
+  if is_first_a_question and not found.is_empty() { found[0].is_question = true }
   found
 }

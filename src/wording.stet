@@ -42,6 +42,13 @@ fn stem(word: Str) -> Str {
   root
 }
 
+// Gives "we'll" as "we", and leaves "o'brien" whole.
+fn without_contraction(word: Str) -> Str {
+  var root = word
+  for ending in ["'ve", "'s", "'re", "'ll", "'d", "'m"] { root = root.trim_suffix(ending) }
+  root
+}
+
 fn is_deciding(word: Str) -> Bool {
   deciding_stems.has(stem(word))
     or clauses.is_hedge(word)
@@ -57,7 +64,7 @@ pub fn terms_of(all: [Clause]) -> List<Term> {
   for clause in all {
     var pending = ""  // a negation or a linking word, which is waiting for its word
     for written in clause.words {
-      (word, _) = written.cut('\'')
+      word = without_contraction(written)
       if clauses.is_negation(written) {
         pending.add("not ")
       } else if linking_words.has(word) {
