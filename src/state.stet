@@ -216,6 +216,12 @@ pub State is saved_state.Stored {
 
     tx.guard_rule("only a client and their manager write in an exchange", is_private)
 
+    is_at_home = answers.all_changes(before.answers, ((conversation, _, id), _, _) => {
+      clients.get(id)?.conversation == conversation
+    })
+
+    tx.guard_rule("a reply is filed only in its client's conversation", is_at_home)
+
     history_is_fixed = questions.all_old_rows(before.questions, _ => false)
       and replies.all_old_rows(before.replies, _ => false)
       and threads.all_changes(before.threads, (_, was, now) => {

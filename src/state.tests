@@ -69,6 +69,15 @@ test "only a client and their manager write in an exchange" {
   expect broken_by("ann", state => state.replies.insert(("acme", 3), "No")) == rule
 }
 
+test "a reply is filed only in its client's conversation" {
+  var before = sample()
+  before.conversations.insert("d", Conversation { manager: "bo", title: "Mine" })
+  answer = Answer { reply_id: "r", message: 2, place: :wrote_again }
+  expect broken_in(before, each("bo", "key:acme"), state => {
+    state.answers.insert(("d", opening_question, "acme"), answer)
+  }) == "a reply is filed only in its client's conversation"
+}
+
 test "sent history never changes" {
   rule = "sent history never changes"
   key = ("c", opening_question)
