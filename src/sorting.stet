@@ -159,6 +159,19 @@ pub fn receive(
       and state.replies.row((client.id, was.entries.size + 1)) == text
   }
 
+  // It becomes the reply that the manager is shown, and is sorted only if it's the first.
+  claim if succeeds and result {
+    (old state).threads.row(client.id) is some(was)
+      and was.question_in(to) is some(asked)
+      and state.answers.row((client.conversation, asked, client.id)) is some(saved)
+      and saved.message == was.entries.size + 1
+      and if was.last_reply_to(to) is none {
+        saved.place.is_automatic()
+      } else {
+        saved.place is :wrote_again
+      }
+  }
+
   // A second answer to a message waits for the manager, and so earns nothing.
   claim every follow_up: QuestionNumber {
     if promises.is_sent(old state, state, client.id, follow_up) {
@@ -227,9 +240,18 @@ pub fn sort_again(edit state: State, key: QuestionKey, readings: Readings, now: 
   claim promises.only_adds_to(old state.threads, state.threads)
   claim if fitting.in_place_but_for(old state, key) { fitting.all_in_place(state) }
 
+  // No plain reply is left waiting for a check.
+  claim every client: Text { not waits_though_plain(state, (key.0, key.1, client)) }
+
   sorter = sorter_for(state, key)
   rows = state.answers.all().under(key).to_list()
   prove every (answer_key, _) in rows { answer_key == (key.0, key.1, answer_key.2) }
+  prove every client: Text {
+    if state.answers.row((key.0, key.1, client)) is not none {
+      any at in 0..rows.size { rows[at].0 == (key.0, key.1, client) }
+    }
+  }
+
   for done, (answer_key, answer) in rows {
     invariant promises.only_adds_to(old state.threads, state.threads)
     invariant promises.leaves_sorted(old state, state)
@@ -237,6 +259,12 @@ pub fn sort_again(edit state: State, key: QuestionKey, readings: Readings, now: 
     invariant every other: AnswerKey {
       identical(state.answers.row(other), (old state).answers.row(other))
         or ((other.0, other.1) == key and fitting.is_in_place(state, other))
+    }
+
+    invariant every client: Text {
+      if waits_though_plain(state, (key.0, key.1, client)) {
+        any later in done..rows.size { rows[later].0 == (key.0, key.1, client) }
+      }
     }
 
     invariant every earlier in 0..done { fitting.is_in_place(state, rows[earlier].0) }
@@ -248,6 +276,13 @@ pub fn sort_again(edit state: State, key: QuestionKey, readings: Readings, now: 
     reading = readings.of(sorter.reader, state.reply(answer_key.2, answer.message))
     sort_one(edit state, answer_key, answer, sorter, reading, now)
   }
+}
+
+spec fn waits_though_plain(state: State, key: AnswerKey) -> Bool {
+  state.answers.row(key) is some(answer)
+    and answer.place is :needs_check(number)
+    and fitting.reading_of(state, key, answer) is some(reading)
+    and fitting.is_plain_in(state.groups, (key.0, key.1), number, reading)
 }
 
 fn sort_one(
@@ -262,6 +297,7 @@ fn sort_one(
   proved require identical(state.answers.row(key), some(answer))
   proved require identical(fitting.reading_of(state, key, answer), some(reading))
   claim promises.only_adds_to(old state.threads, state.threads)
+  claim not waits_though_plain(state, key)
   claim if answer.place is :sorted(_) and fitting.is_in_place(old state, key) {
     state.answers.row(key) == answer
   }
