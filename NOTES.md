@@ -1,7 +1,10 @@
 # Notes
 
 ## Open questions about the spec
-None.
+1. **Should "plain" be stricter?** Fillers and endings are ignored, as you asked, but they can carry the meaning. With the choices A and B, "B, and A" gets B's follow-up at once, since "a" is a filler. So are "US", "IT" and "in". "We have a plan" is plain for "We want plan A", and "The price is final" for "The price is fine". The alternative is to count those, so that more replies need a check.
+2. **Should there be a limit on what one account can cost?** Anyone may sign up, and the quotas multiply to far more than a machine holds, so a stranger could fill the store and stop everyone's replies. Nothing limits a rate either, and sorting the largest question over and over delays others' writes by about 0.3 s each. The alternatives are to sign up by invitation, or to give each account a total size and a rate.
+3. **Is it all right that a client can test one guess at another's wording?** If a group's rule was learned or found from a reply, a client who writes the same gets its follow-up at once, and may infer that someone said it. They don't learn who. The alternative is that such rules never send without a check.
+4. **Should a follow-up go only to the replies that the manager has seen?** One that isn't plain may join a group after the manager has looked it over, and it gets the follow-up that they then write. The alternative is that they name the replies they saw, and the others need a check.
 
 ## Rules that must always hold
 1. I never see another client's reply, or learn who is in my group.
@@ -33,6 +36,6 @@ None.
 - A group that has a follow-up can only be merged into one with the same follow-up. Otherwise the manager withdraws it first.
 - Moving a reply gets 409 `stale_reply` if its client has since written again.
 - Groups that the service finds have no follow-up yet, and never take a reply that's in another group or needs a check for one. One by wording needs at least two replies.
-- A number has at most four decimal places, with commas for thousands. Units and currencies are ignored.
+- A number has at most four decimal places, with commas for thousands. Units and currencies are ignored. A dash just before one, as in "Hi -120", is a minus sign, and a reply such as "40 -60" or "0,500" has no clear number.
 - A name, a title or a choice has up to 200 characters, a reply 2,000 and a question 4,000, with up to 20 choices. A request's body has up to 1 MiB.
 - Quotas, past which a request gets 409 `too_many`: 1,000 conversations for a manager, 1,000 clients and 500 questions in a conversation, 500 groups and 500 rules for a question, and 500 replies from a client.

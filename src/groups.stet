@@ -209,7 +209,7 @@ pub type Place =
   | placed(GroupNumber)                // The manager put it there.
   | held                               // The manager took it out of its group.
   | wrote_again                        // The client has answered this question before.
-  | needs_check(GroupNumber)           // It fits just this group, but isn't plain.
+  | needs_check(GroupNumber)           // It fits just this group, but may have been misread.
 
 // Returns none if the reply is waiting for the manager.
 pub fn Place.group(self) -> GroupNumber? {
