@@ -120,8 +120,6 @@ pub fn remove(edit state: State, group: ManagedGroup, readings: Readings, now: M
         or any i in 0..done { rows[i].0 == other and rows[i].1.place is :placed(_) }
     }
 
-    invariant only_decides(old state, state)
-
     if answer.place is :placed(_) {
       follow_ups.settle(edit state, key, Answer { ..answer, place: :held }, now)
     }

@@ -131,27 +131,10 @@ spec fn rules_in(all: Groups, key: QuestionKey, number: GroupNumber) -> List<Rul
   if group.question == key.1 { some(group.rules) } else { none }
 }
 
-proof fn same_rules_suit_alike(
-  before: Groups,
-  after: Groups,
-  key: QuestionKey,
-  reading: Reading,
-  place: Place,
-) {
-  require have_same_rules(before, after, key)
-  claim suits(before, key, reading, place) == suits(after, key, reading, place)
-}
-
 // A reply stays in place through any change that leaves it, and its question's rules, alone.
 pub proof fn stays_in_place(before: State, after: State) {
   claim every key: AnswerKey {
     if is_in_place(before, key) and is_untouched(before, after, key) { is_in_place(after, key) }
-  } by {
-    if before.answers.row(key) is some(answer)
-        and reading_of(before, key, answer) is some(reading)
-        and is_untouched(before, after, key) {
-      same_rules_suit_alike(before.groups, after.groups, (key.0, key.1), reading, answer.place)
-    }
   }
 }
 

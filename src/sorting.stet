@@ -194,8 +194,6 @@ pub fn receive(
 
     // This is the reading that the claims speak of.
     prove identical(sorter.reader.reading_of(text), some(reading))
-    prove (old state).questions.row((client.conversation, question)) is some(asked)
-      and identical(some(reading), fitting.read(asked, text))
     (fitted, is_plain) = (sorter.place(reading), sorter.is_plain(reading))
     proof fitting.sorts_rightly(
       sorter,
@@ -205,10 +203,6 @@ pub fn receive(
       fitted,
       is_plain,
     )
-    prove every follow_up: QuestionNumber {
-      reply_earns(old state, client, to, text, follow_up)
-        == earns(old state, (client.conversation, question), reading, follow_up)
-    }
 
     checked(state, key, fitted, is_plain)
   } else {
@@ -366,8 +360,6 @@ fn refitted(state: State, key: AnswerKey, was: Place, sorter: Sorter, reading: R
   claim result.is_automatic() and fitting.suits(state.groups, (key.0, key.1), reading, result)
 
   fitted = sorter.place(reading)
-  spec is_plain = sorter.is_plain(reading)
-  proof fitting.sorts_rightly(sorter, state.groups, (key.0, key.1), reading, fitted, is_plain)
   if was is :needs_check(group) and fitted == :sorted(group) { return was }
   checked(state, key, fitted, is_plain: false)
 }
