@@ -165,11 +165,19 @@ fn Model.sort_again(edit self, question: Int) {
   }
 }
 
+fn Model.is_over_quota(self) -> Bool {
+  var rules = List.filled(@questions, 0)
+  for _, group in @groups { rules[group.question - 1] += group.kinds.size }
+  @questions > 500
+    or rules.any(count => count > 500)
+    or @seen.any(texts => texts.count(text => not text.starts_with("Question ")) > 500)
+}
+
 pub fn numbered(number: Int) -> Question {
   Question { text: "Question {number}", choices: ["Yes", "No"] }
 }
 
-// Takes the step in the model and in the service, unless there's nothing for it to act on.
+// Takes the step in the model and then in the service, unless there's nothing for it to act on.
 fn take_step(edit model: Model, edit state: State, edit tx: Tx, step: Step) {
   conversation = anns(state)
   match step {
@@ -178,22 +186,24 @@ fn take_step(edit model: Model, edit state: State, edit tx: Tx, step: Step) {
       asked = List.filled_by(model.questions, i => i + 1).filter(n => seen.has("Question {n}"))
       question = asked[Int(pick) % asked.size]
       to = (seen.find("Question {question}") else panic("it was asked")) + 1
-      _ = sorting.receive(edit state, edit tx, addressee(state, who.name), to, say.words)
       earlier = model.answers.get((Int(who), question))?.say
-      if earlier == say { return }
-      model.answers[(Int(who), question)] = ModelAnswer {
-        say,
-        decision: if earlier is none { :automatic } else { :waits },
+      if earlier != say {
+        model.answers[(Int(who), question)] = ModelAnswer {
+          say,
+          decision: if earlier is none { :automatic } else { :waits },
+        }
+
+        model.seen[Int(who)].push(say.words)
       }
 
-      model.seen[Int(who)].push(say.words)
+      _ = sorting.receive(edit state, edit tx, addressee(state, who.name), to, say.words)
     }
     :add(pick, kind) => {
       question = Int(pick) % model.questions + 1
       managed = access.question_in(state, conversation, QuestionNumber(question))
-      _ = corrections.add(edit state, managed, "Group", [kind.rule()], Readings(), tx.now)
       model.add_group(question, kind)
       model.sort_again(question)
+      _ = corrections.add(edit state, managed, "Group", [kind.rule()], Readings(), tx.now)
     }
     :hold(who, pick) => {
       question = Int(pick) % model.questions + 1
@@ -260,7 +270,8 @@ fn take_group_step(edit model: Model, edit state: State, now: Moment, step: Step
       moved = [reply_id(state, who, group.question)]
       corrections.put_in(edit state, managed, moved, now)
       if step is :learn(_, _) {
-        group.kinds.push(:like(answer.say))
+        _ = group.kinds.push_unique(:like(answer.say))
+        model.groups[number] = group
         model.sort_again(group.question)
         corrections.learn(edit state, managed, moved, readings, now)
       }
@@ -286,7 +297,7 @@ fn take_group_step(edit model: Model, edit state: State, now: Moment, step: Step
 
       corrections.merge(edit state, managed, target, readings, now)
       if kept.follow_up is some(question) { model.send_to_group(number, question) }
-      kept.kinds += group.kinds
+      for kind in group.kinds { _ = kept.kinds.push_unique(kind) }
       model.groups[into] = kept
       model.sort_again(group.question)
       return model.remove_group(number, :put(into))
@@ -328,7 +339,12 @@ fn find_groups(
 
   managed = access.question_in(state, anns(state), QuestionNumber(question))
   readings = read_ahead(state, managed.key)
-  added = corrections.add_suggested(edit state, managed, basis, limit, readings, now)
+  added = corrections.add_suggested(edit state, managed, basis, limit, readings, now) catch e {
+    // A refusal doesn't say what was found, so the model takes the most that there could be.
+    for _ in 0..min(limit, loose.size / least) { model.add_group(question, allowed[0]) }
+    fail e
+  }
+
   expect added.size <= limit and added.is_empty() == allowed.is_empty()
   for number in added {
     rules = state.group(("c", number)).rules
@@ -390,8 +406,15 @@ fn compare(steps: [Step]) {
   var tx = saved_state.fake_tx("ann", Moment.epoch())
   model.add_question()
   for step in steps {
-    before = copy state
-    take_step(edit model, edit state, edit tx, step)
+    (before, model_before) = (copy state, copy model)
+    take_step(edit model, edit state, edit tx, step) catch error.Error(refusal) {
+      expect refusal.code == "too_many" and model.is_over_quota()
+      state = before
+      model = model_before
+      continue
+    }
+
+    expect not model.is_over_quota()
     model.deliver()
     for who in Who.all {
       shown = exchange.of(state, addressee(state, who.name))
@@ -415,6 +438,15 @@ fn compare(steps: [Step]) {
 
 test "every client sees what the model says, and is in the group that it says" (steps: List<Step>) {
   compare(steps)
+}
+
+test "the service refuses a step just when the model is over a quota" {
+  set_time_limit(120s)
+  replies: List<Step> = [:reply(:acme, 0, :odd), :reply(:bolt, 0, :just_12)]
+  more: List<Step> = [:learn(:acme, 0), :find(0, :number, true), :remove(1), :learn(:acme, 0)]
+  compare(replies + List.filled(499, Step.add(0, :is_yes)) + more)
+  compare(List.filled_by(501, i => Step.reply(:acme, 0, Say.all[i % 2])))
+  compare(List.filled_by(1_000, i => if i % 2 == 0 { Step.write(0) } else { Step.withdraw(0) }))
 }
 
 // Random steps seldom bring three replies together, which is what learning and finding work on.
