@@ -24,6 +24,7 @@ pub fn add(
   claim promises.sends_only_for_plain(old state, state, question.key)
   claim promises.leaves_decisions(old state, state)
   claim if succeeds { promises.are_kept(old state, state) }
+  claim if succeeds { fitting.has_rules(state.groups, question.key, result, rules) }
 
   check_rules(state, question.key, rules)
   number = sorting.add_group(edit state, question.key, name, rules)
@@ -87,6 +88,9 @@ pub fn redefine(
   claim if succeeds { promises.are_kept(old state, state) }
   claim promises.leaves_decisions(old state, state)
   claim promises.sends_only_for_plain(old state, state, group.question)
+  claim if succeeds {
+    fitting.has_rules(state.groups, group.question, group.key.1, rules)
+  }
 
   check_rules(state, group.question, rules)
   _ = state.groups.update(group.key, row => {

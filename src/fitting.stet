@@ -126,6 +126,11 @@ pub spec fn regroups_only(before: Groups, after: Groups, key: QuestionKey) -> Bo
   every other: QuestionKey { other == key or have_same_rules(before, after, other) }
 }
 
+// The group is one of this question's, and has just these rules.
+pub spec fn has_rules(all: Groups, key: QuestionKey, number: GroupNumber, rules: [Rule]) -> Bool {
+  rules_in(all, key, number) is some(saved) and saved == rules
+}
+
 spec fn rules_in(all: Groups, key: QuestionKey, number: GroupNumber) -> List<Rule>? {
   group = try all.row((key.0, number))
   if group.question == key.1 { some(group.rules) } else { none }

@@ -50,6 +50,7 @@ pub fn add_question(edit state: State, conversation: Str, question: Question) ->
 }
 
 pub fn add_group(edit state: State, key: QuestionKey, name: Name, rules: [Rule]) -> GroupNumber {
+  claim fitting.has_rules(state.groups, key, result, rules)
   claim fitting.regroups_only(old state.groups, state.groups, key)
   claim only_adds_groups(old state, state)
 

@@ -119,6 +119,12 @@ pub fn bare_answers(offered: [Choice], terms: [Term]) -> List<Bare> {
     }
   }
 
+  // A choice or a number by itself is never missed.
+  claim if is_one_number(terms) { result.has(Bare { choice: none, has_number: true }) }
+  claim every choice in offered {
+    if terms == choice.terms { result.has(Bare { choice: choice.name, has_number: false }) }
+  }
+
   var found = List<Bare>()
   if is_one_number(terms) { found.push(Bare { choice: none, has_number: true }) }
   for choice in offered {
