@@ -1,10 +1,7 @@
 # Notes
 
 ## Open questions about the spec
-1. **Should "plain" be stricter?** Fillers and endings are ignored, as you asked, but they can carry the meaning. With the choices A and B, "B, and A" gets B's follow-up at once, since "a" is a filler. So are "US", "IT" and "in". "We have a plan" is plain for "We want plan A", and "The price is final" for "The price is fine". The alternative is to count those, so that more replies need a check.
-2. **Should there be a limit on what one account can cost?** Anyone may sign up, and the quotas multiply to far more than a machine holds, so a stranger could fill the store and stop everyone's replies. Nothing limits a rate either, and sorting the largest question over and over delays others' writes by about 0.3 s each. The alternatives are to sign up by invitation, or to give each account a total size and a rate.
-3. **Is it all right that a client can test one guess at another's wording?** If a group's rule was learned or found from a reply, a client who writes the same gets its follow-up at once, and may infer that someone said it. They don't learn who. The alternative is that such rules never send without a check.
-4. **Should a follow-up go only to the replies that the manager has seen?** One that isn't plain may join a group after the manager has looked it over, and it gets the follow-up that they then write. The alternative is that they name the replies they saw, and the others need a check.
+None.
 
 ## Rules that must always hold
 1. I never see another client's reply, or learn who is in my group.
@@ -15,9 +12,14 @@
 6. Once I've placed a reply by hand, the service doesn't move it.
 7. No other manager can see or change my conversations.
 8. I'm sent a follow-up only if the manager wrote it to a group that I was in, or moved or merged my reply there, or my reply is plain and fits that group alone.
+9. When I give `seen`, a client is sent nothing for a reply that I neither listed nor placed, unless it's plain and fits that group alone.
+10. Leaving a reply out of `seen` never loses it: it's in the group and its client has had any follow-up, or it waits where I can see it.
+11. While `JOIN_CODE` is set, nobody becomes a manager without it.
 
 ## Other rules
-- Anyone who can reach the service may sign up as a manager.
+- A client can test one guess at a wording that was learned or found, since one who writes the same gets its follow-up at once. They aren't shown the reply, or told whose it was.
+- A `seen` that's null is the same as none, as for any optional field.
+- A `join-code` header that's sent twice counts as wrong. Wrong ones aren't slowed down, so the code should be random. One with a space at either end can't be sent, so nobody could join.
 - Nothing is erased: no conversation, client or account can be deleted.
 - A client who gives a second, different answer to a message leaves their group and waits for the manager. That also stops them from trying answers to find out what others have said.
 - A client belongs to one conversation, and their name is unique in it, whatever its case. The manager is shown their key, so could write as them.
@@ -28,9 +30,9 @@
 - A client who reaches a follow-up that they've already had is sent nothing, and their earlier answer to it stands.
 - Regrouping a reply doesn't move the client's replies to other questions, so they stay in the later groups of a branch that they've left, until the manager moves them.
 - Any change to a question's groups or their rules sorts its replies again, apart from those that the manager placed or held, or whose client wrote again. A plain one that then fits a single group gets its follow-up at once.
-- Writing or withdrawing a follow-up doesn't sort replies again, so one that needs a check goes on waiting while the follow-up is rewritten.
+- Writing or withdrawing a follow-up doesn't sort the waiting replies again, so one that needs a check goes on waiting while the follow-up is rewritten, even if it's listed in `seen`.
 - When the service starts, a reply that the new release reads differently moves to where it now fits. Nothing is sent, so if that group has a follow-up, the reply needs a check even if it's plain.
-- A merge brings along the replies that were in the merged group. One that was waiting, even because it fitted both groups, is only sorted again, and needs a check if it isn't plain.
+- A merge brings along the replies that were in the merged group, or with `seen`, those that were listed or placed. Any other, even one that was waiting because it fitted both groups, is only sorted again, and needs a check if it isn't plain and would be sent a follow-up.
 - A choice or a number that's said twice, as in "Yes, yes", isn't plain. Nor does a number inside a choice, as in "Tier 2", count as the one that a range asks for.
 - When a group is removed, the replies that were placed in it by hand wait.
 - A group that has a follow-up can only be merged into one with the same follow-up. Otherwise the manager withdraws it first.
