@@ -110,7 +110,7 @@ pub fn remove(edit state: State, group: ManagedGroup, readings: Readings, now: M
   // Those that were placed in it are held, and the manager's other decisions stand.
   claim if succeeds { moves_only_placed(old state, state, group.key, :held) }
 
-  rows = members(state, group)
+  rows = state.answers_in(group.key)
   for done, (key, answer) in rows {
     invariant identical(state.threads, old state.threads)
     invariant every i in 0..done {
@@ -177,7 +177,7 @@ pub fn merge(
 
   // The manager brings these along, so they get the follow-up whether or not they're plain.
   into = target.key.1
-  rows = members(state, source)
+  rows = state.answers_in(source.key)
   for done, (key, answer) in rows {
     invariant every client: Text, follow_up: QuestionNumber {
       if promises.is_sent(old state, state, client, follow_up) {
@@ -252,22 +252,6 @@ spec fn moves_only_placed(before: State, after: State, from: GroupKey, to: Place
       after.answers.row(key) == if is_moved { Answer { ..was, place: to } } else { was }
     }
   }
-}
-
-fn members(state: State, group: ManagedGroup) -> List<(AnswerKey, Answer)> {
-  claim every (key, answer) in result {
-    identical(state.answers.row(key), some(answer))
-      and key.0 == group.key.0
-      and answer.place.group() == group.key.1
-  }
-
-  claim every key: AnswerKey {
-    if key.0 == group.key.0 and state.answers.row(key)?.place.group() == group.key.1 {
-      any (listed, _) in result { listed == key }
-    }
-  }
-
-  state.answers.all_with_key(it => it.group, group.key).to_list()
 }
 
 pub fn put_in(edit state: State, group: ManagedGroup, reply_ids: [Text], now: Moment) {

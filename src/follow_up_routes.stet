@@ -5,8 +5,11 @@ import server/http { Created, Reply, Request, Response, SignedIn }
 import server/verbs { Verbs }
 import ./access
 import ./follow_ups
+import ./group_routes { read_group }
 import ./groups { GroupNumber }
 import ./question { Choices, Question, QuestionText }
+import ./readings { Readings }
+import ./seen { Seen }
 import ./sorting
 import ./state { database }
 import ./thread { QuestionNumber }
@@ -22,6 +25,7 @@ data FollowUp is Json {
   text: QuestionText? = none,
   choices: Choices = [],
   question: QuestionNumber? = none,
+  seen: List<Text>? = none,
 }
 
 fn write(
@@ -31,6 +35,8 @@ fn write(
   group: GroupNumber,
   new: FollowUp,
 ) -> Response {
+  seen = Seen(new.seen)
+  readings = if new.seen is none { Readings() } else { read_group(caller, request, id, group) }
   database.write(request, caller, (state, tx) => {
     conversation = access.writable(state, tx, id)
     managed = access.group_in(state, conversation, group)
@@ -49,7 +55,7 @@ fn write(
       else => fail error.bad_request("send either text and choices, or question")
     }
 
-    Created(follow_ups.attach(edit state, managed, question, tx.now)).respond()
+    Created(follow_ups.attach(edit state, managed, question, seen, readings, tx.now)).respond()
   })
 }
 

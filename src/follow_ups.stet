@@ -4,6 +4,9 @@ import ./access { ManagedGroup }
 import ./fitting
 import ./groups { Place }
 import ./promises
+import ./readings { Readings }
+import ./seen { Seen }
+import ./sorting
 import ./state { Answer, AnswerKey, GroupKey, State }
 import ./thread { QuestionNumber }
 
@@ -58,28 +61,46 @@ fn send(edit state: State, client: Str, question: QuestionNumber, now: Moment) -
   true
 }
 
-pub data Delivery is Json { question: QuestionNumber, sent: Int, already_had: Int }
+// `needs_check` is only given if the manager said which replies they had seen.
+pub data Delivery is Json {
+  question: QuestionNumber,
+  sent: Int,
+  already_had: Int,
+  needs_check: Int? = none,
+}
 
-// Makes the question the group's follow-up, and sends it to those who are there now.
+// Makes the question the group's follow-up, and sends it to those who are there now, unless
+// their reply is unseen and needs a check.
 pub fn attach(
   edit state: State,
   group: ManagedGroup,
   question: QuestionNumber,
+  seen: Seen,
+  readings: Readings,
   now: Moment,
 ) -> Delivery {
   proved require group.is_in(state)
   claim promises.are_kept(old state, state)
   claim state.groups.row(group.key)?.follow_up == question
 
-  // It reaches everyone in the group, and nobody else is sent anything.
+  // It reaches everyone in the group, apart from unseen replies that now wait for a check.
   claim every key: AnswerKey {
-    if is_member(old state, key, group.key) { promises.has_had(state, key.2, question) }
+    if is_member(old state, key, group.key) {
+      (is_member(state, key, group.key) and promises.has_had(state, key.2, question))
+        or (is_unseen(old state, key, seen)
+          and state.answers.row(key)?.place == :needs_check(group.key.1))
+    }
   }
 
+  // Nobody else is sent anything.
   claim sends_only_to(old state, state, group.key, question)
 
   _ = state.groups.update(group.key, row => { row.follow_up = question })
   var delivery = Delivery { question, sent: 0, already_had: 0 }
+  if seen.ids is not none {
+    delivery.needs_check = sorting.check_unseen(edit state, group, seen, readings)
+  }
+
   members = state.members_of(group.key)
   for done, (_, _, client) in members {
     invariant promises.only_adds_to(old state.threads, state.threads)
@@ -99,6 +120,10 @@ pub fn attach(
 
 pub spec fn is_member(state: State, key: AnswerKey, group: GroupKey) -> Bool {
   key.0 == group.0 and state.answers.row(key)?.place.group() == group.1
+}
+
+pub spec fn is_unseen(state: State, key: AnswerKey, seen: Seen) -> Bool {
+  state.answers.row(key) is some(answer) and seen.leaves_out(answer)
 }
 
 spec fn sends_only_to(

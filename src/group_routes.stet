@@ -36,7 +36,12 @@ fn read_question(
 }
 
 // A missing group is left for the write to refuse, since this may be a retry of its removal.
-fn read_group(caller: SignedIn<Text>, request: Request, id: Str, group: GroupNumber) -> Readings {
+pub fn read_group(
+  caller: SignedIn<Text>,
+  request: Request,
+  id: Str,
+  group: GroupNumber,
+) -> Readings {
   database.read(request, state => {
     conversation = access.managed(state, caller, id)
     row = state.groups.get((conversation.id, group)) else return Readings()

@@ -66,6 +66,21 @@ test "a reply that isn't plain, and races with the follow-up, gets it or else wa
   })
 }
 
+test "an unseen reply that races with the follow-up gets it only if it's plain" with scenarios {
+  with_server(() => {
+    desk = begin(sign_up("ann"))
+    (acme, bolt) = (desk.add("Acme"), desk.add("Bolt"))
+    _ = simulate(only: [], () => tasks.map_index(3, i => match i {
+      0 => acme.reply(1, "Yes, in March")
+      1 => bolt.reply(1, "Yes")
+      else => desk.follow_up_seen(1, "Changes?", [])
+    }))
+
+    expect acme.sees().size == 2 and desk.reasons() == ["needs_check [1]"]
+    expect bolt.sees()[2..] == ["Changes?"]
+  })
+}
+
 test "a move that races with a change of mind never hides the new reply" with scenarios {
   with_server(() => {
     desk = begin(sign_up("ann"))

@@ -8,6 +8,7 @@ import ./follow_ups
 import ./groups { GroupNumber, Rule }
 import ./model { addressee, anns, numbered, opened, reply_id }
 import ./readings { Readings, read_ahead }
+import ./seen { Seen }
 import ./sorting
 import ./state { State, opening_question }
 
@@ -83,7 +84,7 @@ fn sorted_in(way: Way, ask: Ask, text: Str) -> State {
   redefine(edit state, 2, if has_rival { [ask.rule()] } else { [] })
   (target, rival) = (group(state, 1), group(state, 2))
   follow_up = sorting.add_question(edit state, "c", numbered(2))
-  _ = follow_ups.attach(edit state, target, follow_up, tx.now)
+  _ = follow_ups.attach(edit state, target, follow_up, Seen(), Readings(), tx.now)
   reply(edit state, edit tx, "acme", text)
 
   readings = read_ahead(state, ("c", opening_question))

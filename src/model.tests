@@ -9,6 +9,7 @@ import ./follow_ups
 import ./groups { GroupNumber, Place, Rule }
 import ./question { Question }
 import ./readings { Readings, read_ahead }
+import ./seen { Seen }
 import ./sorting
 import ./state { Client, Conversation, State, opening_question }
 import ./stated { Number }
@@ -73,11 +74,14 @@ fn Kind.rule(self) -> Rule {
   }
 }
 
+// Whose replies the manager lists as seen, if they give a list.
+type Listed = List<Who>?
+
 // Each u8 picks one of the questions or groups that there are at the time.
 type Step =
   | reply(Who, question: u8, Say)
-  | write(group: u8)
-  | reuse(group: u8, question: u8)
+  | write(group: u8, Listed)
+  | reuse(group: u8, question: u8, Listed)
   | withdraw(group: u8)
   | add(question: u8, Written)
   | redefine(group: u8, Written)
@@ -136,10 +140,12 @@ fn Model.group_of(self, question: Int, answer: ModelAnswer) -> Int? {
   }
 }
 
-// The manager's own sending reaches the whole group.
-fn Model.send_to_group(edit self, number: Int, follow_up: Int) {
+// The manager's own sending reaches those that they listed or placed, or with no list, the whole
+// group. Any other is left to `deliver`, like a reply that arrives just afterwards.
+fn Model.send_to_group(edit self, number: Int, follow_up: Int, listed: Listed) {
   for (client, question), answer in copy @answers {
-    if @group_of(question, answer) == number {
+    is_passed_over = listed?.has(Who.all[client]) == false and answer.decision is not :put(_)
+    if @group_of(question, answer) == number and not is_passed_over {
       _ = @seen[client].push_unique("Question {follow_up}")
     }
   }
@@ -216,8 +222,8 @@ fn take_step(edit model: Model, edit state: State, edit tx: Tx, step: Step) {
       question = Int(pick) % model.questions + 1
       find_groups(edit model, edit state, tx.now, question, basis, if is_one { 1 } else { 5 })
     }
-    :write(pick)
-        | :reuse(pick, _)
+    :write(pick, _)
+        | :reuse(pick, _, _)
         | :withdraw(pick)
         | :redefine(pick, _)
         | :remove(pick)
@@ -242,18 +248,20 @@ fn take_group_step(edit model: Model, edit state: State, now: Moment, step: Step
   readings = read_ahead(state, managed.question)
   var group = model.groups.get(number) else panic("it was picked")
   match step {
-    :write(_) if group.follow_up is none => {
+    :write(_, listed) if group.follow_up is none => {
       model.add_question()
       group.follow_up = model.questions
-      model.send_to_group(number, model.questions)
+      model.send_to_group(number, model.questions, listed)
       question = sorting.add_question(edit state, "c", numbered(model.questions))
-      _ = follow_ups.attach(edit state, managed, question, now)
+      seen = seen_for(state, group.question, listed)
+      _ = follow_ups.attach(edit state, managed, question, seen, readings, now)
     }
-    :reuse(_, pick) if group.follow_up is none => {
+    :reuse(_, pick, listed) if group.follow_up is none => {
       question = Int(pick) % model.questions + 1
       group.follow_up = question
-      model.send_to_group(number, question)
-      _ = follow_ups.attach(edit state, managed, QuestionNumber(question), now)
+      model.send_to_group(number, question, listed)
+      seen = seen_for(state, group.question, listed)
+      _ = follow_ups.attach(edit state, managed, QuestionNumber(question), seen, readings, now)
     }
     :withdraw(_) => {
       group.follow_up = none
@@ -296,7 +304,7 @@ fn take_group_step(edit model: Model, edit state: State, now: Moment, step: Step
       }
 
       corrections.merge(edit state, managed, target, readings, now)
-      if kept.follow_up is some(question) { model.send_to_group(number, question) }
+      if kept.follow_up is some(question) { model.send_to_group(number, question, none) }
       for kind in group.kinds { _ = kept.kinds.push_unique(kind) }
       model.groups[into] = kept
       model.sort_again(group.question)
@@ -357,6 +365,14 @@ fn find_groups(
 
 pub fn reply_id(state: State, who: Who, question: Int) -> Text {
   state.answers.get(("c", QuestionNumber(question), who.name))?.reply_id else panic("they replied")
+}
+
+// Lists these clients' replies to the question, whichever group they're in.
+fn seen_for(state: State, question: Int, listed: Listed) -> Seen {
+  clients = listed else return Seen()
+  Seen(clients.map(who => {
+    state.answers.get(("c", QuestionNumber(question), who.name))?.reply_id else "made-up"
+  }))
 }
 
 pub fn anns(state: State) -> access.Managed {
@@ -446,7 +462,11 @@ test "the service refuses a step just when the model is over a quota" {
   more: List<Step> = [:learn(:acme, 0), :find(0, :number, true), :remove(1), :learn(:acme, 0)]
   compare(replies + List.filled(499, Step.add(0, :is_yes)) + more)
   compare(List.filled_by(501, i => Step.reply(:acme, 0, Say.all[i % 2])))
-  compare(List.filled_by(1_000, i => if i % 2 == 0 { Step.write(0) } else { Step.withdraw(0) }))
+  compare(List.filled_by(1_000, i => if i % 2 == 0 {
+    Step.write(0, none)
+  } else {
+    Step.withdraw(0)
+  }))
 }
 
 // Random steps seldom bring three replies together, which is what learning and finding work on.
@@ -459,11 +479,34 @@ test "learning and finding agree with the model, whatever three clients have sai
           :reply(:bolt, 0, second),
           :reply(:crane, 0, third),
         ]
-        compare([Step.write(0)] + replies + [:find(0, :number, true)])
-        compare(replies + [:write(0), :learn(:acme, 0), :find(0, :number, true), :write(2)])
+        compare([Step.write(0, none)] + replies + [:find(0, :number, true)])
         compare(
-          replies + [:find(0, :wording, true), :find(0, :number, false), :write(0), :merge(2, 0)]
+          replies + [:write(0, none), :learn(:acme, 0), :find(0, :number, true), :write(2, none)]
         )
+        compare(
+          replies
+            + [:find(0, :wording, true), :find(0, :number, false), :write(0, none), :merge(2, 0)]
+        )
+      }
+    }
+  }
+}
+
+// Nor do they often leave a reply in a group until the manager writes to it.
+test "what's sent for seen and unseen replies agrees with the model, whatever was said" {
+  lists: List<Listed> = [none, some([]), some([:acme]), some([:bolt, :crane])]
+  for first in Say.all {
+    for second in Say.all {
+      for listed in lists {
+        replies: List<Step> = [
+          :add(0, :up_to_50),
+          :reply(:acme, 0, first),
+          :reply(:bolt, 0, second),
+        ]
+        compare(
+          replies + [:write(0, listed), :write(2, listed), :withdraw(2), :reuse(2, 1, listed)]
+        )
+        compare(replies + [:put_in(:bolt, 2), :write(2, listed)])
       }
     }
   }

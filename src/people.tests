@@ -94,6 +94,10 @@ pub fn Desk.follow_up(self, group: Int, text: Str, choices: [Str] = []) -> Reply
   )
 }
 
+pub fn Desk.follow_up_seen(self, group: Int, text: Str, seen: [Text]) -> Reply {
+  @post("/groups/{group}/follow-up", json.object().put("text", text).put("seen", seen).finish())
+}
+
 pub fn Desk.reuse(self, group: Int, question: Int) -> Reply {
   @post("/groups/{group}/follow-up", json.object().put("question", question).finish())
 }

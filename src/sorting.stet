@@ -1,13 +1,14 @@
 // The changes that put replies in groups.
 import error
 import server/saved_state { Tx }
-import ./access { Addressee }
+import ./access { Addressee, ManagedGroup }
 import ./fitting
 import ./follow_ups
 import ./groups { Group, GroupNumber, Place, Reader, Reading, Rule, Sorter }
 import ./promises { has_had }
 import ./question { Name, Question, ReplyText }
 import ./readings { Readings }
+import ./seen { Seen }
 import ./state { Answer, AnswerKey, GroupKey, QuestionKey, State, max_questions, max_replies }
 import ./thread { Entry, QuestionNumber }
 
@@ -322,6 +323,27 @@ fn sort_one(
   if place != answer.place {
     follow_ups.settle(edit state, key, Answer { ..answer, place }, now)
   }
+}
+
+// Checks the group's unseen replies as if they had just arrived, before its new follow-up is sent.
+// Returns how many it took out to wait.
+pub fn check_unseen(edit state: State, group: ManagedGroup, seen: Seen, readings: Readings) -> Int {
+  sorter = sorter_for(state, group.question)
+  var taken_out = 0
+  for (key, answer) in state.answers_in(group.key) {
+    if seen.covers(answer) { continue }
+    reading = readings.of(sorter.reader, state.reply(key.2, answer.message))
+
+    // After a start that couldn't save, a reply may be plain for some other group.
+    is_plain = sorter.is_plain(reading) and sorter.place(reading) == answer.place
+    place = checked(state, key, answer.place, is_plain)
+    if place != answer.place {
+      state.answers.put(key, Answer { ..answer, place })
+      taken_out += 1
+    }
+  }
+
+  taken_out
 }
 
 // Moves just those of a question's replies that aren't where they fit. Nobody asked for this, so

@@ -122,6 +122,22 @@ pub fn State.members_of(self, key: GroupKey) -> List<AnswerKey> {
   @answers.all_with_key(it => it.group, key).keys()
 }
 
+pub fn State.answers_in(self, group: GroupKey) -> List<(AnswerKey, Answer)> {
+  claim every (key, answer) in result {
+    identical(@answers.row(key), some(answer))
+      and key.0 == group.0
+      and answer.place.group() == group.1
+  }
+
+  claim every key: AnswerKey {
+    if key.0 == group.0 and @answers.row(key)?.place.group() == group.1 {
+      any (listed, _) in result { listed == key }
+    }
+  }
+
+  @answers.all_with_key(it => it.group, group).to_list()
+}
+
 pub fn State.follow_up_for(self, conversation: Str, place: Place) -> QuestionNumber? {
   try @groups.read((conversation, try place.group()), group => group.follow_up)
 }
