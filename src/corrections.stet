@@ -8,6 +8,7 @@ import ./groups { GroupNumber, Place, Reader, Reading, Rule }
 import ./promises
 import ./question { Name }
 import ./readings { Readings }
+import ./seen { Seen }
 import ./sorting
 import ./state { Answer, AnswerKey, GroupKey, QuestionKey, State, max_groups, max_rules }
 import ./suggest { Sample }
@@ -135,11 +136,13 @@ pub fn remove(edit state: State, group: ManagedGroup, readings: Readings, now: M
   regroup(edit state, group.question, readings, now)
 }
 
-// Gives `source`'s rules and replies to `target`, and removes it.
+// Gives `source`'s rules and replies to `target`, and removes it. An unseen reply is only sorted
+// again, as if it had arrived just afterwards.
 pub fn merge(
   edit state: State,
   source: ManagedGroup,
   target: ManagedGroup,
+  seen: Seen,
   readings: Readings,
   now: Moment,
 ) {
@@ -151,11 +154,13 @@ pub fn merge(
     moves_only_placed(old state, state, source.key, :placed(target.key.1))
   }
 
-  // Every reply that was in it is in the target.
+  // Every reply that was in it is in the target, apart from unseen ones that now wait for a check.
   claim if succeeds and fitting.all_in_place(old state) {
     every key: AnswerKey {
       if follow_ups.is_member(old state, key, source.key) {
         follow_ups.is_member(state, key, target.key)
+          or (follow_ups.is_unseen(old state, key, seen)
+            and state.answers.row(key)?.place == :needs_check(target.key.1))
       }
     }
   }
@@ -177,7 +182,7 @@ pub fn merge(
 
   // The manager brings these along, so they get the follow-up whether or not they're plain.
   into = target.key.1
-  rows = state.answers_in(source.key)
+  rows = state.answers_in(source.key).filter(((_, answer)) => seen.covers(answer))
   for done, (key, answer) in rows {
     invariant every client: Text, follow_up: QuestionNumber {
       if promises.is_sent(old state, state, client, follow_up) {

@@ -8,6 +8,7 @@ import ./corrections { Basis }
 import ./groups { GroupNumber, Rule }
 import ./question { Name }
 import ./readings { Readings, read_ahead }
+import ./seen { Seen }
 import ./state { database }
 import ./thread { QuestionNumber }
 
@@ -91,7 +92,7 @@ fn remove(caller: SignedIn<Text>, request: Request, id: Str, group: GroupNumber)
   })
 }
 
-data Merge is Json { into: GroupNumber }
+data Merge is Json { into: GroupNumber, seen: List<Text>? = none }
 
 fn merge(
   caller: SignedIn<Text>,
@@ -100,12 +101,13 @@ fn merge(
   group: GroupNumber,
   wanted: Merge,
 ) -> Response {
+  seen = Seen(wanted.seen)
   readings = read_group(caller, request, id, group)
   database.write(request, caller, (state, tx) => {
     conversation = access.writable(state, tx, id)
     source = access.group_in(state, conversation, group)
     target = access.group_in(state, conversation, wanted.into)
-    corrections.merge(edit state, source, target, readings, tx.now)
+    corrections.merge(edit state, source, target, seen, readings, tx.now)
     http.empty(204)
   })
 }

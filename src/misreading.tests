@@ -97,7 +97,7 @@ fn sorted_in(way: Way, ask: Ask, text: Str) -> State {
     }
     :rival_removed => corrections.remove(edit state, rival, readings, tx.now)
     :rival_redefined => redefine(edit state, 2, [])
-    :rival_merged => corrections.merge(edit state, rival, target, readings, tx.now)
+    :rival_merged => corrections.merge(edit state, rival, target, Seen(), readings, tx.now)
   }
 
   state

@@ -86,7 +86,7 @@ type Step =
   | add(question: u8, Written)
   | redefine(group: u8, Written)
   | remove(group: u8)
-  | merge(group: u8, into: u8)
+  | merge(group: u8, into: u8, Listed)
   | put_in(Who, group: u8)
   | learn(Who, group: u8)
   | hold(Who, question: u8)
@@ -227,7 +227,7 @@ fn take_step(edit model: Model, edit state: State, edit tx: Tx, step: Step) {
         | :withdraw(pick)
         | :redefine(pick, _)
         | :remove(pick)
-        | :merge(pick, _)
+        | :merge(pick, _, _)
         | :put_in(_, pick)
         | :learn(_, pick) => {
       if model.groups.is_empty() { return }
@@ -289,22 +289,28 @@ fn take_group_step(edit model: Model, edit state: State, now: Moment, step: Step
       model.sort_again(group.question)
       return model.remove_group(number, :waits)
     }
-    :merge(_, pick) => {
+    :merge(_, pick, listed) => {
       siblings =
         model.groups.keys().filter(other => model.groups.get(other)?.question == group.question)
       into = siblings[Int(pick) % siblings.size]
       target = access.group_in(state, conversation, GroupNumber(into))
       var kept = model.groups.get(into) else panic("it was picked")
+      seen = seen_for(state, group.question, listed)
       if into == number or (group.follow_up is not none and group.follow_up != kept.follow_up) {
-        expect corrections.merge(edit state, managed, target, readings, now) fails error.Error {
-          ..,
-        }
+        expect corrections.merge(
+          edit state,
+          managed,
+          target,
+          seen,
+          readings,
+          now,
+        ) fails error.Error { .. }
 
         return
       }
 
-      corrections.merge(edit state, managed, target, readings, now)
-      if kept.follow_up is some(question) { model.send_to_group(number, question, none) }
+      corrections.merge(edit state, managed, target, seen, readings, now)
+      if kept.follow_up is some(question) { model.send_to_group(number, question, listed) }
       for kind in group.kinds { _ = kept.kinds.push_unique(kind) }
       model.groups[into] = kept
       model.sort_again(group.question)
@@ -484,8 +490,12 @@ test "learning and finding agree with the model, whatever three clients have sai
           replies + [:write(0, none), :learn(:acme, 0), :find(0, :number, true), :write(2, none)]
         )
         compare(
-          replies
-            + [:find(0, :wording, true), :find(0, :number, false), :write(0, none), :merge(2, 0)]
+          replies + [
+            :find(0, :wording, true),
+            :find(0, :number, false),
+            :write(0, none),
+            :merge(2, 0, none),
+          ]
         )
       }
     }
@@ -507,6 +517,9 @@ test "what's sent for seen and unseen replies agrees with the model, whatever wa
           replies + [:write(0, listed), :write(2, listed), :withdraw(2), :reuse(2, 1, listed)]
         )
         compare(replies + [:put_in(:bolt, 2), :write(2, listed)])
+        compare(replies + [:write(0, none), :merge(2, 0, listed)])
+        compare(replies + [:put_in(:bolt, 2), :write(0, none), :merge(2, 0, listed)])
+        compare(replies + [:write(2, none), :withdraw(2), :reuse(1, 1, none), :merge(2, 1, listed)])
       }
     }
   }

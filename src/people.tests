@@ -124,6 +124,10 @@ pub fn Desk.merge(self, group: Int, into: Int) -> Reply {
   @post("/groups/{group}/merge", json.object().put("into", into).finish())
 }
 
+pub fn Desk.merge_seen(self, group: Int, into: Int, seen: [Text]) -> Reply {
+  @post("/groups/{group}/merge", json.object().put("into", into).put("seen", seen).finish())
+}
+
 // Returns the id of the client's latest reply to the question.
 pub fn Desk.reply_of(self, employer: Employer, question: Int = 1) -> Text {
   board = @get("/questions/{question}")

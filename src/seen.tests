@@ -118,3 +118,45 @@ test "a refused follow-up moves nothing, and ids from outside the group are igno
     expect other.get("/questions/1").body == others_board
   })
 }
+
+// Adds the group 2, Medium, with three replies in it. Only Crane's is plain.
+fn fill_medium(desk: Desk) -> List<Employer> {
+  _ = desk.add_group("Medium", `[{"min":51,"max":200}]`)
+  [
+    desk.hears("Acme", "About 120 employees"),
+    desk.hears("Bolt", "Call me on 60"),
+    desk.hears("Crane", "75"),
+  ]
+}
+
+test "a merge sends the target's follow-up only for seen replies, and plain ones" {
+  with_server(() => {
+    desk = ask_for_size()
+    _ = desk.follow_up(1, "To Small")
+    employers = fill_medium(desk)
+    expect desk.merge_seen(2, into: 1, seen: [desk.reply_of(employers[0])]).status() == 204
+    expect desk.sorted() == "Small: Acme Crane | waiting: Bolt"
+    expect desk.reasons() == ["needs_check [1]"] and counts(employers) == [1, 0, 1]
+  })
+}
+
+test "a merge brings unseen replies along if the target has no follow-up" {
+  with_server(() => {
+    desk = ask_for_size()
+    employers = fill_medium(desk)
+    expect desk.merge_seen(2, into: 1, seen: [desk.reply_of(employers[0])]).status() == 204
+    expect desk.sorted() == "Small: Acme Bolt Crane | waiting:" and counts(employers) == [0, 0, 0]
+  })
+}
+
+test "a refused merge moves nothing" {
+  with_server(() => {
+    desk = ask_for_size()
+    _ = desk.follow_up(1, "To Small")
+    _ = desk.reuse(desk.add_group("Medium", `[{"min":51}]`).int_at("number"), question: 1)
+    acme = desk.hears("Acme", "Call me on 60")
+    expect desk.post("/groups/2/merge", `{"into":1,"seen":"all"}`).status() == 400
+    expect desk.merge_seen(2, into: 1, seen: []).text_at("error") == "has_follow_up"
+    expect desk.sorted() == "Small: | Medium: Acme | waiting:" and counts([acme]) == [0]
+  })
+}
