@@ -1,7 +1,10 @@
 // How a manager signs up, and logs in and out.
+import error
+import settings
 import server/http { Anyone, NoLimit, Request, Response, SignedIn }
 import server/members
 import server/verbs { Verbs }
+import ./invitation { JoinCode }
 import ./state { database }
 
 pub fn add_routes(edit router: http.Router<Text>) {
@@ -16,6 +19,13 @@ pub fn add_routes(edit router: http.Router<Text>) {
 
 // server/members limits the rate of these two itself.
 fn join(_: Anyone<NoLimit>, request: Request) -> Response {
+  // This comes first, so that a stranger can't learn which names are taken. Reading the header
+  // fails if it's sent twice, and then it isn't the code.
+  given = request.header_bytes("join-code") catch error.Error { status: 400, .. } { none }
+  if not settings.Given<JoinCode>.get().admits(given) {
+    fail error.forbidden("joining needs the right join-code header", code: "needs_invitation")
+  }
+
   members.sign_up_by_name(request, database)
 }
 

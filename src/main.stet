@@ -12,8 +12,11 @@
 //   upgrade.stet for those that an earlier release sorted.
 // - Sorting sends a follow-up for a reply that isn't plain. `sorting.checked` makes that one wait,
 //   and `promises.are_kept` covers every other way to send one.
+// - A follow-up goes to a reply that the manager left out of `seen`, unless it's plain.
+//   The claims of `follow_ups.attach` and `corrections.merge`.
 // - The service moves a reply that the manager placed. `State.rules`, and each correction's claims.
 // - Sent history changes. `State.rules` refuses that, whichever route tries.
+// - A stranger becomes a manager while JOIN_CODE is set. `accounts.join` asks for it.
 
 import cores
 import settings
@@ -27,6 +30,7 @@ import ./accounts
 import ./client_routes
 import ./follow_up_routes
 import ./group_routes
+import ./invitation
 import ./privacy
 import ./roster_routes
 import ./conversation_routes
@@ -48,10 +52,12 @@ fn sign_in(request: http.SignInRequest) -> auth.SignIn<Text> {
 }
 
 // HOSTS lists the names that the server answers to, and DATA is the folder for its data.
+// JOIN_CODE, if it's set, is needed to sign up.
 fn main() {
   system.private_file_modes()  // so that this machine's other users can't read what it saves
   host = settings.host("HOST") else "127.0.0.1"
   port = settings.port("PORT") else 8080
+  join_code = invitation.from_settings()
 
   // A write's response is saved with its idempotency key, where no quota counts it.
   http_config = http.Config { max_body: 1 << 20, max_kept_response: 2_000, logged_params: ["id"] }
@@ -60,7 +66,7 @@ fn main() {
   http_config.validate(host)
   opened = database.open()
   operator = opened.operator()
-  with saved_state.Store = take opened {
+  with saved_state.Store = take opened, settings.Given = settings.give(join_code) {
     upgrade.refit_replies(operator)
     cores.each(config.core_count(port), _ => {
       http.serve(

@@ -18,7 +18,21 @@ fn start() -> exec.Child {
   server
 }
 
+fn check_empty_code_is_refused() {
+  program = settings.program("PROGRAM") else panic("PROGRAM isn't set")
+  options = exec.Start {
+    settings: [exec.EnvVar { name: "JOIN_CODE", value: "" }],
+    overrides: exec.any_environment(),
+  }
+
+  ran = exec.run(program, options: options, timeout: 20s)
+  if ran.status is not :exited(2) or not ran.error.contains("JOIN_CODE: needs at least 16") {
+    panic("an empty JOIN_CODE wasn't refused")
+  }
+}
+
 fn main() {
+  check_empty_code_is_refused()
   url = settings.url("URL") else panic("URL isn't set")
   var api = web.Client { site: web.site(url) }, server = start()
   login = Login { name: "ann", password: "a long password" }
