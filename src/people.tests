@@ -79,8 +79,8 @@ pub fn Desk.sorted(self, question: Int = 1) -> Text {
 }
 
 // Returns why each waiting reply waits, as in ["needs_check [1]", "fits_none"].
-pub fn Desk.reasons(self) -> List<Text> {
-  board = json.parse(@get("/questions/1").body)
+pub fn Desk.reasons(self, question: Int = 1) -> List<Text> {
+  board = json.parse(@get("/questions/{question}").body)
   board.at("waiting").items().map(reply => {
     (reason, fits) = (reply.at("reason").text(), reply.at("fits"))
     if fits.has_value() { "{reason} {fits.json()}" } else { reason }

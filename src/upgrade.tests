@@ -1,7 +1,7 @@
 // Starts the server on data from a release that read replies differently.
 import server/rules
 import server/saved_state
-import server/scenarios { kill, start }
+import server/scenarios { checkpoint, kill, set_disk_fault, start }
 import ./groups { GroupNumber, Place }
 import ./main
 import ./people { begin, sign_up }
@@ -13,44 +13,48 @@ with scenarios
 
 type Left = sorted | needs_check | fits_none | fits_several | placed | held | wrote_again
 
-fn Left.place(self) -> Place {
-  yes = GroupNumber(1)
+fn Left.place(self, yes: GroupNumber, no: GroupNumber) -> Place {
   match self {
     :sorted => :sorted(yes)
     :needs_check => :needs_check(yes)
     :fits_none => :unsorted([])
-    :fits_several => :unsorted([yes, GroupNumber(2)])
+    :fits_several => :unsorted([yes, no])
     :placed => :placed(yes)
     :held => :held
     :wrote_again => :wrote_again
   }
 }
 
-// Puts every reply of the only conversation in this place, as an earlier release might have.
-// That empties the group for No, so nobody has had any follow-up that it's then given.
-fn leave_replies(place: Place, follow_up: Text?) {
+// Puts every reply in this place, as an earlier release might have. That empties question 1's group
+// for No, so nobody has had any follow-up that it's then given.
+fn leave_replies(left: Left, follow_up: Text?) {
   opened = database.open()
   operator = opened.operator()
   with saved_state.Store = take opened {
-    database.change(rules.no_caller(), (state, tx) => {
-      (id, conversation) = state.conversations.all().to_list()[0]
-      tx.act_for(operator, conversation.manager)
-      for key in state.answers.all().keys() {
-        _ = state.answers.update(key, answer => { answer.place = place })
-      }
+    for (id, conversation) in database.state().conversations.all().to_list() {
+      database.change(rules.no_caller(), (state, tx) => {
+        tx.act_for(operator, conversation.manager)
+        for key in state.answers.all().under(id).keys() {
+          offered = state.groups_of((id, key.1))
+          place = left.place(yes: offered[0].0, no: offered[1].0)
+          _ = state.answers.update(key, answer => { answer.place = place })
+        }
 
-      if follow_up is some(text) {
-        question = sorting.add_question(edit state, id, Question { text })
-        _ = state.groups.update((id, GroupNumber(2)), group => { group.follow_up = question })
-      }
-    })
+        if follow_up is some(text) {
+          question = sorting.add_question(edit state, id, Question { text })
+          _ = state.groups.update((id, GroupNumber(2)), group => { group.follow_up = question })
+        }
+      })
+    }
   }
 }
 
+// With LEFT, the earlier release runs first. With STOP too, this one doesn't follow it.
 fn either_start() -> u8 {
   if Env.get("LEFT") is some(name) {
     left = Left.from_name(name) else panic("no such place")
-    leave_replies(left.place(), Env.get("FOLLOW_UP").map(x => copy Str(x))) catch e { panic("{e}") }
+    leave_replies(left, Env.get("FOLLOW_UP").map(x => copy Str(x))) catch e { panic("{e}") }
+    if Env.get("STOP") is not none { return 0 }
   }
 
   main.main()
@@ -94,7 +98,7 @@ test "wherever replies were left, a start puts them where they fit, and sends no
       :needs_check | :held | :wrote_again => "Yes: | No: | waiting: Acme Bolt Crane Dyer"
     }
 
-    if left.place().is_automatic() {
+    if left is not :placed | :held | :wrote_again {
       expect desk.reasons().last_items(3) == ["needs_check [2]", "fits_several [1,2]", "fits_none"]
     }
 
@@ -111,5 +115,63 @@ test "a start leaves a reply waiting while its group's follow-up is being rewrit
     kill()
     start([])
     expect desk.reasons() == ["needs_check [1]"]
+  })
+}
+
+test "a start sorts every question, in every conversation of every manager" {
+  scenarios.run(either_start, () => {
+    desks = [sign_up("ann"), sign_up("bo")].flat_map(manager => [begin(manager), begin(manager)])
+    for desk in desks {
+      _ = desk.follow_up(1, "Any changes?", ["Yes", "No"])
+      desk.hears("Acme", "Yes").says("Call me")
+    }
+
+    kill()
+    start(["LEFT=sorted"])
+    for desk in desks {
+      expect desk.sorted(2) == "Yes: | No: | waiting: Acme" and desk.reasons(2) == ["fits_none"]
+      expect desk.follow_up(3, "Which ones?").int_at("sent") == 0
+    }
+  })
+}
+
+// Restarts with every reply left in the group for Yes, and no room to save a move.
+fn restart_on_full_disk() {
+  kill()
+  start(["LEFT=sorted", "STOP=1"])
+  set_disk_fault(:full)
+  start(["LEFT="])
+}
+
+test "a start that can't save logs each question and serves, and a later one sorts them" {
+  scenarios.run(either_start, () => {
+    desks = [begin(sign_up("ann")), begin(sign_up("bo"))]
+    employers = desks.map(desk => desk.hears("Acme", "Call me"))
+    since = checkpoint()
+    restart_on_full_disk()
+    for employer in employers { expect employer.sees() == ["Will you renew?", "Call me"] }
+    for desk in desks {
+      id = desk.get("").text_at("id")
+      expect since.log_lines().any(line => {
+        line.contains("couldn't sort question 1") and line.contains(id)
+      })
+
+      expect desk.sorted() == "Yes: Acme | No: | waiting:"
+    }
+
+    set_disk_fault(:ok)
+    start([])
+    for desk in desks { expect desk.reasons() == ["fits_none"] }
+  })
+}
+
+test "an unseen reply that a start couldn't move is sent nothing for a group that it doesn't fit" {
+  scenarios.run(either_start, () => {
+    desk = begin(sign_up("ann"))
+    employers = [desk.hears("Acme", "Call me"), desk.hears("Bolt", "No")]
+    restart_on_full_disk()
+    set_disk_fault(:ok)
+    expect desk.follow_up_seen(1, "Any changes?", []).int_at("needs_check") == 2
+    for employer in employers { expect employer.sees().size == 2 }
   })
 }
