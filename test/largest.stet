@@ -16,7 +16,7 @@ data Exchange is Json { messages: List<Message> }
 data Reply is Json { id: Text, reason: Text? }
 data Group is Json { number: Int, replies: List<Reply> }
 data Board is Json { groups: List<Group>, waiting: List<Reply> }
-data Delivery is Json { sent: Int }
+data Delivery is Json { sent: Int, needs_check: Int? }
 data Rule is Json { wording: Text }
 
 fn start() -> exec.Child {
@@ -65,10 +65,11 @@ fn follow_up(number: Int) -> Text {
   json.object().put("text", "{number}".pad_end(4_000, '?')).finish()
 }
 
-fn main() {
-  url = settings.url("URL") else panic("URL isn't set")
-  var api = web.Client { site: web.site(url) }, server = start()
-  token = api.post_json<Joined>("/join", `{"name":"ann","password":"a long password"}`).token
+// Signs up a manager, and returns them with a full conversation's id and its clients.
+fn begin(url: Url, manager: Str) -> (web.Client, Text, List<web.Client>) {
+  var api = web.Client { site: web.site(url) }
+  login = json.object().put("name", manager).put("password", "a long password").finish()
+  token = api.post_json<Joined>("/join", login).token
   api.auth = web.bearer_from_secret(token, url)
   choices = List.filled_by(20, i => "{word(i)}, ".repeat(33))
   question = json.object().put("text", "?".repeat(4_000)).put("choices", choices)
@@ -92,6 +93,51 @@ fn main() {
     }
   }
 
+  (api, id, clients)
+}
+
+// Every reply is in one group and isn't plain, and its question has 500 rules.
+fn check_seen(url: Url) {
+  (api, id, clients) = begin(url, "bo")
+  for index, client in clients { reply(client, 1, long_reply(index)) }
+  rules = List.filled_by(480, i => json.encode(Rule { wording: long_reply(client_count + i) }))
+  definition = `{"name":"All","rules":[` + rules.join(",") + `,{"min":1}]}`
+  send(api, "PUT", "/conversations/{id}/groups/1", definition)
+
+  // The made-up ids fill the rest of the body.
+  board = api.get_json<Board>("/conversations/{id}/questions/1")
+  seen = board.groups[0].replies[..client_count / 2].map(each => each.id)
+    + List.filled_by(120_000, i => "{i}")
+  body = json.object().put("text", "Any changes?").put("seen", seen).finish()
+  delivery = timed("follow up, having seen half", () => {
+    api.post_json<Delivery>("/conversations/{id}/groups/1/follow-up", body)
+  })
+
+  if delivery.sent != client_count / 2 or delivery.needs_check != client_count / 2 {
+    panic("the follow-up didn't go to just the replies that were seen")
+  }
+
+  // With no follow-up, those that were waiting join the group again.
+  _ = api.request("/conversations/{id}/groups/1/follow-up", web.Request { method: "DELETE" })
+  send(api, "PUT", "/conversations/{id}/groups/1", definition)
+  send(api, "POST", "/conversations/{id}/groups/2/follow-up", follow_up(3))
+  merge = json.object().put("into", 2).put("seen", seen).finish()
+  timed("merge, having seen half", () => {
+    send(api, "POST", "/conversations/{id}/groups/1/merge", merge)
+  })
+
+  waiting = api.get_json<Board>("/conversations/{id}/questions/1").waiting
+  if waiting.count(each => each.reason == "needs_check") != client_count / 2 {
+    panic("the merge didn't bring just the replies that were seen")
+  }
+}
+
+fn main() {
+  url = settings.url("URL") else panic("URL isn't set")
+  var server = start()
+  check_seen(url)
+
+  (api, id, clients) = begin(url, "ann")
   timed(
     "all but one reply",
     () => for index in 1..client_count { reply(clients[index], 1, long_reply(index / 2)) },
