@@ -159,10 +159,15 @@ pub fn merge(
     every key: AnswerKey {
       if follow_ups.is_member(old state, key, source.key) {
         follow_ups.is_member(state, key, target.key)
-          or (follow_ups.is_unseen(old state, key, seen)
-            and state.answers.row(key)?.place == :needs_check(target.key.1))
+          or promises.is_kept_back(old state, state, key, seen, target.key.1)
       }
     }
+  }
+
+  claim if succeeds
+      and fitting.all_in_place(old state)
+      and follow_ups.has_no_strays(old state, source) {
+    promises.sends_nothing_unseen(old state, state, source.question, seen)
   }
 
   if source.key == target.key or source.question != target.question {
@@ -231,6 +236,22 @@ pub fn merge(
 
   spec moved = state
   regroup(edit state, source.question, readings, now)
+
+  // An unseen one fits only the target too, so it has joined that or waits to.
+  prove if fitting.all_in_place(old state) {
+    every key: AnswerKey {
+      if follow_ups.is_member(old state, key, source.key)
+          and promises.is_unseen(old state, key, seen) {
+        (key.0, key.1) == source.question
+          and identical(moved.answers.row(key), (old state).answers.row(key))
+          and promises.only_sorts(moved, state, key)
+          and state.answers.row(key) is some(answer)
+          and fitting.reading_of(state, key, answer) is some(reading)
+          and fitting.fits_only(state.groups, source.question, into, reading)
+          and (answer.place == :sorted(into) or answer.place == :needs_check(into))
+      }
+    }
+  }
 
   // Whoever was sent something was either brought along, or has a plain reply.
   prove if fitting.all_in_place(old state) {
@@ -415,7 +436,14 @@ fn regroup(edit state: State, key: QuestionKey, readings: Readings, now: Moment)
   claim promises.only_adds_to(old state.threads, state.threads)
   claim promises.leaves_decisions(old state, state)
   claim promises.takes_back_none(old state, state)
+  claim every other: AnswerKey { promises.only_sorts(old state, state, other) }
   claim promises.leaves_sorted(old state, state)
+  claim if succeeds {
+    every client: Text {
+      not promises.waits_though_plain(state, (key.0, key.1, client))
+    }
+  }
+
   claim promises.sends_only_for_plain(old state, state, key)
   claim if succeeds and fitting.in_place_but_for(old state, key) { fitting.all_in_place(state) }
 

@@ -87,8 +87,17 @@ pub fn attach(
   claim every key: AnswerKey {
     if is_member(old state, key, group.key) {
       (is_member(state, key, group.key) and promises.has_had(state, key.2, question))
-        or (is_unseen(old state, key, seen)
+        or (promises.is_unseen(old state, key, seen)
           and state.answers.row(key)?.place == :needs_check(group.key.1))
+    } else {
+      identical(state.answers.row(key), (old state).answers.row(key))
+    }
+  }
+
+  // An unseen reply is sent it only if it's plain, and waits only if it isn't.
+  claim if has_no_strays(old state, group) {
+    promises.sends_nothing_unseen(old state, state, group.question, seen) and every key: AnswerKey {
+      if is_member(old state, key, group.key) { not promises.waits_though_plain(state, key) }
     }
   }
 
@@ -96,16 +105,25 @@ pub fn attach(
   claim sends_only_to(old state, state, group.key, question)
 
   _ = state.groups.update(group.key, row => { row.follow_up = question })
+  proof fitting.stays_in_place(old state, state)
   var delivery = Delivery { question, sent: 0, already_had: 0 }
   if seen.ids is not none {
     delivery.needs_check = sorting.check_unseen(edit state, group, seen, readings)
+  }
+
+  spec checked = state
+  prove every key: AnswerKey {
+    if is_member(state, key, group.key) {
+      is_member(old state, key, group.key)
+        and identical(state.answers.row(key), (old state).answers.row(key))
+    }
   }
 
   members = state.members_of(group.key)
   for done, (_, _, client) in members {
     invariant promises.only_adds_to(old state.threads, state.threads)
     invariant every i in 0..done { promises.has_had(state, members[i].2, question) }
-    invariant sends_only_to(old state, state, group.key, question)
+    invariant sends_only_to(checked, state, group.key, question)
 
     if send(edit state, client, question, now) {
       delivery.sent += 1
@@ -114,7 +132,11 @@ pub fn attach(
     }
   }
 
-  proof fitting.stays_in_place(old state, state)
+  proof fitting.stays_in_place(checked, state)
+  prove every key: AnswerKey {
+    if is_member(checked, key, group.key) { promises.is_owed(old state, state, key, question) }
+  }
+
   delivery
 }
 
@@ -122,8 +144,11 @@ pub spec fn is_member(state: State, key: AnswerKey, group: GroupKey) -> Bool {
   key.0 == group.0 and state.answers.row(key)?.place.group() == group.1
 }
 
-pub spec fn is_unseen(state: State, key: AnswerKey, seen: Seen) -> Bool {
-  state.answers.row(key) is some(answer) and seen.leaves_out(answer)
+// The group holds replies to its own question alone, which `State.rules` checks on every change.
+pub spec fn has_no_strays(state: State, group: ManagedGroup) -> Bool {
+  every key: AnswerKey {
+    if is_member(state, key, group.key) { key.1 == group.question.1 }
+  }
 }
 
 spec fn sends_only_to(

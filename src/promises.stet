@@ -3,6 +3,7 @@
 import server/store
 import ./fitting
 import ./groups { GroupNumber }
+import ./seen { Seen }
 import ./state { Answer, AnswerKey, QuestionKey, State, opening_question }
 import ./thread { QuestionNumber, Thread }
 
@@ -44,6 +45,16 @@ pub spec fn leaves_decisions(before: State, after: State) -> Bool {
     if before.answers.row(key) is some(was) and is_left_to_manager(was) {
       after.answers.row(key) == was
     }
+  }
+}
+
+// The others may have moved, but are the same replies, and are still the service's to sort.
+pub spec fn only_sorts(before: State, after: State, key: AnswerKey) -> Bool {
+  if before.answers.row(key) is some(was) and was.place.is_automatic() {
+    after.answers.row(key) is some(now)
+      and now.place.is_automatic()
+      and now.reply_id == was.reply_id
+      and now.message == was.message
   }
 }
 
@@ -111,6 +122,49 @@ pub spec fn sends_only_for_plain(before: State, after: State, key: QuestionKey) 
         and leads_to(after, (key.0, key.1, client), follow_up)
     }
   }
+}
+
+// The manager gave a list, and neither listed this reply nor placed it.
+pub spec fn is_unseen(state: State, key: AnswerKey, seen: Seen) -> Bool {
+  state.answers.row(key) is some(answer) and seen.leaves_out(answer)
+}
+
+// A client is sent nothing for an unseen reply to this question, unless it's plain and fits its
+// group alone.
+pub spec fn sends_nothing_unseen(
+  before: State,
+  after: State,
+  key: QuestionKey,
+  seen: Seen,
+) -> Bool {
+  every client: Text, follow_up: QuestionNumber {
+    if is_sent(before, after, client, follow_up) {
+      leads_to(after, (key.0, key.1, client), follow_up)
+        and if is_unseen(before, (key.0, key.1, client), seen) {
+          is_plain_in_its_group(after, (key.0, key.1, client))
+        }
+    }
+  }
+}
+
+// The reply was unseen and isn't plain, and now waits to be checked for this group.
+pub spec fn is_kept_back(
+  before: State,
+  after: State,
+  key: AnswerKey,
+  seen: Seen,
+  number: GroupNumber,
+) -> Bool {
+  is_unseen(before, key, seen)
+    and after.answers.row(key)?.place == :needs_check(number)
+    and not waits_though_plain(after, key)
+}
+
+pub spec fn waits_though_plain(state: State, key: AnswerKey) -> Bool {
+  state.answers.row(key) is some(answer)
+    and answer.place is :needs_check(number)
+    and fitting.reading_of(state, key, answer) is some(reading)
+    and fitting.is_plain_in(state.groups, (key.0, key.1), number, reading)
 }
 
 // The reply is in a group that has this follow-up.

@@ -5,7 +5,7 @@ import ./access { Addressee, ManagedGroup }
 import ./fitting
 import ./follow_ups
 import ./groups { Group, GroupNumber, Place, Reader, Reading, Rule, Sorter }
-import ./promises { has_had }
+import ./promises { has_had, waits_though_plain }
 import ./question { Name, Question, ReplyText }
 import ./readings { Readings }
 import ./seen { Seen }
@@ -231,6 +231,7 @@ pub fn sort_again(edit state: State, key: QuestionKey, readings: Readings, now: 
   claim promises.takes_back_none(old state, state)
 
   // Every other reply goes where the rules put it, and is sent something only if it's plain.
+  claim every other: AnswerKey { promises.only_sorts(old state, state, other) }
   claim promises.leaves_sorted(old state, state)
   claim promises.sends_only_for_plain(old state, state, key)
   claim promises.only_adds_to(old state.threads, state.threads)
@@ -250,6 +251,7 @@ pub fn sort_again(edit state: State, key: QuestionKey, readings: Readings, now: 
 
   for done, (answer_key, answer) in rows {
     invariant promises.only_adds_to(old state.threads, state.threads)
+    invariant every other: AnswerKey { promises.only_sorts(old state, state, other) }
     invariant promises.leaves_sorted(old state, state)
     invariant promises.sends_only_for_plain(old state, state, key)
     invariant every other: AnswerKey {
@@ -274,13 +276,6 @@ pub fn sort_again(edit state: State, key: QuestionKey, readings: Readings, now: 
   }
 }
 
-spec fn waits_though_plain(state: State, key: AnswerKey) -> Bool {
-  state.answers.row(key) is some(answer)
-    and answer.place is :needs_check(number)
-    and fitting.reading_of(state, key, answer) is some(reading)
-    and fitting.is_plain_in(state.groups, (key.0, key.1), number, reading)
-}
-
 fn sort_one(
   edit state: State,
   key: AnswerKey,
@@ -299,6 +294,7 @@ fn sort_one(
   }
 
   claim state.answers.row(key) is some(saved)
+    and saved.reply_id == answer.reply_id
     and saved.message == answer.message
     and saved.place.is_automatic()
     and fitting.suits(state.groups, (key.0, key.1), reading, saved.place)
@@ -328,15 +324,50 @@ fn sort_one(
 // Checks the group's unseen replies as if they had just arrived, before its new follow-up is sent.
 // Returns how many it took out to wait.
 pub fn check_unseen(edit state: State, group: ManagedGroup, seen: Seen, readings: Readings) -> Int {
+  proved require group.is_in(state)
+  claim every key: AnswerKey {
+    if follow_ups.is_member(old state, key, group.key)
+        and promises.is_unseen(old state, key, seen) {
+      was_checked(old state, state, key, group)
+    } else {
+      identical(state.answers.row(key), (old state).answers.row(key))
+    }
+  }
+
+  claim if fitting.all_in_place(old state) { fitting.all_in_place(state) }
+
   sorter = sorter_for(state, group.question)
+  rows = state.answers_in(group.key)
   var taken_out = 0
-  for (key, answer) in state.answers_in(group.key) {
+  for done, (key, answer) in rows {
+    invariant every i in 0..done {
+      if seen.leaves_out(rows[i].1) { was_checked(old state, state, rows[i].0, group) }
+    }
+
+    invariant every other: AnswerKey {
+      identical(state.answers.row(other), (old state).answers.row(other))
+        or any i in 0..done { rows[i].0 == other and seen.leaves_out(rows[i].1) }
+    }
+
+    invariant every later in done..rows.size {
+      identical(state.answers.row(rows[later].0), some(rows[later].1))
+    }
+
     if seen.covers(answer) { continue }
     reading = readings.of(sorter.reader, state.reply(key.2, answer.message))
 
+    prove if key.1 == group.question.1 {
+      identical(fitting.reading_of(old state, key, answer), some(reading))
+    }
+
     // After a start that couldn't save, a reply may be plain for some other group.
-    is_plain = sorter.is_plain(reading) and sorter.place(reading) == answer.place
-    place = checked(state, key, answer.place, is_plain)
+    (fitted, is_plain) = (sorter.place(reading), sorter.is_plain(reading))
+    proof fitting.sorts_rightly(sorter, state.groups, group.question, reading, fitted, is_plain)
+    prove if key.1 == group.question.1 {
+      promises.is_plain_in_its_group(old state, key) == (is_plain and fitted == answer.place)
+    }
+
+    place = checked(state, key, answer.place, is_plain and fitted == answer.place)
     if place != answer.place {
       state.answers.put(key, Answer { ..answer, place })
       taken_out += 1
@@ -344,6 +375,19 @@ pub fn check_unseen(edit state: State, group: ManagedGroup, seen: Seen, readings
   }
 
   taken_out
+}
+
+// The reply waits if it would be sent something and isn't plain, and otherwise stays.
+spec fn was_checked(before: State, after: State, key: AnswerKey, group: ManagedGroup) -> Bool {
+  was = before.answers.row(key) else return false
+  is_owed = before.groups.row(group.key)?.follow_up is some(follow_up)
+    and not has_had(before, key.2, follow_up)
+  waits = after.answers.row(key) == Answer { ..was, place: :needs_check(group.key.1) }
+  stays = after.answers.row(key) == was
+  (stays or (waits and is_owed))
+    and if key.1 == group.question.1 {
+      waits == (is_owed and not promises.is_plain_in_its_group(before, key))
+    }
 }
 
 // Moves just those of a question's replies that aren't where they fit. Nobody asked for this, so

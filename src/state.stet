@@ -135,6 +135,10 @@ pub fn State.answers_in(self, group: GroupKey) -> List<(AnswerKey, Answer)> {
     }
   }
 
+  claim every later in 0..result.size {
+    every earlier in 0..later { result[earlier].0 != result[later].0 }
+  }
+
   @answers.all_with_key(it => it.group, group).to_list()
 }
 
