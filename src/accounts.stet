@@ -19,6 +19,8 @@ pub fn add_routes(edit router: http.Router<Text>) {
 
 // server/members limits the rate of these two itself.
 fn join(_: Anyone<NoLimit>, request: Request) -> Response {
+  claim before members.sign_up_by_name(_, _) { last JoinCode.admits(_, _) returned true }
+
   // This comes first, so that a stranger can't learn which names are taken. Reading the header
   // fails if it's sent twice, and then it isn't the code.
   given = request.header_bytes("join-code") catch error.Error { status: 400, .. } { none }

@@ -14,13 +14,15 @@
 //   and `promises.are_kept` covers every other way to send one.
 // - A follow-up goes to a reply that the manager left out of `seen`, unless it's plain.
 //   The claims of `follow_ups.attach` and `corrections.merge`.
+// - Leaving a reply out of `seen` loses it. The same claims.
 // - The service moves a reply that the manager placed. `State.rules`, and each correction's claims.
 // - Sent history changes. `State.rules` refuses that, whichever route tries.
-// - A stranger becomes a manager while JOIN_CODE is set. `accounts.join` asks for it.
+// - A stranger becomes a manager while JOIN_CODE is set. `accounts.join` claims to ask for it.
 
 import cores
 import settings
 import system
+import server/account
 import server/auth
 import server/config
 import server/http
@@ -36,6 +38,9 @@ import ./roster_routes
 import ./conversation_routes
 import ./state { database }
 import ./upgrade
+
+// Nothing else signs anyone up with a password, which would skip the check of JOIN_CODE.
+claim never uses account.sign_up_with_rules except [accounts.join]
 
 fn add_routes(edit router: http.Router<Text>) {
   accounts.add_routes(edit router)
