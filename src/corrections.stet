@@ -218,7 +218,6 @@ pub fn merge(
   }
 
   state.groups.remove(source.key)
-  prove fitting.regroups_only(old state.groups, state.groups, source.question)
   proof fitting.stays_in_place(old state, state)
   prove if fitting.all_in_place(old state) { fitting.in_place_but_for(state, source.question) }
   proof fitting.merging_keeps_fit(

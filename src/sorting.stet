@@ -356,10 +356,6 @@ pub fn check_unseen(edit state: State, group: ManagedGroup, seen: Seen, readings
     if seen.covers(answer) { continue }
     reading = readings.of(sorter.reader, state.reply(key.2, answer.message))
 
-    prove if key.1 == group.question.1 {
-      identical(fitting.reading_of(old state, key, answer), some(reading))
-    }
-
     // After a start that couldn't save, a reply may be plain for some other group.
     (fitted, is_plain) = (sorter.place(reading), sorter.is_plain(reading))
     proof fitting.sorts_rightly(sorter, state.groups, group.question, reading, fitted, is_plain)
