@@ -1,7 +1,7 @@
 # Notes
 
 ## Open questions about the spec
-None.
+- Should a reply that's set aside still count among its client's 500 replies? The ticket says that notes never use up that quota, and that such a reply isn't among their 100 notes either. For now it counts, since it's still a reply in their exchange, and otherwise nothing would limit an exchange's length.
 
 ## Rules that must always hold
 1. I never see another client's reply, or learn who is in my group.
@@ -15,20 +15,23 @@ None.
 9. When I give `seen`, a client is sent nothing for a reply that I neither listed nor placed, unless it's plain and fits that group alone.
 10. Leaving a reply out of `seen` never loses it: it's in the group and its client has had any follow-up, or it waits where I can see it.
 11. While `JOIN_CODE` is set, nobody becomes a manager without it.
+12. Notes, reminders and setting aside send no follow-up. Only setting aside changes a board, and only for the clients whose replies I name.
+13. A client's note, or a reply that I set aside, stays open until I close it by its id.
+14. A note is seen only by its client and me, and nobody is reminded of a question that they weren't sent, or have an answer to.
 
 ## Other rules
 - A client can test one guess at a wording that was learned or found, since one who writes the same gets its follow-up at once. They aren't shown the reply, or told whose it was.
 - A `seen` that's null is the same as none, as for any optional field.
 - A `join-code` header that's sent twice counts as wrong. Wrong ones aren't slowed down, so the code should be random. One with a space at either end can't be sent, so nobody could join.
 - Nothing is erased: no conversation, client or account can be deleted.
-- A client who gives a second, different answer to a message leaves their group and waits for the manager. That also stops them from trying answers to find out what others have said.
+- A client who gives a second, different answer to a message leaves their group and waits for the manager, unless all of their earlier ones were set aside. That also stops them from trying answers to find out what others have said.
 - A client belongs to one conversation, and their name is unique in it, whatever its case. The manager is shown their key, so could write as them.
 - A client never sees the conversation's title. Follow-ups are sent as written, so keeping other clients' words and names out of them is up to the manager.
 - A follow-up that arrives at once does show a client that it was written beforehand.
-- A reply that's the same as the client's last one to that message is a retry. It gets 200, and isn't saved again. One that repeats an `idempotency-key` gets its first status, with the exchange as it is now.
+- A reply that's the same as the client's last one to that message, apart from any that are set aside, is a retry. It gets 200, and isn't saved again. One that repeats an `idempotency-key` gets its first status, with the exchange as it is now.
 - Two questions in a conversation can't have the same text, apart from case and spacing. The second gets 409 `already_written`, and the manager can send the first instead.
 - A client who reaches a follow-up that they've already had is sent nothing, and their earlier answer to it stands.
-- Regrouping a reply doesn't move the client's replies to other questions, so they stay in the later groups of a branch that they've left, until the manager moves them.
+- Regrouping a reply, or setting it aside, doesn't move the client's replies to other questions, so they stay in the later groups of a branch that they've left, until the manager moves them.
 - Any change to a question's groups or their rules sorts its replies again, apart from those that the manager placed or held, or whose client wrote again. A plain one that then fits a single group gets its follow-up at once.
 - Writing or withdrawing a follow-up doesn't sort the waiting replies again, so one that needs a check goes on waiting while the follow-up is rewritten, even if it's listed in `seen`.
 - When the service starts, a reply that the new release reads differently moves to where it now fits. Nothing is sent, so if that group has a follow-up, the reply needs a check even if it's plain.
@@ -36,8 +39,12 @@ None.
 - A choice or a number that's said twice, as in "Yes, yes", isn't plain. Nor does a number inside a choice, as in "Tier 2", count as the one that a range asks for.
 - When a group is removed, the replies that were placed in it by hand wait.
 - A group that has a follow-up can only be merged into one with the same follow-up. Otherwise the manager withdraws it first.
-- Moving a reply gets 409 `stale_reply` if its client has since written again.
+- Moving a reply, or setting it aside, gets 409 `stale_reply` if it's no longer on the board, as when its client has since replied again.
+- An earlier reply that comes back to the board has the id that it had there. One that was replaced before there were notes gets a new id, since its old one wasn't kept.
+- A reply that's set aside takes its place in the inbox by when it was written. That can't be undone, and nor can closing a note. A rule that was learned or found from the reply stays.
+- A manager's note or reminder has no `choices`. A reminder's are those of the message that `reminds_of` names.
+- Once a follow-up is withdrawn, a reminder of it skips that group's clients, though they can still answer it.
 - Groups that the service finds have no follow-up yet, and never take a reply that's in another group or needs a check for one. One by wording needs at least two replies.
 - A number has at most four decimal places, with commas for thousands. Units and currencies are ignored. A dash just before one, as in "Hi -120", is a minus sign, and a reply such as "40 -60" or "0,500" has no clear number.
-- A name, a title or a choice has up to 200 characters, a reply 2,000 and a question 4,000, with up to 20 choices. A request's body has up to 1 MiB.
-- Quotas, past which a request gets 409 `too_many`: 1,000 conversations for a manager, 1,000 clients and 500 questions in a conversation, 500 groups and 500 rules for a question, and 500 replies from a client.
+- A name, a title or a choice has up to 200 characters, a reply or a client's note 2,000, and a question, a manager's note or a reminder 4,000. A question comes with up to 20 choices. A request's body has up to 1 MiB.
+- Quotas, past which a request gets 409 `too_many`: 1,000 conversations for a manager, 1,000 clients and 500 questions in a conversation, 500 groups and 500 rules for a question, 500 replies and 100 notes from a client, and 100 notes to them, counting reminders. Closing a note makes no room for another.
