@@ -1,6 +1,6 @@
 // All that a client can call. Their key says who they are, so no route here takes an id.
-// privacy.stet proves what `own_exchange` and `take_reply` depend on, so put any new logic in
-// those.
+// privacy.stet proves what `own_exchange`, `take_reply` and `take_note` depend on, so put any new
+// logic in those.
 import json { Json }
 import server/http { Created, Reply, Request, Response, SignedIn }
 import server/members { Members }
@@ -8,6 +8,7 @@ import server/saved_state { Tx }
 import server/verbs { Verbs }
 import ./access
 import ./exchange { Exchange }
+import ./notes
 import ./question { ReplyText }
 import ./sorting
 import ./state { State, database }
@@ -16,6 +17,7 @@ pub fn add_routes(edit router: http.Router<Text>) {
   router.with(http.Options { caller_kinds: ["team_key"] }, group => {
     group.read("GET /messages", list)
     group.write("POST /messages", reply)
+    group.write("POST /notes", note)
   })
 }
 
@@ -53,4 +55,20 @@ pub fn take_reply(
   client = access.key_holder(state, tx.members, caller)
   is_new = sorting.receive(edit state, edit tx, client, new.reply_to, new.text)
   http.empty(if is_new { 201 } else { 200 })
+}
+
+pub data NewNote is Json { text: ReplyText }
+
+fn note(caller: SignedIn<Text>, request: Request, new: NewNote) -> Response {
+  taken =
+    database.write(request, caller, (state, tx) => take_note(edit state, edit tx, caller, new))
+  if taken.status != 201 { return taken }
+  http.json_of(201, own_exchange(database.state(), database.members(), caller))
+}
+
+// As for a reply, the response that's saved has just a status.
+pub fn take_note(edit state: State, edit tx: Tx, caller: SignedIn<Text>, new: NewNote) -> Response {
+  client = access.key_holder(state, tx.members, caller)
+  notes.receive(edit state, edit tx, client, new.text)
+  http.empty(201)
 }

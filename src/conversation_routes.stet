@@ -6,6 +6,7 @@ import server/verbs { Verbs }
 import ./access { Managed }
 import ./board { Board }
 import ./groups { GroupNumber }
+import ./inbox
 import ./sorting
 import ./question { Name, Question }
 import ./state { Conversation, QuestionKey, State, database, max_conversations }
@@ -63,7 +64,7 @@ fn listing(state: State, caller: SignedIn<Text>) -> Listing {
 
 data GroupSummary is Json { number: GroupNumber, name: Text, size: Int, follow_up: QuestionNumber? }
 data Branch is Json { number: QuestionNumber, text: Text, waiting: Int, groups: List<GroupSummary> }
-data Overview is Json { id: Text, title: Text, questions: List<Branch> }
+data Overview is Json { id: Text, title: Text, questions: List<Branch>, open_notes: Int }
 
 // The whole conversation: where each group leads, and where replies are waiting.
 fn show(caller: SignedIn<Text>, request: Request, id: Str) -> Overview {
@@ -81,7 +82,8 @@ fn overview(state: State, conversation: Managed) -> Overview {
 
   rows = state.questions.all().under(conversation.id).to_list()
   questions = rows.map(((key, question)) => branch(state, key, question))
-  Overview { id: conversation.id, title: conversation.title, questions }
+  open_notes = inbox.count_open(state, conversation)
+  Overview { id: conversation.id, title: conversation.title, questions, open_notes }
 }
 
 fn branch(state: State, key: QuestionKey, question: Question) -> Branch {

@@ -13,8 +13,9 @@ pub data Message is Json {
   author: Author,
   at: Moment,
   text: Text,
-  choices: Choices? = none,  // in a manager's message
-  reply_to: Int? = none,     // in a client's
+  choices: Choices? = none,  // in a question
+  reply_to: Int? = none,     // in a reply
+  note: Bool? = none,        // true in a note
 }
 
 pub data Exchange is Json { messages: List<Message> }
@@ -40,10 +41,17 @@ spec fn shows(state: State, client: Addressee, number: Int, entry: Entry, shown:
       and shown.text == question.text
       and shown.choices == question.choices
       and shown.reply_to is none
+      and shown.note is none
     :replied(to) => state.replies.row((client.id, number)) == shown.text
       and shown.author is :client
       and shown.choices is none
       and shown.reply_to == to
+      and shown.note is none
+    :noted => state.client_notes.row((client.id, number)) == shown.text
+      and shown.author is :client
+      and shown.choices is none
+      and shown.reply_to is none
+      and shown.note == true
   }
 }
 
@@ -62,6 +70,10 @@ fn message(state: State, client: Addressee, number: Int, entry: Entry) -> Messag
     :replied(to) => {
       text = state.reply(client.id, number)
       Message { number, author: :client, at: entry.at, text, reply_to: to }
+    }
+    :noted => {
+      text = state.client_note(client.id, number)
+      Message { number, author: :client, at: entry.at, text, note: true }
     }
   }
 }

@@ -33,6 +33,7 @@ import ./client_routes
 import ./follow_up_routes
 import ./group_routes
 import ./invitation
+import ./note_routes
 import ./privacy
 import ./roster_routes
 import ./conversation_routes
@@ -48,6 +49,7 @@ fn add_routes(edit router: http.Router<Text>) {
   roster_routes.add_routes(edit router)
   group_routes.add_routes(edit router)
   follow_up_routes.add_routes(edit router)
+  note_routes.add_routes(edit router)
   client_routes.add_routes(edit router)
   router.health("/healthz", () => true)
 }

@@ -138,6 +138,7 @@ fn set_up_customer(name: Str) -> Customer {
   )
   acme = desk.add("{name}-acme")
   acme.says("Yes, {name}")
+  _ = acme.note("Thanks, {name}")
   _ = desk.follow_up(1, "Any changes for {name}?")
   _ = desk.reuse(2, question: 2)
   _ = desk.add_group(

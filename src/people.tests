@@ -153,3 +153,38 @@ pub fn Desk.put_in(self, group: Int, reply_id: Str, learn: Bool = false) -> Repl
 pub fn Desk.hold(self, reply_id: Str, question: Int = 1) -> Reply {
   @post("/questions/{question}/waiting", json.object().put("replies", [reply_id]).finish())
 }
+
+pub fn Desk.add_four(self) -> (Employer, Employer, Employer, Employer) {
+  (@add("Acme"), @add("Bolt"), @add("Crane"), @add("Dyer"))
+}
+
+pub fn Desk.unanswered(self, question: Int = 1) -> List<Text> {
+  json.parse(@get("/questions/{question}").body)
+    .at("unanswered")
+    .items()
+    .map(client => { client.at("name").text() })
+}
+
+// Returns all of each message but its time and text, as in "2 client reply_to=1".
+pub fn Employer.outline(self) -> List<Text> {
+  json.parse(@caller.get("/messages").body).at("messages").items().map(message => {
+    var line = "{message.at("number").int()} {message.at("author").text()}"
+    for field in message.entries() {
+      if field.name is "number" | "author" | "at" | "text" { continue }
+      line += " {field.name}={field.value.json()}"
+    }
+
+    line
+  })
+}
+
+fn with_text(text: Str) -> Text { json.object().put("text", text).finish() }
+
+pub fn Employer.note(self, text: Str) -> Reply { @caller.post("/notes", with_text(text)) }
+
+// Returns the notes that are shown, as in "Acme: Thanks!".
+pub fn Desk.inbox(self) -> List<Text> {
+  json.parse(@get("/notes").body).at("notes").items().map(note => {
+    "{note.at("client").at("name").text()}: {note.at("text").text()}"
+  })
+}

@@ -4,6 +4,7 @@ import server/saved_state { Tx }
 import server/store
 import ./fitting
 import ./groups { Group, GroupNumber, Place }
+import ./inbox { InboxIndexes, InboxKey, InboxNote }
 import ./promises
 import ./question { Name, Question, ReplyText }
 import ./thread { QuestionNumber, Thread }
@@ -14,6 +15,7 @@ pub const max_questions = 500        // for each conversation
 pub const max_groups = 500           // for each question
 pub const max_rules = 500            // for each question, in all of its groups
 pub const max_replies = 500          // for each client
+pub const max_notes = 100            // from each client
 
 pub const opening_question = QuestionNumber(1)
 
@@ -95,6 +97,8 @@ pub type State {
   pub replies: store.Table<(Text, Int), ReplyText> = store.Table(),  // by client and message
   pub groups: store.Table<GroupKey, Group, store.InMemory, GroupIndexes> = store.Table(),
   pub answers: store.Table<AnswerKey, Answer, store.InMemory, AnswerIndexes> = store.Table(),
+  pub client_notes: store.Table<(Text, Int), ReplyText> = store.Table(),  // by client and message
+  pub inbox: store.Table<InboxKey, InboxNote, store.InMemory, InboxIndexes> = store.Table(),
 }
 
 pub State is store.Tables
@@ -114,6 +118,10 @@ pub fn State.question(self, conversation: Str, number: QuestionNumber) -> Questi
 
 pub fn State.reply(self, client: Str, message: Int) -> ReplyText {
   @replies.get((client, message)) else panic("no such reply")
+}
+
+pub fn State.client_note(self, client: Str, message: Int) -> ReplyText {
+  @client_notes.get((client, message)) else panic("no such note")
 }
 
 pub fn State.group(self, key: GroupKey) -> Group { @groups.get(key) else panic("no such group") }
@@ -211,7 +219,17 @@ pub State is saved_state.Stored {
     }
 
     // A new table won't compile until it's listed here.
-    State { conversations, questions, clients, threads, replies, groups, answers } = after
+    State {
+      conversations,
+      questions,
+      clients,
+      threads,
+      replies,
+      groups,
+      answers,
+      client_notes,
+      inbox,
+    } = after
 
     stays_with_manager = conversations.all_changes(before.conversations, (_, was, now) => {
       now?.manager == tx.user_id and (was is none or was?.manager == tx.user_id)
@@ -227,11 +245,18 @@ pub State is saved_state.Stored {
     tx.guard_rule("only its manager changes a conversation", by_manager)
 
     is_private = replies.all_changes(before.replies, ((id, _), _, _) => after.is_client(user, id))
+      and client_notes.all_changes(
+        before.client_notes,
+        ((id, _), _, _) => after.is_client(user, id),
+      )
       and threads.all_changes(before.threads, (id, _, _) => {
         after.is_client(user, id) or after.manages_client(user, id)
       })
       and answers.all_changes(before.answers, ((conversation, _, id), _, _) => {
         after.is_client(user, id) or after.manages(user, conversation)
+      })
+      and inbox.all_changes(before.inbox, (_, was, now) => {
+        was is not none or (now is some(note) and after.is_client(user, note.client))
       })
 
     tx.guard_rule("only a client and their manager write in an exchange", is_private)
@@ -242,8 +267,16 @@ pub State is saved_state.Stored {
 
     tx.guard_rule("a reply is filed only in its client's conversation", is_at_home)
 
+    reaches_own_manager = inbox.all_changes(before.inbox, ((conversation, _), _, now) => {
+      note = now else return true
+      clients.get(note.client)?.conversation == conversation
+    })
+
+    tx.guard_rule("a note reaches only its client's manager", reaches_own_manager)
+
     history_is_fixed = questions.all_old_rows(before.questions, _ => false)
       and replies.all_old_rows(before.replies, _ => false)
+      and client_notes.all_old_rows(before.client_notes, _ => false)
       and threads.all_changes(before.threads, (_, was, now) => {
         now is some(thread) and thread.continues(was else Thread())
       })

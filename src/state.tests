@@ -67,6 +67,33 @@ test "only a client and their manager write in an exchange" {
   expect broken_by("key:acme", state => state.replies.insert(("acme", 3), "No")) is none
   expect broken_by("key:bolt", state => state.replies.insert(("acme", 3), "No")) == rule
   expect broken_by("ann", state => state.replies.insert(("acme", 3), "No")) == rule
+
+  expect broken_by("key:acme", state => write_note(edit state)) is none
+  for user in ["key:bolt", "ann"] {
+    expect broken_by(user, state => state.client_notes.insert(("acme", 3), "Hi")) == rule
+  }
+
+  for user in ["key:bolt", "bo"] {
+    expect broken_by(user, state => state.inbox.insert(("c", "n"), InboxNote("acme", 2))) == rule
+  }
+}
+
+// Acme's note is their message 3, and has the id "n".
+fn write_note(edit state: State, conversation: Str = "c") {
+  _ = state.threads.update("acme", thread => { _ = thread.note(Moment.epoch()) })
+  state.client_notes.insert(("acme", 3), "Hi")
+  state.inbox.insert((conversation, "n"), InboxNote("acme", 3))
+}
+
+fn sample_with_note() -> State {
+  var state = sample()
+  write_note(edit state)
+  state
+}
+
+test "a note reaches only its client's manager" {
+  expect broken_by("key:acme", state => write_note(edit state, "d"))
+    == "a note reaches only its client's manager"
 }
 
 test "a reply is filed only in its client's conversation" {
@@ -87,6 +114,10 @@ test "sent history never changes" {
   expect broken_by("ann", state => state.threads.put("acme", Thread())) == rule
   expect broken_by("key:acme", state => state.replies.put(("acme", 2), "No")) == rule
   expect broken_by("key:acme", state => state.replies.remove(("acme", 2))) == rule
+
+  noted = sample_with_note()
+  expect broken_in(noted, "key:acme", state => state.client_notes.put(("acme", 3), "Bye")) == rule
+  expect broken_in(noted, "key:acme", state => state.client_notes.remove(("acme", 3))) == rule
 
   var backdated = Thread()
   _ = backdated.ask(opening_question, Moment.epoch() - 1h)

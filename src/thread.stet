@@ -6,13 +6,16 @@ pub type QuestionNumber = distinct Int
 
 // The texts are stored apart, which keeps a thread small enough to rewrite for a whole group.
 // A reply has the number of the message that it answers. Messages are numbered from 1.
-pub type Said = asked(QuestionNumber) | replied(to: Int)
+pub type Said =
+  | asked(QuestionNumber)
+  | replied(to: Int)
+  | noted  // The client wrote a note.
 
 pub data Entry { at: Moment, said: Said }
 
 pub type Thread { pub readonly entries: List<Entry> = [] }
   // No question is sent twice.
-  // allow(slow-guard): the quotas keep a thread to 1,000 entries, and only the store reads one.
+  // allow(slow-guard): the quotas keep a thread to 1,100 entries, and only the store reads one.
   claim every later, entry in @entries {
     if entry.said is :asked(_) {
       every earlier in 0..later { @entries[earlier].said != entry.said }
@@ -39,7 +42,7 @@ pub fn Thread.ask(edit self, question: QuestionNumber, at: Moment) -> Bool {
   true
 }
 
-// Returns the question that this message asked, if there's such a message and it's the manager's.
+// Returns the question that this message asked, if there's such a message and it's a question.
 pub fn Thread.question_in(self, message: Int) -> QuestionNumber? {
   if message < 1 { return none }
   entry = try @entries.get(message - 1)
@@ -51,6 +54,12 @@ pub fn Thread.reply(edit self, to: Int, at: Moment) -> Int {
   require @question_in(to) is not none
 
   @entries.push(Entry { at, said: :replied(to) })
+  @entries.size
+}
+
+// Returns the new message's number.
+pub fn Thread.note(edit self, at: Moment) -> Int {
+  @entries.push(Entry { at, said: :noted })
   @entries.size
 }
 

@@ -1,0 +1,62 @@
+import server/scenarios { kill, start }
+import ./main
+import ./people { begin, sign_up }
+
+with scenarios
+
+fn with_server(scene: fn()) { scenarios.run(main.main, scene) }
+
+test "a client's note reaches the inbox, and changes no board" {
+  with_server(() => {
+    desk = begin(sign_up("ann"))
+    (acme, bolt, _, _) = desk.add_four()
+    acme.says("Yes")
+    board = desk.get("/questions/1").body
+    noted = acme.note("Thanks!")
+    expect noted.status() == 201 and noted.body == acme.caller.get("/messages").body
+    expect bolt.note("No").status() == 201
+    expect desk.get("/questions/1").body == board
+    expect desk.follow_up_seen(1, "Any changes?", []).int_at("sent") == 1
+    for _ in 0..2 {
+      expect acme.outline() == [
+        `1 manager choices=["Yes","No"]`,
+        "2 client reply_to=1",
+        "3 client note=true",
+        "4 manager choices=[]",
+      ]
+
+      expect acme.sees() == ["Will you renew?", "Yes", "Thanks!", "Any changes?"]
+      expect desk.sorted() == "Yes: Acme | No: | waiting:"
+      expect desk.get("/questions/1").text_at("groups.0.replies.0.text") == "Yes"
+      expect desk.unanswered() == ["Bolt", "Crane", "Dyer"]
+      expect desk.inbox() == ["Acme: Thanks!", "Bolt: No"]
+      shown = desk.get("/notes")
+      expect shown.int_at("open") == 2 and desk.get("").int_at("open_notes") == 2
+      expect shown.text_at("notes.0.client.id") == acme.id
+      expect shown.text_at("notes.0.at") == noted.text_at("messages.2.at")
+      kill()
+      start([])
+    }
+  })
+}
+
+test "a client's note has a reply's limits, and can't be replied to" {
+  with_server(() => {
+    acme = begin(sign_up("ann")).add("Acme")
+    for text in ["", " \n", "a".repeat(2_001)] { expect acme.note(text).status() == 400 }
+    expect acme.note("👍".repeat(2_000)).status() == 201
+    expect acme.reply(2, "Yes").status() == 400
+    expect acme.sees().size == 2
+  })
+}
+
+test "the inbox shows the 500 notes that were written first, and counts them all" {
+  with_server(() => {
+    desk = begin(sign_up("ann"))
+    employers = List.filled_by(6, i => desk.add("Client {i}"))
+    for i in 0..502 { _ = employers[5 - i % 6].note("{i}") }
+    expect desk.inbox() == List.filled_by(500, i => "Client {5 - i % 6}: {i}")
+    expect desk.get("/notes").int_at("open") == 502 and desk.get("").int_at("open_notes") == 502
+    expect begin(desk.manager).get("/notes").body == `{"open":0,"notes":[]}`
+  })
+}
