@@ -119,3 +119,18 @@ test "a reply that's repeated under its key is saved once, however long the exch
     expect acme.with_idempotency_key("k").reply(1, "Yes").text_at("error") == "key_reused"
   })
 }
+
+test "a client can't tell that their note was closed, or that another has written one" {
+  set_time_limit(5m)
+  two_worlds.run(with_server, worlds => {
+    desk = begin(sign_up("ann"))
+    (acme, bolt) = (desk.add("Acme"), desk.add("Bolt"))
+    _ = bolt.note("Call me")
+    _ = worlds.secretly(owner: desk.manager, outsiders: [bolt.caller], () => {
+      _ = acme.note("Call me")
+      desk.close([desk.note_id(0)])
+    })
+
+    _ = bolt.note("Call me")
+  })
+}

@@ -1,4 +1,5 @@
 // What clients have written that isn't an answer, and that their manager has yet to deal with.
+import error
 import json { Json }
 import server/store
 import ./access { Managed }
@@ -10,7 +11,7 @@ const max_shown = 500
 // A conversation's id, and a note's. Ids sort in the order that they were made.
 pub type InboxKey = (Text, Text)
 
-// `message` is the note's number in the client's thread.
+// `message` is the note's number in the client's thread. No other module can close one.
 pub type InboxNote {
   pub readonly client: Text,
   pub readonly message: Int,
@@ -52,5 +53,13 @@ fn shown_note(state: State, key: InboxKey, note: InboxNote) -> ShownNote {
     client: ShownClient { id: note.client, name: state.client(note.client).name },
     text: state.client_note(note.client, note.message),
     at: state.thread(note.client).entries[note.message - 1].at,
+  }
+}
+
+pub fn close(edit state: State, conversation: Managed, ids: [Text]) {
+  for id in ids {
+    if not state.inbox.update((conversation.id, id), note => { note.is_open = false }) {
+      fail error.not_found()
+    }
   }
 }

@@ -138,7 +138,8 @@ fn set_up_customer(name: Str) -> Customer {
   )
   acme = desk.add("{name}-acme")
   acme.says("Yes, {name}")
-  _ = acme.note("Thanks, {name}")
+  for text in ["Thanks, {name}", "Call {name}"] { _ = acme.note(text) }
+  _ = desk.close([desk.note_id(0)])
   _ = desk.follow_up(1, "Any changes for {name}?")
   _ = desk.reuse(2, question: 2)
   _ = desk.add_group(

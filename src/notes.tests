@@ -58,5 +58,38 @@ test "the inbox shows the 500 notes that were written first, and counts them all
     expect desk.inbox() == List.filled_by(500, i => "Client {5 - i % 6}: {i}")
     expect desk.get("/notes").int_at("open") == 502 and desk.get("").int_at("open_notes") == 502
     expect begin(desk.manager).get("/notes").body == `{"open":0,"notes":[]}`
+
+    _ = desk.close([desk.note_id(0)])
+    expect desk.inbox() == List.filled_by(500, i => "Client {5 - (i + 1) % 6}: {i + 1}")
+    expect desk.get("/notes").int_at("open") == 501 and desk.get("").int_at("open_notes") == 501
+  })
+}
+
+test "closing takes only the ids of this conversation's notes, and all of them or none" {
+  with_server(() => {
+    desk = begin(sign_up("ann"))
+    (acme, other) = (desk.hears("Acme", "Yes"), begin(desk.manager))
+    for text in ["One", "Two", "Three"] { _ = acme.note(text) }
+    _ = other.add("Bolt").note("Elsewhere")
+    (one, three) = (desk.note_id(0), desk.note_id(2))
+    for wrong in ["", desk.reply_of(acme), acme.id, other.note_id(0)] {
+      expect desk.close([one, wrong, three]).status() == 404
+    }
+
+    expect desk.close([]).status() == 204 and desk.inbox().size == 3
+    expect desk.close([one, one]).status() == 204 and desk.close([one, three]).status() == 204
+    kill()
+    start([])
+    expect desk.inbox() == ["Acme: Two"] and other.inbox() == ["Bolt: Elsewhere"]
+  })
+}
+
+test "closing a note makes no room for another, so its client can't tell" {
+  with_server(() => {
+    desk = begin(sign_up("ann"))
+    acme = desk.add("Acme")
+    for _ in 0..100 { expect acme.note("Hello").status() == 201 }
+    expect desk.close([desk.note_id(0)]).status() == 204
+    expect acme.note("Hello").text_at("error") == "too_many"
   })
 }

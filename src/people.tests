@@ -188,3 +188,9 @@ pub fn Desk.inbox(self) -> List<Text> {
     "{note.at("client").at("name").text()}: {note.at("text").text()}"
   })
 }
+
+pub fn Desk.note_id(self, index: Int) -> Text { @get("/notes").text_at("notes.{index}.id") }
+
+pub fn Desk.close(self, ids: [Text]) -> Reply {
+  @post("/notes/close", json.object().put("notes", ids).finish())
+}

@@ -274,6 +274,15 @@ pub State is saved_state.Stored {
 
     tx.guard_rule("a note reaches only its client's manager", reaches_own_manager)
 
+    stays_open = inbox.all_changes(before.inbox, ((conversation, _), was, now) => {
+      note = now else return false
+      earlier = was else return note.is_open
+      (note.client, note.message) == (earlier.client, earlier.message)
+        and after.manages(user, conversation)
+    })
+
+    tx.guard_rule("a note stays open until its manager closes it", stays_open)
+
     history_is_fixed = questions.all_old_rows(before.questions, _ => false)
       and replies.all_old_rows(before.replies, _ => false)
       and client_notes.all_old_rows(before.client_notes, _ => false)

@@ -1,5 +1,7 @@
 // These tests break each rule in `State.rules` on purpose. The routes never do, so nothing else
 // would notice if a rule were weakened or removed.
+import ./access
+import ./inbox
 
 // Ann manages the conversation "c", and Acme has answered its question.
 fn sample() -> State {
@@ -89,6 +91,23 @@ fn sample_with_note() -> State {
   var state = sample()
   write_note(edit state)
   state
+}
+
+test "a note stays open until its manager closes it" {
+  rule = "a note stays open until its manager closes it"
+  before = sample_with_note()
+  var closed = copy before
+  inbox.close(
+    edit closed,
+    access.writable(before, saved_state.fake_tx("ann", Moment.epoch()), "c"),
+    ["n"],
+  )
+  expect broken_in(before, "ann", state => state = copy closed) is none
+  expect broken_in(before, each("bo", "key:acme"), state => state = copy closed) == rule
+  expect broken_by("key:acme", state => state = copy closed) == rule
+  expect broken_in(before, "ann", state => state.inbox.remove(("c", "n"))) == rule
+  expect broken_in(before, "ann", state => state.inbox.put(("c", "n"), InboxNote("acme", 2)))
+    == rule
 }
 
 test "a note reaches only its client's manager" {
