@@ -120,17 +120,20 @@ test "a reply that's repeated under its key is saved once, however long the exch
   })
 }
 
-test "a client can't tell that their note was closed, or that another has written one" {
+test "a client can't tell that their note was closed, or that another has any" {
   set_time_limit(5m)
   two_worlds.run(with_server, worlds => {
     desk = begin(sign_up("ann"))
-    (acme, bolt) = (desk.add("Acme"), desk.add("Bolt"))
+    (acme, bolt) = (desk.hears("Acme", "Yes"), desk.add("Bolt"))
     _ = bolt.note("Call me")
     _ = worlds.secretly(owner: desk.manager, outsiders: [bolt.caller], () => {
       _ = acme.note("Call me")
+      _ = desk.note(acme, "I will")
       desk.close([desk.note_id(0)])
     })
 
     _ = bolt.note("Call me")
+    _ = desk.note(bolt, "I will")
+    pry(desk, bolt, acme)
   })
 }

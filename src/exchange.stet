@@ -52,6 +52,11 @@ spec fn shows(state: State, client: Addressee, number: Int, entry: Entry, shown:
       and shown.choices is none
       and shown.reply_to is none
       and shown.note == true
+    :told(note) => state.manager_notes.row((client.conversation, note)) == shown.text
+      and shown.author is :manager
+      and shown.choices is none
+      and shown.reply_to is none
+      and shown.note == true
   }
 }
 
@@ -74,6 +79,10 @@ fn message(state: State, client: Addressee, number: Int, entry: Entry) -> Messag
     :noted => {
       text = state.client_note(client.id, number)
       Message { number, author: :client, at: entry.at, text, note: true }
+    }
+    :told(note) => {
+      text = state.manager_note(client.conversation, note)
+      Message { number, author: :manager, at: entry.at, text, note: true }
     }
   }
 }

@@ -140,6 +140,7 @@ fn set_up_customer(name: Str) -> Customer {
   acme.says("Yes, {name}")
   for text in ["Thanks, {name}", "Call {name}"] { _ = acme.note(text) }
   _ = desk.close([desk.note_id(0)])
+  _ = desk.note(acme, "It's 6% for {name}")
   _ = desk.follow_up(1, "Any changes for {name}?")
   _ = desk.reuse(2, question: 2)
   _ = desk.add_group(

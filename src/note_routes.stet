@@ -3,12 +3,16 @@ import json { Json }
 import server/http { Request, Response, SignedIn }
 import server/verbs { Verbs }
 import ./access
+import ./exchange
 import ./inbox { Inbox }
+import ./notes
+import ./question { QuestionText }
 import ./state { database }
 
 pub fn add_routes(edit router: http.Router<Text>) {
   router.read("GET /conversations/:id/notes", list)
   router.write("POST /conversations/:id/notes/close", close)
+  router.write("POST /conversations/:id/clients/:client/notes", write)
 }
 
 fn list(caller: SignedIn<Text>, request: Request, id: Str) -> Inbox {
@@ -26,4 +30,20 @@ fn close(caller: SignedIn<Text>, request: Request, id: Str, closing: Closing) ->
     inbox.close(edit state, access.writable(state, tx, id), closing.notes)
     http.empty(204)
   })
+}
+
+data NewNote is Json { text: QuestionText }
+
+// The response that's saved with an idempotency key has just a status, and not the exchange.
+fn write(caller: SignedIn<Text>, request: Request, id: Str, client: Str, new: NewNote) -> Response {
+  sent = database.write(request, caller, (state, tx) => {
+    addressee = access.client_in(state, access.writable(state, tx, id), client)
+    notes.send(edit state, addressee, new.text, tx.now)
+    http.empty(201)
+  })
+
+  if sent.status != 201 { return sent }
+  state = database.state()
+  addressee = access.client_in(state, access.managed(state, caller, id), client)
+  http.json_of(201, exchange.of(state, addressee))
 }

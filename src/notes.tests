@@ -93,3 +93,40 @@ test "closing a note makes no room for another, so its client can't tell" {
     expect acme.note("Hello").text_at("error") == "too_many"
   })
 }
+
+test "a manager's note reaches one client, and closes nothing" {
+  with_server(() => {
+    desk = begin(sign_up("ann"))
+    (acme, bolt, crane, dyer) = desk.add_four()
+    _ = crane.note("What's the increase?")
+    for (employer, number) in [(crane, 3), (dyer, 2)] {
+      sent = desk.note(employer, "It's 6%.")
+      expect sent.status() == 201 and sent.body == employer.caller.get("/messages").body
+      expect employer.outline()[number - 1..] == ["{number} manager note=true"]
+      expect employer.sees()[number - 1] == "It's 6%."
+    }
+
+    for employer in [acme, bolt] { expect employer.sees() == ["Will you renew?"] }
+    expect crane.reply(3, "Yes").status() == 400
+    _ = crane.note("And for dental?")
+
+    (first, exchange) = (desk.note_id(0), crane.caller.get("/messages").body)
+    expect desk.close([first, "made-up"]).status() == 404
+    expect desk.get("/notes").int_at("open") == 2
+    for _ in 0..2 { expect desk.close([first]).status() == 204 }
+    expect desk.inbox() == ["Crane: And for dental?"]
+    expect crane.caller.get("/messages").body == exchange
+  })
+}
+
+test "a manager's note has a question's limits, but may repeat a text" {
+  with_server(() => {
+    desk = begin(sign_up("ann"))
+    acme = desk.add("Acme")
+    for text in ["", " \n", "a".repeat(4_001)] { expect desk.note(acme, text).status() == 400 }
+    texts = ["👍".repeat(4_000), "Will you renew?", "Any changes?", "Any changes?"]
+    for text in texts { expect desk.note(acme, text).status() == 201 }
+    expect acme.sees()[1..] == texts
+    expect desk.follow_up(1, "Any changes?").status() == 201
+  })
+}

@@ -194,3 +194,11 @@ pub fn Desk.note_id(self, index: Int) -> Text { @get("/notes").text_at("notes.{i
 pub fn Desk.close(self, ids: [Text]) -> Reply {
   @post("/notes/close", json.object().put("notes", ids).finish())
 }
+
+pub fn Desk.note(self, to: Employer, text: Str) -> Reply {
+  @post("/clients/{to.id}/notes", with_text(text))
+}
+
+pub fn Desk.with_idempotency_key(self, key: Str) -> Desk {
+  Desk { ..self, manager: @manager.with_header("idempotency-key", key) }
+}

@@ -6,8 +6,8 @@ import ./fitting
 import ./groups { Group, GroupNumber, Place }
 import ./inbox { InboxIndexes, InboxKey, InboxNote }
 import ./promises
-import ./question { Name, Question, ReplyText }
-import ./thread { QuestionNumber, Thread }
+import ./question { Name, Question, QuestionText, ReplyText }
+import ./thread { NoteNumber, QuestionNumber, Thread }
 
 pub const max_conversations = 1_000  // for each manager
 pub const max_clients = 1_000        // for each conversation
@@ -15,7 +15,7 @@ pub const max_questions = 500        // for each conversation
 pub const max_groups = 500           // for each question
 pub const max_rules = 500            // for each question, in all of its groups
 pub const max_replies = 500          // for each client
-pub const max_notes = 100            // from each client
+pub const max_notes = 100            // from each client, and to each
 
 pub const opening_question = QuestionNumber(1)
 
@@ -98,6 +98,8 @@ pub type State {
   pub groups: store.Table<GroupKey, Group, store.InMemory, GroupIndexes> = store.Table(),
   pub answers: store.Table<AnswerKey, Answer, store.InMemory, AnswerIndexes> = store.Table(),
   pub client_notes: store.Table<(Text, Int), ReplyText> = store.Table(),  // by client and message
+  // by conversation
+  pub manager_notes: store.Table<(Text, NoteNumber), QuestionText> = store.Table(),
   pub inbox: store.Table<InboxKey, InboxNote, store.InMemory, InboxIndexes> = store.Table(),
 }
 
@@ -122,6 +124,10 @@ pub fn State.reply(self, client: Str, message: Int) -> ReplyText {
 
 pub fn State.client_note(self, client: Str, message: Int) -> ReplyText {
   @client_notes.get((client, message)) else panic("no such note")
+}
+
+pub fn State.manager_note(self, conversation: Str, number: NoteNumber) -> QuestionText {
+  @manager_notes.get((conversation, number)) else panic("no such note")
 }
 
 pub fn State.group(self, key: GroupKey) -> Group { @groups.get(key) else panic("no such group") }
@@ -228,6 +234,7 @@ pub State is saved_state.Stored {
       groups,
       answers,
       client_notes,
+      manager_notes,
       inbox,
     } = after
 
@@ -241,6 +248,10 @@ pub State is saved_state.Stored {
     by_manager = questions.all_changes(before.questions, ((id, _), _, _) => after.manages(user, id))
       and clients.all_changes(before.clients, (id, _, _) => after.manages_client(user, id))
       and groups.all_changes(before.groups, ((id, _), _, _) => after.manages(user, id))
+      and manager_notes.all_changes(
+        before.manager_notes,
+        ((id, _), _, _) => after.manages(user, id),
+      )
 
     tx.guard_rule("only its manager changes a conversation", by_manager)
 
@@ -274,6 +285,18 @@ pub State is saved_state.Stored {
 
     tx.guard_rule("a note reaches only its client's manager", reaches_own_manager)
 
+    // So nobody is shown one that was written for someone else.
+    sent_as_written = threads.all_changes(before.threads, (client, was, now) => {
+      thread = now else return true
+      thread.since(was else Thread()).all(entry => {
+        number = entry.said.managers_note() else return true
+        key = (clients.get(client)?.conversation else return false, number)
+        manager_notes.has(key) and not before.manager_notes.has(key)
+      })
+    })
+
+    tx.guard_rule("a manager's note is sent only as it's written", sent_as_written)
+
     stays_open = inbox.all_changes(before.inbox, ((conversation, _), was, now) => {
       note = now else return false
       earlier = was else return note.is_open
@@ -286,6 +309,7 @@ pub State is saved_state.Stored {
     history_is_fixed = questions.all_old_rows(before.questions, _ => false)
       and replies.all_old_rows(before.replies, _ => false)
       and client_notes.all_old_rows(before.client_notes, _ => false)
+      and manager_notes.all_old_rows(before.manager_notes, _ => false)
       and threads.all_changes(before.threads, (_, was, now) => {
         now is some(thread) and thread.continues(was else Thread())
       })

@@ -110,6 +110,32 @@ test "a note stays open until its manager closes it" {
     == rule
 }
 
+fn tell(edit state: State) {
+  _ = state.threads.update("acme", thread => thread.tell(NoteNumber(1), Moment.epoch()))
+}
+
+fn save_managers_note(edit state: State, text: QuestionText = "It's 6%.") {
+  state.manager_notes.put(("c", NoteNumber(1)), text)
+}
+
+test "a manager's note is sent only as it's written, and never changes" {
+  rule = "a manager's note is sent only as it's written"
+  expect broken_by("ann", state => {
+    save_managers_note(edit state)
+    tell(edit state)
+  }) is none
+
+  expect broken_by(each("bo", "key:acme"), state => save_managers_note(edit state))
+    == "only its manager changes a conversation"
+
+  var written = sample()
+  save_managers_note(edit written)
+  expect broken_by("ann", state => tell(edit state)) == rule
+  expect broken_in(written, each("ann", "key:acme"), state => tell(edit state)) == rule
+  expect broken_in(written, "ann", state => save_managers_note(edit state, "It's 7%."))
+    == "sent history never changes"
+}
+
 test "a note reaches only its client's manager" {
   expect broken_by("key:acme", state => write_note(edit state, "d"))
     == "a note reaches only its client's manager"

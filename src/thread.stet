@@ -4,18 +4,22 @@ import server/store
 // A question's number in its conversation. The opening question is 1, and the rest are follow-ups.
 pub type QuestionNumber = distinct Int
 
+// The number of a manager's note in its conversation. Nobody is shown it.
+pub type NoteNumber = distinct Int
+
 // The texts are stored apart, which keeps a thread small enough to rewrite for a whole group.
 // A reply has the number of the message that it answers. Messages are numbered from 1.
 pub type Said =
   | asked(QuestionNumber)
   | replied(to: Int)
-  | noted  // The client wrote a note.
+  | noted             // The client wrote a note.
+  | told(NoteNumber)  // The manager wrote them one.
 
 pub data Entry { at: Moment, said: Said }
 
 pub type Thread { pub readonly entries: List<Entry> = [] }
   // No question is sent twice.
-  // allow(slow-guard): the quotas keep a thread to 1,100 entries, and only the store reads one.
+  // allow(slow-guard): the quotas keep a thread to 1,200 entries, and only the store reads one.
   claim every later, entry in @entries {
     if entry.said is :asked(_) {
       every earlier in 0..later { @entries[earlier].said != entry.said }
@@ -63,6 +67,18 @@ pub fn Thread.note(edit self, at: Moment) -> Int {
   @entries.size
 }
 
+pub fn Thread.tell(edit self, note: NoteNumber, at: Moment) {
+  @entries.push(Entry { at, said: :told(note) })
+}
+
+// Returns which of the manager's notes this is, if it's one.
+pub fn Said.managers_note(self) -> NoteNumber? {
+  match self {
+    :told(note) => note
+    :asked(_) | :replied(_) | :noted => none
+  }
+}
+
 pub fn Thread.last_reply_to(self, message: Int) -> Int? {
   @entries.find_last_where(entry => entry.said == :replied(message)).map(index => index + 1)
 }
@@ -75,6 +91,10 @@ pub fn Thread.questions_since(self, earlier: Thread) -> List<QuestionNumber> {
   }
 
   questions
+}
+
+pub fn Thread.since(self, earlier: Thread) -> [Entry] {
+  @entries.last_items(max(@entries.size - earlier.entries.size, 0))
 }
 
 pub fn Thread.continues(self, earlier: Thread) -> Bool {
