@@ -53,7 +53,8 @@ pub fn take_reply(
   new: NewReply,
 ) -> Response {
   client = access.key_holder(state, tx.members, caller)
-  is_new = sorting.receive(edit state, edit tx, client, new.reply_to, new.text)
+  to = state.thread(client.id).meant_by(new.reply_to)
+  is_new = sorting.receive(edit state, edit tx, client, to, new.text)
   http.empty(if is_new { 201 } else { 200 })
 }
 

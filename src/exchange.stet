@@ -16,6 +16,7 @@ pub data Message is Json {
   choices: Choices? = none,  // in a question
   reply_to: Int? = none,     // in a reply
   note: Bool? = none,        // true in a note
+  reminds_of: Int? = none,   // in a reminder
 }
 
 pub data Exchange is Json { messages: List<Message> }
@@ -35,29 +36,27 @@ pub fn of(state: State, client: Addressee) -> Exchange {
 }
 
 spec fn shows(state: State, client: Addressee, number: Int, entry: Entry, shown: Message) -> Bool {
-  shown.number == number and shown.at == entry.at and match entry.said {
-    :asked(asked) => state.questions.row((client.conversation, asked)) is some(question)
-      and shown.author is :manager
-      and shown.text == question.text
-      and shown.choices == question.choices
-      and shown.reply_to is none
-      and shown.note is none
-    :replied(to) => state.replies.row((client.id, number)) == shown.text
-      and shown.author is :client
-      and shown.choices is none
-      and shown.reply_to == to
-      and shown.note is none
-    :noted => state.client_notes.row((client.id, number)) == shown.text
-      and shown.author is :client
-      and shown.choices is none
-      and shown.reply_to is none
-      and shown.note == true
-    :told(note) => state.manager_notes.row((client.conversation, note)) == shown.text
-      and shown.author is :manager
-      and shown.choices is none
-      and shown.reply_to is none
-      and shown.note == true
-  }
+  is_question = entry.said is :asked(_)
+  is_note = entry.said is :noted | :told(_) | :reminded(_, _)
+  shown.number == number
+    and shown.at == entry.at
+    and (shown.choices is not none) == is_question
+    and shown.reply_to == (if entry.said is :replied(to) { some(to) } else { none })
+    and shown.note == (if is_note { some(true) } else { none })
+    and shown.reminds_of == (if entry.said is :reminded(_, asked) { some(asked) } else { none })
+    and match entry.said {
+      :asked(asked) => state.questions.row((client.conversation, asked)) is some(question)
+        and shown.author is :manager
+        and shown.text == question.text
+        and shown.choices == question.choices
+      :replied(_) =>
+        state.replies.row((client.id, number)) == shown.text and shown.author is :client
+      :noted =>
+        state.client_notes.row((client.id, number)) == shown.text and shown.author is :client
+      :told(note) | :reminded(note, _) => state.manager_notes.row((client.conversation, note))
+          == shown.text
+        and shown.author is :manager
+    }
 }
 
 fn message(state: State, client: Addressee, number: Int, entry: Entry) -> Message {
@@ -83,6 +82,10 @@ fn message(state: State, client: Addressee, number: Int, entry: Entry) -> Messag
     :told(note) => {
       text = state.manager_note(client.conversation, note)
       Message { number, author: :manager, at: entry.at, text, note: true }
+    }
+    :reminded(note, reminds_of) => {
+      text = state.manager_note(client.conversation, note)
+      Message { number, author: :manager, at: entry.at, text, note: true, reminds_of }
     }
   }
 }

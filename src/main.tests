@@ -103,6 +103,16 @@ test "a reply that races with a new group ends up in it" with scenarios {
   })
 }
 
+test "a reminder that races with a reply comes before it, or isn't sent" with scenarios {
+  with_server(() => {
+    desk = begin(sign_up("ann"))
+    acme = desk.add("Acme")
+    (_, reminded) =
+      simulate(only: [], () => tasks.all(() => acme.reply(1, "Yes"), () => desk.remind(1, "Well?")))
+    expect acme.sees()[1..] == if reminded.int_at("sent") == 1 { ["Well?", "Yes"] } else { ["Yes"] }
+  })
+}
+
 fn retriable_step(desk: Desk, late: Employer, step: Int) -> Reply {
   if step == 0 { return late.reply(1, "Yes") }
   Desk { ..desk, manager: desk.manager.with_header("idempotency-key", "k") }.follow_up(
@@ -142,6 +152,7 @@ fn set_up_customer(name: Str) -> Customer {
   _ = desk.close([desk.note_id(0)])
   _ = desk.note(acme, "It's 6% for {name}")
   _ = desk.follow_up(1, "Any changes for {name}?")
+  _ = desk.remind(2, "Any news for {name}?")
   _ = desk.reuse(2, question: 2)
   _ = desk.add_group(
     "{name}'s small ones",

@@ -8,11 +8,13 @@ import ./inbox { Inbox }
 import ./notes
 import ./question { QuestionText }
 import ./state { database }
+import ./thread { QuestionNumber }
 
 pub fn add_routes(edit router: http.Router<Text>) {
   router.read("GET /conversations/:id/notes", list)
   router.write("POST /conversations/:id/notes/close", close)
   router.write("POST /conversations/:id/clients/:client/notes", write)
+  router.write("POST /conversations/:id/questions/:question/remind", remind)
 }
 
 fn list(caller: SignedIn<Text>, request: Request, id: Str) -> Inbox {
@@ -46,4 +48,17 @@ fn write(caller: SignedIn<Text>, request: Request, id: Str, client: Str, new: Ne
   state = database.state()
   addressee = access.client_in(state, access.managed(state, caller, id), client)
   http.json_of(201, exchange.of(state, addressee))
+}
+
+fn remind(
+  caller: SignedIn<Text>,
+  request: Request,
+  id: Str,
+  question: QuestionNumber,
+  new: NewNote,
+) -> Response {
+  database.write(request, caller, (state, tx) => {
+    managed = access.question_in(state, access.writable(state, tx, id), question)
+    http.json_of(200, notes.remind(edit state, managed, new.text, tx.now))
+  })
 }

@@ -130,3 +130,20 @@ test "a manager's note has a question's limits, but may repeat a text" {
     expect desk.follow_up(1, "Any changes?").status() == 201
   })
 }
+
+test "a note or a reminder that's repeated under its key appears once" {
+  with_server(() => {
+    desk = begin(sign_up("ann"))
+    acme = desk.add("Acme")
+    text = "👍".repeat(each(1, 2_000))
+    for _ in 0..2 {
+      noted = acme.with_idempotency_key("a").note(text)
+      expect noted.status() == 201 and noted.body == acme.caller.get("/messages").body
+      sent = desk.with_idempotency_key("b").note(acme, text)
+      expect sent.status() == 201 and sent.body == acme.caller.get("/messages").body
+      expect desk.with_idempotency_key("c").remind(1, text).body == `{"sent":1,"skipped":0}`
+    }
+
+    expect acme.sees()[1..] == [text, text, text] and desk.inbox().size == 1
+  })
+}

@@ -199,6 +199,10 @@ pub fn Desk.note(self, to: Employer, text: Str) -> Reply {
   @post("/clients/{to.id}/notes", with_text(text))
 }
 
+pub fn Desk.remind(self, question: Int, text: Str) -> Reply {
+  @post("/questions/{question}/remind", with_text(text))
+}
+
 pub fn Desk.with_idempotency_key(self, key: Str) -> Desk {
   Desk { ..self, manager: @manager.with_header("idempotency-key", key) }
 }

@@ -94,7 +94,7 @@ pub fn admit(state: State, client: Str, to: Int, text: Str) -> QuestionNumber? {
   question = error.check_field(
     "reply_to",
     thread.question_in(to),
-    "must be the number of a question that you were sent",
+    "must be the number of a question or a reminder that you were sent",
   )
   if thread.last_reply_to(to) is some(last) and state.reply(client, last) == text { return none }
   if state.replies.count_under(client) >= max_replies {

@@ -192,7 +192,7 @@ fn State.is_client(self, user_id: Str, client_id: Str) -> Bool {
 }
 
 // Returns whether one of the client's replies is in a group that has this follow-up.
-fn State.is_due(self, client: Str, question: QuestionNumber) -> Bool {
+pub fn State.is_due(self, client: Str, question: QuestionNumber) -> Bool {
   for row in @answers.all_with_key(it => it.client, client).reversed() {
     if @follow_up_for(row.key().0, row.value().place) == question { return true }
   }
@@ -296,6 +296,21 @@ pub State is saved_state.Stored {
     })
 
     tx.guard_rule("a manager's note is sent only as it's written", sent_as_written)
+
+    reminds_the_silent = threads.all_changes(before.threads, (client, was, now) => {
+      thread = now else return true
+      thread.since(was else Thread()).all(entry => {
+        :reminded(_, of) = entry.said else return true
+        thread.question_in(of) is some(question)
+          and clients.get(client) is some(row)
+          and not answers.has((row.conversation, question, client))
+      })
+    })
+
+    tx.guard_rule(
+      "a client is reminded only of a question that they've yet to answer",
+      reminds_the_silent,
+    )
 
     stays_open = inbox.all_changes(before.inbox, ((conversation, _), was, now) => {
       note = now else return false

@@ -136,6 +136,15 @@ test "a manager's note is sent only as it's written, and never changes" {
     == "sent history never changes"
 }
 
+test "a client is reminded only of a question that they've yet to answer" {
+  rule = "a client is reminded only of a question that they've yet to answer"
+  is_answered = each(false, true)
+  expect broken_in(if is_answered { sample_with(:held) } else { sample() }, "ann", state => {
+    save_managers_note(edit state)
+    _ = state.threads.update("acme", thread => thread.remind(NoteNumber(1), 1, Moment.epoch()))
+  }) == if is_answered { some(rule) } else { none }
+}
+
 test "a note reaches only its client's manager" {
   expect broken_by("key:acme", state => write_note(edit state, "d"))
     == "a note reaches only its client's manager"

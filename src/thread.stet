@@ -12,8 +12,9 @@ pub type NoteNumber = distinct Int
 pub type Said =
   | asked(QuestionNumber)
   | replied(to: Int)
-  | noted             // The client wrote a note.
-  | told(NoteNumber)  // The manager wrote them one.
+  | noted                          // The client wrote a note.
+  | told(NoteNumber)               // The manager wrote them one.
+  | reminded(NoteNumber, of: Int)  // The same, about the question in that message.
 
 pub data Entry { at: Moment, said: Said }
 
@@ -71,10 +72,30 @@ pub fn Thread.tell(edit self, note: NoteNumber, at: Moment) {
   @entries.push(Entry { at, said: :told(note) })
 }
 
+// Returns the number of the message that asked this question.
+pub fn Thread.message_asking(self, question: QuestionNumber) -> Int? {
+  @entries.find_where(entry => entry.said == :asked(question)).map(index => index + 1)
+}
+
+pub fn Thread.remind(edit self, note: NoteNumber, of: Int, at: Moment) {
+  require @question_in(of) is not none
+
+  @entries.push(Entry { at, said: :reminded(note, of) })
+}
+
+// Replying to a reminder is replying to the message that it reminds of.
+pub fn Thread.meant_by(self, reply_to: Int) -> Int {
+  if reply_to >= 1 and @entries.get(reply_to - 1)?.said is some(:reminded(_, of)) {
+    of
+  } else {
+    reply_to
+  }
+}
+
 // Returns which of the manager's notes this is, if it's one.
 pub fn Said.managers_note(self) -> NoteNumber? {
   match self {
-    :told(note) => note
+    :told(note) | :reminded(note, _) => note
     :asked(_) | :replied(_) | :noted => none
   }
 }
