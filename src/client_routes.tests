@@ -56,7 +56,12 @@ test "a client can't tell whether another has replied" {
 fn pry(desk: Desk, outsider: Employer, other: Employer) {
   forged = Desk { ..desk, manager: outsider.caller }
   reply = desk.reply_of(other)
-  for tried in [forged.add_group("Mine"), forged.put_in(1, reply), forged.hold(reply)] {
+  for tried in [
+    forged.add_group("Mine"),
+    forged.put_in(1, reply),
+    forged.hold(reply),
+    forged.set_aside([reply]),
+  ] {
     expect tried.status() == 401
   }
 }

@@ -374,7 +374,7 @@ pub fn learn(
 }
 
 // Fails if a client has written again since, so that the manager never files words unseen.
-fn latest_replies(
+pub fn latest_replies(
   state: State,
   question: QuestionKey,
   reply_ids: [Text],

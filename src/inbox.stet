@@ -11,7 +11,8 @@ const max_shown = 500
 // A conversation's id, and a note's. Ids sort in the order that they were made.
 pub type InboxKey = (Text, Text)
 
-// `message` is the note's number in the client's thread. No other module can close one.
+// A client's note, or a reply that was set aside. `message` is its number in their thread. No other
+// module can close one.
 pub type InboxNote {
   pub readonly client: Text,
   pub readonly message: Int,
@@ -48,11 +49,18 @@ pub fn count_open(state: State, conversation: Managed) -> Int {
 }
 
 fn shown_note(state: State, key: InboxKey, note: InboxNote) -> ShownNote {
+  entry = state.thread(note.client).entries[note.message - 1]
+  text = if entry.said is :noted {
+    state.client_note(note.client, note.message)
+  } else {
+    state.reply(note.client, note.message)
+  }
+
   ShownNote {
     id: key.1,
     client: ShownClient { id: note.client, name: state.client(note.client).name },
-    text: state.client_note(note.client, note.message),
-    at: state.thread(note.client).entries[note.message - 1].at,
+    text,
+    at: entry.at,
   }
 }
 

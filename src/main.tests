@@ -153,6 +153,9 @@ fn set_up_customer(name: Str) -> Customer {
   _ = desk.note(acme, "It's 6% for {name}")
   _ = desk.follow_up(1, "Any changes for {name}?")
   _ = desk.remind(2, "Any news for {name}?")
+  away = ["{name}-dyer", "{name}-elm"].map(client => desk.hears(client, "{name} is away"))
+  _ = desk.set_aside(away.map(employer => desk.reply_of(employer)))
+  away[0].says("{name} is back")
   _ = desk.reuse(2, question: 2)
   _ = desk.add_group(
     "{name}'s small ones",

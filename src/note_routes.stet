@@ -3,6 +3,7 @@ import json { Json }
 import server/http { Request, Response, SignedIn }
 import server/verbs { Verbs }
 import ./access
+import ./aside
 import ./exchange
 import ./inbox { Inbox }
 import ./notes
@@ -15,6 +16,7 @@ pub fn add_routes(edit router: http.Router<Text>) {
   router.write("POST /conversations/:id/notes/close", close)
   router.write("POST /conversations/:id/clients/:client/notes", write)
   router.write("POST /conversations/:id/questions/:question/remind", remind)
+  router.write("POST /conversations/:id/questions/:question/aside", set_aside)
 }
 
 fn list(caller: SignedIn<Text>, request: Request, id: Str) -> Inbox {
@@ -60,5 +62,21 @@ fn remind(
   database.write(request, caller, (state, tx) => {
     managed = access.question_in(state, access.writable(state, tx, id), question)
     http.json_of(200, notes.remind(edit state, managed, new.text, tx.now))
+  })
+}
+
+data Aside is Json { replies: List<Text> }
+
+fn set_aside(
+  caller: SignedIn<Text>,
+  request: Request,
+  id: Str,
+  question: QuestionNumber,
+  named: Aside,
+) -> Response {
+  database.write(request, caller, (state, tx) => {
+    managed = access.question_in(state, access.writable(state, tx, id), question)
+    aside.set_aside(edit state, edit tx, managed, named.replies)
+    http.empty(204)
   })
 }

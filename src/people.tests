@@ -206,3 +206,7 @@ pub fn Desk.remind(self, question: Int, text: Str) -> Reply {
 pub fn Desk.with_idempotency_key(self, key: Str) -> Desk {
   Desk { ..self, manager: @manager.with_header("idempotency-key", key) }
 }
+
+pub fn Desk.set_aside(self, reply_ids: [Text], question: Int = 1) -> Reply {
+  @post("/questions/{question}/aside", json.object().put("replies", reply_ids).finish())
+}

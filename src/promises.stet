@@ -30,11 +30,16 @@ pub spec fn is_left_to_manager(answer: Answer) -> Bool {
   answer.place is :placed(_) | :held | :wrote_again
 }
 
-// No reply is lost, and the service never takes over one that's been left to the manager.
+// No reply is lost, unless it's set aside to the inbox, and the service never takes over one that's
+// been left to the manager.
 pub spec fn takes_back_none(before: State, after: State) -> Bool {
   every key: AnswerKey {
     if before.answers.row(key) is some(was) {
-      after.answers.row(key) is some(now) and if is_left_to_manager(was) { is_left_to_manager(now) }
+      match after.answers.row(key) {
+        some(now) => if is_left_to_manager(was) { is_left_to_manager(now) }
+        none => before.inbox.row((key.0, was.reply_id)) is none
+          and after.inbox.row((key.0, was.reply_id)) is not none
+      }
     }
   }
 }

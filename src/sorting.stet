@@ -96,7 +96,10 @@ pub fn admit(state: State, client: Str, to: Int, text: Str) -> QuestionNumber? {
     thread.question_in(to),
     "must be the number of a question or a reminder that you were sent",
   )
-  if thread.last_reply_to(to) is some(last) and state.reply(client, last) == text { return none }
+  if state.standing_reply(client, to) is some(last) and state.reply(client, last) == text {
+    return none
+  }
+
   if state.replies.count_under(client) >= max_replies {
     fail error.conflict("you may send {max_replies} messages", code: "too_many")
   }
@@ -105,7 +108,8 @@ pub fn admit(state: State, client: Str, to: Int, text: Str) -> QuestionNumber? {
 }
 
 // Adds a client's reply to their thread, and sorts it. Returns false if it only repeats their last
-// reply to that message, which is a retry and not a change of mind.
+// reply to that message, which is a retry and not a change of mind. Here, a reply that's been set
+// aside is neither their last nor their first.
 pub fn receive(
   edit state: State,
   edit tx: Tx,
@@ -122,8 +126,7 @@ pub fn receive(
 
   claim every follow_up: QuestionNumber {
     if succeeds
-        and (old state).threads.row(client.id) is some(earlier_thread)
-        and earlier_thread.last_reply_to(to) is none
+        and not has_answered(old state, client.id, to)
         and reply_earns(old state, client, to, text, follow_up) {
       has_had(state, client.id, follow_up)
     }
@@ -143,7 +146,7 @@ pub fn receive(
   // Within the quota, any first answer to a message that the client was sent is taken.
   claim if (old state).threads.row(client.id) is some(own)
       and own.question_in(to) is not none
-      and own.last_reply_to(to) is none
+      and not has_answered(old state, client.id, to)
       and (old state).replies.count_in(:under(client.id)) < max_replies {
     succeeds and result
   }
@@ -167,29 +170,33 @@ pub fn receive(
       and was.question_in(to) is some(asked)
       and state.answers.row((client.conversation, asked, client.id)) is some(saved)
       and saved.message == was.entries.size + 1
-      and if was.last_reply_to(to) is none {
-        saved.place.is_automatic()
-      } else {
+      and if has_answered(old state, client.id, to) {
         saved.place is :wrote_again
+      } else {
+        saved.place.is_automatic()
       }
   }
 
   // A second answer to a message waits for the manager, and so earns nothing.
   claim every follow_up: QuestionNumber {
     if promises.is_sent(old state, state, client.id, follow_up) {
-      (old state).threads.row(client.id) is some(was) and was.last_reply_to(to) is none
+      not has_answered(old state, client.id, to)
     }
   }
 
   question = admit(state, client.id, to, text) else return false
   var thread = state.thread(client.id)
-  earlier = thread.last_reply_to(to)
+  earlier = state.standing_reply(client.id, to)
   message = thread.reply(to, tx.now)
   state.threads.put(client.id, thread)
   state.replies.insert((client.id, message), text)
 
   key = (client.conversation, question, client.id)
-  if earlier is none and state.answers.has(key) { panic("an answer isn't in its client's thread") }
+  if state.answers.get(key) is some(replaced) {
+    if earlier is none { panic("an answer isn't in its client's thread") }
+    state.past_replies.put((client.id, replaced.message), :replaced(replaced.reply_id))
+  }
+
   place: Place = if earlier is none {
     sorter = sorter_for(state, (client.conversation, question))
     reading = sorter.read(text)
@@ -222,6 +229,14 @@ pub fn receive(
   }
 
   true
+}
+
+// The client has a reply to that message which isn't set aside.
+pub spec fn has_answered(state: State, client: Text, to: Int) -> Bool {
+  state.threads.row(client) is some(thread) and any index in 0..thread.entries.size {
+    thread.entries[index].said == :replied(to)
+      and state.past_replies.row((client, index + 1)) is not some(:set_aside)
+  }
 }
 
 // Sorts a question's replies by its groups as they are now.

@@ -65,8 +65,8 @@ pub GroupIndexes is store.Indexes<GroupKey, Group> {
 // A conversation's id, the number of one of its questions, and a client's id.
 pub type AnswerKey = (Text, QuestionNumber, Text)
 
-// A client's latest reply to one question, and where it's been put. `message` is its number in
-// their thread, and the manager knows it by `reply_id`.
+// A client's latest reply to one question that isn't set aside, and where it's been put. `message`
+// is its number in their thread, and the manager knows it by `reply_id`.
 pub data Answer { reply_id: Text, message: Int, place: Place }
 
 pub data AnswerIndexes {
@@ -87,6 +87,9 @@ pub AnswerIndexes is store.Indexes<AnswerKey, Answer> {
   }
 }
 
+// Why a reply left the board. One that was replaced comes back if all later ones are set aside.
+pub type PastReply = replaced(reply_id: Text) | set_aside
+
 pub type State {
   pub conversations: store.Table<Text, Conversation, store.InMemory, ConversationIndexes> =
     store.Table(),
@@ -97,6 +100,7 @@ pub type State {
   pub replies: store.Table<(Text, Int), ReplyText> = store.Table(),  // by client and message
   pub groups: store.Table<GroupKey, Group, store.InMemory, GroupIndexes> = store.Table(),
   pub answers: store.Table<AnswerKey, Answer, store.InMemory, AnswerIndexes> = store.Table(),
+  pub past_replies: store.Table<(Text, Int), PastReply> = store.Table(),  // by client and message
   pub client_notes: store.Table<(Text, Int), ReplyText> = store.Table(),  // by client and message
   // by conversation
   pub manager_notes: store.Table<(Text, NoteNumber), QuestionText> = store.Table(),
@@ -120,6 +124,20 @@ pub fn State.question(self, conversation: Str, number: QuestionNumber) -> Questi
 
 pub fn State.reply(self, client: Str, message: Int) -> ReplyText {
   @replies.get((client, message)) else panic("no such reply")
+}
+
+pub fn State.is_set_aside(self, client: Str, message: Int) -> Bool {
+  @past_replies.get((client, message)) is some(:set_aside)
+}
+
+// Returns the number of the client's latest reply to that message, apart from any set aside.
+pub fn State.standing_reply(self, client: Str, to: Int) -> Int? {
+  thread = @thread(client)
+  for index, entry in reverse thread.entries {
+    if entry.said == :replied(to) and not @is_set_aside(client, index + 1) { return index + 1 }
+  }
+
+  none
 }
 
 pub fn State.client_note(self, client: Str, message: Int) -> ReplyText {
@@ -200,11 +218,11 @@ pub fn State.is_due(self, client: Str, question: QuestionNumber) -> Bool {
   false
 }
 
-// Returns whether this reply is waiting, or is in a group of its question's and has had that
+// Returns whether this reply is in no group, or is in one of its question's and has had that
 // group's follow-up.
 fn State.is_served(self, key: AnswerKey) -> Bool {
   (conversation, question, client) = key
-  answer = @answers.get(key) else return false
+  answer = @answers.get(key) else return true
   number = answer.place.group() else return true
   @groups.read((conversation, number), group => {
     if group.question != question { return false }
@@ -233,6 +251,7 @@ pub State is saved_state.Stored {
       replies,
       groups,
       answers,
+      past_replies,
       client_notes,
       manager_notes,
       inbox,
@@ -266,8 +285,12 @@ pub State is saved_state.Stored {
       and answers.all_changes(before.answers, ((conversation, _, id), _, _) => {
         after.is_client(user, id) or after.manages(user, conversation)
       })
+      and past_replies.all_changes(before.past_replies, ((id, _), _, _) => {
+        after.is_client(user, id) or after.manages_client(user, id)
+      })
       and inbox.all_changes(before.inbox, (_, was, now) => {
-        was is not none or (now is some(note) and after.is_client(user, note.client))
+        id = now?.client else return true
+        was is not none or after.is_client(user, id) or after.manages_client(user, id)
       })
 
     tx.guard_rule("only a client and their manager write in an exchange", is_private)
@@ -335,10 +358,16 @@ pub State is saved_state.Stored {
     kept_history = tx.keeps_rule("sent history never changes", history_is_fixed)
     proved require kept_history
 
-    stays_by_hand = answers.all_changes(before.answers, (_, was, now) => {
-      now is some(answer)
-        and (was?.place is not some(:placed(_) | :held | :wrote_again)
-          or not answer.place.is_automatic())
+    stays_by_hand = answers.all_changes(before.answers, ((conversation, _, _), was, now) => {
+      earlier = was else return true
+
+      // It may leave the board only for the inbox.
+      answer = now else {
+        key = (conversation, earlier.reply_id)
+        return inbox.has(key) and not before.inbox.has(key)
+      }
+
+      earlier.place is not :placed(_) | :held | :wrote_again or not answer.place.is_automatic()
     })
 
     kept_by_hand =
@@ -350,6 +379,18 @@ pub State is saved_state.Stored {
     })
 
     tx.guard_rule("only the manager places or holds a reply", placed_by_manager)
+
+    set_aside_by_manager = past_replies.all_changes(before.past_replies, ((id, _), was, now) => {
+      was is not some(:set_aside)
+        and (now is not some(:set_aside) or after.manages_client(user, id))
+    })
+      and answers.all_changes(before.answers, ((conversation, _, id), was, now) => {
+        earlier = was else return true
+        now is not none
+          or (after.manages(user, conversation) and after.is_set_aside(id, earlier.message))
+      })
+
+    tx.guard_rule("only the manager sets a reply aside, and it stays aside", set_aside_by_manager)
 
     only_what_is_due = threads.all_changes(before.threads, (client, was, now) => {
       now is some(thread) and thread.questions_since(was else Thread()).all(question => {

@@ -212,6 +212,23 @@ test "only the manager places or holds a reply" {
   expect broken_in(before, "key:acme", state => place(edit state, :placed(GroupNumber(1)))) == rule
 }
 
+test "only the manager sets a reply aside, and it stays aside" {
+  rule = "only the manager sets a reply aside, and it stays aside"
+  before = sample_with(:placed(GroupNumber(1)))
+  var after = copy before
+  after.answers.remove(("c", opening_question, "acme"))
+  after.inbox.insert(("c", "r"), InboxNote("acme", 2))
+  expect broken_in(before, "ann", state => state = copy after) == rule
+
+  after.past_replies.insert(("acme", 2), :set_aside)
+  expect broken_in(before, "ann", state => state = copy after) is none
+  expect broken_in(before, "key:acme", state => state = copy after) == rule
+  expect broken_by("key:acme", state => state.past_replies.put(("acme", 2), :set_aside)) == rule
+  expect broken_in(after, "ann", state => state.past_replies.remove(("acme", 2))) == rule
+  expect broken_by("key:bolt", state => state.past_replies.put(("acme", 2), :replaced("r")))
+    == "only a client and their manager write in an exchange"
+}
+
 // Adds the group 1, whose follow-up is question 2.
 fn add_group(edit state: State) {
   state.questions.insert(("c", QuestionNumber(2)), Question { text: "Why?" })

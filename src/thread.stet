@@ -100,10 +100,6 @@ pub fn Said.managers_note(self) -> NoteNumber? {
   }
 }
 
-pub fn Thread.last_reply_to(self, message: Int) -> Int? {
-  @entries.find_last_where(entry => entry.said == :replied(message)).map(index => index + 1)
-}
-
 // Returns the questions in the part of this thread that comes after `earlier`.
 pub fn Thread.questions_since(self, earlier: Thread) -> List<QuestionNumber> {
   var questions = List<QuestionNumber>()

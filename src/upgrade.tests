@@ -1,7 +1,7 @@
-// Starts the server on data from a release that read replies differently.
+// Starts the server on data from an earlier release, such as one that read replies differently.
 import server/rules
 import server/saved_state
-import server/scenarios { checkpoint, kill, set_disk_fault, start }
+import server/scenarios { checkpoint, kill, set_disk_fault, start, wait }
 import ./groups { GroupNumber, Place }
 import ./main
 import ./people { begin, sign_up }
@@ -171,7 +171,56 @@ test "an unseen reply that a start couldn't move is sent nothing for a group tha
     employers = [desk.hears("Acme", "Call me"), desk.hears("Bolt", "No")]
     restart_on_full_disk()
     set_disk_fault(:ok)
+
+    // The store may refuse writes until it next tries to copy its journal.
+    wait(1m)
     expect desk.follow_up_seen(1, "Any changes?", []).int_at("needs_check") == 2
     for employer in employers { expect employer.sees().size == 2 }
+  })
+}
+
+// With FORGET, this first drops the ids of replaced replies, which weren't kept before notes.
+fn start_without_ids() -> u8 {
+  if Env.get("FORGET") is not none {
+    forget_ids() catch e { panic("{e}") }
+  }
+
+  main.main()
+}
+
+fn forget_ids() {
+  opened = database.open()
+  operator = opened.operator()
+  with saved_state.Store = take opened {
+    database.change(rules.no_caller(), (state, tx) => {
+      tx.act_for(operator, state.conversations.all().values()[0].manager)
+      for key in state.past_replies.all().keys() { state.past_replies.remove(key) }
+    })
+  }
+}
+
+test "a reply that an earlier release replaced comes back, and can be moved or set aside" {
+  scenarios.run(start_without_ids, () => {
+    desk = begin(sign_up("ann"))
+    (acme, bolt, _, _) = desk.add_four()
+    for text in ["Away", "Still away"] { bolt.says(text) }
+    wait(1s)
+    for text in ["Yes", "Thanks!"] { acme.says(text) }
+    bolt.says("Back soon")
+    expect desk.follow_up(1, "Any changes?").int_at("sent") == 0
+    kill()
+    start(["FORGET=1"])
+
+    expect desk.set_aside([desk.reply_of(acme), "made-up"]).status() == 409
+    expect desk.set_aside([desk.reply_of(acme)]).status() == 204
+    expect desk.reasons() == ["held", "wrote_again"]
+    expect desk.get("/questions/1").text_at("waiting.0.text") == "Yes"
+    expect desk.inbox() == ["Acme: Thanks!"] and acme.sees().size == 3
+    for _ in 0..3 { expect desk.set_aside([desk.reply_of(bolt)]).status() == 204 }
+    expect desk.inbox() == ["Bolt: Away", "Bolt: Still away", "Acme: Thanks!", "Bolt: Back soon"]
+
+    expect desk.remind(1, "Any news?").body == `{"sent":3,"skipped":0}`
+    for _ in 0..2 { expect desk.put_in(1, desk.reply_of(acme)).status() == 204 }
+    expect acme.sees()[3..] == ["Any changes?"]
   })
 }
