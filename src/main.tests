@@ -113,6 +113,38 @@ test "a reminder that races with a reply comes before it, or isn't sent" with sc
   })
 }
 
+test "setting aside that races with a new reply never hides the new one" with scenarios {
+  with_server(() => {
+    desk = begin(sign_up("ann"))
+    acme = desk.hears("Acme", "Out of office")
+    seen = desk.reply_of(acme)
+    (aside, _) =
+      simulate(only: [], () => tasks.all(() => desk.set_aside([seen]), () => acme.reply(1, "Yes")))
+    if aside.status() == 204 {
+      expect desk.sorted() == "Yes: Acme | No: | waiting:"
+      expect desk.inbox() == ["Acme: Out of office"]
+    } else {
+      expect aside.status() == 409 and desk.reasons() == ["wrote_again"] and desk.inbox().is_empty()
+    }
+  })
+}
+
+test "a note that races with the closing of another stays open" with scenarios {
+  with_server(() => {
+    desk = begin(sign_up("ann"))
+    acme = desk.add("Acme")
+    _ = acme.note("First")
+    first = desk.note_id(0)
+    _ = simulate(only: [], () => tasks.map_index(3, i => match i {
+      0 => desk.close([first])
+      1 => acme.note("Second")
+      else => desk.note(acme, "Noted")
+    }))
+
+    expect desk.inbox() == ["Acme: Second"] and acme.sees()[2..].sorted() == ["Noted", "Second"]
+  })
+}
+
 fn retriable_step(desk: Desk, late: Employer, step: Int) -> Reply {
   if step == 0 { return late.reply(1, "Yes") }
   Desk { ..desk, manager: desk.manager.with_header("idempotency-key", "k") }.follow_up(
@@ -136,6 +168,30 @@ test "whatever fails, a follow-up reaches its whole group once" with scenarios {
     for employer in [acme, bolt, late] {
       expect employer.sees() == ["Will you renew?", "Yes", "Any changes?"]
     }
+  })
+}
+
+fn retriable_note(desk: Desk, acme: Employer, reply: Text, step: Int) -> Reply {
+  match step {
+    0 => acme.with_idempotency_key("a").note("Thanks!")
+    1 => desk.with_idempotency_key("b").remind(1, "Any news?")
+    else => desk.with_idempotency_key("c").set_aside([reply])
+  }
+}
+
+test "whatever fails, a note, a reminder and setting aside each happen once" with scenarios {
+  with_server(() => {
+    desk = begin(sign_up("ann"))
+    (acme, bolt) = (desk.hears("Acme", "Yes"), desk.add("Bolt"))
+    acme.says("Bye")
+    reply = desk.reply_of(acme)
+    _ = simulate(() => tasks.map_index(3, step => retriable_note(desk, acme, reply, step)))
+
+    expect desk.inbox().has("Acme: Bye") == (desk.reasons() == ["held"])
+    expect desk.inbox().has("Acme: Thanks!") == acme.sees().has("Thanks!")
+    statuses = List.filled_by(3, step => retriable_note(desk, acme, reply, step).status())
+    expect statuses == [201, 200, 204] and desk.inbox() == ["Acme: Bye", "Acme: Thanks!"]
+    expect acme.sees()[1..] == ["Yes", "Bye", "Thanks!"] and bolt.sees()[1..] == ["Any news?"]
   })
 }
 

@@ -1,6 +1,6 @@
 import server/scenarios { kill, start }
 import ./main
-import ./people { begin, sign_up }
+import ./people { Desk, Employer, begin, sign_up }
 
 with scenarios
 
@@ -145,5 +145,49 @@ test "a note or a reminder that's repeated under its key appears once" {
     }
 
     expect acme.sees()[1..] == [text, text, text] and desk.inbox().size == 1
+  })
+}
+
+test "notes have quotas of their own, which hold back no reply or follow-up" {
+  with_server(() => {
+    desk = begin(sign_up("ann"))
+    (acme, _, _, _) = desk.add_four()
+    _ = desk.follow_up(1, "Any changes?")
+    for _ in 0..100 { expect acme.note("Hello").status() == 201 }
+    for _ in 0..100 { expect desk.note(acme, "Hello").status() == 201 }
+    for refused in [acme.note("Hello"), desk.note(acme, "Hello")] {
+      expect refused.status() == 409 and refused.text_at("error") == "too_many"
+    }
+
+    expect desk.remind(1, "Any news?").body == `{"sent":3,"skipped":1}`
+    expect acme.reply(1, "Yes").text_at("messages.202.text") == "Any changes?"
+    expect desk.set_aside([desk.reply_of(acme)]).status() == 204
+    expect desk.get("/notes").int_at("open") == 101
+  })
+}
+
+fn try_each_route(desk: Desk, employer: Employer, note: Text, reply: Text) -> List<Int> {
+  [
+    desk.get("/notes"),
+    desk.close([note]),
+    desk.note(employer, "Hello"),
+    desk.remind(1, "Hello"),
+    desk.set_aside([reply]),
+  ].map(response => response.status())
+}
+
+test "only a conversation's manager can use its routes for notes, and only a client their own" {
+  with_server(() => {
+    (desk, bos) = (begin(sign_up("ann")), begin(sign_up("bo")))
+    (acme, bolt) = (desk.hears("Acme", "Yes"), desk.add("Bolt"))
+    _ = acme.note("Thanks!")
+    (note, reply) = (desk.note_id(0), desk.reply_of(acme))
+    expect try_each_route(Desk { ..desk, manager: bos.manager }, acme, note, reply) == [404; 5]
+    expect try_each_route(Desk { ..desk, manager: acme.caller }, acme, note, reply) == [401; 5]
+    expect try_each_route(bos, acme, note, reply) == [200, 404, 404, 200, 409]
+    expect Employer { ..acme, caller: desk.manager }.note("Hello").status() == 401
+
+    expect acme.sees().size == 3 and bolt.sees().size == 1 and bos.inbox().is_empty()
+    expect desk.inbox() == ["Acme: Thanks!"] and desk.reply_of(acme) == reply
   })
 }
