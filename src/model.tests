@@ -3,10 +3,13 @@
 import error
 import server/saved_state { Tx }
 import ./access
+import ./aside
 import ./corrections { Basis }
 import ./exchange
 import ./follow_ups
 import ./groups { GroupNumber, Place, Rule }
+import ./inbox
+import ./notes
 import ./question { Question }
 import ./readings { Readings, read_ahead }
 import ./seen { Seen }
@@ -91,10 +94,18 @@ type Step =
   | learn(Who, group: u8)
   | hold(Who, question: u8)
   | find(question: u8, Basis, is_one: Bool)
+  | note(Who)
+  | tell(Who)
+  | remind(question: u8)
+  | answer_reminder(Who, Say)
+  | set_aside(Who, question: u8)
+  | close(note: u8)
 
 data ModelGroup { question: Int, kinds: List<Kind>, follow_up: Int? = none }
 type Decision = automatic | needs_check | put(Int) | waits
 data ModelAnswer { say: Say, decision: Decision }
+data ModelReply { step: Int, say: Say }
+data ModelNote { step: Int, who: Who, text: Text }
 
 data Model {
   questions: Int = 0,
@@ -102,6 +113,55 @@ data Model {
   groups: Map<Int, ModelGroup> = Map(),
   answers: Map<(Int, Int), ModelAnswer> = Map(),  // by client and question
   seen: List<List<Text>> = List.filled(3, ["Question 1"]),
+  step: Int = 0,
+  replies: Map<(Int, Int), List<ModelReply>> = Map(),  // those that aren't set aside
+  inbox: List<ModelNote> = [],
+}
+
+fn Model.reply(edit self, who: Who, question: Int, say: Say) {
+  edit earlier = @replies.get_or_insert((Int(who), question), [])
+  if earlier.last()?.say == say { return }
+  decision: Decision = if earlier.is_empty() { :automatic } else { :waits }
+  earlier.push(ModelReply { step: @step, say })
+  @answers[(Int(who), question)] = ModelAnswer { say, decision }
+  @seen[Int(who)].push(say.words)
+}
+
+fn Model.set_aside(edit self, who: Who, question: Int) {
+  key = (Int(who), question)
+  edit replies = @replies.get(key) else panic("they replied")
+  reply = replies.pop() else panic("they replied")
+  if replies.last()?.say is some(say) {
+    @answers[key] = ModelAnswer { say, decision: :waits }
+  } else {
+    _ = @answers.swap_remove(key)
+  }
+
+  @inbox.push(ModelNote { step: reply.step, who, text: reply.say.words })
+  @inbox.sort_by(note => note.step)
+}
+
+fn notes_sent(seen: [Text]) -> Int {
+  seen.count(text => text == "Told" or text.starts_with("Reminder of "))
+}
+
+// Returns how many are sent it, and how many are skipped.
+fn Model.remind(edit self, question: Int) -> (Int, Int) {
+  silent = [0, 1, 2].filter(client => {
+    @seen[client].has("Question {question}") and not @answers.has((client, question))
+  })
+
+  reminded = silent.filter(client => {
+    notes_sent(@seen[client]) < 100
+      and (question == 1 or @answers.any(((author, asked), answer) => {
+        author == client
+          and @group_of(asked, answer) is some(number)
+          and @groups.get(number)?.follow_up == question
+      }))
+  })
+
+  for client in reminded { @seen[client].push("Reminder of {question}") }
+  (reminded.size, silent.size - reminded.size)
 }
 
 fn Model.add_group(edit self, question: Int, kind: Kind) {
@@ -176,7 +236,8 @@ fn Model.is_over_quota(self) -> Bool {
   for _, group in @groups { rules[group.question - 1] += group.kinds.size }
   @questions > 500
     or rules.any(count => count > 500)
-    or @seen.any(texts => texts.count(text => not text.starts_with("Question ")) > 500)
+    or @seen.any(texts => texts.count(text => Say.all.any(say => say.words == text)) > 500)
+    or @seen.any(texts => texts.count(text => text == "Note") > 100 or notes_sent(texts) > 100)
 }
 
 pub fn numbered(number: Int) -> Question {
@@ -192,17 +253,44 @@ fn take_step(edit model: Model, edit state: State, edit tx: Tx, step: Step) {
       asked = List.filled_by(model.questions, i => i + 1).filter(n => seen.has("Question {n}"))
       question = asked[Int(pick) % asked.size]
       to = (seen.find("Question {question}") else panic("it was asked")) + 1
-      earlier = model.answers.get((Int(who), question))?.say
-      if earlier != say {
-        model.answers[(Int(who), question)] = ModelAnswer {
-          say,
-          decision: if earlier is none { :automatic } else { :waits },
-        }
-
-        model.seen[Int(who)].push(say.words)
-      }
-
+      model.reply(who, question, say)
       _ = sorting.receive(edit state, edit tx, addressee(state, who.name), to, say.words)
+    }
+    :answer_reminder(who, say) => {
+      seen = model.seen[Int(who)]
+      index = seen.find_last_where(text => text.starts_with("Reminder of ")) else return
+      question = seen[index].trim_prefix("Reminder of ").to_int() else panic("it has a number")
+      model.reply(who, question, say)
+      to = state.thread(who.name).meant_by(index + 1)
+      _ = sorting.receive(edit state, edit tx, addressee(state, who.name), to, say.words)
+    }
+    :note(who) => {
+      model.seen[Int(who)].push("Note")
+      model.inbox.push(ModelNote { step: model.step, who, text: "Note" })
+      notes.receive(edit state, edit tx, addressee(state, who.name), "Note")
+    }
+    :tell(who) => {
+      model.seen[Int(who)].push("Told")
+      notes.send(edit state, addressee(state, who.name), "Told", tx.now)
+    }
+    :remind(pick) => {
+      question = Int(pick) % model.questions + 1
+      managed = access.question_in(state, conversation, QuestionNumber(question))
+      counts = notes.remind(edit state, managed, "Reminder of {question}", tx.now)
+      expect (counts.sent, counts.skipped) == model.remind(question)
+    }
+    :set_aside(who, pick) => {
+      question = Int(pick) % model.questions + 1
+      if not model.answers.has((Int(who), question)) { return }
+      model.set_aside(who, question)
+      managed = access.question_in(state, conversation, QuestionNumber(question))
+      aside.set_aside(edit state, edit tx, managed, [reply_id(state, who, question)])
+    }
+    :close(pick) => {
+      if model.inbox.is_empty() { return }
+      index = Int(pick) % min(model.inbox.size, 500)
+      _ = model.inbox.remove(index)
+      inbox.close(edit state, conversation, [inbox.of(state, conversation).notes[index].id])
     }
     :add(pick, kind) => {
       question = Int(pick) % model.questions + 1
@@ -428,6 +516,7 @@ fn compare(steps: [Step]) {
   var tx = saved_state.fake_tx("ann", Moment.epoch())
   model.add_question()
   for step in steps {
+    model.step += 1
     (before, model_before) = (copy state, copy model)
     take_step(edit model, edit state, edit tx, step) catch error.Error(refusal) {
       expect refusal.code == "too_many" and model.is_over_quota()
@@ -443,15 +532,27 @@ fn compare(steps: [Step]) {
       expect shown.messages.map(message => message.text) == model.seen[Int(who)]
     }
 
+    open = inbox.of(state, anns(state))
+    expect open.open == model.inbox.size
+    expect open.notes.map(note => (note.client.name, note.text))
+      == model.inbox.first_items(500).map(note => (Text(note.who.name), note.text))
+
+    expect state.answers.size() == model.answers.size
     for (client, question), answer in model.answers {
       key = ("c", QuestionNumber(question), Who.all[client].name)
       saved = state.answers.get(key) else panic("a reply was lost")
+      expect state.reply(key.2, saved.message) == answer.say.words
       expect saved.place.group().map(number => Int(number)) == model.group_of(question, answer)
       expect shown_place(saved.place) == model.shown_place(question, answer)
     }
 
     // A rule that's too strict would refuse a fair step.
-    user = if step is :reply(who, _, _) { "key:{who.name}" } else { "ann" }
+    user = if step is :reply(who, _, _) | :answer_reminder(who, _) | :note(who) {
+      "key:{who.name}"
+    } else {
+      "ann"
+    }
+
     var judged = saved_state.fake_tx(user, Moment.epoch())
     saved_state.run_rules(before, state, edit judged)
     expect judged.broken_rule is none
@@ -468,6 +569,14 @@ test "the service refuses a step just when the model is over a quota" {
   more: List<Step> = [:learn(:acme, 0), :find(0, :number, true), :remove(1), :learn(:acme, 0)]
   compare(replies + List.filled(499, Step.add(0, :is_yes)) + more)
   compare(List.filled_by(501, i => Step.reply(:acme, 0, Say.all[i % 2])))
+  compare(List.filled_by(1_002, i => if i % 2 == 0 {
+    Step.reply(:acme, 0, :yes)
+  } else {
+    Step.set_aside(:acme, 0)
+  }))
+
+  talk: List<Step> = [:note(:acme), :tell(:acme), :remind(0), :close(0)]
+  compare(List.filled_by(410, i => talk[i % 4]))
   compare(List.filled_by(1_000, i => if i % 2 == 0 {
     Step.write(0, none)
   } else {
@@ -522,5 +631,24 @@ test "what's sent for seen and unseen replies agrees with the model, whatever wa
         compare(replies + [:write(2, none), :withdraw(2), :reuse(1, 1, none), :merge(2, 1, listed)])
       }
     }
+  }
+}
+
+// Nor do they often set aside one of several replies, or answer a reminder.
+test "every short run of replies, reminders and setting aside agrees with the model" {
+  choices: List<Step> = [
+    :reply(:acme, 0, :yes),
+    :reply(:acme, 0, :odd),
+    :answer_reminder(:acme, :yes),
+    :set_aside(:acme, 0),
+    :set_aside(:acme, 1),
+    :put_in(:acme, 0),
+    :remind(0),
+    :remind(1),
+  ]
+
+  for run in 0..choices.size.pow(4) {
+    steps = List.filled_by(4, i => choices[run / choices.size.pow(i) % choices.size])
+    compare([Step.write(0, none), :note(:acme)] + steps + [:set_aside(:acme, 0), :remind(1)])
   }
 }
