@@ -3,6 +3,7 @@
 import exec
 import json { Json }
 import settings
+import tasks
 import web
 
 const client_count = 1_000
@@ -18,6 +19,9 @@ data Group is Json { number: Int, replies: List<Reply> }
 data Board is Json { groups: List<Group>, waiting: List<Reply> }
 data Delivery is Json { sent: Int, needs_check: Int? }
 data Rule is Json { wording: Text }
+data Row is Json { id: Text }
+data Roster is Json { clients: List<Row> }
+data Inbox is Json { open: Int, notes: List<Row> }
 
 fn start() -> exec.Child {
   program = settings.program("PROGRAM") else panic("PROGRAM isn't set")
@@ -132,10 +136,54 @@ fn check_seen(url: Url) {
   }
 }
 
+fn note(text: Str) -> Text { json.object().put("text", text).finish() }
+
+// Everyone's reply is set aside, and then they're all sent as many reminders as they can be.
+fn check_notes(url: Url) {
+  (api, id, clients) = begin(url, "cy")
+  _ = tasks.map_index(
+    10,
+    part => for index in part..client_count by 10 {
+      for kind in 0..2 { reply(clients[index], 1, long_reply(kind)) }
+    },
+  )
+
+  var ids = List<Text>()
+  for _ in 0..2 {
+    waiting = api.get_json<Board>("/conversations/{id}/questions/1").waiting.map(each => each.id)
+    all = json.object().put("replies", waiting).finish()
+    timed(
+      "set everyone aside",
+      () => send(api, "POST", "/conversations/{id}/questions/1/aside", all),
+    )
+    ids += waiting
+  }
+
+  longest = note("👍".repeat(4_000))
+  timed(
+    "100 reminders",
+    () => for _ in 0..100 {
+      delivery = api.post_json<Delivery>("/conversations/{id}/questions/1/remind", longest)
+      if delivery.sent != client_count { panic("a reminder missed someone") }
+    },
+  )
+
+  first = api.get_json<Roster>("/conversations/{id}/clients").clients[0].id
+  check_over_quota(api, "/conversations/{id}/clients/{first}/notes", longest)
+  inbox = timed("show the inbox", () => api.get_json<Inbox>("/conversations/{id}/notes"))
+  if inbox.open != ids.size or inbox.notes.size != 500 { panic("the inbox is wrong") }
+
+  // Repeats fill the rest of the body.
+  closing = json.object().put("notes", List.filled_by(29_900, i => ids[i % ids.size])).finish()
+  timed("close them all", () => send(api, "POST", "/conversations/{id}/notes/close", closing))
+  if api.get_json<Inbox>("/conversations/{id}/notes").open != 0 { panic("a note is still open") }
+}
+
 fn main() {
   url = settings.url("URL") else panic("URL isn't set")
   var server = start()
   check_seen(url)
+  check_notes(url)
 
   (api, id, clients) = begin(url, "ann")
   timed(
@@ -187,7 +235,7 @@ fn main() {
   )
   if delivery.sent != client_count { panic("the follow-up missed someone") }
 
-  // One client has the longest exchange, which is 500 questions and 500 replies.
+  // One client has the longest exchange, which is 500 questions, 500 replies and 200 notes.
   send(
     api,
     "POST",
@@ -206,6 +254,16 @@ fn main() {
     "499 more replies",
     () => for number in 1..500 { reply(clients[0], min(number + 3, 501), long_reply(number)) },
   )
+  first = api.get_json<Roster>("/conversations/{id}/clients").clients[0].id
+  timed(
+    "100 notes each way",
+    () => for _ in 0..100 {
+      send(clients[0], "POST", "/notes", note("👍".repeat(2_000)))
+      send(api, "POST", "/conversations/{id}/clients/{first}/notes", note("👍".repeat(4_000)))
+    },
+  )
+
+  check_over_quota(clients[0], "/notes", note("One more"))
   check_over_quota(api, "/conversations/{id}/clients", `{"names":["One more"]}`)
   check_over_quota(api, "/conversations/{id}/groups/1/follow-up", follow_up(501))
   check_over_quota(clients[0], "/messages", `{"reply_to":1,"text":"One more"}`)
@@ -217,6 +275,6 @@ fn main() {
   _ = exec.stop(server, :kill, 0s)
   server = timed("restart", () => start())
   exchange = timed("read the exchange", () => clients[0].get_json<Exchange>("/messages"))
-  if exchange.messages.size != 1_000 { panic("messages were lost") }
+  if exchange.messages.size != 1_200 { panic("messages were lost") }
   _ = exec.stop(server, :term, 10s)
 }
