@@ -79,6 +79,7 @@ fn overview(state: State, conversation: Managed) -> Overview {
   // All that it shows is of this conversation.
   claim result.id == conversation.id and result.title == conversation.title
   claim every shown in result.questions { is_branch_of(state, conversation.id, shown) }
+  claim result.open_notes == state.inbox.count_by(it => it.open, conversation.id)
 
   rows = state.questions.all().under(conversation.id).to_list()
   questions = rows.map(((key, question)) => branch(state, key, question))

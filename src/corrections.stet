@@ -397,6 +397,12 @@ pub fn latest_replies(
     }
   }
 
+  claim if succeeds {
+    every later in 0..result.size {
+      every earlier in 0..later { result[earlier].0 != result[later].0 }
+    }
+  }
+
   wanted = Set.of(reply_ids)
   found = state.answers.all()
     .under(question)

@@ -32,6 +32,7 @@ import ./accounts
 import ./client_routes
 import ./follow_up_routes
 import ./group_routes
+import ./inbox
 import ./invitation
 import ./note_routes
 import ./privacy
@@ -42,6 +43,9 @@ import ./upgrade
 
 // Nothing else signs anyone up with a password, which would skip the check of JOIN_CODE.
 claim never uses account.sign_up_with_rules except [accounts.join]
+
+// Nothing else closes a note.
+claim never uses inbox.close except [note_routes.close]
 
 fn add_routes(edit router: http.Router<Text>) {
   accounts.add_routes(edit router)

@@ -29,7 +29,7 @@ fn list(caller: SignedIn<Text>, request: Request, id: Str) -> Inbox {
 
 data Closing is Json { notes: List<Text> }
 
-fn close(caller: SignedIn<Text>, request: Request, id: Str, closing: Closing) -> Response {
+pub fn close(caller: SignedIn<Text>, request: Request, id: Str, closing: Closing) -> Response {
   database.write(request, caller, (state, tx) => {
     inbox.close(edit state, access.writable(state, tx, id), closing.notes)
     http.empty(204)

@@ -5,7 +5,7 @@ import server/api_keys
 import server/http { Response, SignedIn }
 import server/members { Members }
 import server/saved_state { Tx }
-import ./client_routes { NewReply }
+import ./client_routes { NewNote, NewReply }
 import ./exchange { Exchange }
 import ./promises
 import ./sorting
@@ -20,7 +20,26 @@ spec fn agree_on_own_rows(one: State, other: State, client: Text) -> Bool {
     and identical(one.threads.row(client), other.threads.row(client))
     and every message: Int {
       one.replies.row((client, message)) == other.replies.row((client, message))
+        and one.client_notes.row((client, message)) == other.client_notes.row((client, message))
     }
+}
+
+// They agree on the notes and reminders that this client has been sent.
+spec fn agree_on_what_was_told(one: State, other: State, client: Text) -> Bool {
+  row = one.clients.row(client) else return true
+  thread = one.threads.row(client) else return true
+  every entry in thread.entries {
+    if entry.said is :told(note) | :reminded(note, _) {
+      one.manager_notes.row((row.conversation, note))
+        == other.manager_notes.row((row.conversation, note))
+    }
+  }
+}
+
+spec fn agree_on_exchange(one: State, other: State, client: Text) -> Bool {
+  agree_on_own_rows(one, other, client)
+    and agree_on_what_was_asked(one, other, client)
+    and agree_on_what_was_told(one, other, client)
 }
 
 // They agree on the questions that this client has been sent.
@@ -35,7 +54,8 @@ spec fn agree_on_what_was_asked(one: State, other: State, client: Text) -> Bool 
   }
 }
 
-// `GET /messages` depends on no other client, no group, and no question that wasn't sent to them.
+// `GET /messages` depends on no other client, no group, and no question or note that wasn't sent to
+// them. Nor does it depend on what's closed, or set aside.
 pub fn looking_tells_nothing(
   one: State,
   other: State,
@@ -43,7 +63,7 @@ pub fn looking_tells_nothing(
   caller: SignedIn<Text>,
 ) -> ProofOnly<Bool> fails nothing {
   proved require if api_keys.team_of(all, caller) is some(client) {
-    agree_on_own_rows(one, other, client) and agree_on_what_was_asked(one, other, client)
+    agree_on_exchange(one, other, client)
   }
 
   claim result
@@ -72,7 +92,11 @@ pub fn replying_tells_nothing(
 ) -> ProofOnly<Bool> fails nothing {
   proved require if api_keys.team_of(tx.members, caller) is some(client) {
     agree_on_own_rows(one, other, client)
+      and agree_on_what_was_told(one, other, client)
       and one.replies.count_in(:under(client)) == other.replies.count_in(:under(client))
+      and every message: Int {
+        one.past_replies.row((client, message)) == other.past_replies.row((client, message))
+      }
   }
 
   proved require identical(one.questions, other.questions), identical(one.groups, other.groups)
@@ -81,14 +105,26 @@ pub fn replying_tells_nothing(
 
   // The exchange that's then shown is the same too, by `looking_tells_nothing`.
   claim if api_keys.team_of(old tx.members, caller) is some(client) {
-    agree_on_own_rows(one, other, client) and agree_on_what_was_asked(one, other, client)
+    agree_on_exchange(one, other, client)
   }
 
   // Both runs take the reply or refuse it alike, and then add the same follow-up to the thread.
   spec team = api_keys.team_of(tx.members, caller)
+  spec to = if team is some(client) and one.threads.row(client) is some(own) {
+    own.meant_by(new.reply_to)
+  } else {
+    0
+  }
+
+  prove if team is some(client) {
+    every message: Int {
+      one.has_standing(client, to, message) == other.has_standing(client, to, message)
+    }
+  }
+
   prove if team is some(client) and one.threads.row(client) is not none {
-    if sorting.admit(one, client, new.reply_to, new.text) returns asked
-        and sorting.admit(other, client, new.reply_to, new.text) returns also {
+    if sorting.admit(one, client, to, new.text) returns asked
+        and sorting.admit(other, client, to, new.text) returns also {
       asked == also
     }
   }
@@ -111,7 +147,7 @@ pub fn replying_tells_nothing(
     same_questions_same_thread(
       a,
       b,
-      was.entries + [Entry { at: old tx.now, said: :replied(new.reply_to) }],
+      was.entries + [Entry { at: old tx.now, said: :replied(to) }],
       old tx.now,
     )
   }
@@ -126,6 +162,37 @@ fn reply(
   new: NewReply,
 ) -> Outcome<Response> {
   :replied(client_routes.take_reply(edit state, edit tx, caller, new) catch refusal {
+    return :refused(refusal)
+  })
+}
+
+// `POST /notes` depends on nothing but the client's own exchange. The count is as above.
+pub fn noting_tells_nothing(
+  edit one: State,
+  edit other: State,
+  edit tx: Tx,
+  edit other_tx: Tx,
+  caller: SignedIn<Text>,
+  new: NewNote,
+) -> ProofOnly<Bool> fails nothing {
+  proved require if api_keys.team_of(tx.members, caller) is some(client) {
+    agree_on_exchange(one, other, client)
+      and one.client_notes.count_in(:under(client)) == other.client_notes.count_in(:under(client))
+  }
+
+  proved require identical(tx, other_tx)
+  claim result
+  claim if api_keys.team_of(old tx.members, caller) is some(client) {
+    agree_on_exchange(one, other, client)
+  }
+
+  first = note(edit one, edit tx, caller, new)
+  second = note(edit other, edit other_tx, caller, new)
+  proof_only(identical(first, second))
+}
+
+fn note(edit state: State, edit tx: Tx, caller: SignedIn<Text>, new: NewNote) -> Outcome<Response> {
+  :replied(client_routes.take_note(edit state, edit tx, caller, new) catch refusal {
     return :refused(refusal)
   })
 }

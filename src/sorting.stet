@@ -233,10 +233,7 @@ pub fn receive(
 
 // The client has a reply to that message which isn't set aside.
 pub spec fn has_answered(state: State, client: Text, to: Int) -> Bool {
-  state.threads.row(client) is some(thread) and any index in 0..thread.entries.size {
-    thread.entries[index].said == :replied(to)
-      and state.past_replies.row((client, index + 1)) is not some(:set_aside)
-  }
+  any message: Int { state.has_standing(client, to, message) }
 }
 
 // Sorts a question's replies by its groups as they are now.

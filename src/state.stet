@@ -132,12 +132,29 @@ pub fn State.is_set_aside(self, client: Str, message: Int) -> Bool {
 
 // Returns the number of the client's latest reply to that message, apart from any set aside.
 pub fn State.standing_reply(self, client: Str, to: Int) -> Int? {
+  claim if result is some(message) { @has_standing(client, to, message) }
+  claim every message: Int {
+    if @has_standing(client, to, message) { result is some(latest) and message <= latest }
+  }
+
   thread = @thread(client)
   for index, entry in reverse thread.entries {
+    invariant every message: Int {
+      if @has_standing(client, to, message) { message <= index }
+    }
+
     if entry.said == :replied(to) and not @is_set_aside(client, index + 1) { return index + 1 }
   }
 
   none
+}
+
+// The client's message with this number is a reply to `to`, and isn't set aside.
+pub spec fn State.has_standing(self, client: Text, to: Int, message: Int) -> Bool {
+  @threads.row(client) is some(thread)
+    and 1 <= message <= thread.entries.size
+    and thread.entries[message - 1].said == :replied(to)
+    and @past_replies.row((client, message)) is not some(:set_aside)
 }
 
 pub fn State.client_note(self, client: Str, message: Int) -> ReplyText {
@@ -211,6 +228,8 @@ fn State.is_client(self, user_id: Str, client_id: Str) -> Bool {
 
 // Returns whether one of the client's replies is in a group that has this follow-up.
 pub fn State.is_due(self, client: Str, question: QuestionNumber) -> Bool {
+  claim result == any key: AnswerKey { key.2 == client and promises.leads_to(self, key, question) }
+
   for row in @answers.all_with_key(it => it.client, client).reversed() {
     if @follow_up_for(row.key().0, row.value().place) == question { return true }
   }
