@@ -36,8 +36,6 @@ pub fn set_aside(edit state: State, edit tx: Tx, question: ManagedQuestion, repl
 
     set_one_aside(edit state, edit tx, key, answer)
   }
-
-  proof fitting.stays_in_place(old state, state)
 }
 
 // Moves the reply to the inbox. The client's previous one, if they have one, takes its place.

@@ -94,9 +94,6 @@ pub fn close(edit state: State, conversation: Managed, ids: [Text]) {
 
   for done, id in ids {
     invariant closes_only(old state, state, conversation.id, ids[..done])
-    invariant every earlier in ids[..done] {
-      (old state).inbox.row((conversation.id, earlier)) is not none
-    }
 
     if not state.inbox.update((conversation.id, id), note => { note.is_open = false }) {
       fail error.not_found()

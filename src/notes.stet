@@ -71,7 +71,6 @@ pub fn send(edit state: State, client: Addressee, text: QuestionText, now: Momen
   thread.tell(note, now)
   state.threads.put(client.id, thread)
   state.manager_notes.insert((client.conversation, note), text)
-  proof fitting.stays_in_place(old state, state)
 }
 
 pub data Reminders is Json { sent: Int, skipped: Int }

@@ -220,6 +220,8 @@ pub fn receive(
 
   answer = Answer { reply_id: tx.new_id(), message, place }
   follow_ups.settle(edit state, key, answer, tx.now)
+
+  // Anything that was sent went to this client, because this reply is plain.
   prove every other: Text, follow_up: QuestionNumber {
     if promises.is_sent(old state, state, other, follow_up) {
       other == client.id

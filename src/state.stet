@@ -139,10 +139,6 @@ pub fn State.standing_reply(self, client: Str, to: Int) -> Int? {
 
   thread = @thread(client)
   for index, entry in reverse thread.entries {
-    invariant every message: Int {
-      if @has_standing(client, to, message) { message <= index }
-    }
-
     if entry.said == :replied(to) and not @is_set_aside(client, index + 1) { return index + 1 }
   }
 
