@@ -18,6 +18,12 @@
 // - The service moves a reply that the manager placed. `State.rules`, and each correction's claims.
 // - Sent history changes. `State.rules` refuses that, whichever route tries.
 // - A stranger becomes a manager while JOIN_CODE is set. `accounts.join` claims to ask for it.
+// - A note, a reminder or setting aside sends a follow-up, or changes a board for a client who
+//   wasn't named. The claims in notes.stet and aside.stet.
+// - A note leaves the inbox before its manager closes it by its id. Only inbox.stet can close one,
+//   and `State.rules` refuses to remove one.
+// - A note reaches anyone but its client and their manager. `State.rules`, and privacy.stet.
+// - A client is reminded of a question that they weren't sent, or have answered. `State.rules`.
 
 import cores
 import settings
