@@ -53,7 +53,7 @@ fn set_one_aside(edit state: State, edit tx: Tx, key: AnswerKey, answer: Answer)
   if state.standing_reply(client, to) is some(message) {
     reply_id = match state.past_replies.get((client, message)) {
       some(:replaced(id)) => id
-      else => backdated(tx.new_id(), thread.entries[message - 1].at)
+      else => backdated(tx.new_id(), thread.entries[message - 1].at, message)
     }
 
     state.answers.put(key, Answer { reply_id, message, place: :held })
@@ -64,7 +64,10 @@ fn set_one_aside(edit state: State, edit tx: Tx, key: AnswerKey, answer: Answer)
 
 // Earlier releases didn't keep the id of a reply that was replaced. The inbox is in the order of
 // ids, whose first 14 digits are their time, so its new one has the time when it was written.
-fn backdated(id: Str, at: Moment) -> Text { at.micros().hex(14) + id[14..] }
+// Its number in the thread comes next, since two may have been written in the same millisecond.
+fn backdated(id: Str, at: Moment, message: Int) -> Text {
+  at.micros().hex(14) + message.hex(3) + id[17..]
+}
 
 // The reply is newly open in the inbox. In its place is the client's latest that isn't set aside,
 // which is held, or else nothing.

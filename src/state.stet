@@ -87,6 +87,9 @@ pub AnswerIndexes is store.Indexes<AnswerKey, Answer> {
   }
 }
 
+// A conversation's id, and the number of one of its manager's notes or reminders.
+pub type NoteKey = (Text, NoteNumber)
+
 // Why a reply left the board. One that was replaced comes back if all later ones are set aside.
 pub type PastReply = replaced(reply_id: Text) | set_aside
 
@@ -102,8 +105,7 @@ pub type State {
   pub answers: store.Table<AnswerKey, Answer, store.InMemory, AnswerIndexes> = store.Table(),
   pub past_replies: store.Table<(Text, Int), PastReply> = store.Table(),  // by client and message
   pub client_notes: store.Table<(Text, Int), ReplyText> = store.Table(),  // by client and message
-  // by conversation
-  pub manager_notes: store.Table<(Text, NoteNumber), QuestionText> = store.Table(),
+  pub manager_notes: store.Table<NoteKey, QuestionText> = store.Table(),
   pub inbox: store.Table<InboxKey, InboxNote, store.InMemory, InboxIndexes> = store.Table(),
 }
 

@@ -1,7 +1,7 @@
 // Starts the server on data from an earlier release, such as one that read replies differently.
 import server/rules
 import server/saved_state
-import server/scenarios { checkpoint, kill, set_disk_fault, start, wait }
+import server/scenarios { checkpoint, kill, move_clock, set_disk_fault, start, wait }
 import ./groups { GroupNumber, Place }
 import ./main
 import ./people { begin, sign_up }
@@ -222,5 +222,23 @@ test "a reply that an earlier release replaced comes back, and can be moved or s
     expect desk.remind(1, "Any news?").body == `{"sent":3,"skipped":0}`
     for _ in 0..2 { expect desk.put_in(1, desk.reply_of(acme)).status() == 204 }
     expect acme.sees()[3..] == ["Any changes?"]
+  })
+}
+
+test "replies that an earlier release replaced within a millisecond keep their order in the inbox" {
+  scenarios.run(start_without_ids, () => {
+    desk = begin(sign_up("ann"))
+    acme = desk.add("Acme")
+
+    // The store's time stands still until the clock has caught up.
+    move_clock(0s - 30s)
+    for i in 0..20 { acme.says("Reply {i}") }
+    exchange = acme.caller.get("/messages")
+    expect exchange.text_at("messages.1.at") == exchange.text_at("messages.20.at")
+    kill()
+    start(["FORGET=1"])
+
+    for _ in 0..20 { _ = desk.set_aside([desk.reply_of(acme)]) }
+    expect desk.inbox() == List.filled_by(20, i => "Acme: Reply {i}")
   })
 }
