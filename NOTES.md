@@ -1,7 +1,8 @@
 # Notes
 
 ## Open questions about the spec
-- Should a reply that's set aside still count among its client's 500 replies? The ticket says that notes never use up that quota, and that such a reply isn't among their 100 notes either. For now it counts, since it's still a reply in their exchange, and otherwise nothing would limit an exchange's length.
+- Should a fix also change the exchanges of clients who were sent the question before it? The ticket says "a client who is sent it", and rule 4 says that what was sent never changes. So for now they keep the text that they were sent, and the manager can tell them of a fix by a note or a reminder.
+- May another question take a text that a fix has replaced? The ticket doesn't say. For now it may, unless a client who was sent those words could then be sent them again, which to them would break rule 2. That gets 409 `already_written`.
 
 ## Rules that must always hold
 1. I never see another client's reply, or learn who is in my group.
@@ -18,6 +19,8 @@
 12. Notes, reminders and setting aside send no follow-up. Only setting aside changes a board, and only for the clients whose replies I name.
 13. A client's note, or a reply that I set aside, stays open until I close it by its id.
 14. A note is seen only by its client and me, and nobody is reminded of a question that they weren't sent, or have an answer to.
+15. Fixing a question sends nothing, and moves no reply. Only its manager can fix it.
+16. Whoever is sent a question gets its latest text, however they come to be sent it.
 
 ## Other rules
 - A client can test one guess at a wording that was learned or found, since one who writes the same gets its follow-up at once. They aren't shown the reply, or told whose it was.
@@ -30,6 +33,7 @@
 - A follow-up that arrives at once does show a client that it was written beforehand.
 - A reply that's the same as the client's last one to that message, apart from any that are set aside, is a retry. It gets 200, and isn't saved again. One that repeats an `idempotency-key` gets its first status, with the exchange as it is now.
 - Two questions in a conversation can't have the same text, apart from case and spacing. The second gets 409 `already_written`, and the manager can send the first instead.
+- Replies to a question's earlier texts are on the same board as the rest, which doesn't say who saw which. A client's exchange does.
 - A client who reaches a follow-up that they've already had is sent nothing, and their earlier answer to it stands.
 - Regrouping a reply, or setting it aside, doesn't move the client's replies to other questions, so they stay in the later groups of a branch that they've left, until the manager moves them.
 - Any change to a question's groups or their rules sorts its replies again, apart from those that the manager placed or held, or whose client wrote again. A plain one that then fits a single group gets its follow-up at once.
@@ -47,4 +51,4 @@
 - Groups that the service finds have no follow-up yet, and never take a reply that's in another group or needs a check for one. One by wording needs at least two replies.
 - A number has at most four decimal places, with commas for thousands. Units and currencies are ignored. A dash just before one, as in "Hi -120", is a minus sign, and a reply such as "40 -60" or "0,500" has no clear number.
 - A name, a title or a choice has up to 200 characters, a reply or a client's note 2,000, and a question, a manager's note or a reminder 4,000. A question comes with up to 20 choices. A request's body has up to 1 MiB.
-- Quotas, past which a request gets 409 `too_many`: 1,000 conversations for a manager, 1,000 clients and 500 questions in a conversation, 500 groups and 500 rules for a question, 500 replies and 100 notes from a client, and 100 notes to them, counting reminders. Closing a note makes no room for another.
+- Quotas, past which a request gets 409 `too_many`: 1,000 conversations for a manager, 1,000 clients and 500 questions in a conversation, 500 groups and 500 rules for a question, 500 replies and 100 notes from a client, and 100 notes to them, counting reminders. A reply that's set aside still counts among the 500, and closing a note makes no room for another.
