@@ -13,7 +13,7 @@ import ./state { Conversation, QuestionKey, State, database, max_conversations }
 import ./thread { QuestionNumber }
 
 pub fn add_routes(edit router: http.Router<Text>) {
-  // allow(mass-assignment): the manager writes every field of a question.
+  // allow(mass-assignment): the manager writes every field of a question that JSON has.
   router.write("POST /conversations", begin)
   router.read("GET /conversations", list)
   router.read("GET /conversations/:id", show)

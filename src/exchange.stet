@@ -2,6 +2,7 @@
 // messages are numbered within the thread, and never by the question that they show.
 import json { Json }
 import ./access { Addressee }
+import ./promises
 import ./question { Choices }
 import ./state { State }
 import ./thread { Entry }
@@ -47,7 +48,7 @@ spec fn shows(state: State, client: Addressee, number: Int, entry: Entry, shown:
     and match entry.said {
       :asked(asked) => state.questions.row((client.conversation, asked)) is some(question)
         and shown.author is :manager
-        and shown.text == question.text
+        and promises.text_at(state, (client.conversation, asked, entry.revision)) == shown.text
         and shown.choices == question.choices
       :replied(_) =>
         state.replies.row((client.id, number)) == shown.text and shown.author is :client
@@ -62,7 +63,7 @@ spec fn shows(state: State, client: Addressee, number: Int, entry: Entry, shown:
 fn message(state: State, client: Addressee, number: Int, entry: Entry) -> Message {
   match entry.said {
     :asked(asked) => {
-      question = state.question(client.conversation, asked)
+      question = state.question_at((client.conversation, asked, entry.revision))
       Message {
         number,
         author: :manager,

@@ -7,7 +7,7 @@ import ./promises
 import ./readings { Readings }
 import ./seen { Seen }
 import ./sorting
-import ./state { Answer, AnswerKey, GroupKey, State }
+import ./state { Answer, AnswerKey, GroupKey, QuestionKey, State }
 import ./thread { QuestionNumber }
 
 // Saves where a reply has been put, and sends that group's follow-up if it has one.
@@ -42,7 +42,7 @@ pub fn settle(edit state: State, key: AnswerKey, answer: Answer, now: Moment) {
   (conversation, _, client) = key
   state.answers.put(key, answer)
   if state.follow_up_for(conversation, answer.place) is some(follow_up) {
-    _ = send(edit state, client, follow_up, now)
+    _ = send(edit state, client, (conversation, follow_up), now)
   }
 }
 
@@ -54,9 +54,9 @@ pub fn would_send(state: State, key: AnswerKey, place: Place) -> Bool {
 }
 
 // Returns false if the client has already had it.
-fn send(edit state: State, client: Str, question: QuestionNumber, now: Moment) -> Bool {
+fn send(edit state: State, client: Str, question: QuestionKey, now: Moment) -> Bool {
   var thread = state.thread(client)
-  if not thread.ask(question, now) { return false }
+  if not thread.ask(question.1, state.revision(question), now) { return false }
   state.threads.put(client, thread)
   true
 }
@@ -125,7 +125,7 @@ pub fn attach(
     invariant every i in 0..done { promises.has_had(state, members[i].2, question) }
     invariant sends_only_to(checked, state, group.key, question)
 
-    if send(edit state, client, question, now) {
+    if send(edit state, client, (group.key.0, question), now) {
       delivery.sent += 1
     } else {
       delivery.already_had += 1

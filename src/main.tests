@@ -23,6 +23,13 @@ test "a conversation outlasts a crash, and only its manager sees it" with scenar
   })
 }
 
+test "a manager can't set a question's revision" with scenarios {
+  with_server(() => {
+    body = `{"title":"Renewals","question":{"text":"Renew?","revision":1}}`
+    expect sign_up("ann").post("/conversations", body).status() == 400
+  })
+}
+
 // JSON takes six bytes for each of these characters.
 test "the longest response that a manager can ask for again is kept" with scenarios {
   with_server(() => {

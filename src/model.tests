@@ -484,7 +484,7 @@ pub fn opened() -> State {
   _ = sorting.add_question(edit state, "c", numbered(1))
   for who in Who.all {
     var thread = Thread()
-    _ = thread.ask(opening_question, Moment.epoch())
+    _ = thread.ask(opening_question, 0, Moment.epoch())
     state.clients.insert(who.name, Client { conversation: "c", name: who.name, key_id: who.name })
     state.threads.insert(who.name, thread)
   }

@@ -3,14 +3,16 @@
 import server/store
 import ./fitting
 import ./groups { GroupNumber }
+import ./question { QuestionText }
 import ./seen { Seen }
-import ./state { Answer, AnswerKey, QuestionKey, State, opening_question }
+import ./state { Answer, AnswerKey, QuestionKey, RevisionKey, State, opening_question }
 import ./thread { QuestionNumber, Thread }
 
 type Threads = store.Table<Text, Thread>
 
 pub spec fn are_kept(before: State, after: State) -> Bool {
   only_adds_to(before.threads, after.threads)
+    and keeps_texts(before, after)
     and takes_back_none(before, after)
     and if fitting.all_in_place(before) {
       fitting.all_in_place(after) and sends_only_what_is_owed(before, after)
@@ -21,6 +23,24 @@ pub spec fn only_adds_to(before: Threads, after: Threads) -> Bool {
   every client: Text {
     if before.row(client) is some(was) {
       after.row(client) is some(now) and was.entries.is_prefix_of(now.entries)
+    }
+  }
+}
+
+// The text that's shown to whoever was sent the question at that revision.
+pub spec fn text_at(state: State, key: RevisionKey) -> QuestionText? {
+  question = try state.questions.row((key.0, key.1))
+  if key.2 == question.revision { return question.text }
+  if key.2 < question.revision { state.earlier_texts.row(key) } else { none }
+}
+
+// A question goes on reading as it did to whoever was sent it, and has the same choices.
+pub spec fn keeps_texts(before: State, after: State) -> Bool {
+  every key: RevisionKey {
+    if text_at(before, key) is some(text) {
+      text_at(after, key) == text
+        and after.questions.row((key.0, key.1))?.choices
+          == before.questions.row((key.0, key.1))?.choices
     }
   }
 }

@@ -2,6 +2,7 @@
 import json { Json }
 import sha256
 import unicode
+import server/store
 
 pub fn is_written(text: Str, max_characters: Int) -> Bool {
   text.char_count() <= max_characters and not unicode.trim(text).is_empty()
@@ -17,7 +18,11 @@ fn all_differ(names: [Name]) -> Bool {
 }
 
 // The choices are shown with the text. A client may state one, or write anything else.
-pub data Question is Json { text: QuestionText, choices: Choices = [] }
+// `revision` is how many times the text has been changed.
+pub data Question { text: QuestionText, choices: Choices = [], revision: Int = 0 }
+
+pub Question is Json { skip revision }
+pub Question is store.Row
 
 // Two questions have the same fingerprint if their texts differ only in case and spacing.
 pub fn Question.fingerprint(self) -> [u8; 32] {

@@ -44,7 +44,7 @@ fn add(caller: SignedIn<Text>, request: Request, id: Str, new: NewClients) -> Re
       }
 
       var thread = Thread()
-      _ = thread.ask(opening_question, tx.now)
+      _ = thread.ask(opening_question, state.revision((conversation.id, opening_question)), tx.now)
       state.clients.insert(client_id, client)
       state.threads.insert(client_id, thread)
       added.push(Listed { id: client_id, name })

@@ -53,6 +53,9 @@ pub QuestionIndexes is store.Indexes<QuestionKey, Question> {
   }
 }
 
+// A conversation's id, the number of one of its questions, and a revision of that.
+pub type RevisionKey = (Text, QuestionNumber, Int)
+
 // A conversation's id, and the number of one of its groups.
 pub type GroupKey = (Text, GroupNumber)
 
@@ -98,6 +101,7 @@ pub type State {
     store.Table(),
   pub questions: store.Table<QuestionKey, Question, store.InMemory, QuestionIndexes> =
     store.Table(),
+  pub earlier_texts: store.Table<RevisionKey, QuestionText> = store.Table(),
   pub clients: store.Table<Text, Client, store.InMemory, ClientIndexes> = store.Table(),
   pub threads: store.Table<Text, Thread> = store.Table(),            // by client
   pub replies: store.Table<(Text, Int), ReplyText> = store.Table(),  // by client and message
@@ -122,6 +126,20 @@ pub fn State.thread(self, client: Str) -> Thread {
 
 pub fn State.question(self, conversation: Str, number: QuestionNumber) -> Question {
   @questions.get((conversation, number)) else panic("no such question")
+}
+
+pub fn State.revision(self, key: QuestionKey) -> Int {
+  @questions.read(key, question => question.revision) else panic("no such question")
+}
+
+// Returns the question as it was at that revision.
+pub fn State.question_at(self, key: RevisionKey) -> Question {
+  (conversation, number, revision) = key
+  latest = @question(conversation, number)
+  if revision == latest.revision { return latest }
+  if revision > latest.revision { panic("no such revision") }
+  text = @earlier_texts.get(key) else panic("no such revision")
+  Question { ..latest, text, revision }
 }
 
 pub fn State.reply(self, client: Str, message: Int) -> ReplyText {
@@ -263,6 +281,7 @@ pub State is saved_state.Stored {
     State {
       conversations,
       questions,
+      earlier_texts,
       clients,
       threads,
       replies,
@@ -282,6 +301,10 @@ pub State is saved_state.Stored {
 
     user = tx.user_id
     by_manager = questions.all_changes(before.questions, ((id, _), _, _) => after.manages(user, id))
+      and earlier_texts.all_changes(
+        before.earlier_texts,
+        ((id, _, _), _, _) => after.manages(user, id),
+      )
       and clients.all_changes(before.clients, (id, _, _) => after.manages_client(user, id))
       and groups.all_changes(before.groups, ((id, _), _, _) => after.manages(user, id))
       and manager_notes.all_changes(
@@ -361,7 +384,17 @@ pub State is saved_state.Stored {
 
     tx.guard_rule("a note stays open until its manager closes it", stays_open)
 
-    history_is_fixed = questions.all_old_rows(before.questions, _ => false)
+    // A question may get a new text, if the one that it had is kept for those who were sent it.
+    keeps_earlier_text = questions.all_changes(before.questions, ((id, number), was, now) => {
+      earlier = was else return true
+      now is some(question)
+        and question.choices == earlier.choices
+        and question.revision - 1 == earlier.revision
+        and earlier_texts.get((id, number, earlier.revision)) == earlier.text
+    })
+
+    history_is_fixed = keeps_earlier_text
+      and earlier_texts.all_old_rows(before.earlier_texts, _ => false)
       and replies.all_old_rows(before.replies, _ => false)
       and client_notes.all_old_rows(before.client_notes, _ => false)
       and manager_notes.all_old_rows(before.manager_notes, _ => false)
@@ -416,6 +449,17 @@ pub State is saved_state.Stored {
     })
 
     tx.guard_rule("a follow-up goes only to the clients in its group", only_what_is_due)
+
+    sends_latest_text = threads.all_changes(before.threads, (client, was, now) => {
+      thread = now else return true
+      thread.since(was else Thread()).all(entry => {
+        :asked(number) = entry.said else return true
+        key = (clients.get(client)?.conversation else return false, number)
+        questions.read(key, question => question.revision) == entry.revision
+      })
+    })
+
+    tx.guard_rule("a question is sent with its latest text", sends_latest_text)
 
     nobody_is_missed = answers.all_changes(before.answers, (key, _, _) => after.is_served(key))
       and groups.all_changes(before.groups, (key, _, _) => {

@@ -16,14 +16,22 @@ fn sample() -> State {
   state
 }
 
-fn ask(edit state: State, client: Str, number: Int) {
+fn ask(edit state: State, client: Str, number: Int, revision: Int = 0) {
   _ = state.threads.update(client, thread => {
-    _ = thread.ask(QuestionNumber(number), Moment.epoch())
+    _ = thread.ask(QuestionNumber(number), revision, Moment.epoch())
   })
 }
 
 fn place(edit state: State, place: Place) {
   state.answers.put(("c", opening_question, "acme"), Answer { reply_id: "r", message: 2, place })
+}
+
+const first_text: RevisionKey = ("c", opening_question, 0)
+
+// Gives the opening question a second text, and keeps its first.
+fn revise(edit state: State, revised: Question = Question { text: "Why?", revision: 1 }) {
+  state.earlier_texts.insert(first_text, "Will you renew?")
+  state.questions.put(("c", opening_question), revised)
 }
 
 // Returns the name of the rule that `user_id` breaks by making this edit to the sample.
@@ -56,6 +64,9 @@ test "only its manager changes a conversation" {
   expect broken_by("bo", state => state.questions.insert(key, question)) == rule
   expect broken_by("bo", state => state.clients.insert("bolt", client)) == rule
   expect broken_by("key:acme", state => state.questions.insert(key, question)) == rule
+
+  expect broken_by(each("bo", "key:acme"), state => revise(edit state)) == rule
+  expect broken_by("bo", state => state.earlier_texts.insert(first_text, "Why?")) == rule
 
   group = Group { question: opening_question, name: "Mine", rules: [] }
   expect broken_by("bo", state => state.groups.insert(("c", GroupNumber(9)), group)) == rule
@@ -174,9 +185,46 @@ test "sent history never changes" {
   expect broken_in(noted, "key:acme", state => state.client_notes.remove(("acme", 3))) == rule
 
   var backdated = Thread()
-  _ = backdated.ask(opening_question, Moment.epoch() - 1h)
+  _ = backdated.ask(opening_question, 0, Moment.epoch() - 1h)
   _ = backdated.reply(1, Moment.epoch())
   expect broken_by("ann", state => state.threads.put("acme", backdated)) == rule
+}
+
+test "a question gets a new text only if its earlier one is kept" {
+  rule = "sent history never changes"
+  key = ("c", opening_question)
+  expect broken_by("ann", state => revise(edit state)) is none
+  expect broken_by("ann", state => state.questions.put(key, Question { text: "Why?", revision: 1 }))
+    == rule
+  for revised in [
+    Question { text: "Why?" },
+    Question { text: "Why?", revision: 2 },
+    Question { text: "Why?", choices: ["Yes"], revision: 1 },
+  ] {
+    expect broken_by("ann", state => revise(edit state, revised)) == rule
+  }
+
+  expect broken_by("ann", state => {
+    revise(edit state)
+    state.earlier_texts.put(first_text, "Why?")
+  }) == rule
+
+  var revised = sample()
+  revise(edit revised)
+  expect revised.question_at(first_text).text == "Will you renew?"
+  expect broken_in(revised, "ann", state => state.earlier_texts.put(first_text, "Why?")) == rule
+  expect broken_in(revised, "ann", state => state.earlier_texts.remove(first_text)) == rule
+}
+
+test "a question is sent with its latest text" {
+  var before = sample()
+  revise(edit before)
+  revision = each(0, 1, 2)
+  expect broken_in(before, "ann", state => {
+    state.clients.insert("bolt", Client { conversation: "c", name: "Bolt", key_id: "bolt" })
+    state.threads.insert("bolt", Thread())
+    ask(edit state, "bolt", 1, revision)
+  }) == if revision == 1 { none } else { some("a question is sent with its latest text") }
 }
 
 // The sample, with a group 1 that has no follow-up, and with Acme's reply in this place.

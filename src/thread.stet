@@ -16,7 +16,8 @@ pub type Said =
   | told(NoteNumber)               // The manager wrote them one.
   | reminded(NoteNumber, of: Int)  // The same, about the question in that message.
 
-pub data Entry { at: Moment, said: Said }
+// In a question, `revision` says which of its texts was sent.
+pub data Entry { at: Moment, said: Said, revision: Int = 0 }
 
 pub type Thread { pub readonly entries: List<Entry> = [] }
   // No question is sent twice.
@@ -36,14 +37,18 @@ pub fn Thread.was_asked(self, question: QuestionNumber) -> Bool {
 }
 
 // Sends the question, unless the client has already had it. Returns whether it was sent.
-pub fn Thread.ask(edit self, question: QuestionNumber, at: Moment) -> Bool {
+pub fn Thread.ask(edit self, question: QuestionNumber, revision: Int, at: Moment) -> Bool {
   claim @was_asked(question)
   claim result == not (old self).was_asked(question)
   claim @entries
-    == if result { old @entries + [Entry { at, said: :asked(question) }] } else { old @entries }
+    == if result {
+      old @entries + [Entry { at, said: :asked(question), revision }]
+    } else {
+      old @entries
+    }
 
   if @was_asked(question) { return false }
-  @entries.push(Entry { at, said: :asked(question) })
+  @entries.push(Entry { at, said: :asked(question), revision })
   true
 }
 
@@ -127,10 +132,10 @@ pub spec fn Thread.adds_at_most_a_question(self, earlier: [Entry], at: Moment) -
       and @entries[earlier.size].said is :asked(_))
 }
 
-test "a question is sent once" {
+test "a question is sent once, even if its text has changed" {
   var thread = Thread()
-  expect thread.ask(QuestionNumber(1), Moment.epoch())
-  expect thread.ask(QuestionNumber(2), Moment.epoch())
-  expect not thread.ask(QuestionNumber(1), Moment.epoch() + 1h)
+  expect thread.ask(QuestionNumber(1), 0, Moment.epoch())
+  expect thread.ask(QuestionNumber(2), 0, Moment.epoch())
+  expect not thread.ask(QuestionNumber(1), 1, Moment.epoch() + 1h)
   expect thread.entries.size == 2
 }
