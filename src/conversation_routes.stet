@@ -1,4 +1,4 @@
-// The routes by which a manager begins conversations and looks them over.
+// The routes by which a manager begins conversations, looks them over and fixes their questions.
 import error
 import json { Json }
 import server/http { Created, Reply, Request, Response, SignedIn }
@@ -8,7 +8,8 @@ import ./board { Board }
 import ./groups { GroupNumber }
 import ./inbox
 import ./sorting
-import ./question { Name, Question }
+import ./question { Name, Question, QuestionText }
+import ./question_texts
 import ./state { Conversation, QuestionKey, State, database, max_conversations }
 import ./thread { QuestionNumber }
 
@@ -18,6 +19,7 @@ pub fn add_routes(edit router: http.Router<Text>) {
   router.read("GET /conversations", list)
   router.read("GET /conversations/:id", show)
   router.read("GET /conversations/:id/questions/:question", show_question)
+  router.write("PUT /conversations/:id/questions/:question", fix_question)
 }
 
 data NewConversation is Json { title: Name, question: Question }
@@ -124,5 +126,21 @@ fn show_question(
 
   database.read(request, state => {
     board.of(state, access.question_in(state, access.managed(state, caller, id), question))
+  })
+}
+
+data Fix is Json { text: QuestionText }
+
+fn fix_question(
+  caller: SignedIn<Text>,
+  request: Request,
+  id: Str,
+  question: QuestionNumber,
+  fix: Fix,
+) -> Response {
+  database.write(request, caller, (state, tx) => {
+    managed = access.question_in(state, access.writable(state, tx, id), question)
+    question_texts.fix(edit state, managed, fix.text)
+    http.empty(204)
   })
 }

@@ -215,6 +215,7 @@ fn set_up_customer(name: Str) -> Customer {
   _ = desk.close([desk.note_id(0)])
   _ = desk.note(acme, "It's 6% for {name}")
   _ = desk.follow_up(1, "Any changes for {name}?")
+  _ = desk.fix(2, "Any changes at all for {name}?")
   _ = desk.remind(2, "Any news for {name}?")
   away = ["{name}-dyer", "{name}-elm"].map(client => desk.hears(client, "{name} is away"))
   _ = desk.set_aside(away.map(employer => desk.reply_of(employer)))

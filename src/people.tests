@@ -210,3 +210,7 @@ pub fn Desk.with_idempotency_key(self, key: Str) -> Desk {
 pub fn Desk.set_aside(self, reply_ids: [Text], question: Int = 1) -> Reply {
   @post("/questions/{question}/aside", json.object().put("replies", reply_ids).finish())
 }
+
+pub fn Desk.fix(self, question: Int, text: Str) -> Reply {
+  @manager.put("{@path}/questions/{question}", with_text(text))
+}

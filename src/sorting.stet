@@ -7,6 +7,7 @@ import ./follow_ups
 import ./groups { Group, GroupNumber, Place, Reader, Reading, Rule, Sorter }
 import ./promises { has_had, waits_though_plain }
 import ./question { Name, Question, ReplyText }
+import ./question_texts
 import ./readings { Readings }
 import ./seen { Seen }
 import ./state { Answer, AnswerKey, GroupKey, QuestionKey, State, max_questions, max_replies }
@@ -23,21 +24,13 @@ pub fn add_question(edit state: State, conversation: Str, question: Question) ->
 
   claim if succeeds { promises.are_kept(old state, state) }
 
-  // Under a second number, the same words could reach a client twice.
-  if state.questions.find(it => it.text, (conversation, question.fingerprint()))
-      is some(((_, same), _)) {
-    fail error.conflict(
-      "question {Int(same)} has this text: send that, or reword this",
-      code: "already_written",
-    )
-  }
-
   count = state.questions.count_under(conversation)
+  number = QuestionNumber(count + 1)
+  question_texts.check_is_free(state, (conversation, number), question)
   if count >= max_questions {
     fail error.conflict("a conversation may have {max_questions} questions", code: "too_many")
   }
 
-  number = QuestionNumber(count + 1)
   state.questions.insert((conversation, number), question)
   for choice in question.choices {
     invariant only_adds_groups(old state, state)
