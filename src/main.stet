@@ -6,7 +6,8 @@
 //   builds, and `State.rules`.
 // - A client sees anything of another's. A client's key opens only client_routes.stet, and
 //   privacy.stet proves that its responses don't depend on any other client.
-// - A client is sent a question twice. Only `Thread.ask` can send one.
+// - A client is sent a question twice. Only `Thread.ask` can send one, and
+//   `question_texts.check_is_free` keeps its words from being sent under another number.
 // - A follow-up goes to someone outside its group, or misses someone inside. `State.rules`.
 // - A reply is sorted into a group that isn't the only one it fits. `promises.are_kept`, and
 //   upgrade.stet for those that an earlier release sorted.

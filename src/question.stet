@@ -24,7 +24,7 @@ pub data Question { text: QuestionText, choices: Choices = [], revision: Int = 0
 pub Question is Json { skip revision }
 pub Question is store.Row
 
-// Two questions have the same fingerprint if their texts differ only in case and spacing.
-pub fn Question.fingerprint(self) -> [u8; 32] {
-  sha256.sha256(unicode.words(unicode.name_key(@text)).join(" ").bytes)
+// Two texts have the same fingerprint if they differ only in case and spacing.
+pub fn fingerprint(text: Str) -> [u8; 32] {
+  sha256.sha256(unicode.words(unicode.name_key(text)).join(" ").bytes)
 }

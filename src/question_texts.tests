@@ -147,3 +147,36 @@ test "a client who has had a follow-up isn't sent it again once it's fixed" {
     expect acme.sees()[2..] == ["Which plna?"]
   })
 }
+
+test "a text that a client was sent before a fix can't reach them again as another question" {
+  with_typo(desk => {
+    acme = desk.hears("Acme", "Yes")
+    _ = desk.follow_up(1, "Can you sign by 3 March?")
+    _ = desk.fix(2, "Can you sign by 13 March?")
+    if each(false, true) { restart() }
+    expect desk.follow_up(2, "can you sign by 3  March?").text_at("error") == "already_written"
+    expect desk.follow_up(2, "Why not?").int_at("question") == 3
+    expect desk.fix(3, "Can you sign by 3 March?").text_at("error") == "already_written"
+    expect text_of(desk, 3) == "Why not?"
+
+    // Once Acme has had question 3, nobody could get those words twice.
+    _ = desk.put_in(2, desk.reply_of(acme))
+    expect desk.fix(3, "Can you sign by 3 March?").status() == 204
+    expect acme.sees()[2..] == ["Can you sign by 3 March?", "Why not?"]
+  })
+}
+
+test "a text that was fixed before anyone here was sent it is free again" {
+  with_typo(desk => {
+    elsewhere = begin(desk.manager, `{"text":"Which plan?"}`)
+    _ = elsewhere.add("Acme")
+    _ = elsewhere.fix(1, "Which one?")
+
+    _ = desk.follow_up(1, "Which plan?")
+    _ = desk.fix(2, "Which dental plan?")
+    _ = desk.hears("Acme", "Yes")
+    _ = desk.fix(2, "Which vision plan?")
+    expect desk.follow_up(2, "Which plan?").status() == 201
+    expect desk.fix(2, "Which dental plan?").status() == 204
+  })
+}

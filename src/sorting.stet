@@ -26,7 +26,7 @@ pub fn add_question(edit state: State, conversation: Str, question: Question) ->
 
   count = state.questions.count_under(conversation)
   number = QuestionNumber(count + 1)
-  question_texts.check_is_free(state, (conversation, number), question)
+  question_texts.check_is_free(state, (conversation, number), question.text)
   if count >= max_questions {
     fail error.conflict("a conversation may have {max_questions} questions", code: "too_many")
   }

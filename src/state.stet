@@ -6,7 +6,7 @@ import ./fitting
 import ./groups { Group, GroupNumber, Place }
 import ./inbox { InboxIndexes, InboxKey, InboxNote }
 import ./promises
-import ./question { Name, Question, QuestionText, ReplyText }
+import ./question { Name, Question, QuestionText, ReplyText, fingerprint }
 import ./thread { NoteNumber, QuestionNumber, Thread }
 
 pub const max_conversations = 1_000  // for each manager
@@ -49,12 +49,20 @@ pub data QuestionIndexes { text: store.Index<(Text, [u8; 32])> }
 
 pub QuestionIndexes is store.Indexes<QuestionKey, Question> {
   fn add_keys(edit self, key: QuestionKey, question: Question) {
-    @text.add_unique((key.0, question.fingerprint()))
+    @text.add_unique((key.0, fingerprint(question.text)))
   }
 }
 
 // A conversation's id, the number of one of its questions, and a revision of that.
 pub type RevisionKey = (Text, QuestionNumber, Int)
+
+pub data EarlierTextIndexes { text: store.Index<(Text, [u8; 32])> }
+
+pub EarlierTextIndexes is store.Indexes<RevisionKey, QuestionText> {
+  fn add_keys(edit self, key: RevisionKey, text: QuestionText) {
+    @text.add((key.0, fingerprint(text)))
+  }
+}
 
 // A conversation's id, and the number of one of its groups.
 pub type GroupKey = (Text, GroupNumber)
@@ -101,7 +109,8 @@ pub type State {
     store.Table(),
   pub questions: store.Table<QuestionKey, Question, store.InMemory, QuestionIndexes> =
     store.Table(),
-  pub earlier_texts: store.Table<RevisionKey, QuestionText> = store.Table(),
+  pub earlier_texts: store.Table<RevisionKey, QuestionText, store.InMemory, EarlierTextIndexes> =
+    store.Table(),
   pub clients: store.Table<Text, Client, store.InMemory, ClientIndexes> = store.Table(),
   pub threads: store.Table<Text, Thread> = store.Table(),            // by client
   pub replies: store.Table<(Text, Int), ReplyText> = store.Table(),  // by client and message
