@@ -152,6 +152,48 @@ test "a note that races with the closing of another stays open" with scenarios {
   })
 }
 
+test "a client whose reply races with a fix gets one of the texts, and keeps it" with scenarios {
+  with_server(() => {
+    desk = begin(sign_up("ann"))
+    (acme, bolt) = (desk.add("Acme"), desk.add("Bolt"))
+    _ = desk.follow_up(1, "Which plna?")
+    (replied, fixed) = simulate(
+      only: [],
+      () => tasks.all(() => acme.reply(1, "Yes"), () => desk.fix(2, "Which plan?")),
+    )
+    sent = replied.text_at("messages.2.text")
+    expect fixed.status() == 204 and sent is "Which plna?" | "Which plan?"
+    bolt.says("Yes")
+    expect acme.sees()[2..] == [sent] and bolt.sees()[2..] == ["Which plan?"]
+  })
+}
+
+test "of two fixes and a follow-up that race for one text, just one gets it" with scenarios {
+  with_server(() => {
+    desk = begin(sign_up("ann"))
+    _ = desk.follow_up(1, "Any changes?")
+    statuses = simulate(only: [], () => tasks.map_index(3, i => match i {
+      0 | 1 => desk.fix(i + 1, "Which plan?").status()
+      else => desk.follow_up(2, "Which plan?").status()
+    }))
+
+    expect statuses.count(status => status == 409) == 2
+    expect desk.get("").body.count("Which plan?") == 1
+  })
+}
+
+test "whatever fails, a fix is saved whole or not at all" with scenarios {
+  with_server(() => {
+    desk = begin(sign_up("ann"))
+    acme = desk.add("Acme")
+    fixed = simulate(() => desk.fix(1, "Will you stay?"))
+
+    text = desk.get("/questions/1").text_at("text")
+    if fixed.end is :status(204) { expect text == "Will you stay?" }
+    expect acme.sees() == ["Will you renew?"] and desk.add("Bolt").sees() == [text]
+  })
+}
+
 fn retriable_step(desk: Desk, late: Employer, step: Int) -> Reply {
   if step == 0 { return late.reply(1, "Yes") }
   Desk { ..desk, manager: desk.manager.with_header("idempotency-key", "k") }.follow_up(

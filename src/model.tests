@@ -11,6 +11,7 @@ import ./groups { GroupNumber, Place, Rule }
 import ./inbox
 import ./notes
 import ./question { Question }
+import ./question_texts
 import ./readings { Readings, read_ahead }
 import ./seen { Seen }
 import ./sorting
@@ -100,6 +101,7 @@ type Step =
   | answer_reminder(Who, Say)
   | set_aside(Who, question: u8)
   | close(note: u8)
+  | fix(question: u8, text: u8, is_lower: Bool)
 
 data ModelGroup { question: Int, kinds: List<Kind>, follow_up: Int? = none }
 type Decision = automatic | needs_check | put(Int) | waits
@@ -116,6 +118,34 @@ data Model {
   step: Int = 0,
   replies: Map<(Int, Int), List<ModelReply>> = Map(),  // those that aren't set aside
   inbox: List<ModelNote> = [],
+
+  // `seen` names a question by its first text. These have its latest, and what each client read.
+  texts: List<Text> = [],
+  as_sent: Map<(Int, Text), Text> = Map(),
+}
+
+// Call this after each step, since a client is sent the text that a question has at the time.
+fn Model.record_texts(edit self) {
+  for client, names in @seen {
+    for name in names {
+      number = name.strip_prefix("Question ")?.to_int() else continue
+      _ = @as_sent.get_or_insert((client, name), @texts[number - 1])
+    }
+  }
+}
+
+fn Model.exchange(self, client: Int) -> List<Text> {
+  @seen[client].map(name => @as_sent.get((client, name)) else name)
+}
+
+// Another question has these words, or a client who has read them could be sent this one.
+fn Model.is_taken(self, question: Int, text: Str) -> Bool {
+  is_elsewhere = @texts.find_where(other => other.equals_no_case_ascii(text)) is some(index)
+    and index + 1 != question
+  is_elsewhere or [0, 1, 2].any(client => {
+    not @seen[client].has("Question {question}")
+      and @exchange(client).any(sent => sent.equals_no_case_ascii(text))
+  })
 }
 
 fn Model.reply(edit self, who: Who, question: Int, say: Say) {
@@ -171,6 +201,7 @@ fn Model.add_group(edit self, question: Int, kind: Kind) {
 
 fn Model.add_question(edit self) {
   @questions += 1
+  @texts.push("Question {@questions}")
   for kind in [Kind.is_yes, Kind.is_no] { @add_group(@questions, kind) }
 }
 
@@ -291,6 +322,21 @@ fn take_step(edit model: Model, edit state: State, edit tx: Tx, step: Step) {
       index = Int(pick) % min(model.inbox.size, 500)
       _ = model.inbox.remove(index)
       inbox.close(edit state, conversation, [inbox.of(state, conversation).notes[index].id])
+    }
+    :fix(pick, text_pick, is_lower) => {
+      question = Int(pick) % model.questions + 1
+
+      // It's the first text of some question, or one of two others.
+      written = "Question {Int(text_pick) % (model.questions + 2) - 1}"
+      text = if is_lower { written.lower_ascii() } else { written }
+      managed = access.question_in(state, conversation, QuestionNumber(question))
+      if model.is_taken(question, text) {
+        expect question_texts.fix(edit state, managed, text) fails error.Error { status: 409, .. }
+        return
+      }
+
+      model.texts[question - 1] = text
+      question_texts.fix(edit state, managed, text)
     }
     :add(pick, kind) => {
       question = Int(pick) % model.questions + 1
@@ -515,6 +561,7 @@ fn compare(steps: [Step]) {
   var model = Model {}, state = opened()
   var tx = saved_state.fake_tx("ann", Moment.epoch())
   model.add_question()
+  model.record_texts()
   for step in steps {
     model.step += 1
     (before, model_before) = (copy state, copy model)
@@ -527,9 +574,15 @@ fn compare(steps: [Step]) {
 
     expect not model.is_over_quota()
     model.deliver()
+    model.record_texts()
+    expect state.questions.all().values().map(question => Text(question.text)) == model.texts
     for who in Who.all {
       shown = exchange.of(state, addressee(state, who.name))
-      expect shown.messages.map(message => message.text) == model.seen[Int(who)]
+      expect shown.messages.map(message => message.text) == model.exchange(Int(who))
+
+      // Nobody is asked the same words twice.
+      asked = shown.messages.filter(message => message.choices is not none)
+      expect Set.of(asked.map(message => message.text.lower_ascii())).size == asked.size
     }
 
     open = inbox.of(state, anns(state))
@@ -650,5 +703,32 @@ test "every short run of replies, reminders and setting aside agrees with the mo
   for run in 0..choices.size.pow(4) {
     steps = List.filled_by(4, i => choices[run / choices.size.pow(i) % choices.size])
     compare([Step.write(0, none), :note(:acme)] + steps + [:set_aside(:acme, 0), :remind(1)])
+  }
+}
+
+// Nor do they often fix a question between two sendings, or to a text that another has had.
+test "every short run of fixes and sendings agrees with the model" {
+  choices: List<Step> = [
+    :fix(1, 0, false),
+    :fix(1, 3, true),
+    :fix(2, 3, false),
+    :fix(2, 0, true),
+    :reuse(6, 1, none),
+    :put_in(:acme, 1),
+    :merge(6, 0, none),
+    :redefine(0, :up_to_50),
+  ]
+
+  opening: List<Step> = [
+    :write(0, none),
+    :write(1, none),
+    :add(0, :about_price),
+    :reply(:acme, 0, :yes),
+    :reply(:crane, 0, :just_12),
+    :reply(:bolt, 0, :pricey),
+  ]
+
+  for run in 0..choices.size.pow(4) {
+    compare(opening + List.filled_by(4, i => choices[run / choices.size.pow(i) % choices.size]))
   }
 }
