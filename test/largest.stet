@@ -263,6 +263,16 @@ fn main() {
     },
   )
 
+  // Each takes the text that the one before had for a moment, so every thread is searched for it.
+  timed(
+    "fix every question twice",
+    () => for number in 1..=500 {
+      for text in [follow_up(0), follow_up(1_000 + number)] {
+        send(api, "PUT", "/conversations/{id}/questions/{number}", text)
+      }
+    },
+  )
+
   check_over_quota(clients[0], "/notes", note("One more"))
   check_over_quota(api, "/conversations/{id}/clients", `{"names":["One more"]}`)
   check_over_quota(api, "/conversations/{id}/groups/1/follow-up", follow_up(501))
@@ -276,5 +286,6 @@ fn main() {
   server = timed("restart", () => start())
   exchange = timed("read the exchange", () => clients[0].get_json<Exchange>("/messages"))
   if exchange.messages.size != 1_200 { panic("messages were lost") }
+  if exchange.messages[0].text != "?".repeat(4_000) { panic("a fix changed what was sent") }
   _ = exec.stop(server, :term, 10s)
 }
