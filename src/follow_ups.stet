@@ -7,7 +7,7 @@ import ./promises
 import ./readings { Readings }
 import ./seen { Seen }
 import ./sorting
-import ./state { Answer, AnswerKey, GroupKey, QuestionKey, State }
+import ./state { Answer, AnswerKey, GroupKey, State }
 import ./thread { QuestionNumber }
 
 // Saves where a reply has been put, and sends that group's follow-up if it has one.
@@ -21,7 +21,7 @@ pub fn settle(edit state: State, key: AnswerKey, answer: Answer, now: Moment) {
     state.threads.row(key.2) is some(thread) and thread.was_asked(follow_up)
   }
 
-  claim promises.only_adds_to(old state.threads, state.threads)
+  claim promises.only_adds_to(old state.threads, state)
   claim state.threads.differs_only_at(old state.threads, key.2)
 
   // Nothing but that follow-up is sent.
@@ -42,7 +42,7 @@ pub fn settle(edit state: State, key: AnswerKey, answer: Answer, now: Moment) {
   (conversation, _, client) = key
   state.answers.put(key, answer)
   if state.follow_up_for(conversation, answer.place) is some(follow_up) {
-    _ = send(edit state, client, (conversation, follow_up), now)
+    _ = send(edit state, client, follow_up, now)
   }
 }
 
@@ -54,9 +54,10 @@ pub fn would_send(state: State, key: AnswerKey, place: Place) -> Bool {
 }
 
 // Returns false if the client has already had it.
-fn send(edit state: State, client: Str, question: QuestionKey, now: Moment) -> Bool {
+fn send(edit state: State, client: Str, question: QuestionNumber, now: Moment) -> Bool {
   var thread = state.thread(client)
-  if not thread.ask(question.1, state.revision(question), now) { return false }
+  revision = state.revision((state.client(client).conversation, question))
+  if not thread.ask(question, revision, now) { return false }
   state.threads.put(client, thread)
   true
 }
@@ -121,11 +122,11 @@ pub fn attach(
 
   members = state.members_of(group.key)
   for done, (_, _, client) in members {
-    invariant promises.only_adds_to(old state.threads, state.threads)
+    invariant promises.only_adds_to(old state.threads, state)
     invariant every i in 0..done { promises.has_had(state, members[i].2, question) }
     invariant sends_only_to(checked, state, group.key, question)
 
-    if send(edit state, client, (group.key.0, question), now) {
+    if send(edit state, client, question, now) {
       delivery.sent += 1
     } else {
       delivery.already_had += 1

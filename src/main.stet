@@ -18,7 +18,9 @@
 // - Leaving a reply out of `seen` loses it. The same claims.
 // - The service moves a reply that the manager placed. `State.rules`, and each correction's claims.
 // - Sent history changes. `State.rules` refuses that, whichever route tries.
-// - A client is sent a question's earlier text. `State.rules`.
+// - A client is sent a question's earlier text, or a fix changes what they were sent.
+//   `promises.are_kept`.
+// - A fix sends something, or moves a reply. The claims of `question_texts.fix`.
 // - A stranger becomes a manager while JOIN_CODE is set. `accounts.join` claims to ask for it.
 // - A note, a reminder or setting aside sends a follow-up, or changes a board for a client who
 //   wasn't named. The claims in notes.stet and aside.stet.

@@ -150,6 +150,7 @@ spec fn leaves_boards(before: State, after: State) -> Bool {
     and identical(after.past_replies, before.past_replies)
     and identical(after.groups, before.groups)
     and identical(after.questions, before.questions)
+    and identical(after.earlier_texts, before.earlier_texts)
     and identical(after.clients, before.clients)
     and every client: Text, question: QuestionNumber {
       promises.has_had(after, client, question) == promises.has_had(before, client, question)

@@ -42,20 +42,22 @@ spec fn agree_on_exchange(one: State, other: State, client: Text) -> Bool {
     and agree_on_what_was_told(one, other, client)
 }
 
-// They agree on the questions that this client has been sent.
+// They agree on the questions that this client has been sent, as they were sent.
 spec fn agree_on_what_was_asked(one: State, other: State, client: Text) -> Bool {
-  every number: QuestionNumber {
-    if one.clients.row(client) is some(row) and promises.has_had(one, client, number) {
-      identical(
-        one.questions.row((row.conversation, number)),
-        other.questions.row((row.conversation, number)),
-      )
+  row = one.clients.row(client) else return true
+  thread = one.threads.row(client) else return true
+  every entry in thread.entries {
+    if entry.said is :asked(number) {
+      promises.text_at(one, (row.conversation, number, entry.revision))
+          == promises.text_at(other, (row.conversation, number, entry.revision))
+        and one.questions.row((row.conversation, number))?.choices
+          == other.questions.row((row.conversation, number))?.choices
     }
   }
 }
 
 // `GET /messages` depends on no other client, no group, and no question or note that wasn't sent to
-// them. Nor does it depend on what's closed, or set aside.
+// them. Nor does it depend on what's closed, set aside or fixed since.
 pub fn looking_tells_nothing(
   one: State,
   other: State,
@@ -100,6 +102,7 @@ pub fn replying_tells_nothing(
   }
 
   proved require identical(one.questions, other.questions), identical(one.groups, other.groups)
+  proved require identical(one.earlier_texts, other.earlier_texts)
   proved require identical(tx, other_tx)
   claim result
 
@@ -199,6 +202,12 @@ fn note(edit state: State, edit tx: Tx, caller: SignedIn<Text>, new: NewNote) ->
 
 proof fn same_questions_same_thread(one: Thread, other: Thread, earlier: [Entry], at: Moment) {
   require every asked: QuestionNumber { one.was_asked(asked) == other.was_asked(asked) }
+  require if one.entries.size > earlier.size
+      and other.entries.size > earlier.size
+      and one.entries[earlier.size].said == other.entries[earlier.size].said {
+    one.entries[earlier.size].revision == other.entries[earlier.size].revision
+  }
+
   claim if one.adds_at_most_a_question(earlier, at) and other.adds_at_most_a_question(earlier, at) {
     identical(one, other)
   }

@@ -6,12 +6,12 @@ import ./groups { GroupNumber }
 import ./question { QuestionText }
 import ./seen { Seen }
 import ./state { Answer, AnswerKey, QuestionKey, RevisionKey, State, opening_question }
-import ./thread { QuestionNumber, Thread }
+import ./thread { Entry, QuestionNumber, Thread }
 
 type Threads = store.Table<Text, Thread>
 
 pub spec fn are_kept(before: State, after: State) -> Bool {
-  only_adds_to(before.threads, after.threads)
+  only_adds_to(before.threads, after)
     and keeps_texts(before, after)
     and takes_back_none(before, after)
     and if fitting.all_in_place(before) {
@@ -19,11 +19,30 @@ pub spec fn are_kept(before: State, after: State) -> Bool {
     }
 }
 
-pub spec fn only_adds_to(before: Threads, after: Threads) -> Bool {
-  every client: Text {
+// Threads are only added to, and a question that's added has its latest text.
+pub spec fn only_adds_to(before: Threads, after: State) -> Bool {
+  sends_latest_texts(before, after) and every client: Text {
     if before.row(client) is some(was) {
-      after.row(client) is some(now) and was.entries.is_prefix_of(now.entries)
+      after.threads.row(client) is some(now) and was.entries.is_prefix_of(now.entries)
     }
+  }
+}
+
+pub spec fn sends_latest_texts(before: Threads, after: State) -> Bool {
+  every client: Text {
+    if after.threads.row(client) is some(now) {
+      every index in (before.row(client)?.entries.size else 0)..now.entries.size {
+        is_latest(after, client, now.entries[index])
+      }
+    }
+  }
+}
+
+// If this message is a question, it's at the revision that the question has now.
+pub spec fn is_latest(state: State, client: Text, entry: Entry) -> Bool {
+  if entry.said is :asked(number) {
+    state.clients.row(client) is some(row)
+      and state.questions.row((row.conversation, number))?.revision == entry.revision
   }
 }
 

@@ -1,18 +1,43 @@
 // Fixing a question's text, and keeping the texts of a conversation's questions apart.
 import error
 import ./access { ManagedQuestion }
+import ./fitting
+import ./promises
 import ./question { Question, QuestionText, fingerprint }
 import ./state { QuestionKey, State }
 import ./thread { QuestionNumber }
 
 // Gives the question this text from now on. Whoever was sent it keeps the text that they were sent.
 pub fn fix(edit state: State, managed: ManagedQuestion, text: QuestionText) {
+  claim promises.are_kept(old state, state)
+  claim if fails { identical(state, old state) }
+
+  // The question has that text, and the same choices. No other question changes.
+  claim if succeeds {
+    (old state).questions.row(managed.key) is some(was)
+      and state.questions.row(managed.key) is some(now)
+      and now.text == text
+      and now.choices == was.choices
+  }
+
+  claim every other: QuestionKey {
+    other == managed.key or identical(state.questions.row(other), (old state).questions.row(other))
+  }
+
+  // Nothing is sent, no reply moves, and no group changes.
+  claim identical(state, State {
+    ..old state,
+    questions: state.questions,
+    earlier_texts: state.earlier_texts,
+  })
+
   was = state.question(managed.key.0, managed.key.1)
   if text == was.text { return }
 
   check_is_free(state, managed.key, text)
   state.earlier_texts.insert((managed.key.0, managed.key.1, was.revision), was.text)
   state.questions.put(managed.key, Question { ..was, text, revision: was.revision + 1 })
+  proof fitting.stays_in_place(old state, state)
 }
 
 // Fails unless the question with this key may have that text. Under a second number, the same words

@@ -241,7 +241,7 @@ pub fn sort_again(edit state: State, key: QuestionKey, readings: Readings, now: 
   claim every other: AnswerKey { promises.only_sorts(old state, state, other) }
   claim promises.leaves_sorted(old state, state)
   claim promises.sends_only_for_plain(old state, state, key)
-  claim promises.only_adds_to(old state.threads, state.threads)
+  claim promises.only_adds_to(old state.threads, state)
   claim if fitting.in_place_but_for(old state, key) { fitting.all_in_place(state) }
 
   // No plain reply is left waiting for a check.
@@ -257,7 +257,7 @@ pub fn sort_again(edit state: State, key: QuestionKey, readings: Readings, now: 
   }
 
   for done, (answer_key, answer) in rows {
-    invariant promises.only_adds_to(old state.threads, state.threads)
+    invariant promises.only_adds_to(old state.threads, state)
     invariant every other: AnswerKey { promises.only_sorts(old state, state, other) }
     invariant promises.leaves_sorted(old state, state)
     invariant promises.sends_only_for_plain(old state, state, key)
@@ -294,7 +294,7 @@ fn sort_one(
   proved require fitting.goes_by(sorter, state.groups, (key.0, key.1))
   proved require identical(state.answers.row(key), some(answer))
   proved require identical(fitting.reading_of(state, key, answer), some(reading))
-  claim promises.only_adds_to(old state.threads, state.threads)
+  claim promises.only_adds_to(old state.threads, state)
   claim not waits_though_plain(state, key)
   claim if answer.place is :sorted(_) and fitting.is_in_place(old state, key) {
     state.answers.row(key) == answer

@@ -459,17 +459,6 @@ pub State is saved_state.Stored {
 
     tx.guard_rule("a follow-up goes only to the clients in its group", only_what_is_due)
 
-    sends_latest_text = threads.all_changes(before.threads, (client, was, now) => {
-      thread = now else return true
-      thread.since(was else Thread()).all(entry => {
-        :asked(number) = entry.said else return true
-        key = (clients.get(client)?.conversation else return false, number)
-        questions.read(key, question => question.revision) == entry.revision
-      })
-    })
-
-    tx.guard_rule("a question is sent with its latest text", sends_latest_text)
-
     nobody_is_missed = answers.all_changes(before.answers, (key, _, _) => after.is_served(key))
       and groups.all_changes(before.groups, (key, _, _) => {
         after.members_of(key).all(member => after.is_served(member))

@@ -16,9 +16,9 @@ fn sample() -> State {
   state
 }
 
-fn ask(edit state: State, client: Str, number: Int, revision: Int = 0) {
+fn ask(edit state: State, client: Str, number: Int) {
   _ = state.threads.update(client, thread => {
-    _ = thread.ask(QuestionNumber(number), revision, Moment.epoch())
+    _ = thread.ask(QuestionNumber(number), 0, Moment.epoch())
   })
 }
 
@@ -214,17 +214,6 @@ test "a question gets a new text only if its earlier one is kept" {
   expect revised.question_at(first_text).text == "Will you renew?"
   expect broken_in(revised, "ann", state => state.earlier_texts.put(first_text, "Why?")) == rule
   expect broken_in(revised, "ann", state => state.earlier_texts.remove(first_text)) == rule
-}
-
-test "a question is sent with its latest text" {
-  var before = sample()
-  revise(edit before)
-  revision = each(0, 1, 2)
-  expect broken_in(before, "ann", state => {
-    state.clients.insert("bolt", Client { conversation: "c", name: "Bolt", key_id: "bolt" })
-    state.threads.insert("bolt", Thread())
-    ask(edit state, "bolt", 1, revision)
-  }) == if revision == 1 { none } else { some("a question is sent with its latest text") }
 }
 
 // The sample, with a group 1 that has no follow-up, and with Acme's reply in this place.
