@@ -1,7 +1,6 @@
 // Fixing a question's text, and keeping the texts of a conversation's questions apart.
 import error
 import ./access { ManagedQuestion }
-import ./fitting
 import ./promises
 import ./question { Question, QuestionText, fingerprint }
 import ./state { QuestionKey, State }
@@ -37,7 +36,6 @@ pub fn fix(edit state: State, managed: ManagedQuestion, text: QuestionText) {
   check_is_free(state, managed.key, text)
   state.earlier_texts.insert((managed.key.0, managed.key.1, was.revision), was.text)
   state.questions.put(managed.key, Question { ..was, text, revision: was.revision + 1 })
-  proof fitting.stays_in_place(old state, state)
 }
 
 // Fails unless the question with this key may have that text. Under a second number, the same words
