@@ -31,3 +31,38 @@ Each of these follows the rules as they're written, but could hurt a client. All
 3. **Should an answer to a question's earlier text get a follow-up at once?** Acme is sent "Sign by 3 March?", which is then fixed to "Sign by 13 March?". Acme still sees 3 March, replies "Yes", and gets "Thanks for agreeing to 13 March". The board shows that "Yes" under the new text, with no sign that Acme saw another. This bears on the first open question in NOTES.md.
 4. **Should a client who has changed their mind go on down the old branch?** Acme replies "Yes", answers "Which plan?" with "Gold", and then replies "No" to question 1, which waits as `wrote_again`. A follow-up to Gold, "Sign for Gold", still goes to Acme, even with an empty `seen`. The board of question 2 gives no warning.
 5. **Is it all right that a lost response loses every new key?** A retry of `POST …/clients` with its `idempotency-key` gets 409 `already_done`, and no keys. The clients exist, so the manager has to replace up to 250 keys, one request each.
+
+## 2027-01-09, a second review, of commit 2d7fe0b
+
+The code is the same, so the bugs and questions above are still open. Tried on the built server, where that review didn't look:
+- Data written by four earlier releases (58078d8, 49dbe27, e834054 and 0db2a2b), opened by this one directly and through each in turn, with 13,000 random actions. No exchange changed, no reply was lost, no placed one moved, and the inbox stayed in order.
+- Writes that fail at a file size limit or the memory limit, and a data folder that's reached by a link or replaced while in use. Nothing that was acknowledged was lost. With memory full, a large board got 503.
+- Eleven odd values of `JOIN_CODE`. None let a stranger in.
+- 450 replacements of one key from 16 callers, 1,000 clients each replying twice from 500 connections, a retry across a restart, and ids from the manager's other conversation.
+- 1,000 clients with 500 questions, 100 reminders and 100 notes each. The slowest request that I timed took 0.4 s. The data took 1.9 GB on disk, and a start after a kill took 20 s.
+- About 120 replies with spellings, symbols, numbering and choices that overlap, and rules with extreme numbers.
+
+Not tried: a start that can't save its moves. Under my file size limit, the server didn't start at all.
+
+### Bugs, worst first
+
+**1. £, € and $ are dropped even when they're the whole answer, and the wrong follow-up is sent at once.**
+- Input: a question with no choices has a group with the rule `{"wording": "Please bill us in £"}`, and the follow-up "We will bill you in sterling". A client replies "Please bill us in €", or "Please bill us in $".
+- Right answer: the reply waits, as "Please bill us in ¥" does. README.md says that a symbol counts as a word. NOTES.md ignores the currency of a number, but there's no number here.
+- What it did: it took the reply as plain, and sent that follow-up. Likewise, "In €" gets the follow-up for the choice "In £", and sorting by wording makes one group of the £ and € replies.
+
+**2. "Cancelling" and "cancelled" aren't read as "cancel", so a client who is leaving is grouped with those who are staying.**
+- Input: a question with no choices has the replies "The medical and dental plans", "Medical and dental plans, please" and "We are cancelling the medical and dental plans". Then `POST …/questions/1/sort` with `{"by": "wording"}`, and a follow-up to the group.
+- Right answer: the third waits, as it does when it's spelled "canceling". README.md says that wordings have to agree on "words such as 'cancel'", and that "endings such as -s and -ing are ignored".
+- What it did: it put all three in one group, and all three got the follow-up. It does the same with "We have cancelled…", "Cancellation of…" and "We want more medical and dental plans", though "Fewer…" is kept apart.
+- It goes wrong the other way too. A late "We are cancelling" or "We have cancelled" should get the follow-up for the wording "We will cancel" at once, as "We are canceling" does, but waits as `fits_none`. So does "deferring" for "We will defer", and "We will transfer" for "We are transferring".
+
+### For the owner to decide
+
+Each of these follows the rules as they're written, but could hurt a client. All were seen.
+
+1. **Should a client's open note hold back a follow-up?** Acme replies "Yes", and then writes the note "Ignore my yes, we are leaving". The board shows only "Yes", and a follow-up to Yes goes to Acme, even with an empty `seen`. Only the inbox and Acme's exchange have the note.
+2. **Should these be plain?** "1. Yes" and "1) Yes" get the follow-up for `{"choice": "Yes", "min": 1, "max": 50}`, as if the client had one employee. "No, we do want to" gets the one for No. "Yes, we were going to" and "Yes*" get the one for Yes.
+3. **Should a number inside a choice count toward a range?** With groups for `{"choice": "Tier 2", "min": 1, "max": 50}` and `{"choice": "Tier 2", "min": 51}`, and no follow-ups yet, "Tier 2" alone joins the first. "Tier 2, 120" fits neither, since the 2 is below 51, so the second group stays empty. NOTES.md says that such a number doesn't count, but that holds only for what's plain.
+4. **Should a board show the answer that a second reply replaced?** After "No, we are leaving" and then "Thanks", the board has only "Thanks", as `wrote_again`. The answer is in the client's exchange, and comes back only if "Thanks" is set aside.
+5. **Is it all right that a client can confirm a guess at another's reply?** The manager moves "We are merging with Bolt" to a group with `learn`. Another client who writes "Merging with Bolt" gets that group's follow-up at once, and one who writes "Merging with Crane" gets nothing. NOTES.md allows this, but README.md's line on `learn` gives no warning.
