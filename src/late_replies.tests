@@ -1,7 +1,7 @@
 // The service's own sorting sends a follow-up only for a plain reply.
 import server/scenarios { kill, start }
 import ./main
-import ./people { Desk, begin, sign_up }
+import ./people { Desk, add_with_follow_up, begin, sign_up }
 
 with scenarios
 
@@ -12,10 +12,6 @@ fn sent_for(desk: Desk, text: Str) -> List<Text> {
   seen = desk.hears(text, text).sees()
   expect seen[1] == text
   copy seen[2..]
-}
-
-fn add_with_follow_up(desk: Desk, name: Str, rules: Str) {
-  _ = desk.follow_up(desk.add_group(name, rules).int_at("number"), "To {name}")
 }
 
 fn ask_for_size() -> Desk {

@@ -114,6 +114,10 @@ pub fn Desk.add_group(self, name: Str, rules: Str = "[]", question: Int = 1) -> 
   @post("/questions/{question}/groups", definition(name, rules))
 }
 
+pub fn add_with_follow_up(desk: Desk, name: Str, rules: Str) {
+  _ = desk.follow_up(desk.add_group(name, rules).int_at("number"), "To {name}")
+}
+
 pub fn Desk.redefine(self, group: Int, name: Str, rules: Str) -> Reply {
   @manager.put("{@path}/groups/{group}", definition(name, rules))
 }

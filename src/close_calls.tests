@@ -1,0 +1,73 @@
+// Replies that differ by a word or a sign from one with another meaning, sent to the server.
+import json
+import server/scenarios
+import ./main
+import ./people { Desk, add_with_follow_up, begin, sign_up }
+
+with scenarios
+
+// Begins a conversation. The group for each choice has a follow-up.
+fn with_question(choices: [Str], scene: fn(Desk)) {
+  scenarios.run(main.main, () => {
+    desk =
+      begin(sign_up("ann"), json.object().put("text", "Well?").put("choices", choices).finish())
+    for index, choice in choices { _ = desk.follow_up(index + 1, "To {choice}") }
+    scene(desk)
+  })
+}
+
+fn add_wording(desk: Desk, name: Str, example: Str) {
+  add_with_follow_up(desk, name, "[{json.object().put("wording", example).finish()}]")
+}
+
+// Adds a client who gives this reply, and who is named by it unless they're given a name. Returns
+// what they're sent, or else why they wait.
+fn outcome(desk: Desk, text: Str, name: Str? = none) -> Text {
+  waiting = desk.reasons()
+  sent = copy desk.hears(name else text, text).sees()[2..]
+  (sent + desk.reasons()[waiting.size..]).join(" and ")
+}
+
+fn sort_by_wording(desk: Desk, replies: [Str]) -> Text {
+  for index, text in replies { _ = desk.hears("{index + 1}", text) }
+  _ = desk.post("/questions/1/sort", `{"by":"wording"}`)
+  desk.sorted()
+}
+
+test "a no that lacks its comma isn't taken for a not" {
+  with_question([], desk => {
+    add_wording(desk, "Staying", "We are not cancelling")
+    add_wording(desk, "Leaving", "We are cancelling")
+    add_wording(desk, "Ending", "We will not renew")
+    for text in [
+      "No we are cancelling",
+      "No thanks we are cancelling",
+      "Nope we are cancelling",
+      "No I want to renew",
+      "No, we are cancelling",
+    ] {
+      expect outcome(desk, text) == "fits_none"
+    }
+
+    expect outcome(desk, "We aren't cancelling") == "To Staying"
+    expect outcome(desk, "No renewal") == "To Ending"
+
+    _ = desk.put_in(2, desk.reply_of(desk.hears("Acme", "No we are cancelling")), learn: true)
+    expect outcome(desk, "No we are cancelling", "Bolt") == "To Leaving"
+    expect outcome(desk, "We are not cancelling") == "To Staying"
+  })
+}
+
+test "the choice No is stated with thanks, but not with other fillers" {
+  with_question(["Yes", "No"], desk => {
+    for text in ["No thanks", "No, thank you"] { expect outcome(desk, text) == "To No" }
+    expect outcome(desk, "No we will") == "fits_none"
+  })
+}
+
+test "sorting by wording keeps a no that lacks its comma from its opposite" {
+  with_question([], desk => {
+    replies: [Str] = ["No we are cancelling", "We are not cancelling", "We aren't cancelling"]
+    expect sort_by_wording(desk, replies) == "We aren't cancelling: 2 3 | waiting: 1"
+  })
+}
