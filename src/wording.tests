@@ -32,6 +32,51 @@ test "replies that share words but differ in meaning aren't" {
   expect not alike("...", "!")
 }
 
+// The ways to lead up to some words. A `loose_no` may answer the question, or deny those words.
+type Lead = nothing | denial | answer | loose_no
+
+// Each picks a filler.
+type Padding = List<u8> where it.size <= 3
+
+fn padded(padding: Padding) -> Text {
+  all = fillers.keys() + ["we're", "I've"]
+  padding.map(pick => all[Int(pick) % all.size]).join(" ")
+}
+
+fn Lead.before(self, words: Str, is_casual: Bool, padding: Padding) -> Text {
+  (no, between) = (if is_casual { "Nope" } else { "No" }, padded(padding))
+  match self {
+    :nothing => "{between} {words}"
+    :denial if padding.is_empty() => "{no} {words}"
+    :denial => "We {if is_casual { "won't" } else { "never" }} {between} {words}"
+    :answer => "{no}, {between} {words}"
+    :loose_no => "{no} {if padding.is_empty() { "we" } else { between }} {words}"
+  }
+}
+
+test "whatever the fillers, wordings are alike only if their no does the same job" (
+  first: (Bool, Padding),
+  second: (Bool, Padding),
+) {
+  for words in ["renew the dental plan", "won't", "never renew", "after March", "50", "👍"] {
+    for one in Lead.all {
+      for other in Lead.all {
+        expect alike(one.before(words, first.0, first.1), other.before(words, second.0, second.1))
+          == (one == other)
+      }
+    }
+  }
+}
+
+test "a loose no has to be before the same word in both" {
+  expect not alike("No we keep dental, not vision", "No we keep dental, no we want vision")
+  expect not alike("No we want dental, not vision", "Not dental, no we want vision")
+}
+
+test "a no with only fillers after it is like any other" {
+  expect alike("No, too dear", each("No thank you, too dear", "Nope we will. Too dear"))
+}
+
 test "no letter, digit, symbol or question mark is lost, wherever it's put" {
   text = "We'll ask O'Brien, it's 1'200 (or -5%)."
   for at in 0..=text.size {
