@@ -40,6 +40,7 @@
 - Writing or withdrawing a follow-up doesn't sort the waiting replies again, so one that needs a check goes on waiting while the follow-up is rewritten, even if it's listed in `seen`.
 - When the service starts, a reply that the new release reads differently moves to where it now fits. Nothing is sent, so if that group has a follow-up, the reply needs a check even if it's plain.
 - A merge brings along the replies that were in the merged group, or with `seen`, those that were listed or placed. Any other, even one that was waiting because it fitted both groups, is only sorted again, and needs a check if it isn't plain and would be sent a follow-up.
+- "No please change" states the choice "No change", but isn't plain for it, since a filler follows its "no".
 - A choice or a number that's said twice, as in "Yes, yes", isn't plain. Nor does a number inside a choice, as in "Tier 2", count as the one that a range asks for.
 - When a group is removed, the replies that were placed in it by hand wait.
 - A group that has a follow-up can only be merged into one with the same follow-up. Otherwise the manager withdraws it first.

@@ -56,6 +56,10 @@ test "a choice is plain with nothing but fillers beside it" {
   }
 }
 
+test "a choice isn't plain if a courtesy parts its no from the next word" {
+  expect not is_plain_for([Rule { choice: "No change" }], "No please change", ["No change"])
+}
+
 test "a choice is plain whatever words it's made of" {
   offered: Choices = ["A", "We will", "Yes, with changes", "<50", "50", "Not sure?", "?"]
   for choice in offered { expect is_plain_for([Rule { choice }], choice, offered) }

@@ -62,14 +62,21 @@ pub data Term { text: Text, is_deciding: Bool = true }
 pub fn terms_of(all: [Clause]) -> List<Term> {
   var terms = List<Term>()
   for clause in all {
-    var pending = ""  // a negation or a linking word, which is waiting for its word
-    for written in clause.words {
+    var pending = ""        // a negation or a linking word, which is waiting for its word
+    var no_at: Int? = none  // where the last meaningful word is, if it's a "no"
+    for at, written in clause.words {
       word = without_contraction(written)
+      if fillers.has(word) { continue }
+
+      // "No we are cancelling" may lack a comma, so it isn't like "not cancelling".
+      if no_at is some(no) and no < at - 1 { pending.add("… ") }
+      no_at = if written is "no" | "nope" { at } else { none }
+
       if clauses.is_negation(written) {
         pending.add("not ")
       } else if linking_words.has(word) {
         pending.add("{word} ")
-      } else if not fillers.has(word) {
+      } else {
         text = replace(edit pending, "") + stem(word)
         terms.push(Term { is_deciding: text.has(' ') or is_deciding(word), text })
       }

@@ -61,8 +61,10 @@ test "whatever the fillers, wordings are alike only if their no does the same jo
   for words in ["renew the dental plan", "won't", "never renew", "after March", "50", "👍"] {
     for one in Lead.all {
       for other in Lead.all {
+        // "No, we won't" says no more than "We won't".
+        only_repeats = words == "won't" and [one, other].all(lead => lead is :nothing | :answer)
         expect alike(one.before(words, first.0, first.1), other.before(words, second.0, second.1))
-          == (one == other)
+          == (one == other or only_repeats)
       }
     }
   }
