@@ -71,3 +71,38 @@ test "sorting by wording keeps a no that lacks its comma from its opposite" {
     expect sort_by_wording(desk, replies) == "We aren't cancelling: 2 3 | waiting: 1"
   })
 }
+
+test "sorting by wording keeps those who cancel, or want more, from those who don't" {
+  with_question([], desk => {
+    replies: [Str] = [
+      "The medical and dental plans",
+      "Medical and dental plans, please",
+      "We are cancelling the medical and dental plans",
+      "We have cancelled the medical and dental plans",
+      "Cancellation of the medical and dental plans",
+      "We want more medical and dental plans",
+    ]
+
+    expect sort_by_wording(desk, replies) == "{replies[4]}: 3 4 5 | {replies[0]}: 1 2 | waiting: 6"
+  })
+}
+
+test "a verb is the same word when it doubles its last letter, and no other is" {
+  with_question([], desk => {
+    add_wording(desk, "Cancel", "We will cancel")
+    add_wording(desk, "Defer", "We will defer")
+    add_wording(desk, "Transfer", "We are transferring")
+    add_wording(desk, "Bill", "Please bill us")
+    add_wording(desk, "Add", "Add dental")
+    add_wording(desk, "File", "We are filing")
+    for text in ["We are cancelling", "We have cancelled", "We are canceling"] {
+      expect outcome(desk, text) == "To Cancel"
+    }
+
+    expect outcome(desk, "We are deferring") == "To Defer"
+    expect outcome(desk, "We will transfer") == "To Transfer"
+    expect outcome(desk, "Billing, please") == "To Bill"
+    expect outcome(desk, "We are adding dental") == "To Add"
+    expect outcome(desk, "We are filling") == "fits_none"
+  })
+}
