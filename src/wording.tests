@@ -32,6 +32,83 @@ test "replies that share words but differ in meaning aren't" {
   expect not alike("...", "!")
 }
 
+// Each line has the forms of one word.
+const deciding_forms = """
+  cancel cancels canceling cancelling canceled cancelled cancellation cancellations cancelation
+  drop drops dropping dropped
+  stop stops stopping stopped
+  end ends ending ended
+  terminate terminates terminating terminated
+  leave leaves leaving
+  stay stays staying stayed
+  keep keeps keeping
+  add adds adding added
+  remove removes removing removed removal
+  switch switches switching switched
+  change changes changing changed
+  decline declines declining declined
+  refuse refuses refusing refused refusal
+  reject rejects rejecting rejected
+  delay delays delaying delayed
+  postpone postpones postponing postponed
+  wait waits waiting waited
+  lower lowers lowering lowered
+  increase increases increasing increased
+  decrease decreases decreasing decreased
+  reduce reduces reducing reduced
+  raise raises raising raised
+  """
+
+const other_forms = """
+  defer defers deferring deferred deferral
+  transfer transfers transferring transferred
+  prefer prefers preferring preferred
+  refer refers referring referred referral
+  occur occurs occurring occurred
+  incur incurs incurring incurred
+  recur recurs recurring recurred
+  travel travels traveling travelling travelled
+  control controls controlling controlled
+  enrol enroll enrolls enrolling enrolled
+  install installs installing installed
+  bill bills billing billed
+  fill fills filling filled
+  file files filing filed
+  refill refilling
+  refile refiling
+  starring starred
+  staring stared
+  daniel
+  danielle
+  """
+
+test "two words are alike exactly if they're forms of one" {
+  families = deciding_forms.lines() + other_forms.lines()
+  for one in families {
+    for other in families {
+      for first in one.words() {
+        for second in other.words() {
+          expect (first, second, alike(first, second)) == (first, second, one == other)
+        }
+      }
+    }
+  }
+}
+
+test "a word that wordings have to agree on counts in any form, wherever it's put" {
+  words = "{deciding_forms} yes later next more less fewer higher too never nothing maybe unless"
+  plans = "the medical and dental plans"
+  var ignored = List<Text>()
+  for word in words.words() {
+    for form in [Text(word), "{word}'s", word.upper_ascii()] {
+      texts = ["{form} {plans}", "{plans} {form}", "{plans}, {form}"]
+      if texts.any(text => alike(text, plans)) { ignored.push(form) }
+    }
+  }
+
+  expect ignored == []
+}
+
 // The ways to lead up to some words. A `loose_no` may answer the question, or deny those words.
 type Lead = nothing | denial | answer | loose_no
 
