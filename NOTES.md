@@ -50,6 +50,7 @@
 - A manager's note or reminder has no `choices`. A reminder's are those of the message that `reminds_of` names.
 - Once a follow-up is withdrawn, a reminder of it skips that group's clients, though they can still answer it.
 - Groups that the service finds have no follow-up yet, and never take a reply that's in another group or needs a check for one. One by wording needs at least two replies.
+- A doubled l or r before an ending is undone only for the verbs that src/wording.stet lists, such as "cancel", "defer" and "prefer". "Cancellation" is read as "cancel", but other such nouns, like "termination", are ordinary words of their own.
 - A number has at most four decimal places, with commas for thousands. Units and currencies are ignored. A dash just before one, as in "Hi -120", is a minus sign, and a reply such as "40 -60" or "0,500" has no clear number.
 - A name, a title or a choice has up to 200 characters, a reply or a client's note 2,000, and a question, a manager's note or a reminder 4,000. A question comes with up to 20 choices. A request's body has up to 1 MiB.
 - Quotas, past which a request gets 409 `too_many`: 1,000 conversations for a manager, 1,000 clients and 500 questions in a conversation, 500 groups and 500 rules for a question, 500 replies and 100 notes from a client, and 100 notes to them, counting reminders. A reply that's set aside still counts among the 500, and closing a note makes no room for another.

@@ -13,9 +13,17 @@ const fillers = word_set("""
 // Each of these belongs with the next word, so "from PPO to HMO" isn't "from HMO to PPO".
 const linking_words = word_set("from than over instead before after")
 
-const deciding_stems = word_set("""
-  yes cancel drop stop end terminat leav stay keep add remov switch chang declin refus reject
-  delay postpon later wait next more less fewer higher lower too increas decreas reduc rais
+const deciding_words = """
+  yes cancel drop stop end terminate leave stay keep add remove switch change decline refuse reject
+  delay postpone later wait next more less fewer higher lower too increase decrease reduce raise
+  """
+
+const deciding_stems = Set.of(deciding_words.words().map(word => Text(stem(word))))
+
+// These may double their last letter before an ending. They're listed since the spelling doesn't
+// tell: "filling" isn't "filing", and "refilling" isn't "refiling".
+const doubling_verbs = word_set("""
+  cancel defer transfer prefer refer occur incur recur travel control enrol
   """)
 
 const max_extra_terms = 3
@@ -30,6 +38,14 @@ pub Wording is Equal
 
 // Gives "renew", "renews", "renewing" and "renewal" one form.
 fn stem(word: Str) -> Str {
+  root = without_ending(word)
+  if root is "cancellation" | "cancelation" { return "cancel" }
+  if not root.ends_with("ll") and not root.ends_with("rr") { return root }
+  verb = root[..root.size - 1]
+  if doubling_verbs.has(verb) { verb } else { root }
+}
+
+fn without_ending(word: Str) -> Str {
   var root = word
   if root.size > 3 and not root.ends_with("ss") { root = root.trim_suffix("s") }
   for ending in ["ing", "ed", "al", "e"] {
@@ -52,6 +68,7 @@ fn without_contraction(word: Str) -> Str {
 fn is_deciding(word: Str) -> Bool {
   deciding_stems.has(stem(word))
     or clauses.is_hedge(word)
+    or clauses.is_negation(word)
     or not word.chars.all(c => unicode.is_letter(c))
 }
 
