@@ -106,3 +106,35 @@ test "a verb is the same word when it doubles its last letter, and no other is" 
     expect outcome(desk, "We are filling") == "fits_none"
   })
 }
+
+fn add_cut_and_rise(desk: Desk) {
+  add_with_follow_up(desk, "Cut", `[{"max":-1}]`)
+  add_with_follow_up(desk, "Rise", `[{"min":1}]`)
+}
+
+test "a true minus sign is its number's, and another dash may be a bullet" {
+  with_question([], desk => {
+    add_cut_and_rise(desk)
+    for text in ["− 5%", "We want − 5%", "− $500", "-5%"] { expect outcome(desk, text) == "To Cut" }
+    for text in ["- 5%", "We want – 5%", "— $500"] {
+      expect outcome(desk, text) == "needs_check [2]"
+    }
+
+    for text in ["5%", "5% - thanks", "$45", "$ 45", "45 €"] {
+      expect outcome(desk, text) == "To Rise"
+    }
+  })
+}
+
+// Leaves the question with none of the groups for its two choices.
+fn remove_both_groups(desk: Desk) {
+  for group in [1, 2] { expect desk.remove(group).status() == 204 }
+}
+
+test "a dash may part a choice from its number" {
+  with_question(["Yes", "No"], desk => {
+    remove_both_groups(desk)
+    add_with_follow_up(desk, "Large", `[{"choice":"Yes","min":100}]`)
+    expect outcome(desk, "Yes - 120") == "To Large"
+  })
+}
