@@ -116,3 +116,77 @@ test "a reply is plain only by a rule that it fits" {
   expect is_plain_for(rules, "Yes, 120")
   expect not is_plain_for(rules, "Yes, 12")
 }
+
+fn sorter_of(rule: Rule, choices: Choices) -> Sorter {
+  group = Group { question: QuestionNumber(1), name: "A group", rules: [rule] }
+  Sorter(Question { text: "Well?", choices }, [(first, group)])
+}
+
+fn fits(rule: Rule, text: Str, choices: Choices = []) -> Bool {
+  sorter = sorter_of(rule, choices)
+  sorter.place(sorter.read(text)) == :sorted(first)
+}
+
+// Returns whether a group with this rule would send its follow-up at once.
+fn earns(rule: Rule, text: Str, choices: Choices = []) -> Bool {
+  sorter = sorter_of(rule, choices)
+  sorter.is_plain(sorter.read(text))
+}
+
+const leads: [Str] = ["", "We want ", "We want", "Hi, ", "(we)", "-", "−", "5%", "5 "]
+const spaces: [Str] = ["", " ", "   ", "\t", "\u{a0}", "\n"]
+
+type Positive = u16 where it > 0
+
+fn amounts(whole: Positive) -> List<Text> {
+  ["{whole}", "{whole}.5%", ".{whole % 100}1", "${whole}", "€ {whole}", "¥{whole}", "({whole}%)"]
+}
+
+test "a true minus sign before a number is never dropped, and spaces after it don't matter" (
+  whole: Positive,
+) {
+  reader = Reader(Question { text: "Well?" })
+  for lead in leads {
+    for amount in amounts(whole) {
+      for space in spaces {
+        (signed, unsigned) = ("{lead}−{space}{amount}", "{lead} {amount}")
+        expect reader.read(signed) == reader.read("{lead}−{amount}")
+        expect not fits(Rule { min: 0 }, signed)
+        expect not fits(Rule { wording: unsigned }, signed)
+        expect not fits(Rule { choice: unsigned }, signed, [unsigned])
+      }
+    }
+  }
+}
+
+test "any other dash before a number is its minus, or keeps it from being plain for a range" (
+  whole: Positive,
+) {
+  for lead in ["", "We want ", "We want", "Hi, ", "(we)"] {
+    for dash in ["-", "–", "—", "--"] {
+      for amount in amounts(whole) {
+        for space in spaces {
+          expect not earns(Rule { min: 0 }, "{lead}{dash}{space}{amount}")
+        }
+      }
+    }
+  }
+}
+
+test "a dash that may be a bullet doesn't change what fits, or what's plain for other rules" (
+  whole: Positive,
+) {
+  for dash in ["- ", "– ", "—", "--"] {
+    for amount in amounts(whole) {
+      expect fits(Rule { min: 0 }, "{dash}{amount}")
+      expect earns(Rule { wording: amount }, "{dash}{amount}")
+      expect earns(Rule { choice: amount }, "{dash}{amount}", [amount])
+      expect earns(Rule { choice: "Yes", min: 0 }, "Yes {dash}{amount}", ["Yes"])
+    }
+  }
+}
+
+test "a dash that isn't before a number leaves it plain" {
+  dash = each("-", "–", "—", "−")
+  expect earns(Rule { min: 1 }, each("Hi {dash} we have 45", "45 {dash} thanks", "45 {dash}"))
+}

@@ -29,6 +29,7 @@ table Say    | words: Str                  | number: Int? {
   twelve     | "We have 12 staff"          | 12
   just_12    | "We have 12"                | 12
   just_45    | "45"                        | 45
+  dashed_45  | "- 45"                      | 45
   yes_small  | "Yes, for 20"               | 20
   yes_large  | "Yes, for 300"              | 300
   pricey     | "It's far too expensive"    | none
@@ -37,7 +38,11 @@ table Say    | words: Str                  | number: Int? {
 }
 
 fn are_alike(first: Say, second: Say) -> Bool {
-  first == second or [first, second].all(say => say is :pricey | :pricey_now)
+  have_same_words(first, second) or [first, second].all(say => say is :pricey | :pricey_now)
+}
+
+fn have_same_words(first: Say, second: Say) -> Bool {
+  first == second or [first, second].all(say => say is :just_45 | :dashed_45)
 }
 
 // The manager writes the first five. The last two are learned from a reply, or found.
@@ -62,7 +67,7 @@ fn is_plain(kind: Kind, say: Say) -> Bool {
     :is_no => say is :just_no
     :up_to_50 | :from_10 | :between(_, _) => say is :just_12 | :just_45
     :about_price => say is :pricey
-    :like(example) => say == example
+    :like(example) => have_same_words(say, example)
   }
 }
 
