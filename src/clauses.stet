@@ -2,7 +2,12 @@
 import unicode
 
 // Words are in lower case. A symbol, such as + or %, is a word by itself.
-pub data Clause { words: List<Text>, is_question: Bool = false }
+// `has_dashed_number` means that one of its numbers follows a dash that isn't its minus.
+pub data Clause {
+  words: List<Text> = [],
+  is_question: Bool = false,
+  has_dashed_number: Bool = false,
+}
 
 pub fn word_set(words: Str) -> Set<Text> { Set.of(words.words().map(word => Text(word))) }
 
@@ -22,7 +27,7 @@ pub fn is_hedge(word: Str) -> Bool { hedges.has(word) }
 pub fn Clause.is_negative(self) -> Bool { @words.any(word => is_negation(word)) }
 pub fn Clause.is_hedged(self) -> Bool { @is_question or @words.any(word => is_hedge(word)) }
 
-type Role = in_word | symbol | ends_word | ends_clause | ignored
+type Role = in_word | minus | symbol | ends_word | ends_clause | ignored
 
 fn is_word_character(c: Char) -> Bool {
   if Int(c) < 128 { return c is 'a'..='z' | '0'..='9' }
@@ -42,6 +47,7 @@ fn role(before: Char, c: Char, after: Char) -> Role {
     '.' if after.is_digit() and (before.is_digit() or may_begin_number(before, c)) => :in_word
     ',' if before.is_digit() and after.is_digit() => :in_word
     '\'' if is_word_character(before) and is_word_character(after) => :in_word
+    '−' => :minus
     '-' if may_begin_number(before, c) and (after is '0'..='9' | '.' or is_currency(after)) =>
       :in_word
     '-' if before.is_space() or after.is_space() => :ends_clause
@@ -61,26 +67,60 @@ fn role(before: Char, c: Char, after: Char) -> Role {
 fn plain_form(c: Char) -> Char {
   match c {
     '’' => '\''
-    '−' | '–' => '-'
+    '–' => '-'
     else => c
   }
 }
 
+// A true minus sign is before a number if no word comes between, and then the spaces between are
+// taken out. Any other becomes a hyphen.
+fn with_minus_signs_joined(characters: [Char]) -> List<Char> {
+  var joined = List<Char>(), rest = characters
+  while rest.find('−') is some(at) {
+    joined.extend(rest[..at])
+    gap = rest[at..][..rest[at..].find_where(c => is_word_character(c)) else rest.size - at]
+    rest = rest[at + gap.size..]
+    joined += if rest.first() is some(next) and next.is_digit() {
+      gap.filter(c => not c.is_space())
+    } else {
+      gap.map(c => if c == '−' { '-' } else { c })
+    }
+  }
+
+  joined.extend(rest)
+  joined
+}
+
 pub fn split(text: Str) -> List<Clause> {
   // The padding gives each character two neighbors, and ends the last clause.
-  characters = " {unicode.name_key(text)}\n ".char_list().map(c => plain_form(c))
-  var found = List<Clause>(), words = List<Text>(), word = "", is_first_a_question = false
+  padded = " {unicode.name_key(text)}\n "
+  characters = with_minus_signs_joined(padded.char_list().map(c => plain_form(c)))
+  var found = List<Clause>(), clause = Clause {}, word = "", is_first_a_question = false
+  var follows_dash = false, follows_minus = false  // since the last word
   for at in 1..characters.size - 1 {
     c = characters[at]
     c_role = role(characters[at - 1], c, characters[at + 1])
+    if (follows_dash or follows_minus) and is_word_character(c) {
+      if follows_dash and c.is_digit() { clause.has_dashed_number = true }
+      (follows_dash, follows_minus) = (false, false)
+    }
+
     if c_role is :in_word { word.push_char(c) }
     if c_role is :in_word | :ignored { continue }
 
-    if not word.is_empty() { words.push(replace(edit word, "")) }
-    if c_role is :symbol { words.push("{c}") }
-    if c_role is :ends_clause and not words.is_empty() {
-      found.push(Clause { words: replace(edit words, []) })
+    if not word.is_empty() { clause.words.push(replace(edit word, "")) }
+    if c_role is :symbol { clause.words.push("{c}") }
+    if c_role is :minus {
+      word.push('-')
+      follows_minus = true
     }
+
+    // A minus stays in its number's clause, even in "−(5%)".
+    if c_role is :ends_clause and not follows_minus and not clause.words.is_empty() {
+      found.push(replace(edit clause, Clause {}))
+    }
+
+    if c is '-' | '—' { follows_dash = true }
 
     if c == '?' {
       if edit found.last() is some(last) {

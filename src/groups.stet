@@ -51,7 +51,7 @@ pub fn Reader.read(self, text: Str) -> Reading {
   Reading {
     choices: stated.choices(@offered, text, said),
     numbers: stated.numbers(said),
-    bare: stated.bare_answers(@offered, terms),
+    bare: stated.bare_answers(@offered, terms, said.any(clause => clause.has_dashed_number)),
     wording: Wording.with_terms(said, terms),
   }
 }

@@ -152,7 +152,10 @@ test "a true minus sign before a number is never dropped, and spaces after it do
         (signed, unsigned) = ("{lead}−{space}{amount}", "{lead} {amount}")
         expect reader.read(signed) == reader.read("{lead}−{amount}")
         expect not fits(Rule { min: 0 }, signed)
-        expect not fits(Rule { wording: unsigned }, signed)
+        expect not earns(Rule { wording: unsigned }, signed)
+
+        // Wordings are alike however often a word is repeated, and a minus sign may be one.
+        expect not fits(Rule { wording: unsigned.replace("−", "") }, signed)
         expect not fits(Rule { choice: unsigned }, signed, [unsigned])
       }
     }

@@ -10,9 +10,9 @@ test "punctuation doesn't earn a client the follow-up for a number that they did
     desk = begin(sign_up("ann"), `{"text":"How much?"}`)
     _ = desk.follow_up(desk.add_group("Small", `[{"max":50}]`).int_at("number"), "Small")
     _ = desk.follow_up(desk.add_group("Large", `[{"min":51}]`).int_at("number"), "Large")
-    for text in ["We have...120", "We have--120"] {
-      expect desk.hears(text, text).sees()[2..] == ["Large"]
-    }
+    expect desk.hears("Acme", "We have...120").sees()[2..] == ["Large"]
+    expect desk.hears("Bolt", "We have--120").sees().size == 2
+    expect desk.reasons() == ["needs_check [2]"]
 
     for text in ["10€50", "0,500", "-¥500"] { expect desk.hears(text, text).sees().size == 2 }
   })

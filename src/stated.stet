@@ -5,6 +5,7 @@ import ./clauses { Clause }
 import ./question { Name }
 import ./wording { Term }
 
+// Keeps just what's compared when looking for a choice.
 fn without_courtesies(all: [Clause]) -> List<Clause> {
   all.filter_map(clause => {
     words = clause.words.filter(word => word != "please" and word != "thanks")
@@ -107,12 +108,12 @@ pub fn numbers(all: [Clause]) -> List<Number> {
 pub data Bare { choice: Text?, has_number: Bool }
 
 // Returns each bare answer that these terms amount to. There may be several, as when "50" is also
-// one of the choices.
-pub fn bare_answers(offered: [Choice], terms: [Term]) -> List<Bare> {
+// one of the choices. With no choice beside it, a number after a dash may be negative.
+pub fn bare_answers(offered: [Choice], terms: [Term], has_dashed_number: Bool) -> List<Bare> {
   // No meaningful word is left over.
   claim every bare in result {
     match bare.choice {
-      none => bare.has_number and is_one_number(terms)
+      none => bare.has_number and is_one_number(terms) and not has_dashed_number
       some(name) => any choice in offered {
         choice.name == name and choice.is_all_of(terms, bare.has_number)
       }
@@ -120,13 +121,19 @@ pub fn bare_answers(offered: [Choice], terms: [Term]) -> List<Bare> {
   }
 
   // A choice or a number by itself is never missed.
-  claim if is_one_number(terms) { result.has(Bare { choice: none, has_number: true }) }
+  claim if is_one_number(terms) and not has_dashed_number {
+    result.has(Bare { choice: none, has_number: true })
+  }
+
   claim every choice in offered {
     if terms == choice.terms { result.has(Bare { choice: choice.name, has_number: false }) }
   }
 
   var found = List<Bare>()
-  if is_one_number(terms) { found.push(Bare { choice: none, has_number: true }) }
+  if is_one_number(terms) and not has_dashed_number {
+    found.push(Bare { choice: none, has_number: true })
+  }
+
   for choice in offered {
     rest = terms.strip_prefix(choice.terms) else terms.strip_suffix(choice.terms) else continue
     if rest.is_empty() or is_one_number(rest) {
