@@ -138,3 +138,34 @@ test "a dash may part a choice from its number" {
     expect outcome(desk, "Yes - 120") == "To Large"
   })
 }
+
+test "a wording's currency has to be the reply's" {
+  with_question([], desk => {
+    add_wording(desk, "Sterling", "Please bill us in £")
+    for text in ["Please bill us in €", "Please bill us in $", "Please bill us"] {
+      expect outcome(desk, text) == "fits_none"
+    }
+
+    expect outcome(desk, "Bill us in £, thanks") == "To Sterling"
+  })
+}
+
+test "a choice's currency has to be the reply's" {
+  with_question(["In £", "In $"], desk => {
+    expect outcome(desk, "In £, please") == "To In £"
+    expect outcome(desk, "In €") == "fits_none"
+  })
+}
+
+test "a number's currency is ignored" {
+  with_question(["$500", "$1,000"], desk => {
+    for text in ["500", "$ 500"] { expect outcome(desk, text) == "To $500" }
+  })
+}
+
+test "sorting by wording keeps pounds from euros" {
+  with_question([], desk => {
+    replies: [Str] = ["Please bill us in £", "Bill us in £", "Please bill us in €", "Bill us in €"]
+    expect sort_by_wording(desk, replies) == "Bill us in £: 1 2 | Bill us in €: 3 4 | waiting:"
+  })
+}
