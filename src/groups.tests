@@ -193,3 +193,56 @@ test "a dash that isn't before a number leaves it plain" {
   dash = each("-", "–", "—", "−")
   expect earns(Rule { min: 1 }, each("Hi {dash} we have 45", "45 {dash} thanks", "45 {dash}"))
 }
+
+const currencies: [Str] = ["£", "€", "$", "¥", "₹"]
+
+// Each has a place for a sign that's beside no number, and any number is written as N.
+const lone_places: [Str] = [
+  "_",
+  "Bill us in _",
+  "_ for the medical and dental plans",
+  "Bill in US_",
+  "Bill_us",
+  "Bill Q3 _",
+  "N in _",
+  "_ for N",
+  "_, N",
+  "N. _",
+  "_\nN",
+  "_/N",
+  "_ $N",
+  "N% _",
+]
+
+test "a currency sign that's beside no number is never dropped" (whole: Positive) {
+  for place in lone_places {
+    text = place.replace("N", "{whole}")
+    for sign in currencies {
+      signed = text.replace("_", sign)
+      expect earns(Rule { wording: signed }, "Thanks, {signed}")
+      expect earns(Rule { choice: signed }, "Thanks, {signed}", [signed])
+      expect not earns(Rule { min: 0 }, signed)
+      expect not earns(Rule { choice: "Yes" }, "Yes, {signed}", ["Yes"])
+      expect not earns(Rule { choice: "Yes", min: 0 }, "Yes, {signed}", ["Yes"])
+      for other in currencies.filter(other => other != sign) + [" "] {
+        example = "Thanks, {text.replace("_", other)}"
+        expect not fits(Rule { wording: example }, signed)
+        expect not earns(Rule { choice: example }, signed, [example])
+      }
+    }
+  }
+}
+
+test "a currency sign that's beside a number is that number's" (whole: Positive) {
+  for number in ["{whole}", "-{whole}", "−{whole}.5", ".{whole % 100}1", "1,{whole % 900 + 100}"] {
+    for sign in currencies {
+      for space in ["", " ", "  ", "\u{a0}"] {
+        for text in ["{sign}{space}{number}", "{number}{space}{sign}"] {
+          expect earns(Rule { max: 100_000 }, "It's {text}, thanks")
+          expect earns(Rule { choice: "Yes", max: 100_000 }, "Yes, {text}", ["Yes"])
+          expect earns(Rule { wording: number }, text) == (sign is "£" | "€" | "$")
+        }
+      }
+    }
+  }
+}
