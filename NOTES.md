@@ -21,7 +21,7 @@
 14. A note is seen only by its client and me, and nobody is reminded of a question that they weren't sent, or have an answer to.
 15. Fixing a question sends nothing, and moves no reply. Only its manager can fix it.
 16. Whoever is sent a question gets its latest text, however they come to be sent it.
-17. No follow-up is sent on a reading that dropped a true minus sign before a number.
+17. No follow-up is sent on a reading that dropped a true minus sign before a number, or a currency sign that's beside none.
 
 ## Other rules
 - A client can test one guess at a wording that was learned or found, since one who writes the same gets its follow-up at once. They aren't shown the reply, or told whose it was.
@@ -52,7 +52,8 @@
 - Once a follow-up is withdrawn, a reminder of it skips that group's clients, though they can still answer it.
 - Groups that the service finds have no follow-up yet, and never take a reply that's in another group or needs a check for one. One by wording needs at least two replies.
 - A doubled l or r before an ending is undone only for the verbs that src/wording.stet lists, such as "cancel", "defer" and "prefer". "Cancellation" is read as "cancel", but other such nouns, like "termination", are ordinary words of their own.
-- A number has at most four decimal places, with commas for thousands. Units and currencies are ignored. A dash just before one, as in "Hi -120", is a minus sign, and a reply such as "40 -60" or "0,500" has no clear number.
+- A number has at most four decimal places, with commas for thousands. Its units and currency are ignored. A dash just before one, as in "Hi -120", is a minus sign, and a reply such as "40 -60" or "0,500" has no clear number.
 - A dash or a true minus sign is before a number if no word comes between, even across a line break. A true minus sign is never a hyphen there, so "We want−5%" is -5, and "40−60" and "−(5%)" have no clear number.
+- A currency sign is beside a number only if nothing but spaces on one line come between, and "Q3" isn't a number. So "500 in €" and "500 in ¥" fit a range, but aren't plain for it.
 - A name, a title or a choice has up to 200 characters, a reply or a client's note 2,000, and a question, a manager's note or a reminder 4,000. A question comes with up to 20 choices. A request's body has up to 1 MiB.
 - Quotas, past which a request gets 409 `too_many`: 1,000 conversations for a manager, 1,000 clients and 500 questions in a conversation, 500 groups and 500 rules for a question, 500 replies and 100 notes from a client, and 100 notes to them, counting reminders. A reply that's set aside still counts among the 500, and closing a note makes no room for another.

@@ -2,11 +2,11 @@
 import unicode
 
 // Words are in lower case. A symbol, such as + or %, is a word by itself.
-// `has_dashed_number` means that one of its numbers follows a dash that isn't its minus.
 pub data Clause {
   words: List<Text> = [],
   is_question: Bool = false,
-  has_dashed_number: Bool = false,
+  has_dashed_number: Bool = false,   // A number follows a dash that isn't its minus.
+  lone_currencies: List<Text> = [],  // These signs are beside no number.
 }
 
 pub fn word_set(words: Str) -> Set<Text> { Set.of(words.words().map(word => Text(word))) }
@@ -27,7 +27,7 @@ pub fn is_hedge(word: Str) -> Bool { hedges.has(word) }
 pub fn Clause.is_negative(self) -> Bool { @words.any(word => is_negation(word)) }
 pub fn Clause.is_hedged(self) -> Bool { @is_question or @words.any(word => is_hedge(word)) }
 
-type Role = in_word | minus | symbol | ends_word | ends_clause | ignored
+type Role = in_word | minus | symbol | lone_currency | ends_word | ends_clause | ignored
 
 fn is_word_character(c: Char) -> Bool {
   if Int(c) < 128 { return c is 'a'..='z' | '0'..='9' }
@@ -41,8 +41,28 @@ fn may_begin_number(before: Char, c: Char) -> Bool {
   not is_word_character(before) and before != c and before is not ')' | '%'
 }
 
+// Returns whether there's a number just before or after this character, with at most spaces
+// between.
+fn is_beside_number(characters: [Char], at: Int) -> Bool {
+  (before, after) = (characters[..at], characters[at + 1..])
+  end = 1 + (before.find_last_where(c => not is_blank(c)) else -1)
+  start = 1 + (before[..end].find_last_where(c => not is_word_character(c)) else -1)
+  begins_with_number(before[start..end])
+    or begins_with_number(after[after.find_where(c => not is_blank(c)) else after.size..])
+}
+
+fn is_blank(c: Char) -> Bool { c.is_space() and c != '\n' }
+
+fn begins_with_number(characters: [Char]) -> Bool {
+  match characters {
+    ['-' | '−', '.', c, ..] | ['-' | '−' | '.', c, ..] | [c, ..] => c.is_digit()
+    [] => false
+  }
+}
+
 // A character's role depends on its neighbors in "1,200.50", "-5", "won't" and "yes - thanks".
-fn role(before: Char, c: Char, after: Char) -> Role {
+fn role(characters: [Char], at: Int) -> Role {
+  (before, c, after) = (characters[at - 1], characters[at], characters[at + 1])
   match c {
     '.' if after.is_digit() and (before.is_digit() or may_begin_number(before, c)) => :in_word
     ',' if before.is_digit() and after.is_digit() => :in_word
@@ -53,11 +73,17 @@ fn role(before: Char, c: Char, after: Char) -> Role {
     '-' if before.is_space() or after.is_space() => :ends_clause
     '.' | ',' | ';' | ':' | '!' | '?' | '(' | ')' | '\n' | '—' | '…' => :ends_clause
     '-' | '\'' | '"' | '“' | '”' | '‘' | '/' | '*' => :ends_word
-    '$' | '£' | '€' => if before.is_digit() { :ends_word } else { :ignored }
+    '$' | '£' | '€' if is_beside_number(characters, at) => if before.is_digit() {
+      :ends_word
+    } else {
+      :ignored
+    }
     else => if is_word_character(c) {
       :in_word
     } else if c.is_space() {
       :ends_word
+    } else if is_currency(c) and not is_beside_number(characters, at) {
+      :lone_currency
     } else {
       :symbol
     }
@@ -99,7 +125,7 @@ pub fn split(text: Str) -> List<Clause> {
   var follows_dash = false, follows_minus = false  // since the last word
   for at in 1..characters.size - 1 {
     c = characters[at]
-    c_role = role(characters[at - 1], c, characters[at + 1])
+    c_role = role(characters, at)
     if (follows_dash or follows_minus) and is_word_character(c) {
       if follows_dash and c.is_digit() { clause.has_dashed_number = true }
       (follows_dash, follows_minus) = (false, false)
@@ -109,7 +135,8 @@ pub fn split(text: Str) -> List<Clause> {
     if c_role is :in_word | :ignored { continue }
 
     if not word.is_empty() { clause.words.push(replace(edit word, "")) }
-    if c_role is :symbol { clause.words.push("{c}") }
+    if c_role is :symbol | :lone_currency { clause.words.push("{c}") }
+    if c_role is :lone_currency { _ = clause.lone_currencies.push_unique("{c}") }
     if c_role is :minus {
       word.push('-')
       follows_minus = true

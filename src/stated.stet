@@ -158,18 +158,19 @@ fn is_one_number(terms: [Term]) -> Bool {
   claim if result {
     1 <= terms.size <= 2
       and terms.any(term => is_number(term))
-      and terms.all(term => is_number(term) or is_sign(term.text))
+      and terms.all(term => is_number(term) or (is_sign(term.text) and not term.is_lone_currency))
   }
 
   match terms {
     [only] => is_number(only)
-    [first, last] =>
-      (is_sign(first.text) and is_number(last)) or (is_number(first) and is_sign(last.text))
+    [first, last] => (is_unit(first) and is_number(last)) or (is_number(first) and is_unit(last))
     else => false
   }
 }
 
 fn is_number(term: Term) -> Bool { read_number(term.text) is not none }
+
+fn is_unit(term: Term) -> Bool { is_sign(term.text) and not term.is_lone_currency }
 
 fn is_sign(word: Str) -> Bool {
   word.chars.all(c => c is '%' | '％' or clauses.is_currency(c))

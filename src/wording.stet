@@ -73,7 +73,7 @@ fn is_deciding(word: Str) -> Bool {
 }
 
 // A meaningful word's stem, with any negations and linking words that belong to it.
-pub data Term { text: Text, is_deciding: Bool = true }
+pub data Term { text: Text, is_deciding: Bool = true, is_lone_currency: Bool = false }
 
 // Returns the meaningful words, in the order that they were written.
 pub fn terms_of(all: [Clause]) -> List<Term> {
@@ -95,7 +95,11 @@ pub fn terms_of(all: [Clause]) -> List<Term> {
         pending.add("{word} ")
       } else {
         text = replace(edit pending, "") + stem(word)
-        terms.push(Term { is_deciding: text.has(' ') or is_deciding(word), text })
+        terms.push(Term {
+          is_deciding: text.has(' ') or is_deciding(word),
+          is_lone_currency: clause.lone_currencies.has(word),
+          text,
+        })
       }
     }
 
