@@ -169,3 +169,23 @@ test "sorting by wording keeps pounds from euros" {
     expect sort_by_wording(desk, replies) == "Bill us in £: 1 2 | Bill us in €: 3 4 | waiting:"
   })
 }
+
+test "the number in a choice isn't taken for the one that a range asks for" {
+  with_question(["Tier 1", "Tier 2"], desk => {
+    remove_both_groups(desk)
+    add_with_follow_up(desk, "Small", `[{"choice":"Tier 2","min":1,"max":50}]`)
+    add_with_follow_up(desk, "Large", `[{"choice":"Tier 2","min":51}]`)
+    expect outcome(desk, "Tier 2") == "fits_none"
+    for text in ["Tier 2, 40", "Tier 2, 2"] { expect outcome(desk, text) == "To Small" }
+    expect outcome(desk, "Tier 2, 120") == "To Large"
+    expect outcome(desk, "Tier 2, about 120 staff") == "needs_check [4]"
+  })
+}
+
+test "a range by itself counts the number in a choice" {
+  with_question(["50", "100"], desk => {
+    remove_both_groups(desk)
+    add_with_follow_up(desk, "Small", `[{"min":1,"max":50}]`)
+    expect outcome(desk, "50") == "To Small"
+  })
+}
