@@ -246,3 +246,43 @@ test "a currency sign that's beside a number is that number's" (whole: Positive)
     }
   }
 }
+
+// With so few, a choice's numbers are often the same as the others, or as the ends of the range.
+type Digit = Int where 0 <= it <= 5
+type Digits = List<Digit> where it.size <= 3
+
+test "a choice and a range go by just the numbers that are outside the choice" (
+  own: Digit,
+  others: Digits,
+  at: u8,
+  low: Digit,
+  high: Digit,
+) {
+  are_in_range = not others.is_empty() and others.all(number => low <= number <= high)
+  (min, max) = (Number.read("{low}"), Number.read("{high}"))
+  for form in ["Tier N", "N to 9 staff", "Plan B (N)", "Over N", "Plan Nk", "Gold"] {
+    choice = form.replace("N", "{own}")
+    var said = others.map(number => "{number}")
+    said.insert(Int(at) % (said.size + 1), choice)
+    for text in [said.join(", "), "{said.join(" please. ")}. {choice}"] {
+      expect fits(Rule { choice, min, max }, text, [choice, "Other"]) == are_in_range
+    }
+
+    expect earns(Rule { choice, min, max }, said.join(", "), [choice])
+      == (are_in_range and others.size == 1)
+
+    // A range by itself knows nothing of choices.
+    expect fits(Rule { min, max }, said.join(", "), [choice])
+      == fits(Rule { min, max }, said.join(", "))
+  }
+}
+
+test "a choice that's just a number is one of the reply's numbers, and not all that equal it" {
+  rule = Rule { choice: "50", min: 1 }
+  expect not fits(rule, each("50", "$50, thanks"), ["50"])
+  expect earns(rule, each("50, 7", "7, 50", "50, 50"), ["50"])
+}
+
+test "a choice with no number of its own may still make another unclear" {
+  expect not fits(Rule { choice: "Down", min: 1 }, "Down, 5%", ["Down"])
+}
