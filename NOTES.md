@@ -42,7 +42,8 @@
 - When the service starts, a reply that the new release reads differently moves to where it now fits. Nothing is sent, so if that group has a follow-up, the reply needs a check even if it's plain.
 - A merge brings along the replies that were in the merged group, or with `seen`, those that were listed or placed. Any other, even one that was waiting because it fitted both groups, is only sorted again, and needs a check if it isn't plain and would be sent a follow-up.
 - "No please change" states the choice "No change", but isn't plain for it, since a filler follows its "no".
-- A choice or a number that's said twice, as in "Yes, yes", isn't plain. Nor does a number inside a choice, as in "Tier 2", count as the one that a range asks for.
+- A choice or a number that's said twice, as in "Yes, yes", isn't plain for a rule that asks for it once.
+- A choice's own numbers are those in the clauses that state it, however often. So "Tier 2, Tier 2" has no other number, but "Tier 2, we like tier 2" does. If the choice is just a number, a repeat of it is another number, as in "50, 50".
 - When a group is removed, the replies that were placed in it by hand wait.
 - A group that has a follow-up can only be merged into one with the same follow-up. Otherwise the manager withdraws it first.
 - Moving a reply, or setting it aside, gets 409 `stale_reply` if it's no longer on the board, as when its client has since replied again.

@@ -36,7 +36,19 @@ pub fn Group.add_rules(edit self, more: [Rule]) {
 }
 
 // What the service makes of one reply.
-pub data Reading { choices: List<Text>, numbers: List<Number>, wording: Wording, bare: List<Bare> }
+pub data Reading {
+  choices: List<Text>,
+  numbers: List<Number>,
+  other_numbers: Map<Text, List<Number>>,  // for each of `choices` that has a number of its own
+  wording: Wording,
+  bare: List<Bare>,
+}
+
+// Returns the numbers that this rule's range goes by, which leave out those of its choice.
+fn Reading.numbers_for(self, rule: Rule) -> [Number] {
+  if rule.choice is some(choice) and @other_numbers.get(choice) is some(others) { return others }
+  @numbers
+}
 
 // Reads the replies to one question.
 pub type Reader { offered: List<Choice> }
@@ -48,8 +60,10 @@ pub fn Reader.new(question: Question) -> Reader {
 pub fn Reader.read(self, text: Str) -> Reading {
   said = clauses.split(text)
   terms = wording.terms_of(said)
+  choices = stated.choices(@offered, text, said)
   Reading {
-    choices: stated.choices(@offered, text, said),
+    other_numbers: stated.other_numbers(@offered, choices, said),
+    choices,
     numbers: stated.numbers(said),
     bare: stated.bare_answers(@offered, terms, said.any(clause => clause.has_dashed_number)),
     wording: Wording.with_terms(said, terms),
@@ -75,12 +89,18 @@ spec fn Rule.example(self) -> Wording? {
 }
 
 pub spec fn Rule.is_met_by(self, reading: Reading) -> Bool {
+  numbers = if @choice is some(choice) and reading.other_numbers.get(choice) is some(others) {
+    others
+  } else {
+    reading.numbers
+  }
+
   (if @choice is some(choice) { reading.choices.has(choice) })
     and (if @min is some(low) {
-      reading.numbers.size > 0 and every n in reading.numbers { n >= low }
+      numbers.size > 0 and every n in numbers { n >= low }
     })
     and (if @max is some(high) {
-      reading.numbers.size > 0 and every n in reading.numbers { n <= high }
+      numbers.size > 0 and every n in numbers { n <= high }
     })
     and (if @example() is some(example) { example.is_like(reading.wording) })
 }
@@ -115,18 +135,19 @@ fn Test.passes(self, reading: Reading) -> Bool {
   // A reply never fits a choice that it didn't state, or a range without a number that's inside it.
   claim if result and @rule.choice is some(choice) { reading.choices.has(choice) }
   claim if result and @rule.min is some(low) {
-    reading.numbers.size > 0 and every n in reading.numbers { n >= low }
+    reading.numbers_for(@rule).size > 0 and every n in reading.numbers_for(@rule) { n >= low }
   }
 
   claim if result and @rule.max is some(high) {
-    reading.numbers.size > 0 and every n in reading.numbers { n <= high }
+    reading.numbers_for(@rule).size > 0 and every n in reading.numbers_for(@rule) { n <= high }
   }
 
   if @rule.choice is some(choice) and not reading.choices.has(choice) { return false }
   if @rule.min is not none or @rule.max is not none {
-    if reading.numbers.is_empty() { return false }
-    if @rule.min is some(low) and reading.numbers.any(number => number < low) { return false }
-    if @rule.max is some(high) and reading.numbers.any(number => number > high) { return false }
+    numbers = reading.numbers_for(@rule)
+    if numbers.is_empty() { return false }
+    if @rule.min is some(low) and numbers.any(number => number < low) { return false }
+    if @rule.max is some(high) and numbers.any(number => number > high) { return false }
   }
 
   if @wording is some(example) { example.is_like(reading.wording) } else { true }

@@ -93,7 +93,7 @@ test "a choice and one number are plain in either order" {
   tiered = [Rule { choice: "Tier 2", max: 50 }]
   expect is_plain_for(tiered, "Tier 2, 30", ["Tier 2"])
   expect is_plain_for(tiered, "30, tier 2", ["Tier 2"])
-  expect not is_plain_for(tiered, "Tier 2", ["Tier 2"])
+  expect not fits(tiered[0], "Tier 2", ["Tier 2"])
 }
 
 test "a wording is plain with the example's meaningful words, once each and in order" {

@@ -91,14 +91,49 @@ fn has_unclear_minus(clause: Clause) -> Bool {
   false
 }
 
-// Returns every number in the reply, or none of them if one is unclear, as "50k" and "not 50" are.
+// Returns none if a number is unclear, as "50k" and "not 50" are.
+fn numbers_in(clause: Clause) -> List<Number>? {
+  if clause.words.any(word => qualifiers.has(word)) or has_unclear_minus(clause) { return none }
+  written = clause.words.filter(word => looks_numeric(word))
+  if not written.is_empty() and (clause.is_question or clause.is_negative()) { return none }
+  var found = List<Number>()
+  for word in written { found.push(try read_number(word)) }
+  found
+}
+
+// Returns every number in the reply, or none of them if one is unclear.
 pub fn numbers(all: [Clause]) -> List<Number> {
   var found = List<Number>()
-  for clause in all {
-    if clause.words.any(word => qualifiers.has(word)) or has_unclear_minus(clause) { return [] }
-    written = clause.words.filter(word => looks_numeric(word))
-    if not written.is_empty() and (clause.is_question or clause.is_negative()) { return [] }
-    for word in written { found.push(read_number(word) else return []) }
+  for clause in all { found += numbers_in(clause) else return [] }
+  found
+}
+
+// For each of the named choices that has a number of its own, returns the reply's other numbers.
+pub fn other_numbers(offered: [Choice], named: [Text], all: [Clause]) -> Map<Text, List<Number>> {
+  numbered = offered.filter(choice => named.has(choice.name) and choice.has_number())
+  if numbered.is_empty() { return Map() }
+
+  said = without_courtesies(all)
+  by_clause = said.map(clause => numbers_in(clause))
+  Map.of(numbered, choice => (choice.name, choice.numbers_outside(said, by_clause)))
+}
+
+fn Choice.has_number(self) -> Bool {
+  @clauses.any(clause => clause.words.any(word => looks_numeric(word)))
+}
+
+fn Choice.numbers_outside(self, said: [Clause], by_clause: [List<Number>?]) -> List<Number> {
+  var found = List<Number>(), at = 0, may_be_choice = true
+  while at < said.size {
+    if may_be_choice and said[at..].starts_with(@clauses) {
+      at += @clauses.size
+
+      // "Tier 2, Tier 2" only repeats the choice, but "50, 50" has another number.
+      may_be_choice = not is_one_number(@terms)
+    } else {
+      found.extend(by_clause[at] else return [])
+      at += 1
+    }
   }
 
   found
