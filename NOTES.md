@@ -22,6 +22,7 @@
 15. Fixing a question sends nothing, and moves no reply. Only its manager can fix it.
 16. Whoever is sent a question gets its latest text, however they come to be sent it.
 17. No follow-up is sent on a reading that dropped a true minus sign before a number, or a currency sign that's beside none.
+18. Stored replies are read the new way at the next start, which sends nothing and leaves my own decisions alone.
 
 ## Other rules
 - A client can test one guess at a wording that was learned or found, since one who writes the same gets its follow-up at once. They aren't shown the reply, or told whose it was.

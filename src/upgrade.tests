@@ -1,10 +1,11 @@
 // Starts the server on data from an earlier release, such as one that read replies differently.
+import json
 import server/rules
 import server/saved_state
 import server/scenarios { checkpoint, kill, move_clock, set_disk_fault, start, wait }
-import ./groups { GroupNumber, Place }
+import ./groups { GroupNumber, Place, Rule }
 import ./main
-import ./people { begin, sign_up }
+import ./people { add_with_follow_up, begin, sign_up }
 import ./question { Question }
 import ./sorting
 import ./state { database }
@@ -132,6 +133,65 @@ test "a start sorts every question, in every conversation of every manager" {
       expect desk.sorted(2) == "Yes: | No: | waiting: Acme" and desk.reasons(2) == ["fits_none"]
       expect desk.follow_up(3, "Which ones?").int_at("sent") == 0
     }
+  })
+}
+
+// With NEW_RULES, this first gives the first groups a rule each from that list, and sorts nothing.
+// So the replies are left as if an earlier release had read them differently.
+fn start_with_rules() -> u8 {
+  if Env.get("NEW_RULES") is some(text) {
+    replace_rules(json.decode<List<Rule>>(text)) catch e { panic("{e}") }
+  }
+
+  main.main()
+}
+
+fn replace_rules(all: [Rule]) {
+  opened = database.open()
+  operator = opened.operator()
+  with saved_state.Store = take opened {
+    database.change(rules.no_caller(), (state, tx) => {
+      (id, conversation) = state.conversations.all().to_list()[0]
+      tx.act_for(operator, conversation.manager)
+      for index, rule in all {
+        _ = state.groups.update((id, GroupNumber(index + 1)), group => { group.rules = [rule] })
+      }
+    })
+  }
+}
+
+test "a start moves the replies that were misread, and leaves what was sent or placed" {
+  scenarios.run(start_with_rules, () => {
+    // These rules sort the replies as the earlier release did with the real ones.
+    desk = begin(sign_up("ann"), `{"text":"Well?"}`)
+    add_with_follow_up(desk, "Cut", "[]")
+    add_with_follow_up(desk, "Rise", `[{"max":-1}]`)
+    add_with_follow_up(desk, "Staying", `[{"wording":"No we are cancelling"}]`)
+    add_with_follow_up(desk, "Cancel", "[]")
+    employers = [
+      desk.hears("Acme", "− 5%"),
+      desk.hears("Bolt", "We are cancelling"),
+      desk.hears("Crane", "No we are cancelling"),
+      desk.hears("Dyer", "− 7%"),
+    ]
+
+    _ = desk.put_in(2, desk.reply_of(employers[3]))
+    expect desk.sorted() == "Cut: | Rise: Acme Dyer | Staying: Crane | Cancel: | waiting: Bolt"
+    expect employers.flat_map(each => copy each.sees()[2..]) == ["To Rise", "To Staying", "To Rise"]
+    exchanges = employers.map(each => each.caller.get("/messages").body)
+
+    kill()
+    real = [
+      Rule { max: -1 },
+      Rule { min: 1 },
+      Rule { wording: "We are not cancelling" },
+      Rule { wording: "We will cancel" },
+    ]
+
+    start(["NEW_RULES={json.encode(real)}"])
+    expect desk.sorted() == "Cut: | Rise: Dyer | Staying: | Cancel: | waiting: Acme Bolt Crane"
+    expect desk.reasons() == ["needs_check [1]", "needs_check [4]", "fits_none"]
+    expect employers.map(each => each.caller.get("/messages").body) == exchanges
   })
 }
 
