@@ -96,7 +96,12 @@ test "two words are alike exactly if they're forms of one" {
 }
 
 test "a word that wordings have to agree on counts in any form, wherever it's put" {
-  words = "{deciding_forms} yes later next more less fewer higher too never nothing maybe unless"
+  words = """
+    {deciding_forms}
+    kept left termination terminations rejection postponement reduction
+    yes later next more less fewer higher too never nothing maybe unless
+    """
+
   plans = "the medical and dental plans"
   var ignored = List<Text>()
   for word in words.words() {
