@@ -53,7 +53,7 @@
 - A manager's note or reminder has no `choices`. A reminder's are those of the message that `reminds_of` names.
 - Once a follow-up is withdrawn, a reminder of it skips that group's clients, though they can still answer it.
 - Groups that the service finds have no follow-up yet, and never take a reply that's in another group or needs a check for one. One by wording needs at least two replies.
-- A doubled l or r before an ending is undone only for the verbs that src/wording.stet lists, such as "cancel", "defer" and "prefer". "Cancellation" is read as "cancel", but other such nouns, like "termination", are ordinary words of their own.
+- A doubled l or r before an ending is undone only for the verbs that src/wording.stet lists, such as "cancel", "defer" and "prefer". "Cancellation" is read as "cancel", but "termination", "left" and the like aren't read as their verbs, though wordings have to agree on them too.
 - A number has at most four decimal places, with commas for thousands. Its units and currency are ignored. A dash just before one, as in "Hi -120", is a minus sign, and a reply such as "40 -60" or "0,500" has no clear number.
 - A dash or a true minus sign is before a number if no word comes between, even across a line break. A true minus sign is never a hyphen there, so "We want−5%" is -5, and "40−60" and "−(5%)" have no clear number.
 - A currency sign is beside a number only if nothing but spaces on one line come between, and "Q3" isn't a number. So "500 in €" and "500 in ¥" fit a range, but aren't plain for it.

@@ -16,6 +16,7 @@ const linking_words = word_set("from than over instead before after")
 const deciding_words = """
   yes cancel drop stop end terminate leave stay keep add remove switch change decline refuse reject
   delay postpone later wait next more less fewer higher lower too increase decrease reduce raise
+  kept left termination rejection postponement reduction
   """
 
 const deciding_stems = Set.of(deciding_words.words().map(word => Text(stem(word))))
