@@ -1,8 +1,7 @@
 # Notes
 
 ## Open questions about the spec
-- Should a fix also change the exchanges of clients who were sent the question before it? The ticket says "a client who is sent it", and rule 4 says that what was sent never changes. So for now they keep the text that they were sent, and the manager can tell them of a fix by a note or a reminder.
-- May another question take a text that a fix has replaced? The ticket doesn't say. For now it may, unless a client who was sent those words could then be sent them again, which to them would break rule 2. That gets 409 `already_written`.
+None.
 
 ## Rules that must always hold
 1. I never see another client's reply, or learn who is in my group.
@@ -25,7 +24,6 @@
 18. Stored replies are read the new way at the next start, which sends nothing and leaves my own decisions alone.
 
 ## Other rules
-- A client can test one guess at a wording that was learned or found, since one who writes the same gets its follow-up at once. They aren't shown the reply, or told whose it was.
 - A `seen` that's null is the same as none, as for any optional field.
 - A `join-code` header that's sent twice counts as wrong. Wrong ones aren't slowed down, so the code should be random. One with a space at either end can't be sent, so nobody could join.
 - Nothing is erased: no conversation, client or account can be deleted.
@@ -35,9 +33,8 @@
 - A follow-up that arrives at once does show a client that it was written beforehand.
 - A reply that's the same as the client's last one to that message, apart from any that are set aside, is a retry. It gets 200, and isn't saved again. One that repeats an `idempotency-key` gets its first status, with the exchange as it is now.
 - Two questions in a conversation can't have the same text, apart from case and spacing. The second gets 409 `already_written`, and the manager can send the first instead.
-- Replies to a question's earlier texts are on the same board as the rest, which doesn't say who saw which. A client's exchange does.
 - A client who reaches a follow-up that they've already had is sent nothing, and their earlier answer to it stands.
-- Regrouping a reply, or setting it aside, doesn't move the client's replies to other questions, so they stay in the later groups of a branch that they've left, until the manager moves them.
+- Regrouping a reply, or setting it aside, doesn't move the client's replies to other questions.
 - Any change to a question's groups or their rules sorts its replies again, apart from those that the manager placed or held, or whose client wrote again. A plain one that then fits a single group gets its follow-up at once.
 - Writing or withdrawing a follow-up doesn't sort the waiting replies again, so one that needs a check goes on waiting while the follow-up is rewritten, even if it's listed in `seen`.
 - When the service starts, a reply that the new release reads differently moves to where it now fits. Nothing is sent, so if that group has a follow-up, the reply needs a check even if it's plain.
@@ -52,7 +49,7 @@
 - A reply that's set aside takes its place in the inbox by when it was written. That can't be undone, and nor can closing a note. A rule that was learned or found from the reply stays.
 - A manager's note or reminder has no `choices`. A reminder's are those of the message that `reminds_of` names.
 - Once a follow-up is withdrawn, a reminder of it skips that group's clients, though they can still answer it.
-- Groups that the service finds have no follow-up yet, and never take a reply that's in another group or needs a check for one. One by wording needs at least two replies.
+- Groups that the service finds have no follow-up yet, and never take a reply that's in another group or needs a check for one. One by wording is found from at least two replies, but such groups may overlap. A reply that fits several waits, which can leave one with a single reply.
 - A doubled l or r before an ending is undone only for the verbs that src/wording.stet lists, such as "cancel", "defer" and "prefer". "Cancellation" is read as "cancel", but "termination", "left" and the like aren't read as their verbs, though wordings have to agree on them too.
 - A number has at most four decimal places, with commas for thousands. Its units and currency are ignored. A dash just before one, as in "Hi -120", is a minus sign, and a reply such as "40 -60" or "0,500" has no clear number.
 - A dash or a true minus sign is before a number if no word comes between, even across a line break. A true minus sign is never a hyphen there, so "We want−5%" is -5, and "40−60" and "−(5%)" have no clear number.

@@ -1,5 +1,7 @@
 # Reviews
 
+The ticket "Five misreadings that get a client the wrong follow-up" settled every bug and question in the two reviews of 2027-01-09. README.md and NOTES.md say what holds now.
+
 ## 2027-01-09, of commit 2f50094
 
 Tried on the built server:
