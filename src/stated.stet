@@ -108,14 +108,26 @@ pub fn numbers(all: [Clause]) -> List<Number> {
   found
 }
 
-// For each of the named choices that has a number of its own, returns the reply's other numbers.
+// For each of the named choices that has a number of its own, returns the lowest and highest of the
+// reply's other numbers, if there are any. A range needs no more, and a reply may name 20 choices.
 pub fn other_numbers(offered: [Choice], named: [Text], all: [Clause]) -> Map<Text, List<Number>> {
   numbered = offered.filter(choice => named.has(choice.name) and choice.has_number())
   if numbered.is_empty() { return Map() }
 
   said = without_courtesies(all)
   by_clause = said.map(clause => numbers_in(clause))
-  Map.of(numbered, choice => (choice.name, choice.numbers_outside(said, by_clause)))
+  Map.of(numbered, choice => (choice.name, extremes(choice.numbers_outside(said, by_clause))))
+}
+
+fn extremes(all: [Number]) -> List<Number> {
+  // These are all in a range just when all of the numbers are.
+  claim result.is_empty() == all.is_empty()
+  claim every kept in result { all.has(kept) }
+  claim every number in all {
+    result.any(low => low <= number) and result.any(high => high >= number)
+  }
+
+  if all.min() is some(low) and all.max() is some(high) { [low, high] } else { [] }
 }
 
 fn Choice.has_number(self) -> Bool {
