@@ -104,8 +104,9 @@ fn with_minus_signs_joined(characters: [Char]) -> List<Char> {
   var joined = List<Char>(), rest = characters
   while rest.find('−') is some(at) {
     joined.extend(rest[..at])
-    gap = rest[at..][..rest[at..].find_where(c => is_word_character(c)) else rest.size - at]
-    rest = rest[at + gap.size..]
+    rest = rest[at..]
+    gap = rest[..rest.find_where(c => is_word_character(c)) else rest.size]
+    rest = rest[gap.size..]
     joined += if rest.first() is some(next) and next.is_digit() {
       gap.filter(c => not c.is_space())
     } else {

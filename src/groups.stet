@@ -39,7 +39,7 @@ pub fn Group.add_rules(edit self, more: [Rule]) {
 pub data Reading {
   choices: List<Text>,
   numbers: List<Number>,
-  other_numbers: Map<Text, List<Number>>,  // for each of `choices` that has a number of its own
+  other_numbers: Map<Text, List<Number>>,  // the lowest and highest outside each numbered choice
   wording: Wording,
   bare: List<Bare>,
 }

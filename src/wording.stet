@@ -66,8 +66,8 @@ fn without_contraction(word: Str) -> Str {
   root
 }
 
-fn is_deciding(word: Str) -> Bool {
-  deciding_stems.has(stem(word))
+fn is_deciding(word: Str, root: Str) -> Bool {
+  deciding_stems.has(root)
     or clauses.is_hedge(word)
     or clauses.is_negation(word)
     or not word.chars.all(c => unicode.is_letter(c))
@@ -95,9 +95,10 @@ pub fn terms_of(all: [Clause]) -> List<Term> {
       } else if linking_words.has(word) {
         pending.add("{word} ")
       } else {
-        text = replace(edit pending, "") + stem(word)
+        root = stem(word)
+        text = replace(edit pending, "") + root
         terms.push(Term {
-          is_deciding: text.has(' ') or is_deciding(word),
+          is_deciding: text.has(' ') or is_deciding(word, root),
           is_lone_currency: clause.lone_currencies.has(word),
           text,
         })
