@@ -1,10 +1,7 @@
-import server/scenarios { kill, move_clock, start }
-import ./main
-import ./people { begin, sign_up }
+import server/scenarios { move_clock }
+import ./people { begin, restart, sign_up, with_server }
 
 with scenarios
-
-fn with_server(scene: fn()) { scenarios.run(main.main, scene) }
 
 test "a reply that's set aside goes to the inbox, and the next is a first answer" {
   with_server(() => {
@@ -24,8 +21,7 @@ test "a reply that's set aside goes to the inbox, and the next is a first answer
         expect employer.caller.get("/messages").body == exchanges[i].body
       }
 
-      kill()
-      start([])
+      restart()
     }
 
     for stale in [desk.put_in(1, ids[0]), desk.hold(ids[0]), desk.set_aside([ids[0]])] {

@@ -1,11 +1,8 @@
 import server/scenarios { count_writes_containing }
 import server/two_worlds
-import ./main
-import ./people { Desk, Employer, begin, sign_up }
+import ./people { Desk, Employer, begin, sign_up, with_server }
 
 with scenarios
-
-fn with_server(scene: fn()) { scenarios.run(main.main, scene) }
 
 test "a reply joins the client's own exchange, and nobody else's" {
   with_server(() => {

@@ -1,14 +1,13 @@
 // Replies that differ by a word or a sign from one with another meaning, sent to the server.
 import json
 import server/scenarios
-import ./main
-import ./people { Desk, add_with_follow_up, begin, sign_up }
+import ./people { Desk, add_with_follow_up, begin, sign_up, with_server }
 
 with scenarios
 
 // Begins a conversation. The group for each choice has a follow-up.
 fn with_question(choices: [Str], scene: fn(Desk)) {
-  scenarios.run(main.main, () => {
+  with_server(() => {
     desk =
       begin(sign_up("ann"), json.object().put("text", "Well?").put("choices", choices).finish())
     for index, choice in choices { _ = desk.follow_up(index + 1, "To {choice}") }

@@ -1,10 +1,7 @@
 import server/scenarios
-import ./main
-import ./people { begin, sign_up }
+import ./people { begin, sign_up, with_server }
 
 with scenarios
-
-fn with_server(scene: fn()) { scenarios.run(main.main, scene) }
 
 test "a follow-up reaches its group, and nobody else" {
   with_server(() => {

@@ -1,9 +1,9 @@
 import server/scenarios {
-  Reply, TestClient, anonymous, checkpoint, count_writes_containing, kill, program_is_running,
-  start, write,
+  Reply, TestClient, anonymous, checkpoint, count_writes_containing, program_is_running, start,
+  write,
 }
 import ./main
-import ./people { Desk, begin, log_in, sign_up }
+import ./people { begin, log_in, sign_up, with_server }
 
 with scenarios
 
@@ -24,7 +24,7 @@ fn is_turned_away(reply: Reply) -> Bool {
 }
 
 test "once the code is set, joining needs it, and nothing else does" {
-  scenarios.run(main.main, () => {
+  with_server(() => {
     desk = begin(sign_up("ann"))
     acme = desk.add("Acme")
     start(["JOIN_CODE={code}"])
@@ -45,7 +45,7 @@ test "once the code is set, joining needs it, and nothing else does" {
 }
 
 test "with no code set, the header is ignored" {
-  scenarios.run(main.main, () => {
+  with_server(() => {
     expect post_login(holding("anything"), "/join", "bo").status() == 200
   })
 }

@@ -1,11 +1,8 @@
 // The service's own sorting sends a follow-up only for a plain reply.
-import server/scenarios { kill, start }
-import ./main
-import ./people { Desk, add_with_follow_up, begin, sign_up }
+import server/scenarios
+import ./people { Desk, add_with_follow_up, begin, restart, sign_up, with_server }
 
 with scenarios
-
-fn with_server(scene: fn()) { scenarios.run(main.main, scene) }
 
 // Adds a client who gives this reply, and returns what they're sent for it.
 fn sent_for(desk: Desk, text: Str) -> List<Text> {
@@ -64,8 +61,7 @@ test "a number with more to it waits, through a restart, until the manager moves
     for _ in 0..2 {
       expect desk.reasons() == reasons and acme.sees().size == 2
       expect desk.get("").int_at("questions.0.waiting") == 6
-      kill()
-      start([])
+      restart()
     }
 
     for _ in 0..2 { expect desk.put_in(2, desk.reply_of(acme)).status() == 204 }

@@ -3,19 +3,16 @@ import json
 import tasks
 import server/access_test { Customer }
 import server/request_search
-import server/scenarios { Reply, kill, start }
+import server/scenarios { Reply }
 import server/two_worlds
-import ./people { Desk, Employer, begin, log_in, sign_up }
-
-fn with_server(scene: fn()) { scenarios.run(main, scene) }
+import ./people { Desk, Employer, begin, log_in, restart, sign_up, with_server }
 
 test "a conversation outlasts a crash, and only its manager sees it" with scenarios {
   with_server(() => {
     (ann, bo) = (sign_up("ann"), sign_up("bo"))
     id = ann.post("/conversations", `{"title":"Renewals","question":{"text":"Renew?"}}`)
       .text_at("id")
-    kill()
-    start([])
+    restart()
     expect ann.get("/conversations/{id}").text_at("title") == "Renewals"
     expect ann.get("/conversations").text_at("conversations.0.id") == id
     expect bo.get("/conversations/{id}").status() == 404

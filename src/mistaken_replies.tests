@@ -1,12 +1,11 @@
 // Replies that a careless reading would take for a different answer.
 import server/scenarios
-import ./main
-import ./people { begin, sign_up }
+import ./people { begin, sign_up, with_server }
 
 with scenarios
 
 test "punctuation doesn't earn a client the follow-up for a number that they didn't write" {
-  scenarios.run(main.main, () => {
+  with_server(() => {
     desk = begin(sign_up("ann"), `{"text":"How much?"}`)
     _ = desk.follow_up(desk.add_group("Small", `[{"max":50}]`).int_at("number"), "Small")
     _ = desk.follow_up(desk.add_group("Large", `[{"min":51}]`).int_at("number"), "Large")
@@ -19,7 +18,7 @@ test "punctuation doesn't earn a client the follow-up for a number that they did
 }
 
 test "a hedged reply waits, even if it names two choices that share a group" {
-  scenarios.run(main.main, () => {
+  with_server(() => {
     desk = begin(sign_up("ann"), `{"text":"Which plan?","choices":["Gold","Silver"]}`)
     _ = desk.merge(2, into: 1)
     _ = desk.hears("Acme", "Gold, Silver: neither")
@@ -30,7 +29,7 @@ test "a hedged reply waits, even if it names two choices that share a group" {
 }
 
 test "a reply isn't plain if it differs after an apostrophe, or opens with a question mark" {
-  scenarios.run(main.main, () => {
+  with_server(() => {
     desk = begin(sign_up("ann"))
     _ = desk.add_group("Referred", `[{"wording":"Ask O'Brien"},{"wording":"We have 1'200"}]`)
     _ = desk.follow_up(1, "Any changes?")

@@ -1,10 +1,7 @@
-import server/scenarios { kill, start }
-import ./main
-import ./people { Desk, Employer, begin, sign_up }
+import server/scenarios
+import ./people { Desk, Employer, begin, restart, sign_up, with_server }
 
 with scenarios
-
-fn with_server(scene: fn()) { scenarios.run(main.main, scene) }
 
 test "a client's note reaches the inbox, and changes no board" {
   with_server(() => {
@@ -34,8 +31,7 @@ test "a client's note reaches the inbox, and changes no board" {
       expect shown.int_at("open") == 2 and desk.get("").int_at("open_notes") == 2
       expect shown.text_at("notes.0.client.id") == acme.id
       expect shown.text_at("notes.0.at") == noted.text_at("messages.2.at")
-      kill()
-      start([])
+      restart()
     }
   })
 }
@@ -78,8 +74,7 @@ test "closing takes only the ids of this conversation's notes, and all of them o
 
     expect desk.close([]).status() == 204 and desk.inbox().size == 3
     expect desk.close([one, one]).status() == 204 and desk.close([one, three]).status() == 204
-    kill()
-    start([])
+    restart()
     expect desk.inbox() == ["Acme: Two"] and other.inbox() == ["Bolt: Elsewhere"]
   })
 }

@@ -1,19 +1,13 @@
-import server/scenarios { anonymous, kill, start }
-import ./main
-import ./people { Desk, begin, sign_up }
+import server/scenarios { anonymous }
+import ./people { Desk, begin, restart, sign_up, with_server }
 
 with scenarios
 
 // Runs the scene with Ann's conversation, whose opening question has a typo.
 fn with_typo(scene: fn(Desk)) {
-  scenarios.run(main.main, () => {
+  with_server(() => {
     scene(begin(sign_up("ann"), `{"text":"Will you renwe?","choices":["Yes","No"]}`))
   })
-}
-
-fn restart() {
-  kill()
-  start([])
 }
 
 // Returns the question's text, which has to be the same on its board and in the conversation.

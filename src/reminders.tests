@@ -1,10 +1,7 @@
-import server/scenarios { count_writes_containing, kill, start }
-import ./main
-import ./people { begin, sign_up }
+import server/scenarios { count_writes_containing }
+import ./people { begin, restart, sign_up, with_server }
 
 with scenarios
-
-fn with_server(scene: fn()) { scenarios.run(main.main, scene) }
 
 test "a reminder reaches those who haven't answered, and replying to it answers the question" {
   with_server(() => {
@@ -17,8 +14,7 @@ test "a reminder reaches those who haven't answered, and replying to it answers 
     board = desk.get("/questions/1").body
     reminded = desk.remind(1, "Any news?")
     expect reminded.status() == 200 and reminded.body == `{"sent":2,"skipped":0}`
-    kill()
-    start([])
+    restart()
     expect desk.get("/questions/1").body == board
     expect acme.sees().size == 3 and bolt.sees().size == 2
     expect crane.outline()[2..] == ["3 manager note=true reminds_of=1"]

@@ -1,11 +1,10 @@
 import server/scenarios { as_user }
-import ./main
-import ./people { begin, sign_up }
+import ./people { begin, sign_up, with_server }
 
 with scenarios
 
 test "each client gets a key of their own, and the opening question" {
-  scenarios.run(main.main, () => {
+  with_server(() => {
     desk = begin(sign_up("ann"))
     added = desk.post("/clients", `{"names":["Acme","Bolt"]}`)
     expect added.text_at("clients.0.key") != added.text_at("clients.1.key")
@@ -17,7 +16,7 @@ test "each client gets a key of their own, and the opening question" {
 }
 
 test "a list with a name that's taken adds nobody" {
-  scenarios.run(main.main, () => {
+  with_server(() => {
     desk = begin(sign_up("ann"))
     _ = desk.add("Acme")
     expect desk.post("/clients", `{"names":["Bolt","ACME "]}`).text_at("error") == "name_taken"
@@ -27,7 +26,7 @@ test "a list with a name that's taken adds nobody" {
 }
 
 test "a new key opens the same exchange, and the old one stops working" {
-  scenarios.run(main.main, () => {
+  with_server(() => {
     desk = begin(sign_up("ann"))
     acme = desk.add("Acme")
     renewed = as_user("acme").with_login(desk.post("/clients/{acme.id}/key", ""), "key")
@@ -37,7 +36,7 @@ test "a new key opens the same exchange, and the old one stops working" {
 }
 
 test "a client can't call a manager's routes, or a manager a client's" {
-  scenarios.run(main.main, () => {
+  with_server(() => {
     desk = begin(sign_up("ann"))
     expect desk.add("Acme").caller.get("{desk.path}/clients").status() == 401
     expect desk.manager.get("/messages").status() == 401
@@ -45,7 +44,7 @@ test "a client can't call a manager's routes, or a manager a client's" {
 }
 
 test "a retry adds nobody twice, and isn't shown keys that were never saved" {
-  scenarios.run(main.main, () => {
+  with_server(() => {
     desk = begin(sign_up("ann"))
     retrying = desk.manager.with_header("idempotency-key", "k")
     expect retrying.post("{desk.path}/clients", `{"names":["Acme","Bolt"]}`).status() == 201

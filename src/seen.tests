@@ -1,11 +1,8 @@
 // A manager who says which replies they saw sends nothing for the others, unless they're plain.
-import server/scenarios { kill, start }
-import ./main
-import ./people { Desk, Employer, begin, sign_up }
+import server/scenarios
+import ./people { Desk, Employer, begin, restart, sign_up, with_server }
 
 with scenarios
-
-fn with_server(scene: fn()) { scenarios.run(main.main, scene) }
 
 // Group 1 is Small, and has no follow-up.
 fn ask_for_size(manager: Str = "ann") -> Desk {
@@ -40,8 +37,7 @@ test "a reply that the manager never saw waits, through a restart, until they mo
       expect desk.sorted() == "Small: Acme Crane | waiting: Bolt"
       expect desk.reasons() == ["needs_check [1]"]
       expect bolt.sees() == ["How many employees?", "Out of office until 1/12"]
-      kill()
-      start([])
+      restart()
     }
 
     for _ in 0..2 { expect desk.put_in(1, desk.reply_of(bolt)).status() == 204 }

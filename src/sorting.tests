@@ -1,11 +1,10 @@
 import server/scenarios
-import ./main
-import ./people { begin, sign_up }
+import ./people { begin, sign_up, with_server }
 
 with scenarios
 
 test "replies are sorted by their choices, and the doubtful ones wait" {
-  scenarios.run(main.main, () => {
+  with_server(() => {
     desk = begin(sign_up("ann"))
     _ = desk.hears("Acme", "Yes please")
     _ = desk.hears("Bolt", "No, sorry")
@@ -25,7 +24,7 @@ test "replies are sorted by their choices, and the doubtful ones wait" {
 }
 
 test "a client who answers again leaves their group, unless it's a retry" {
-  scenarios.run(main.main, () => {
+  with_server(() => {
     desk = begin(sign_up("ann"))
     acme = desk.hears("Acme", "Yes")
     _ = acme.reply(1, "Yes")

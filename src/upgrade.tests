@@ -5,7 +5,7 @@ import server/saved_state
 import server/scenarios { checkpoint, kill, move_clock, set_disk_fault, start, wait }
 import ./groups { GroupNumber, Place, Rule }
 import ./main
-import ./people { add_with_follow_up, begin, sign_up }
+import ./people { add_with_follow_up, begin, restart, sign_up, with_server }
 import ./question { Question }
 import ./sorting
 import ./state { database }
@@ -108,13 +108,12 @@ test "wherever replies were left, a start puts them where they fit, and sends no
 }
 
 test "a start leaves a reply waiting while its group's follow-up is being rewritten" {
-  scenarios.run(main.main, () => {
+  with_server(() => {
     desk = begin(sign_up("ann"))
     _ = desk.follow_up(1, "Any changes?")
     _ = desk.hears("Acme", "Yes, in March")
     _ = desk.withdraw(1)
-    kill()
-    start([])
+    restart()
     expect desk.reasons() == ["needs_check [1]"]
   })
 }
