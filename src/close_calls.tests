@@ -19,14 +19,6 @@ fn add_wording(desk: Desk, name: Str, example: Str) {
   add_with_follow_up(desk, name, "[{json.object().put("wording", example).finish()}]")
 }
 
-// Adds a client who gives this reply, and who is named by it unless they're given a name. Returns
-// what they're sent, or else why they wait.
-fn outcome(desk: Desk, text: Str, name: Str? = none) -> Text {
-  waiting = desk.reasons()
-  sent = copy desk.hears(name else text, text).sees()[2..]
-  (sent + desk.reasons()[waiting.size..]).join(" and ")
-}
-
 fn sort_by_wording(desk: Desk, replies: [Str]) -> Text {
   for index, text in replies { _ = desk.hears("{index + 1}", text) }
   _ = desk.post("/questions/1/sort", `{"by":"wording"}`)
@@ -45,22 +37,22 @@ test "a no that lacks its comma isn't taken for a not" {
       "No I want to renew",
       "No, we are cancelling",
     ] {
-      expect outcome(desk, text) == "fits_none"
+      expect desk.outcome(text) == "fits_none"
     }
 
-    expect outcome(desk, "We aren't cancelling") == "To Staying"
-    expect outcome(desk, "No renewal") == "To Ending"
+    expect desk.outcome("We aren't cancelling") == "To Staying"
+    expect desk.outcome("No renewal") == "To Ending"
 
     _ = desk.put_in(2, desk.reply_of(desk.hears("Acme", "No we are cancelling")), learn: true)
-    expect outcome(desk, "No we are cancelling", "Bolt") == "To Leaving"
-    expect outcome(desk, "We are not cancelling") == "To Staying"
+    expect desk.outcome("No we are cancelling", "Bolt") == "To Leaving"
+    expect desk.outcome("We are not cancelling") == "To Staying"
   })
 }
 
 test "the choice No is stated with thanks, but not with other fillers" {
   with_question(["Yes", "No"], desk => {
-    for text in ["No thanks", "No, thank you"] { expect outcome(desk, text) == "To No" }
-    expect outcome(desk, "No we will") == "fits_none"
+    for text in ["No thanks", "No, thank you"] { expect desk.outcome(text) == "To No" }
+    expect desk.outcome("No we will") == "fits_none"
   })
 }
 
@@ -95,14 +87,14 @@ test "a verb is the same word when it doubles its last letter, and no other is" 
     add_wording(desk, "Add", "Add dental")
     add_wording(desk, "File", "We are filing")
     for text in ["We are cancelling", "We have cancelled", "We are canceling"] {
-      expect outcome(desk, text) == "To Cancel"
+      expect desk.outcome(text) == "To Cancel"
     }
 
-    expect outcome(desk, "We are deferring") == "To Defer"
-    expect outcome(desk, "We will transfer") == "To Transfer"
-    expect outcome(desk, "Billing, please") == "To Bill"
-    expect outcome(desk, "We are adding dental") == "To Add"
-    expect outcome(desk, "We are filling") == "fits_none"
+    expect desk.outcome("We are deferring") == "To Defer"
+    expect desk.outcome("We will transfer") == "To Transfer"
+    expect desk.outcome("Billing, please") == "To Bill"
+    expect desk.outcome("We are adding dental") == "To Add"
+    expect desk.outcome("We are filling") == "fits_none"
   })
 }
 
@@ -114,13 +106,13 @@ fn add_cut_and_rise(desk: Desk) {
 test "a true minus sign is its number's, and another dash may be a bullet" {
   with_question([], desk => {
     add_cut_and_rise(desk)
-    for text in ["− 5%", "We want − 5%", "− $500", "-5%"] { expect outcome(desk, text) == "To Cut" }
+    for text in ["− 5%", "We want − 5%", "− $500", "-5%"] { expect desk.outcome(text) == "To Cut" }
     for text in ["- 5%", "We want – 5%", "— $500"] {
-      expect outcome(desk, text) == "needs_check [2]"
+      expect desk.outcome(text) == "needs_check [2]"
     }
 
     for text in ["5%", "5% - thanks", "$45", "$ 45", "45 €"] {
-      expect outcome(desk, text) == "To Rise"
+      expect desk.outcome(text) == "To Rise"
     }
   })
 }
@@ -134,7 +126,7 @@ test "a dash may part a choice from its number" {
   with_question(["Yes", "No"], desk => {
     remove_both_groups(desk)
     add_with_follow_up(desk, "Large", `[{"choice":"Yes","min":100}]`)
-    expect outcome(desk, "Yes - 120") == "To Large"
+    expect desk.outcome("Yes - 120") == "To Large"
   })
 }
 
@@ -142,23 +134,23 @@ test "a wording's currency has to be the reply's" {
   with_question([], desk => {
     add_wording(desk, "Sterling", "Please bill us in £")
     for text in ["Please bill us in €", "Please bill us in $", "Please bill us"] {
-      expect outcome(desk, text) == "fits_none"
+      expect desk.outcome(text) == "fits_none"
     }
 
-    expect outcome(desk, "Bill us in £, thanks") == "To Sterling"
+    expect desk.outcome("Bill us in £, thanks") == "To Sterling"
   })
 }
 
 test "a choice's currency has to be the reply's" {
   with_question(["In £", "In $"], desk => {
-    expect outcome(desk, "In £, please") == "To In £"
-    expect outcome(desk, "In €") == "fits_none"
+    expect desk.outcome("In £, please") == "To In £"
+    expect desk.outcome("In €") == "fits_none"
   })
 }
 
 test "a number's currency is ignored" {
   with_question(["$500", "$1,000"], desk => {
-    for text in ["500", "$ 500"] { expect outcome(desk, text) == "To $500" }
+    for text in ["500", "$ 500"] { expect desk.outcome(text) == "To $500" }
   })
 }
 
@@ -174,10 +166,10 @@ test "the number in a choice isn't taken for the one that a range asks for" {
     remove_both_groups(desk)
     add_with_follow_up(desk, "Small", `[{"choice":"Tier 2","min":1,"max":50}]`)
     add_with_follow_up(desk, "Large", `[{"choice":"Tier 2","min":51}]`)
-    expect outcome(desk, "Tier 2") == "fits_none"
-    for text in ["Tier 2, 40", "Tier 2, 2"] { expect outcome(desk, text) == "To Small" }
-    expect outcome(desk, "Tier 2, 120") == "To Large"
-    expect outcome(desk, "Tier 2, about 120 staff") == "needs_check [4]"
+    expect desk.outcome("Tier 2") == "fits_none"
+    for text in ["Tier 2, 40", "Tier 2, 2"] { expect desk.outcome(text) == "To Small" }
+    expect desk.outcome("Tier 2, 120") == "To Large"
+    expect desk.outcome("Tier 2, about 120 staff") == "needs_check [4]"
   })
 }
 
@@ -185,6 +177,6 @@ test "a range by itself counts the number in a choice" {
   with_question(["50", "100"], desk => {
     remove_both_groups(desk)
     add_with_follow_up(desk, "Small", `[{"min":1,"max":50}]`)
-    expect outcome(desk, "50") == "To Small"
+    expect desk.outcome("50") == "To Small"
   })
 }

@@ -1,29 +1,16 @@
 // The service's own sorting sends a follow-up only for a plain reply.
 import server/scenarios
-import ./people { Desk, add_with_follow_up, begin, restart, sign_up, with_server }
+import ./people { add_with_follow_up, ask_for_size, begin, restart, sign_up, with_server }
 
 with scenarios
-
-// Adds a client who gives this reply, and returns what they're sent for it.
-fn sent_for(desk: Desk, text: Str) -> List<Text> {
-  seen = desk.hears(text, text).sees()
-  expect seen[1] == text
-  copy seen[2..]
-}
-
-fn ask_for_size() -> Desk {
-  desk = begin(sign_up("ann"), `{"text":"How many employees do you have?"}`)
-  add_with_follow_up(desk, "Small", `[{"min":1,"max":50}]`)
-  desk
-}
 
 test "a choice with more to it waits to be checked" {
   with_server(() => {
     desk = begin(sign_up("ann"))
     _ = desk.follow_up(1, "To Yes")
     _ = desk.follow_up(2, "To No")
-    for text in ["YES, please!", "Yes, we will"] { expect sent_for(desk, text) == ["To Yes"] }
-    expect sent_for(desk, "No, thank you") == ["To No"]
+    for text in ["YES, please!", "Yes, we will"] { expect desk.outcome(text) == "To Yes" }
+    expect desk.outcome("No, thank you") == "To No"
 
     waiting: [Str] = [
       "Yes, subject to board approval",
@@ -33,19 +20,21 @@ test "a choice with more to it waits to be checked" {
       "Yes. No.",
     ]
 
-    for text in waiting { expect sent_for(desk, text) == [] }
-    expect desk.reasons() == [
-      "needs_check [1]", "needs_check [1]", "needs_check [2]", "fits_none", "fits_several [1,2]",
-    ]
+    outcomes = waiting.map(text => desk.outcome(text))
+    expect outcomes == desk.reasons()
+      and outcomes == [
+        "needs_check [1]", "needs_check [1]", "needs_check [2]", "fits_none", "fits_several [1,2]",
+      ]
   })
 }
 
 test "a number with more to it waits, through a restart, until the manager moves it" {
   with_server(() => {
     desk = ask_for_size()
+    _ = desk.follow_up(1, "To Small")
     add_with_follow_up(desk, "Large", `[{"min":51}]`)
-    expect sent_for(desk, "45") == ["To Small"]
-    expect sent_for(desk, "We have 1,200.") == ["To Large"]
+    expect desk.outcome("45") == "To Small"
+    expect desk.outcome("We have 1,200.") == "To Large"
 
     waiting: [Str] = [
       "Out of office until 1/12",
@@ -55,9 +44,9 @@ test "a number with more to it waits, through a restart, until the manager moves
       "Call me at 555-1234",
     ]
 
-    for text in waiting { expect sent_for(desk, text) == [] }
-    acme = desk.hears("Acme", "About 120 employees")
     reasons = List.filled(4, Text("needs_check [1]")) + List.filled(2, Text("needs_check [2]"))
+    expect waiting.map(text => desk.outcome(text)) == reasons[..5]
+    acme = desk.hears("Acme", "About 120 employees")
     for _ in 0..2 {
       expect desk.reasons() == reasons and acme.sees().size == 2
       expect desk.get("").int_at("questions.0.waiting") == 6
@@ -77,12 +66,12 @@ test "a wording with other words, or in another order, waits to be checked" {
     add_with_follow_up(desk, "Renew", `[{"wording":"We will renew the medical plan"}]`)
     add_with_follow_up(desk, "Dental", `[{"wording":"Keep dental and drop vision"}]`)
     add_with_follow_up(desk, "Price", `[{"wording":"The premiums are too high"}]`)
-    expect sent_for(desk, "Please keep dental, drop vision.") == ["To Dental"]
-    expect sent_for(desk, "Premiums are way too high!") == ["To Price"]
+    expect desk.outcome("Please keep dental, drop vision.") == "To Dental"
+    expect desk.outcome("Premiums are way too high!") == "To Price"
 
-    expect sent_for(desk, "We are unable to renew the medical plan") == []
-    expect sent_for(desk, "Drop dental and keep vision") == []
-    expect sent_for(desk, "Our premium is too high this year") == []
+    expect desk.outcome("We are unable to renew the medical plan") == "needs_check [1]"
+    expect desk.outcome("Drop dental and keep vision") == "needs_check [2]"
+    expect desk.outcome("Our premium is too high this year") == "needs_check [3]"
     expect desk.reasons() == ["needs_check [1]", "needs_check [2]", "needs_check [3]"]
   })
 }
@@ -92,8 +81,8 @@ test "a choice and a range together take just the choice and one number" {
     desk = begin(sign_up("ann"))
     _ = desk.remove(1)
     add_with_follow_up(desk, "Large", `[{"choice":"Yes","min":100}]`)
-    expect sent_for(desk, "Yes, 120") == ["To Large"]
-    expect sent_for(desk, "Yes, call extension 120") == []
+    expect desk.outcome("Yes, 120") == "To Large"
+    expect desk.outcome("Yes, call extension 120") == "needs_check [3]"
     expect desk.reasons() == ["needs_check [3]"]
   })
 }
@@ -113,6 +102,7 @@ test "any reply joins a group that has no follow-up, and stays once one is writt
 test "redefining a group sends its follow-up only for the plain replies" {
   with_server(() => {
     desk = ask_for_size()
+    _ = desk.follow_up(1, "To Small")
     (acme, bolt) = (desk.hears("Acme", "60"), desk.hears("Bolt", "Call me on 60"))
     expect desk.reasons() == ["fits_none", "fits_none"]
     _ = desk.redefine(1, "Small", `[{"min":1,"max":100}]`)
@@ -124,6 +114,7 @@ test "redefining a group sends its follow-up only for the plain replies" {
 test "a merge brings along a reply that isn't plain" {
   with_server(() => {
     desk = ask_for_size()
+    _ = desk.follow_up(1, "To Small")
     _ = desk.add_group("Medium", `[{"min":51,"max":200}]`)
     acme = desk.hears("Acme", "About 120 employees")
     expect desk.sorted() == "Small: | Medium: Acme | waiting:"
@@ -148,6 +139,7 @@ test "any reply joins a group whose follow-up its client has had" {
 test "a reply that needs a check is sorted again when the groups change" {
   with_server(() => {
     desk = ask_for_size()
+    _ = desk.follow_up(1, "To Small")
     acme = desk.hears("Acme", "12 staff")
     _ = desk.add_group("Tiny", `[{"max":20}]`)
     expect desk.reasons() == ["fits_several [1,2]"]
@@ -163,6 +155,7 @@ test "a reply that needs a check is sorted again when the groups change" {
 test "rewriting a follow-up doesn't send it for a reply that needs a check" {
   with_server(() => {
     desk = ask_for_size()
+    _ = desk.follow_up(1, "To Small")
     acme = desk.hears("Acme", "Back on Jan 15")
     _ = desk.withdraw(1)
     expect desk.follow_up(1, "To Small, without the typo").int_at("sent") == 0
@@ -174,7 +167,8 @@ test "a group that the service finds doesn't take a reply that needs a check" {
   with_server(() => {
     desk = begin(sign_up("ann"))
     _ = desk.follow_up(1, "To Yes")
-    for text in ["Yes, 20", "10", "30"] { expect sent_for(desk, text) == [] }
+    expect desk.outcome("Yes, 20") == "needs_check [1]"
+    for text in ["10", "30"] { expect desk.outcome(text) == "fits_none" }
     _ = desk.post("/questions/1/sort", `{"by":"number","groups":1}`)
     expect desk.reasons() == ["needs_check [1]", "fits_none"]
   })

@@ -30,6 +30,13 @@ pub fn begin(manager: TestClient, question: Str = renewal) -> Desk {
   Desk { manager, path: "/conversations/{begun.text_at("id")}" }
 }
 
+// Begins a conversation whose only group is Small, which has no follow-up.
+pub fn ask_for_size(manager: Str = "ann") -> Desk {
+  desk = begin(sign_up(manager), `{"text":"How many employees?"}`)
+  _ = desk.add_group("Small", `[{"min":1,"max":50}]`)
+  desk
+}
+
 pub fn Desk.get(self, path: Str) -> Reply { @manager.get(@path + path) }
 pub fn Desk.post(self, path: Str, body: Str) -> Reply { @manager.post(@path + path, body) }
 
@@ -93,6 +100,15 @@ pub fn Desk.reasons(self, question: Int = 1) -> List<Text> {
     (reason, fits) = (reply.at("reason").text(), reply.at("fits"))
     if fits.has_value() { "{reason} {fits.json()}" } else { reason }
   })
+}
+
+// Adds a client who gives this reply, and who is named by it unless they're given a name. Returns
+// what they're sent, or else why they wait.
+pub fn Desk.outcome(self, text: Str, name: Str? = none) -> Text {
+  waiting = @reasons()
+  messages = @hears(name else text, text).sees()
+  expect messages[1] == text
+  (copy messages[2..] + @reasons()[waiting.size..]).join(" and ")
 }
 
 pub fn Desk.follow_up(self, group: Int, text: Str, choices: [Str] = []) -> Reply {

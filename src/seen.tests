@@ -1,15 +1,8 @@
 // A manager who says which replies they saw sends nothing for the others, unless they're plain.
 import server/scenarios
-import ./people { Desk, Employer, begin, restart, sign_up, with_server }
+import ./people { Desk, Employer, ask_for_size, restart, with_server }
 
 with scenarios
-
-// Group 1 is Small, and has no follow-up.
-fn ask_for_size(manager: Str = "ann") -> Desk {
-  desk = begin(sign_up(manager), `{"text":"How many employees?"}`)
-  _ = desk.add_group("Small", `[{"min":1,"max":50}]`)
-  desk
-}
 
 // Of these, only Crane's is plain.
 fn hear_three(desk: Desk) -> List<Employer> {
