@@ -133,18 +133,6 @@ test "merged groups share their rules, their replies and a follow-up" {
   })
 }
 
-test "the service finds groups among the replies that fit none" {
-  with_server(() => {
-    desk = begin(sign_up("ann"))
-    replies = ["Yes", "Too expensive", "It's far too expensive!", "Call me", "We're 40 now", "45"]
-    for index, text in replies { _ = desk.hears("C{index}", text) }
-    expect desk.post("/questions/1/sort", `{"by":"wording"}`).body == `{"added":[3]}`
-    expect desk.post("/questions/1/sort", `{"by":"wording"}`).body == `{"added":[]}`
-    expect desk.post("/questions/1/sort", `{"by":"number","groups":1}`).body == `{"added":[4]}`
-    expect desk.sorted() == "Yes: C0 | No: | Too expensive: C1 C2 | 40 to 45: C4 C5 | waiting: C3"
-  })
-}
-
 test "a retry of a removal gets the first response" {
   with_server(() => {
     desk = begin(sign_up("ann"))

@@ -37,6 +37,16 @@ pub fn ask_for_size(manager: Str = "ann") -> Desk {
   desk
 }
 
+// Runs the scene with a conversation in which the group for each choice has a follow-up.
+pub fn with_choices(choices: [Str], scene: fn(Desk)) {
+  with_server(() => {
+    desk =
+      begin(sign_up("ann"), json.object().put("text", "Well?").put("choices", choices).finish())
+    for index, choice in choices { _ = desk.follow_up(index + 1, "To {choice}") }
+    scene(desk)
+  })
+}
+
 pub fn Desk.get(self, path: Str) -> Reply { @manager.get(@path + path) }
 pub fn Desk.post(self, path: Str, body: Str) -> Reply { @manager.post(@path + path, body) }
 

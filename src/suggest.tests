@@ -1,4 +1,6 @@
+import server/scenarios
 import ./groups { Group, GroupNumber, Sorter }
+import ./people { Desk, begin, sign_up, with_choices, with_server }
 import ./question { Question }
 import ./thread { QuestionNumber }
 
@@ -72,4 +74,63 @@ test "a suggested group holds a loose reply, and takes no sorted one" (
     expect free.any(sample => sorter.place(sample.reading) is :sorted(_))
     expect taken.all(reading => sorter.place(reading) == :unsorted([]))
   }
+}
+
+test "the service finds groups among the replies that fit none" with scenarios {
+  with_server(() => {
+    desk = begin(sign_up("ann"))
+    replies = ["Yes", "Too expensive", "It's far too expensive!", "Call me", "We're 40 now", "45"]
+    for index, text in replies { _ = desk.hears("C{index}", text) }
+    expect desk.post("/questions/1/sort", `{"by":"wording"}`).body == `{"added":[3]}`
+    expect desk.post("/questions/1/sort", `{"by":"wording"}`).body == `{"added":[]}`
+    expect desk.post("/questions/1/sort", `{"by":"number","groups":1}`).body == `{"added":[4]}`
+    expect desk.sorted() == "Yes: C0 | No: | Too expensive: C1 C2 | 40 to 45: C4 C5 | waiting: C3"
+  })
+}
+
+test "a group that the service finds doesn't take a reply that needs a check" with scenarios {
+  with_server(() => {
+    desk = begin(sign_up("ann"))
+    _ = desk.follow_up(1, "To Yes")
+    expect desk.outcome("Yes, 20") == "needs_check [1]"
+    for text in ["10", "30"] { expect desk.outcome(text) == "fits_none" }
+    _ = desk.post("/questions/1/sort", `{"by":"number","groups":1}`)
+    expect desk.reasons() == ["needs_check [1]", "fits_none"]
+  })
+}
+
+fn sort_by_wording(desk: Desk, replies: [Str]) -> Text {
+  for index, text in replies { _ = desk.hears("{index + 1}", text) }
+  _ = desk.post("/questions/1/sort", `{"by":"wording"}`)
+  desk.sorted()
+}
+
+test "sorting by wording keeps a no that lacks its comma from its opposite" with scenarios {
+  with_choices([], desk => {
+    replies: [Str] = ["No we are cancelling", "We are not cancelling", "We aren't cancelling"]
+    expect sort_by_wording(desk, replies) == "We aren't cancelling: 2 3 | waiting: 1"
+  })
+}
+
+test "sorting by wording keeps those who cancel, or want more, from those who don't"
+    with scenarios {
+  with_choices([], desk => {
+    replies: [Str] = [
+      "The medical and dental plans",
+      "Medical and dental plans, please",
+      "We are cancelling the medical and dental plans",
+      "We have cancelled the medical and dental plans",
+      "Cancellation of the medical and dental plans",
+      "We want more medical and dental plans",
+    ]
+
+    expect sort_by_wording(desk, replies) == "{replies[4]}: 3 4 5 | {replies[0]}: 1 2 | waiting: 6"
+  })
+}
+
+test "sorting by wording keeps pounds from euros" with scenarios {
+  with_choices([], desk => {
+    replies: [Str] = ["Please bill us in £", "Bill us in £", "Please bill us in €", "Bill us in €"]
+    expect sort_by_wording(desk, replies) == "Bill us in £: 1 2 | Bill us in €: 3 4 | waiting:"
+  })
 }
