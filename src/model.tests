@@ -6,20 +6,18 @@ import ./access
 import ./aside
 import ./corrections { Basis }
 import ./exchange
+import ./fixtures { Who, addressee, anns, numbered, opened, reply_id }
 import ./follow_ups
 import ./groups { GroupNumber, Place, Rule }
 import ./inbox
 import ./notes
-import ./question { Question }
 import ./question_texts
 import ./readings { Readings, read_ahead }
 import ./seen { Seen }
 import ./sorting
-import ./state { Client, Conversation, State, opening_question }
+import ./state { State }
 import ./stated { Number }
-import ./thread { QuestionNumber, Thread }
-
-pub type Who = acme | bolt | crane
+import ./thread { QuestionNumber }
 
 table Say    | words: Str                  | number: Int? {
   yes        | "Yes please"                | none
@@ -118,20 +116,20 @@ data Model {
   questions: Int = 0,
   groups_made: Int = 0,
   groups: Map<Int, ModelGroup> = Map(),
-  answers: Map<(Int, Int), ModelAnswer> = Map(),  // by client and question
-  seen: List<List<Text>> = List.filled(3, ["Question 1"]),
+  answers: Map<(Int, Int), ModelAnswer> = Map(),                // by client and question
+  messages: List<List<Text>> = List.filled(3, ["Question 1"]),  // by client
   step: Int = 0,
   replies: Map<(Int, Int), List<ModelReply>> = Map(),  // those that aren't set aside
   inbox: List<ModelNote> = [],
 
-  // `seen` names a question by its first text. These have its latest, and what each client read.
+  // `messages` names a question by its first text. These have its latest, and what each was sent.
   texts: List<Text> = [],
   as_sent: Map<(Int, Text), Text> = Map(),
 }
 
 // Call this after each step, since a client is sent the text that a question has at the time.
 fn Model.record_texts(edit self) {
-  for client, names in @seen {
+  for client, names in @messages {
     for name in names {
       number = name.strip_prefix("Question ")?.to_int() else continue
       _ = @as_sent.get_or_insert((client, name), @texts[number - 1])
@@ -140,7 +138,7 @@ fn Model.record_texts(edit self) {
 }
 
 fn Model.exchange(self, client: Int) -> List<Text> {
-  @seen[client].map(name => @as_sent.get((client, name)) else name)
+  @messages[client].map(name => @as_sent.get((client, name)) else name)
 }
 
 // Another question has these words, or a client who has read them could be sent this one.
@@ -148,7 +146,7 @@ fn Model.is_taken(self, question: Int, text: Str) -> Bool {
   is_elsewhere = @texts.find_where(other => other.equals_no_case_ascii(text)) is some(index)
     and index + 1 != question
   is_elsewhere or [0, 1, 2].any(client => {
-    not @seen[client].has("Question {question}")
+    not @messages[client].has("Question {question}")
       and @exchange(client).any(sent => sent.equals_no_case_ascii(text))
   })
 }
@@ -159,7 +157,7 @@ fn Model.reply(edit self, who: Who, question: Int, say: Say) {
   decision: Decision = if earlier.is_empty() { :automatic } else { :waits }
   earlier.push(ModelReply { step: @step, say })
   @answers[(Int(who), question)] = ModelAnswer { say, decision }
-  @seen[Int(who)].push(say.words)
+  @messages[Int(who)].push(say.words)
 }
 
 fn Model.set_aside(edit self, who: Who, question: Int) {
@@ -176,18 +174,18 @@ fn Model.set_aside(edit self, who: Who, question: Int) {
   @inbox.sort_by(note => note.step)
 }
 
-fn notes_sent(seen: [Text]) -> Int {
-  seen.count(text => text == "Told" or text.starts_with("Reminder of "))
+fn notes_sent(messages: [Text]) -> Int {
+  messages.count(text => text == "Told" or text.starts_with("Reminder of "))
 }
 
 // Returns how many are sent it, and how many are skipped.
 fn Model.remind(edit self, question: Int) -> (Int, Int) {
   silent = [0, 1, 2].filter(client => {
-    @seen[client].has("Question {question}") and not @answers.has((client, question))
+    @messages[client].has("Question {question}") and not @answers.has((client, question))
   })
 
   reminded = silent.filter(client => {
-    notes_sent(@seen[client]) < 100
+    notes_sent(@messages[client]) < 100
       and (question == 1 or @answers.any(((author, asked), answer) => {
         author == client
           and @group_of(asked, answer) is some(number)
@@ -195,7 +193,7 @@ fn Model.remind(edit self, question: Int) -> (Int, Int) {
       }))
   })
 
-  for client in reminded { @seen[client].push("Reminder of {question}") }
+  for client in reminded { @messages[client].push("Reminder of {question}") }
   (reminded.size, silent.size - reminded.size)
 }
 
@@ -242,7 +240,7 @@ fn Model.send_to_group(edit self, number: Int, follow_up: Int, listed: Listed) {
   for (client, question), answer in copy @answers {
     is_passed_over = listed?.has(Who.all[client]) == false and answer.decision is not :put(_)
     if @group_of(question, answer) == number and not is_passed_over {
-      _ = @seen[client].push_unique("Question {follow_up}")
+      _ = @messages[client].push_unique("Question {follow_up}")
     }
   }
 }
@@ -252,9 +250,9 @@ fn Model.deliver(edit self) {
   for (client, question), answer in copy @answers {
     group = copy (@groups.get(@group_of(question, answer) else continue) else continue)
     follow_up = "Question {group.follow_up else continue}"
-    if @seen[client].has(follow_up) { continue }
+    if @messages[client].has(follow_up) { continue }
     if answer.decision is :put(_) or group.kinds.any(kind => is_plain(kind, answer.say)) {
-      @seen[client].push(follow_up)
+      @messages[client].push(follow_up)
     } else {
       @answers[(client, question)] = ModelAnswer { ..answer, decision: :needs_check }
     }
@@ -272,12 +270,8 @@ fn Model.is_over_quota(self) -> Bool {
   for _, group in @groups { rules[group.question - 1] += group.kinds.size }
   @questions > 500
     or rules.any(count => count > 500)
-    or @seen.any(texts => texts.count(text => Say.all.any(say => say.words == text)) > 500)
-    or @seen.any(texts => texts.count(text => text == "Note") > 100 or notes_sent(texts) > 100)
-}
-
-pub fn numbered(number: Int) -> Question {
-  Question { text: "Question {number}", choices: ["Yes", "No"] }
+    or @messages.any(texts => texts.count(text => Say.all.any(say => say.words == text)) > 500)
+    or @messages.any(texts => texts.count(text => text == "Note") > 100 or notes_sent(texts) > 100)
 }
 
 // Takes the step in the model and then in the service, unless there's nothing for it to act on.
@@ -285,28 +279,28 @@ fn take_step(edit model: Model, edit state: State, edit tx: Tx, step: Step) {
   conversation = anns(state)
   match step {
     :reply(who, pick, say) => {
-      seen = model.seen[Int(who)]
-      asked = List.filled_by(model.questions, i => i + 1).filter(n => seen.has("Question {n}"))
+      messages = model.messages[Int(who)]
+      asked = List.filled_by(model.questions, i => i + 1).filter(n => messages.has("Question {n}"))
       question = asked[Int(pick) % asked.size]
-      to = (seen.find("Question {question}") else panic("it was asked")) + 1
+      to = (messages.find("Question {question}") else panic("it was asked")) + 1
       model.reply(who, question, say)
       _ = sorting.receive(edit state, edit tx, addressee(state, who.name), to, say.words)
     }
     :answer_reminder(who, say) => {
-      seen = model.seen[Int(who)]
-      index = seen.find_last_where(text => text.starts_with("Reminder of ")) else return
-      question = seen[index].trim_prefix("Reminder of ").to_int() else panic("it has a number")
+      messages = model.messages[Int(who)]
+      index = messages.find_last_where(text => text.starts_with("Reminder of ")) else return
+      question = messages[index].trim_prefix("Reminder of ").to_int() else panic("it has a number")
       model.reply(who, question, say)
       to = state.thread(who.name).meant_by(index + 1)
       _ = sorting.receive(edit state, edit tx, addressee(state, who.name), to, say.words)
     }
     :note(who) => {
-      model.seen[Int(who)].push("Note")
+      model.messages[Int(who)].push("Note")
       model.inbox.push(ModelNote { step: model.step, who, text: "Note" })
       notes.receive(edit state, edit tx, addressee(state, who.name), "Note")
     }
     :tell(who) => {
-      model.seen[Int(who)].push("Told")
+      model.messages[Int(who)].push("Told")
       notes.send(edit state, addressee(state, who.name), "Told", tx.now)
     }
     :remind(pick) => {
@@ -508,39 +502,12 @@ fn find_groups(
   model.sort_again(question)
 }
 
-pub fn reply_id(state: State, who: Who, question: Int) -> Text {
-  state.answers.get(("c", QuestionNumber(question), who.name))?.reply_id else panic("they replied")
-}
-
 // Lists these clients' replies to the question, whichever group they're in.
 fn seen_for(state: State, question: Int, listed: Listed) -> Seen {
   clients = listed else return Seen()
   Seen(clients.map(who => {
     state.answers.get(("c", QuestionNumber(question), who.name))?.reply_id else "made-up"
   }))
-}
-
-pub fn anns(state: State) -> access.Managed {
-  access.writable(state, saved_state.fake_tx("ann", Moment.epoch()), "c")
-}
-
-pub fn addressee(state: State, client: Str) -> access.Addressee {
-  access.client_in(state, anns(state), client)
-}
-
-// Ann's conversation "c", in which every client has been sent question 1.
-pub fn opened() -> State {
-  var state = State {}
-  state.conversations.insert("c", Conversation { manager: "ann", title: "Renewals" })
-  _ = sorting.add_question(edit state, "c", numbered(1))
-  for who in Who.all {
-    var thread = Thread()
-    _ = thread.ask(opening_question, 0, Moment.epoch())
-    state.clients.insert(who.name, Client { conversation: "c", name: who.name, key_id: who.name })
-    state.threads.insert(who.name, thread)
-  }
-
-  state
 }
 
 fn Model.shown_place(self, question: Int, answer: ModelAnswer) -> Text {

@@ -1,5 +1,5 @@
 import server/saved_state
-import ./model { addressee, opened }
+import ./fixtures { addressee, opened }
 import ./question { Question }
 import ./sorting
 import ./state { opening_question }

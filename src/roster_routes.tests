@@ -8,10 +8,10 @@ test "each client gets a key of their own, and the opening question" {
     desk = begin(sign_up("ann"))
     added = desk.post("/clients", `{"names":["Acme","Bolt"]}`)
     expect added.text_at("clients.0.key") != added.text_at("clients.1.key")
-    seen = as_user("bolt").with_login(added, "clients.1.key").get("/messages")
-    expect seen.text_at("messages.0.text") == "Will you renew?"
-    expect seen.json_at("messages.0.choices") == `["Yes","No"]`
-    expect seen.body == desk.get("/clients/{added.text_at("clients.1.id")}/messages").body
+    exchange = as_user("bolt").with_login(added, "clients.1.key").get("/messages")
+    expect exchange.text_at("messages.0.text") == "Will you renew?"
+    expect exchange.json_at("messages.0.choices") == `["Yes","No"]`
+    expect exchange.body == desk.get("/clients/{added.text_at("clients.1.id")}/messages").body
   })
 }
 

@@ -3,7 +3,7 @@
 import server/scenarios
 import ./corrections
 import ./exchange
-import ./model { addressee, anns, numbered, opened, reply_id }
+import ./fixtures { addressee, anns, numbered, opened, reply_id }
 import ./people { ask_for_size, begin, sign_up, with_server }
 import ./readings { read_ahead }
 import ./state { opening_question }
