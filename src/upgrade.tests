@@ -1,5 +1,5 @@
 // Starts the server on data from an earlier release, such as one that read replies differently.
-import json
+import json { Json }
 import server/rules
 import server/saved_state
 import server/scenarios { checkpoint, kill, move_clock, set_disk_fault, start, wait }
@@ -8,7 +8,7 @@ import ./main
 import ./people { add_with_follow_up, begin, restart, sign_up, with_server }
 import ./question { Question }
 import ./sorting
-import ./state { database }
+import ./state { State, database }
 
 with scenarios
 
@@ -26,73 +26,105 @@ fn Left.place(self, yes: GroupNumber, no: GroupNumber) -> Place {
   }
 }
 
-// Puts every reply in this place, as an earlier release might have. That empties question 1's group
-// for No, so nobody has had any follow-up that it's then given.
-fn leave_replies(left: Left, follow_up: Text?) {
+// What an earlier release might have left in each conversation.
+type Legacy =
+  // Every reply is in this place. That empties question 1's group for No, so nobody has had any
+  // follow-up that it's then given.
+  | replies(Left, follow_up: Text?)
+  // The first groups have a rule each from this list, and nothing has been sorted by those. So it's
+  // as if the replies had been read differently.
+  | rules(List<Rule>)
+  // Replaced replies have no ids, which weren't kept before there were notes.
+  | no_replaced_ids
+
+Legacy is Json
+
+fn Legacy.apply(self, edit state: State, conversation: Text) {
+  match self {
+    :replies(left, follow_up) => {
+      for key in state.answers.all().under(conversation).keys() {
+        offered = state.groups_of((conversation, key.1))
+        place = left.place(yes: offered[0].0, no: offered[1].0)
+        _ = state.answers.update(key, answer => { answer.place = place })
+      }
+
+      if follow_up is some(text) {
+        question = sorting.add_question(edit state, conversation, Question { text })
+        _ = state.groups.update((conversation, GroupNumber(2)), no => { no.follow_up = question })
+      }
+    }
+    :rules(all) => for index, rule in all {
+      key = (conversation, GroupNumber(index + 1))
+      _ = state.groups.update(key, group => { group.rules = [rule] })
+    }
+    :no_replaced_ids => for key in state.past_replies.all().keys() {
+      if state.client(key.0).conversation == conversation { state.past_replies.remove(key) }
+    }
+  }
+}
+
+fn earlier_release(legacy: Legacy) {
   opened = database.open()
   operator = opened.operator()
   with saved_state.Store = take opened {
     for (id, conversation) in database.state().conversations.all().to_list() {
       database.change(rules.no_caller(), (state, tx) => {
         tx.act_for(operator, conversation.manager)
-        for key in state.answers.all().under(id).keys() {
-          offered = state.groups_of((id, key.1))
-          place = left.place(yes: offered[0].0, no: offered[1].0)
-          _ = state.answers.update(key, answer => { answer.place = place })
-        }
-
-        if follow_up is some(text) {
-          question = sorting.add_question(edit state, id, Question { text })
-          _ = state.groups.update((id, GroupNumber(2)), group => { group.follow_up = question })
-        }
+        legacy.apply(edit state, id)
       })
     }
   }
 }
 
-// With LEFT, the earlier release runs first. With STOP too, this one doesn't follow it.
-fn either_start() -> u8 {
-  if Env.get("LEFT") is some(name) {
-    left = Left.from_name(name) else panic("no such place")
-    leave_replies(left, Env.get("FOLLOW_UP").map(x => copy Str(x))) catch e { panic("{e}") }
-    if Env.get("STOP") is not none { return 0 }
-  }
-
-  main.main()
+// While LEGACY is set, a start runs the earlier release in place of this one.
+fn either_release() -> u8 {
+  encoded = Env.get("LEGACY") else return main.main()
+  legacy = encoded.percent_decode() else panic("LEGACY can't be read")
+  earlier_release(json.decode<Legacy>(legacy)) catch e { panic("{e}") }
+  0
 }
 
+fn with_releases(scene: fn()) { scenarios.run(either_release, scene) }
+
+// Kills the server, has the earlier release leave this in its data, and starts it again.
+fn upgrade_from(legacy: Legacy, is_disk_full: Bool = false) {
+  kill()
+  start(["LEGACY={json.encode(legacy).percent_encode()}"])  // A setting loses quotes around it.
+  if is_disk_full { set_disk_fault(:full) }
+  start(["LEGACY="])
+}
+
+const all_in_yes: Legacy = :replies(:sorted, none)
+
 test "a reply that an earlier release misread isn't sent its old group's follow-up" {
-  scenarios.run(either_start, () => {
+  with_releases(() => {
     desk = begin(sign_up("ann"))
     acme = desk.hears("Acme", "Call me")
-    kill()
-    start(["LEFT=sorted"])
+    upgrade_from(all_in_yes)
     _ = desk.follow_up(1, "Any changes?")
     expect acme.sees() == ["Will you renew?", "Call me"]
   })
 }
 
 test "a group can be merged though an earlier release misread one of its replies" {
-  scenarios.run(either_start, () => {
+  with_releases(() => {
     desk = begin(sign_up("ann"))
     _ = desk.hears("Acme", "Call me")
-    kill()
-    start(["LEFT=sorted"])
+    upgrade_from(all_in_yes)
     _ = desk.follow_up(2, "Why not?")
     expect desk.merge(1, into: 2).status() == 204
   })
 }
 
 test "wherever replies were left, a start puts them where they fit, and sends nothing" {
-  scenarios.run(either_start, () => {
+  with_releases(() => {
     desk = begin(sign_up("ann"))
     for (name, text) in [("Acme", "Yes"), ("Bolt", "No"), ("Crane", "Yes. No."), ("Dyer", "Hm")] {
       _ = desk.hears(name, text)
     }
 
     left = each(Left.all)
-    kill()
-    start(["LEFT={left.name}", "FOLLOW_UP=Why not?"])
+    upgrade_from(:replies(left, "Why not?"))
     expect desk.sorted() == match left {
       :sorted | :fits_none | :fits_several => "Yes: Acme | No: | waiting: Bolt Crane Dyer"
       :placed => "Yes: Acme Bolt Crane Dyer | No: | waiting:"
@@ -119,15 +151,14 @@ test "a start leaves a reply waiting while its group's follow-up is being rewrit
 }
 
 test "a start sorts every question, in every conversation of every manager" {
-  scenarios.run(either_start, () => {
+  with_releases(() => {
     desks = [sign_up("ann"), sign_up("bo")].flat_map(manager => [begin(manager), begin(manager)])
     for desk in desks {
       _ = desk.follow_up(1, "Any changes?", ["Yes", "No"])
       desk.hears("Acme", "Yes").says("Call me")
     }
 
-    kill()
-    start(["LEFT=sorted"])
+    upgrade_from(all_in_yes)
     for desk in desks {
       expect desk.sorted(2) == "Yes: | No: | waiting: Acme" and desk.reasons(2) == ["fits_none"]
       expect desk.follow_up(3, "Which ones?").int_at("sent") == 0
@@ -135,32 +166,8 @@ test "a start sorts every question, in every conversation of every manager" {
   })
 }
 
-// With NEW_RULES, this first gives the first groups a rule each from that list, and sorts nothing.
-// So the replies are left as if an earlier release had read them differently.
-fn start_with_rules() -> u8 {
-  if Env.get("NEW_RULES") is some(text) {
-    replace_rules(json.decode<List<Rule>>(text)) catch e { panic("{e}") }
-  }
-
-  main.main()
-}
-
-fn replace_rules(all: [Rule]) {
-  opened = database.open()
-  operator = opened.operator()
-  with saved_state.Store = take opened {
-    database.change(rules.no_caller(), (state, tx) => {
-      (id, conversation) = state.conversations.all().to_list()[0]
-      tx.act_for(operator, conversation.manager)
-      for index, rule in all {
-        _ = state.groups.update((id, GroupNumber(index + 1)), group => { group.rules = [rule] })
-      }
-    })
-  }
-}
-
 test "a start moves the replies that were misread, and leaves what was sent or placed" {
-  scenarios.run(start_with_rules, () => {
+  with_releases(() => {
     // These rules sort the replies as the earlier release did with the real ones.
     desk = begin(sign_up("ann"), `{"text":"Well?"}`)
     add_with_follow_up(desk, "Cut", "[]")
@@ -179,7 +186,6 @@ test "a start moves the replies that were misread, and leaves what was sent or p
     expect employers.flat_map(each => copy each.sees()[2..]) == ["To Rise", "To Staying", "To Rise"]
     exchanges = employers.map(each => each.caller.get("/messages").body)
 
-    kill()
     real = [
       Rule { max: -1 },
       Rule { min: 1 },
@@ -187,27 +193,19 @@ test "a start moves the replies that were misread, and leaves what was sent or p
       Rule { wording: "We will cancel" },
     ]
 
-    start(["NEW_RULES={json.encode(real)}"])
+    upgrade_from(:rules(real))
     expect desk.sorted() == "Cut: | Rise: Dyer | Staying: | Cancel: | waiting: Acme Bolt Crane"
     expect desk.reasons() == ["needs_check [1]", "needs_check [4]", "fits_none"]
     expect employers.map(each => each.caller.get("/messages").body) == exchanges
   })
 }
 
-// Restarts with every reply left in the group for Yes, and no room to save a move.
-fn restart_on_full_disk() {
-  kill()
-  start(["LEFT=sorted", "STOP=1"])
-  set_disk_fault(:full)
-  start(["LEFT="])
-}
-
 test "a start that can't save logs each question and serves, and a later one sorts them" {
-  scenarios.run(either_start, () => {
+  with_releases(() => {
     desks = [begin(sign_up("ann")), begin(sign_up("bo"))]
     employers = desks.map(desk => desk.hears("Acme", "Call me"))
     since = checkpoint()
-    restart_on_full_disk()
+    upgrade_from(all_in_yes, is_disk_full: true)
     for employer in employers { expect employer.sees() == ["Will you renew?", "Call me"] }
     for desk in desks {
       id = desk.get("").text_at("id")
@@ -225,10 +223,10 @@ test "a start that can't save logs each question and serves, and a later one sor
 }
 
 test "an unseen reply that a start couldn't move is sent nothing for a group that it doesn't fit" {
-  scenarios.run(either_start, () => {
+  with_releases(() => {
     desk = begin(sign_up("ann"))
     employers = [desk.hears("Acme", "Call me"), desk.hears("Bolt", "No")]
-    restart_on_full_disk()
+    upgrade_from(all_in_yes, is_disk_full: true)
     set_disk_fault(:ok)
 
     // The store may refuse writes until it next tries to copy its journal.
@@ -238,28 +236,8 @@ test "an unseen reply that a start couldn't move is sent nothing for a group tha
   })
 }
 
-// With FORGET, this first drops the ids of replaced replies, which weren't kept before notes.
-fn start_without_ids() -> u8 {
-  if Env.get("FORGET") is not none {
-    forget_ids() catch e { panic("{e}") }
-  }
-
-  main.main()
-}
-
-fn forget_ids() {
-  opened = database.open()
-  operator = opened.operator()
-  with saved_state.Store = take opened {
-    database.change(rules.no_caller(), (state, tx) => {
-      tx.act_for(operator, state.conversations.all().values()[0].manager)
-      for key in state.past_replies.all().keys() { state.past_replies.remove(key) }
-    })
-  }
-}
-
 test "a reply that an earlier release replaced comes back, and can be moved or set aside" {
-  scenarios.run(start_without_ids, () => {
+  with_releases(() => {
     desk = begin(sign_up("ann"))
     (acme, bolt, _, _) = desk.add_four()
     for text in ["Away", "Still away"] { bolt.says(text) }
@@ -267,8 +245,7 @@ test "a reply that an earlier release replaced comes back, and can be moved or s
     for text in ["Yes", "Thanks!"] { acme.says(text) }
     bolt.says("Back soon")
     expect desk.follow_up(1, "Any changes?").int_at("sent") == 0
-    kill()
-    start(["FORGET=1"])
+    upgrade_from(:no_replaced_ids)
 
     expect desk.set_aside([desk.reply_of(acme), "made-up"]).status() == 409
     expect desk.set_aside([desk.reply_of(acme)]).status() == 204
@@ -285,7 +262,7 @@ test "a reply that an earlier release replaced comes back, and can be moved or s
 }
 
 test "replies that an earlier release replaced within a millisecond keep their order in the inbox" {
-  scenarios.run(start_without_ids, () => {
+  with_releases(() => {
     desk = begin(sign_up("ann"))
     acme = desk.add("Acme")
 
@@ -294,8 +271,7 @@ test "replies that an earlier release replaced within a millisecond keep their o
     for i in 0..20 { acme.says("Reply {i}") }
     exchange = acme.caller.get("/messages")
     expect exchange.text_at("messages.1.at") == exchange.text_at("messages.20.at")
-    kill()
-    start(["FORGET=1"])
+    upgrade_from(:no_replaced_ids)
 
     for _ in 0..20 { _ = desk.set_aside([desk.reply_of(acme)]) }
     expect desk.inbox() == List.filled_by(20, i => "Acme: Reply {i}")
