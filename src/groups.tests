@@ -1,17 +1,37 @@
 import ./question { Choices }
 
-// Sorts a reply among groups that have these rules, and are numbered from 1.
-fn place_of(text: Str, rules: [List<Rule>]) -> Place {
+const first = GroupNumber(1)
+const second = GroupNumber(2)
+
+// Sorts a reply among groups that have these rules, and are numbered from 1. Returns where it goes,
+// and whether it's plain.
+fn sort(text: Str, rules: [List<Rule>], choices: Choices) -> (Place, Bool) {
   groups = List.filled_by(rules.size, i => {
     (GroupNumber(i + 1), Group { question: QuestionNumber(1), name: "A group", rules: rules[i] })
   })
 
-  sorter = Sorter(Question { text: "Will you renew?", choices: ["Yes", "No"] }, groups)
-  sorter.place(sorter.read(text))
+  sorter = Sorter(Question { text: "Well?", choices }, groups)
+  reading = sorter.read(text)
+  (sorter.place(reading), sorter.is_plain(reading))
 }
 
-const first = GroupNumber(1)
-const second = GroupNumber(2)
+fn place_of(text: Str, rules: [List<Rule>]) -> Place { sort(text, rules, ["Yes", "No"]).0 }
+
+// Returns whether the reply is plain. It has to fit the group that has these rules.
+fn is_plain_for(rules: List<Rule>, text: Str, choices: Choices = ["Yes", "No"]) -> Bool {
+  (place, is_plain) = sort(text, [rules], choices)
+  expect place == :sorted(first)
+  is_plain
+}
+
+pub fn fits(rule: Rule, text: Str, choices: Choices = []) -> Bool {
+  sort(text, [[rule]], choices).0 == :sorted(first)
+}
+
+// Returns whether a group with this rule would send its follow-up at once.
+pub fn earns(rule: Rule, text: Str, choices: Choices = []) -> Bool {
+  sort(text, [[rule]], choices).1
+}
 
 test "a reply is sorted only if it fits exactly one group" {
   rules: List<List<Rule>> = [[Rule { choice: "Yes" }], [Rule { choice: "No" }]]
@@ -40,16 +60,8 @@ test "a reply has to meet every part of a rule" {
   expect place_of(each("Yes", "Yes, for 12 staff", "No, for 120 staff"), rules) == :unsorted([])
 }
 
-// Returns whether the reply is plain. It has to fit the group that has these rules.
-fn is_plain_for(rules: [Rule], text: Str, choices: Choices = ["Yes", "No"]) -> Bool {
-  group = Group { question: QuestionNumber(1), name: "A group", rules: copy rules }
-  sorter = Sorter(Question { text: "Well?", choices }, [(first, group)])
-  expect sorter.place(sorter.read(text)) == :sorted(first)
-  sorter.is_plain(sorter.read(text))
-}
-
 test "a choice is plain with nothing but fillers beside it" {
-  rules = [Rule { choice: "No" }]
+  rules: List<Rule> = [Rule { choice: "No" }]
   for text in ["no", "No thanks!", "Hi, no, thank you"] { expect is_plain_for(rules, text) }
   for text in ["No, sorry", "No, 12", "No, we won't", "No. No.", "No, 👍"] {
     expect not is_plain_for(rules, text)
@@ -74,7 +86,7 @@ test "a choice that's sent back as it was offered is always plain" (choice: Name
 }
 
 test "one number is plain, with or without a currency or percent sign" {
-  rules = [Rule { max: 5_000 }]
+  rules: List<Rule> = [Rule { max: 5_000 }]
   for text in ["45", "It's -2.5%", "45 %", "45％", "$1,200.50", "45 €", "¥500", "₹ 500", "45¢"] {
     expect is_plain_for(rules, text)
   }
@@ -85,19 +97,19 @@ test "one number is plain, with or without a currency or percent sign" {
 }
 
 test "a choice and one number are plain in either order" {
-  rules = [Rule { choice: "Yes", min: 100 }]
+  rules: List<Rule> = [Rule { choice: "Yes", min: 100 }]
   for text in ["Yes, 120", "120%. Yes please"] { expect is_plain_for(rules, text) }
   for text in ["Yes, 120 staff", "120, yes, 120"] { expect not is_plain_for(rules, text) }
 
   // A number that's part of the choice isn't the one that the range asks for.
-  tiered = [Rule { choice: "Tier 2", max: 50 }]
+  tiered: List<Rule> = [Rule { choice: "Tier 2", max: 50 }]
   expect is_plain_for(tiered, "Tier 2, 30", ["Tier 2"])
   expect is_plain_for(tiered, "30, tier 2", ["Tier 2"])
   expect not fits(tiered[0], "Tier 2", ["Tier 2"])
 }
 
 test "a wording is plain with the example's meaningful words, once each and in order" {
-  rules = [Rule { wording: "We won't renew the dental plan" }]
+  rules: List<Rule> = [Rule { wording: "We won't renew the dental plan" }]
   expect is_plain_for(rules, "Not renewing our dental plans, thanks")
   for text in [
     "Dental plan: won't renew",
@@ -112,139 +124,9 @@ test "a wording is plain with the example's meaningful words, once each and in o
 }
 
 test "a reply is plain only by a rule that it fits" {
-  rules = [Rule { choice: "Yes" }, Rule { choice: "Yes", min: 100 }]
+  rules: List<Rule> = [Rule { choice: "Yes" }, Rule { choice: "Yes", min: 100 }]
   expect is_plain_for(rules, "Yes, 120")
   expect not is_plain_for(rules, "Yes, 12")
-}
-
-fn sorter_of(rule: Rule, choices: Choices) -> Sorter {
-  group = Group { question: QuestionNumber(1), name: "A group", rules: [rule] }
-  Sorter(Question { text: "Well?", choices }, [(first, group)])
-}
-
-fn fits(rule: Rule, text: Str, choices: Choices = []) -> Bool {
-  sorter = sorter_of(rule, choices)
-  sorter.place(sorter.read(text)) == :sorted(first)
-}
-
-// Returns whether a group with this rule would send its follow-up at once.
-fn earns(rule: Rule, text: Str, choices: Choices = []) -> Bool {
-  sorter = sorter_of(rule, choices)
-  sorter.is_plain(sorter.read(text))
-}
-
-const leads: [Str] = ["", "We want ", "We want", "Hi, ", "(we)", "-", "−", "5%", "5 "]
-const spaces: [Str] = ["", " ", "   ", "\t", "\u{a0}", "\n"]
-
-type Positive = u16 where it > 0
-
-fn amounts(whole: Positive) -> List<Text> {
-  ["{whole}", "{whole}.5%", ".{whole % 100}1", "${whole}", "€ {whole}", "¥{whole}", "({whole}%)"]
-}
-
-test "a true minus sign before a number is never dropped, and spaces after it don't matter" (
-  whole: Positive,
-) {
-  reader = Reader(Question { text: "Well?" })
-  for lead in leads {
-    for amount in amounts(whole) {
-      for space in spaces {
-        (signed, unsigned) = ("{lead}−{space}{amount}", "{lead} {amount}")
-        expect reader.read(signed) == reader.read("{lead}−{amount}")
-        expect not fits(Rule { min: 0 }, signed)
-        expect not earns(Rule { wording: unsigned }, signed)
-
-        // Wordings are alike however often a word is repeated, and a minus sign may be one.
-        expect not fits(Rule { wording: unsigned.replace("−", "") }, signed)
-        expect not fits(Rule { choice: unsigned }, signed, [unsigned])
-      }
-    }
-  }
-}
-
-test "any other dash before a number is its minus, or keeps it from being plain for a range" (
-  whole: Positive,
-) {
-  for lead in ["", "We want ", "We want", "Hi, ", "(we)"] {
-    for dash in ["-", "–", "—", "--"] {
-      for amount in amounts(whole) {
-        for space in spaces {
-          expect not earns(Rule { min: 0 }, "{lead}{dash}{space}{amount}")
-        }
-      }
-    }
-  }
-}
-
-test "a dash that may be a bullet doesn't change what fits, or what's plain for other rules" (
-  whole: Positive,
-) {
-  for dash in ["- ", "– ", "—", "--"] {
-    for amount in amounts(whole) {
-      expect fits(Rule { min: 0 }, "{dash}{amount}")
-      expect earns(Rule { wording: amount }, "{dash}{amount}")
-      expect earns(Rule { choice: amount }, "{dash}{amount}", [amount])
-      expect earns(Rule { choice: "Yes", min: 0 }, "Yes {dash}{amount}", ["Yes"])
-    }
-  }
-}
-
-test "a dash that isn't before a number leaves it plain" {
-  dash = each("-", "–", "—", "−")
-  expect earns(Rule { min: 1 }, each("Hi {dash} we have 45", "45 {dash} thanks", "45 {dash}"))
-}
-
-const currencies: [Str] = ["£", "€", "$", "¥", "₹"]
-
-// Each has a place for a sign that's beside no number, and any number is written as N.
-const lone_places: [Str] = [
-  "_",
-  "Bill us in _",
-  "_ for the medical and dental plans",
-  "Bill in US_",
-  "Bill_us",
-  "Bill Q3 _",
-  "N in _",
-  "_ for N",
-  "_, N",
-  "N. _",
-  "_\nN",
-  "_/N",
-  "_ $N",
-  "N% _",
-]
-
-test "a currency sign that's beside no number is never dropped" (whole: Positive) {
-  for place in lone_places {
-    text = place.replace("N", "{whole}")
-    for sign in currencies {
-      signed = text.replace("_", sign)
-      expect earns(Rule { wording: signed }, "Thanks, {signed}")
-      expect earns(Rule { choice: signed }, "Thanks, {signed}", [signed])
-      expect not earns(Rule { min: 0 }, signed)
-      expect not earns(Rule { choice: "Yes" }, "Yes, {signed}", ["Yes"])
-      expect not earns(Rule { choice: "Yes", min: 0 }, "Yes, {signed}", ["Yes"])
-      for other in currencies.filter(other => other != sign) + [" "] {
-        example = "Thanks, {text.replace("_", other)}"
-        expect not fits(Rule { wording: example }, signed)
-        expect not earns(Rule { choice: example }, signed, [example])
-      }
-    }
-  }
-}
-
-test "a currency sign that's beside a number is that number's" (whole: Positive) {
-  for number in ["{whole}", "-{whole}", "−{whole}.5", ".{whole % 100}1", "1,{whole % 900 + 100}"] {
-    for sign in currencies {
-      for space in ["", " ", "  ", "\u{a0}"] {
-        for text in ["{sign}{space}{number}", "{number}{space}{sign}"] {
-          expect earns(Rule { max: 100_000 }, "It's {text}, thanks")
-          expect earns(Rule { choice: "Yes", max: 100_000 }, "Yes, {text}", ["Yes"])
-          expect earns(Rule { wording: number }, text) == (sign is "£" | "€" | "$")
-        }
-      }
-    }
-  }
 }
 
 // With so few, a choice's numbers are often the same as the others, or as the ends of the range.
