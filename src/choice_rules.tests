@@ -55,6 +55,6 @@ test "a choice's currency has to be the reply's" {
 
 test "a number's currency is ignored" {
   with_choices(["$500", "$1,000"], desk => {
-    for text in ["500", "$ 500"] { expect desk.outcome(text) == "To $500" }
+    for text in ["500", "$ 500", "£500"] { expect desk.outcome(text) == "To $500" }
   })
 }

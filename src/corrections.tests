@@ -1,5 +1,5 @@
 import server/scenarios
-import ./people { begin, sign_up, with_server }
+import ./people { begin, sign_up, with_choices, with_server }
 
 with scenarios
 
@@ -110,6 +110,16 @@ test "a group learns from a correction only if it's asked to" {
     _ = desk.put_in(1, desk.reply_of(acme), learn: true)
     expect bolt.sees()[2..] == ["Any changes?"]
     expect desk.hears("Crane", "sign us up!").sees()[2..] == ["Any changes?"]
+  })
+}
+
+test "a group learns nothing from a reply that has no words" {
+  with_choices(["Yes", "No"], desk => {
+    acme = desk.hears("Acme", "...")
+    expect desk.put_in(1, desk.reply_of(acme), learn: true).status() == 204
+    expect acme.sees()[2..] == ["To Yes"]
+    expect desk.get("/questions/1").int_at("groups.0.rules.size") == 1
+    expect desk.outcome("...", "Bolt") == "fits_none"
   })
 }
 

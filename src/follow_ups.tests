@@ -50,6 +50,20 @@ test "groups from different rounds rejoin by sharing a follow-up, which nobody g
   })
 }
 
+test "a client who changes their answer stays in the old branch, and gets its follow-ups" {
+  with_server(() => {
+    desk = begin(sign_up("ann"))
+    _ = desk.follow_up(1, "Which plan?", ["Gold"])
+    acme = desk.hears("Acme", "Yes")
+    acme.says("Gold")
+    expect acme.reply(1, "No").status() == 201
+    expect desk.sorted() == "Yes: | No: | waiting: Acme" and desk.reasons() == ["wrote_again"]
+    expect desk.sorted(2) == "Gold: Acme | waiting:"
+    expect desk.follow_up_seen(3, "Sign for Gold", []).body
+      == `{"question":3,"sent":1,"already_had":0,"needs_check":0}`
+  })
+}
+
 test "the same words can't become a second follow-up" {
   with_server(() => {
     desk = begin(sign_up("ann"))

@@ -3,7 +3,7 @@ import json
 import tasks
 import server/access_test { Customer }
 import server/request_search
-import server/scenarios { Reply }
+import server/scenarios { Reply, anonymous }
 import server/two_worlds
 import ./people { Desk, Employer, begin, log_in, restart, sign_up, with_server }
 
@@ -18,6 +18,10 @@ test "a conversation outlasts a crash, and only its manager sees it" with scenar
     expect bo.get("/conversations/{id}").status() == 404
     expect bo.get("/conversations").int_at("conversations.size") == 0
   })
+}
+
+test "the health check needs no token" with scenarios {
+  with_server(() => { expect anonymous().get("/healthz").status() == 200 })
 }
 
 test "a manager can't set a question's revision" with scenarios {

@@ -71,6 +71,14 @@ test "a true minus sign is its number's, and another dash may be a bullet" {
   })
 }
 
+test "a number in brackets is plain, but not one that's apart from its currency" {
+  with_choices([], desk => {
+    add_with_follow_up(desk, "Rise", `[{"min":1}]`)
+    expect desk.outcome("(5%)") == "To Rise"
+    expect desk.outcome("500 in €") == "needs_check [1]"
+  })
+}
+
 test "a choice and a range together take just the choice and one number" {
   with_server(() => {
     desk = begin(sign_up("ann"))
@@ -95,6 +103,15 @@ test "a dash may part a choice from its number" {
   })
 }
 
+test "a list's number is taken for a choice's, and a true minus sign doesn't part the two" {
+  with_choices(["Yes", "No"], desk => {
+    remove_both_groups(desk)
+    add_with_follow_up(desk, "Small", `[{"choice":"Yes","min":1,"max":50}]`)
+    for text in ["1. Yes", "Yes - 20"] { expect desk.outcome(text) == "To Small" }
+    expect desk.outcome("Yes \u{2212} 20") == "fits_none"
+  })
+}
+
 test "the number in a choice isn't taken for the one that a range asks for" {
   with_choices(["Tier 1", "Tier 2"], desk => {
     remove_both_groups(desk)
@@ -104,6 +121,14 @@ test "the number in a choice isn't taken for the one that a range asks for" {
     for text in ["Tier 2, 40", "Tier 2, 2"] { expect desk.outcome(text) == "To Small" }
     expect desk.outcome("Tier 2, 120") == "To Large"
     expect desk.outcome("Tier 2, about 120 staff") == "needs_check [4]"
+  })
+}
+
+test "a choice's number counts toward the range if it's repeated inside a longer clause" {
+  with_choices(["Tier 1", "Tier 2"], desk => {
+    remove_both_groups(desk)
+    add_with_follow_up(desk, "Small", `[{"choice":"Tier 2","min":1,"max":50}]`)
+    expect desk.outcome("Tier 2, we like tier 2") == "needs_check [3]"
   })
 }
 

@@ -1,3 +1,4 @@
+import json
 import server/scenarios { as_user }
 import ./people { begin, sign_up, with_server }
 
@@ -22,6 +23,18 @@ test "a list with a name that's taken adds nobody" {
     expect desk.post("/clients", `{"names":["Bolt","ACME "]}`).text_at("error") == "name_taken"
     expect desk.post("/clients", `{"names":["Bolt","bolt"]}`).text_at("error") == "name_taken"
     expect desk.get("/clients").int_at("clients.size") == 1
+  })
+}
+
+test "a request adds 1 to 250 clients" {
+  with_server(() => {
+    desk = begin(sign_up("ann"))
+    for (count, status) in [(0, 400), (251, 400), (250, 201)] {
+      names = List.filled_by(count, i => "Client {i}")
+      expect desk.post("/clients", json.object().put("names", names).finish()).status() == status
+    }
+
+    expect desk.get("/clients").int_at("clients.size") == 250
   })
 }
 

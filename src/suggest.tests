@@ -1,3 +1,4 @@
+import json
 import server/scenarios
 import ./groups { Group, GroupNumber, Sorter }
 import ./people { Desk, begin, sign_up, with_choices, with_server }
@@ -132,5 +133,33 @@ test "sorting by wording keeps pounds from euros" with scenarios {
   with_choices([], desk => {
     replies: [Str] = ["Please bill us in £", "Bill us in £", "Please bill us in €", "Bill us in €"]
     expect sort_by_wording(desk, replies) == "Bill us in £: 1 2 | Bill us in €: 3 4 | waiting:"
+  })
+}
+
+test "the groups that are found may overlap, which can leave one with a single reply"
+    with scenarios {
+  with_choices([], desk => {
+    replies: [Str] = [
+      "The price is high",
+      "The dental price is high",
+      "The dental price is high this year",
+      "The dental price is high again this year",
+      "The vision price is high",
+      "The vision price is high this year",
+      "The vision price is high again this year",
+    ]
+
+    expect sort_by_wording(desk, replies)
+      == "{replies[0]}: 1 | {replies[2]}: 3 4 | {replies[5]}: 6 7 | waiting: 2 5"
+    expect desk.reasons() == ["fits_several [1,2]", "fits_several [1,3]"]
+  })
+}
+
+test "sorting may be asked for 1 to 20 groups" with scenarios {
+  with_choices([], desk => {
+    for (groups, status) in [(0, 400), (1, 200), (20, 200), (21, 400)] {
+      body = json.object().put("by", "wording").put("groups", groups).finish()
+      expect desk.post("/questions/1/sort", body).status() == status
+    }
   })
 }

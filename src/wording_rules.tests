@@ -90,3 +90,12 @@ test "a wording's currency has to be the reply's" {
     expect desk.outcome("Bill us in £, thanks") == "To Sterling"
   })
 }
+
+test "tense is ignored, and a no just before its word denies it" {
+  with_choices([], desk => {
+    add_wording(desk, "Ending", "We will not renew")
+    add_wording(desk, "Staying", "We are not cancelling")
+    expect desk.outcome("We haven't renewed") == "To Ending"
+    expect desk.outcome("No cancel it") == "To Staying"
+  })
+}
