@@ -1,6 +1,9 @@
 fn shown(text: Str) -> Text {
   split(text)
-    .map(clause => clause.words.join(" ") + if clause.is_question { "?" } else { "" })
+    .map(
+      clause => clause.words.map(word => word.text).join(" ")
+        + if clause.is_question { "?" } else { "" }
+    )
     .join("|")
 }
 
@@ -12,6 +15,6 @@ expect shown("?!") == ""
 
 test "no clause or word is empty" (text: Text) {
   for clause in split(text) {
-    expect not clause.words.is_empty() and clause.words.all(word => not word.is_empty())
+    expect not clause.words.is_empty() and clause.words.all(word => not word.text.is_empty())
   }
 }

@@ -14,7 +14,7 @@
 // - Sorting sends a follow-up for a reply that isn't plain. `sorting.checked` makes that one wait,
 //   and `promises.are_kept` covers every other way to send one.
 // - A follow-up is sent on a reading that dropped a true minus sign before a number, or a currency
-//   sign that's beside none. `clauses.split` keeps both, which signs.tests tries in many places.
+//   sign that's beside none. signs.stet keeps both, which signs.tests tries in many places.
 // - A follow-up goes to a reply that the manager left out of `seen`, unless it's plain.
 //   The claims of `follow_ups.attach` and `corrections.merge`.
 // - Leaving a reply out of `seen` loses it. The same claims.

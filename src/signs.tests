@@ -115,3 +115,8 @@ test "a currency sign that's beside a number is that number's" (whole: Positive)
     }
   }
 }
+
+test "a currency sign that's alone in a clause counts as alone wherever that clause has it" {
+  expect earns(Rule { choice: "¥500 in ¥" }, "¥/500 in ¥", ["¥500 in ¥"])
+  expect not earns(Rule { choice: "¥500" }, "¥/500", ["¥500"])
+}

@@ -1,14 +1,18 @@
 // Finds the choices and numbers that a reply states. A follow-up may be sent on the strength of
 // this, so where there's doubt, a reply states nothing.
 import unicode
-import ./clauses { Clause }
+import ./clauses { Clause, Word }
 import ./question { Name }
+import ./signs
 import ./wording { Term }
 
 // Keeps just what's compared when looking for a choice.
 fn without_courtesies(all: [Clause]) -> List<Clause> {
   all.filter_map(clause => {
-    words = clause.words.filter(word => word != "please" and word != "thanks")
+    words = clause.words.filter_map(word => {
+      if word.text is "please" | "thanks" { none } else { some(Word { text: word.text }) }
+    })
+
     if words.is_empty() { none } else { Clause { words, is_question: clause.is_question } }
   })
 }
@@ -64,7 +68,7 @@ const qualifiers = clauses.word_set("""
   hundred thousand million billion dozen k m
   """)
 
-fn looks_numeric(word: Str) -> Bool { word.get(0) is some(b) and b is '0'..='9' | '-' | '.' }
+fn looks_numeric(word: Word) -> Bool { word.text.get(0) is some(b) and b is '0'..='9' | '-' | '.' }
 
 fn read_number(word: Str) -> Number? {
   if not word.bytes.any(b => b.is_digit()) { return none }
@@ -84,8 +88,9 @@ fn read_number(word: Str) -> Number? {
 fn has_unclear_minus(clause: Clause) -> Bool {
   var follows_number = false
   for word in clause.words {
-    if follows_number and word.starts_with("-") { return true }
-    follows_number = looks_numeric(word) or (follows_number and is_sign(word))
+    if follows_number and word.text.starts_with("-") { return true }
+    follows_number =
+      looks_numeric(word) or (follows_number and signs.is_currency_or_percent(word.text))
   }
 
   false
@@ -93,11 +98,14 @@ fn has_unclear_minus(clause: Clause) -> Bool {
 
 // Returns none if a number is unclear, as "50k" and "not 50" are.
 fn numbers_in(clause: Clause) -> List<Number>? {
-  if clause.words.any(word => qualifiers.has(word)) or has_unclear_minus(clause) { return none }
+  if clause.words.any(word => qualifiers.has(word.text)) or has_unclear_minus(clause) {
+    return none
+  }
+
   written = clause.words.filter(word => looks_numeric(word))
   if not written.is_empty() and (clause.is_question or clause.is_negative()) { return none }
   var found = List<Number>()
-  for word in written { found.push(try read_number(word)) }
+  for word in written { found.push(try read_number(word.text)) }
   found
 }
 
@@ -205,7 +213,10 @@ fn is_one_number(terms: [Term]) -> Bool {
   claim if result {
     1 <= terms.size <= 2
       and terms.any(term => is_number(term))
-      and terms.all(term => is_number(term) or (is_sign(term.text) and not term.is_lone_currency))
+      and terms.all(
+        term => is_number(term)
+          or (signs.is_currency_or_percent(term.word.text) and not term.word.is_lone_currency)
+      )
   }
 
   match terms {
@@ -215,10 +226,6 @@ fn is_one_number(terms: [Term]) -> Bool {
   }
 }
 
-fn is_number(term: Term) -> Bool { read_number(term.text) is not none }
+fn is_number(term: Term) -> Bool { read_number(term.word.text) is not none }
 
-fn is_unit(term: Term) -> Bool { is_sign(term.text) and not term.is_lone_currency }
-
-fn is_sign(word: Str) -> Bool {
-  word.chars.all(c => c is '%' | '％' or clauses.is_currency(c))
-}
+fn is_unit(term: Term) -> Bool { signs.is_unit(term.word) }

@@ -2,7 +2,7 @@
 // little more, and they agree on each word that could reverse the meaning.
 import fnv
 import unicode
-import ./clauses { Clause, word_set }
+import ./clauses { Clause, Word, word_set }
 
 const fillers = word_set("""
   a an the i we us our my me you your it its this that these those is are am was were be been
@@ -74,7 +74,7 @@ fn is_deciding(word: Str, root: Str) -> Bool {
 }
 
 // A meaningful word's stem, with any negations and linking words that belong to it.
-pub data Term { text: Text, is_deciding: Bool = true, is_lone_currency: Bool = false }
+pub data Term { word: Word, is_deciding: Bool = true }
 
 // Returns the meaningful words, in the order that they were written.
 pub fn terms_of(all: [Clause]) -> List<Term> {
@@ -83,14 +83,14 @@ pub fn terms_of(all: [Clause]) -> List<Term> {
     var pending = ""        // a negation or a linking word, which is waiting for its word
     var no_at: Int? = none  // where the last meaningful word is, if it's a "no"
     for at, written in clause.words {
-      word = without_contraction(written)
+      word = without_contraction(written.text)
       if fillers.has(word) { continue }
 
       // "No we are cancelling" may lack a comma, so it isn't like "not cancelling".
       if no_at is some(no) and no < at - 1 { pending.add("… ") }
-      no_at = if written is "no" | "nope" { at } else { none }
+      no_at = if written.text is "no" | "nope" { at } else { none }
 
-      if clauses.is_negation(written) {
+      if clauses.is_negation(written.text) {
         pending.add("not ")
       } else if linking_words.has(word) {
         pending.add("{word} ")
@@ -99,20 +99,19 @@ pub fn terms_of(all: [Clause]) -> List<Term> {
         text = replace(edit pending, "") + root
         terms.push(Term {
           is_deciding: text.has(' ') or is_deciding(word, root),
-          is_lone_currency: clause.lone_currencies.has(word),
-          text,
+          word: Word { ..written, text },
         })
       }
     }
 
-    if not pending.is_empty() { terms.push(Term { text: pending }) }
-    if clause.is_question { terms.push(Term { text: "?" }) }
+    if not pending.is_empty() { terms.push(Term { word: Word { text: pending } }) }
+    if clause.is_question { terms.push(Term { word: Word { text: "?" } }) }
   }
 
   terms
 }
 
-fn Term.hash(self) -> u64 { fnv.hash_64(@text.bytes) }
+fn Term.hash(self) -> u64 { fnv.hash_64(@word.text.bytes) }
 
 fn as_set(take hashes: List<u64>) -> List<u64> {
   hashes.sort()
@@ -132,7 +131,7 @@ pub fn Wording.new(all: [Clause]) -> Wording { Wording.with_terms(all, terms_of(
 pub fn Wording.with_terms(all: [Clause], take terms: List<Term>) -> Wording {
   // In a reply such as "We will", the fillers are all there is to go by.
   if terms.is_empty() {
-    terms = all.flat_map(clause => clause.words).map(text => Term { text })
+    terms = all.flat_map(clause => clause.words).map(word => Term { word })
   }
 
   hashes = terms.map(term => term.hash())
