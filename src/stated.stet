@@ -51,6 +51,8 @@ pub fn choices(offered: [Choice], text: Str, all: [Clause]) -> List<Text> {
   if not whole.is_empty() { return whole.map(choice => choice.name) }
 
   named = offered.filter(choice => choice.is_among(said))
+  if named.is_empty() { return [] }
+
   is_refusal = named.all(choice => choice.clauses.any(clause => clause.is_negative()))
   for clause in said {
     casts_doubt = clause.is_hedged() or (clause.is_negative() and not is_refusal)
@@ -212,6 +214,7 @@ fn is_one_number(terms: [Term]) -> Bool {
   // A number may have a sign beside it, but no other word.
   claim if result {
     1 <= terms.size <= 2
+      and terms.all(term => term.modifiers.is_empty())
       and terms.any(term => is_number(term))
       and terms.all(
         term => is_number(term)
@@ -226,6 +229,8 @@ fn is_one_number(terms: [Term]) -> Bool {
   }
 }
 
-fn is_number(term: Term) -> Bool { read_number(term.word.text) is not none }
+fn is_number(term: Term) -> Bool {
+  term.modifiers.is_empty() and read_number(term.word.text) is not none
+}
 
-fn is_unit(term: Term) -> Bool { signs.is_unit(term.word) }
+fn is_unit(term: Term) -> Bool { term.modifiers.is_empty() and signs.is_unit(term.word) }

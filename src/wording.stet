@@ -11,7 +11,7 @@ const fillers = word_set("""
   """)
 
 // Each of these belongs with the next word, so "from PPO to HMO" isn't "from HMO to PPO".
-const linking_words = word_set("from than over instead before after")
+pub type Link = from | than | over | instead | before | after
 
 const deciding_words = """
   yes cancel drop stop end terminate leave stay keep add remove switch change decline refuse reject
@@ -67,51 +67,73 @@ fn without_contraction(word: Str) -> Str {
 }
 
 fn is_deciding(word: Str, root: Str) -> Bool {
-  deciding_stems.has(root)
+  not word.chars.all(c => unicode.is_letter(c))
+    or deciding_stems.has(root)
     or clauses.is_hedge(word)
     or clauses.is_negation(word)
-    or not word.chars.all(c => unicode.is_letter(c))
 }
 
-// A meaningful word's stem, with any negations and linking words that belong to it.
-pub data Term { word: Word, is_deciding: Bool = true }
+// A word that belongs with the next meaningful one.
+pub type Modifier = negation | loose_no | link(Link)
+
+// A meaningful word's stem, with the modifiers that lead up to it. The word is empty if their
+// clause ended first.
+pub data Term { modifiers: List<Modifier> = [], word: Word, is_deciding: Bool = true }
 
 // Returns the meaningful words, in the order that they were written.
 pub fn terms_of(all: [Clause]) -> List<Term> {
   var terms = List<Term>()
   for clause in all {
-    var pending = ""        // a negation or a linking word, which is waiting for its word
-    var no_at: Int? = none  // where the last meaningful word is, if it's a "no"
+    var pending = List<Modifier>()
     for at, written in clause.words {
       word = without_contraction(written.text)
       if fillers.has(word) { continue }
 
-      // "No we are cancelling" may lack a comma, so it isn't like "not cancelling".
-      if no_at is some(no) and no < at - 1 { pending.add("… ") }
-      no_at = if written.text is "no" | "nope" { at } else { none }
-
       if clauses.is_negation(written.text) {
-        pending.add("not ")
-      } else if linking_words.has(word) {
-        pending.add("{word} ")
+        pending.push(if starts_with_loose_no(clause.words[at..]) { :loose_no } else { :negation })
+      } else if Link.from_name(word) is some(link) {
+        pending.push(:link(link))
       } else {
         root = stem(word)
-        text = replace(edit pending, "") + root
         terms.push(Term {
-          is_deciding: text.has(' ') or is_deciding(word, root),
-          word: Word { ..written, text },
+          is_deciding: not pending.is_empty() or is_deciding(word, root),
+          modifiers: replace(edit pending, []),
+          word: Word { ..written, text: root },
         })
       }
     }
 
-    if not pending.is_empty() { terms.push(Term { word: Word { text: pending } }) }
+    if not pending.is_empty() {
+      terms.push(Term { modifiers: pending, word: Word { text: "" } })
+    }
+
     if clause.is_question { terms.push(Term { word: Word { text: "?" } }) }
   }
 
   terms
 }
 
-fn Term.hash(self) -> u64 { fnv.hash_64(@word.text.bytes) }
+// A "no" is loose if fillers part it from the next meaningful word. "No we are cancelling" may lack
+// a comma, so it isn't like "not cancelling".
+fn starts_with_loose_no(words: [Word]) -> Bool {
+  words[0].text is "no" | "nope"
+    and words[1..].find_where(word => not fillers.has(without_contraction(word.text))) is some(gap)
+    and gap > 0
+}
+
+fn Modifier.label(self) -> Str {
+  match self {
+    :negation => "not"
+    :loose_no => "no"
+    :link(link) => link.name
+  }
+}
+
+fn Term.hash(self) -> u64 {
+  var hash = fnv.hash_64(@word.text.bytes)
+  for modifier in @modifiers { hash = fnv.hash_64(modifier.label(), fnv.hash_64(" ", hash)) }
+  hash
+}
 
 fn as_set(take hashes: List<u64>) -> List<u64> {
   hashes.sort()
@@ -135,7 +157,11 @@ pub fn Wording.with_terms(all: [Clause], take terms: List<Term>) -> Wording {
   }
 
   hashes = terms.map(term => term.hash())
-  deciding = terms.filter_map(term => if term.is_deciding { some(term.hash()) } else { none })
+  var deciding = List<u64>()
+  for at, term in terms {
+    if term.is_deciding { deciding.push(hashes[at]) }
+  }
+
   Wording { sequence: combined(hashes), stance: combined(as_set(deciding)), terms: as_set(hashes) }
 }
 
