@@ -9,7 +9,7 @@ import server/verbs { Verbs }
 import ./access
 import ./exchange { Exchange }
 import ./notes
-import ./question { ReplyText }
+import ./question { ShortText }
 import ./sorting
 import ./state { State, database }
 
@@ -35,7 +35,7 @@ pub fn own_exchange(state: State, all: Members, caller: SignedIn<Text>) -> Excha
 }
 
 // `reply_to` is required, since another message may arrive while the client is writing.
-pub data NewReply is Json { reply_to: Int, text: ReplyText }
+pub data NewReply is Json { reply_to: Int, text: ShortText }
 
 // Responds with the whole exchange, which may now end with a follow-up.
 fn reply(caller: SignedIn<Text>, request: Request, new: NewReply) -> Response {
@@ -58,7 +58,7 @@ pub fn take_reply(
   http.empty(if is_new { 201 } else { 200 })
 }
 
-pub data NewNote is Json { text: ReplyText }
+pub data NewNote is Json { text: ShortText }
 
 fn note(caller: SignedIn<Text>, request: Request, new: NewNote) -> Response {
   taken =

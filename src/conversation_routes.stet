@@ -8,7 +8,7 @@ import ./board { Board }
 import ./groups { GroupNumber }
 import ./inbox
 import ./sorting
-import ./question { Name, Question, QuestionText }
+import ./question { Name, Question, LongText }
 import ./question_texts
 import ./state { Conversation, QuestionKey, State, database, max_conversations }
 import ./thread { QuestionNumber }
@@ -129,7 +129,7 @@ fn show_question(
   })
 }
 
-data Fix is Json { text: QuestionText }
+data Fix is Json { text: LongText }
 
 fn fix_question(
   caller: SignedIn<Text>,

@@ -203,7 +203,7 @@ pub fn merge(
       }
     }
 
-    invariant promises.only_adds_to(old state.threads, state)
+    invariant promises.keeps_history_and_sends_latest(old state.threads, state)
     invariant every other: AnswerKey {
       identical(state.answers.row(other), (old state).answers.row(other))
         or (other.0 == source.key.0
@@ -322,7 +322,7 @@ fn move(edit state: State, question: QuestionKey, reply_ids: [Text], place: Plac
         or any i in 0..done { rows[i].0 == other }
     }
 
-    invariant promises.only_adds_to(old state.threads, state)
+    invariant promises.keeps_history_and_sends_latest(old state.threads, state)
     invariant only_decides(old state, state)
 
     follow_ups.settle(edit state, key, Answer { ..answer, place: copy place }, now)
@@ -438,9 +438,9 @@ fn check_rules(state: State, key: QuestionKey, rules: [Rule]) {
 
 // Each change to a question's groups or rules ends with this.
 fn regroup(edit state: State, key: QuestionKey, readings: Readings, now: Moment) {
-  claim promises.only_adds_to(old state.threads, state)
+  claim promises.keeps_history_and_sends_latest(old state.threads, state)
   claim promises.leaves_decisions(old state, state)
-  claim promises.takes_back_none(old state, state)
+  claim promises.loses_no_reply(old state, state) and promises.takes_back_none(old state, state)
   claim every other: AnswerKey { promises.only_sorts(old state, state, other) }
   claim promises.leaves_sorted(old state, state)
   claim if succeeds {

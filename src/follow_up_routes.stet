@@ -7,7 +7,7 @@ import ./access
 import ./follow_ups
 import ./group_routes { read_group }
 import ./groups { GroupNumber }
-import ./question { Choices, Question, QuestionText }
+import ./question { Choices, Question, LongText }
 import ./readings { Readings }
 import ./seen { Seen }
 import ./sorting
@@ -22,7 +22,7 @@ pub fn add_routes(edit router: http.Router<Text>) {
 // Either a new question, or the number of one that's been written. Groups rejoin by sharing one,
 // since all the replies to it are sorted together.
 data FollowUp is Json {
-  text: QuestionText? = none,
+  text: LongText? = none,
   choices: Choices = [],
   question: QuestionNumber? = none,
   seen: List<Text>? = none,

@@ -21,7 +21,7 @@ pub fn settle(edit state: State, key: AnswerKey, answer: Answer, now: Moment) {
     state.threads.row(key.2) is some(thread) and thread.was_asked(follow_up)
   }
 
-  claim promises.only_adds_to(old state.threads, state)
+  claim promises.keeps_history_and_sends_latest(old state.threads, state)
   claim state.threads.differs_only_at(old state.threads, key.2)
 
   // Nothing but that follow-up is sent.
@@ -122,7 +122,7 @@ pub fn attach(
 
   members = state.members_of(group.key)
   for done, (_, _, client) in members {
-    invariant promises.only_adds_to(old state.threads, state)
+    invariant promises.keeps_history_and_sends_latest(old state.threads, state)
     invariant every i in 0..done { promises.has_had(state, members[i].2, question) }
     invariant sends_only_to(checked, state, group.key, question)
 

@@ -1,7 +1,7 @@
 // Groups, the rules that say which replies fit them, and where a reply goes as a result.
 import json { Json }
 import ./clauses
-import ./question { Name, Question, ReplyText }
+import ./question { Name, Question, ShortText }
 import ./stated { Bare, Choice, Number }
 import ./thread { QuestionNumber }
 import ./wording { Wording }
@@ -14,7 +14,7 @@ pub data Rule is Json {
   choice: Name? = none,
   min: Number? = none,
   max: Number? = none,
-  wording: ReplyText? = none,
+  wording: ShortText? = none,
 }
   where choice is not none or min is not none or max is not none or wording is not none,
     "needs a choice, a min, a max or a wording"
@@ -39,14 +39,17 @@ pub fn Group.add_rules(edit self, more: [Rule]) {
 pub data Reading {
   choices: List<Text>,
   numbers: List<Number>,
-  other_numbers: Map<Text, List<Number>>,  // the lowest and highest outside each numbered choice
+  extremes_outside_choice: Map<Text, List<Number>>,  // for each stated choice that has a number
   wording: Wording,
   bare: List<Bare>,
 }
 
 // Returns the numbers that this rule's range goes by, which leave out those of its choice.
 fn Reading.numbers_for(self, rule: Rule) -> [Number] {
-  if rule.choice is some(choice) and @other_numbers.get(choice) is some(others) { return others }
+  if rule.choice is some(choice) and @extremes_outside_choice.get(choice) is some(others) {
+    return others
+  }
+
   @numbers
 }
 
@@ -62,7 +65,7 @@ pub fn Reader.read(self, text: Str) -> Reading {
   terms = wording.terms_of(said)
   choices = stated.choices(@offered, text, said)
   Reading {
-    other_numbers: stated.other_numbers(@offered, choices, said),
+    extremes_outside_choice: stated.extremes_outside_choices(@offered, choices, said),
     choices,
     numbers: stated.numbers(said),
     bare: stated.bare_answers(@offered, terms, said.any(clause => clause.has_dashed_number)),
@@ -89,7 +92,8 @@ spec fn Rule.example(self) -> Wording? {
 }
 
 pub spec fn Rule.is_met_by(self, reading: Reading) -> Bool {
-  numbers = if @choice is some(choice) and reading.other_numbers.get(choice) is some(others) {
+  numbers = if @choice is some(choice)
+      and reading.extremes_outside_choice.get(choice) is some(others) {
     others
   } else {
     reading.numbers
@@ -126,10 +130,10 @@ pub spec fn Group.is_plainly_fitted_by(self, reading: Reading) -> Bool {
 }
 
 // A rule, prepared for trying it on many replies.
-type Test { group: GroupNumber, rule: Rule, wording: Wording? }
+type PreparedRule { group: GroupNumber, rule: Rule, wording: Wording? }
   claim identical(@wording, @rule.example())
 
-fn Test.passes(self, reading: Reading) -> Bool {
+fn PreparedRule.accepts(self, reading: Reading) -> Bool {
   claim result == @rule.is_met_by(reading)
 
   // A reply never fits a choice that it didn't state, or a range without a number that's inside it.
@@ -154,7 +158,7 @@ fn Test.passes(self, reading: Reading) -> Bool {
 }
 
 // Returns whether the reply's meaningful words are just what the rule asks for.
-fn Test.asks_for_all_of(self, reading: Reading) -> Bool {
+fn PreparedRule.asks_for_all_of(self, reading: Reading) -> Bool {
   claim (result and @rule.is_met_by(reading)) == @rule.is_plainly_met_by(reading)
 
   if @wording is some(example) { return example == reading.wording }
@@ -163,14 +167,16 @@ fn Test.asks_for_all_of(self, reading: Reading) -> Bool {
 }
 
 // Sorts the replies to one question.
-pub type Sorter { pub readonly reader: Reader, tests: List<Test> }
+pub type Sorter { pub readonly reader: Reader, rules: List<PreparedRule> }
 
 pub spec fn Sorter.fits(self, group: GroupNumber, reading: Reading) -> Bool {
-  any test in @tests { test.group == group and test.rule.is_met_by(reading) }
+  any prepared in @rules { prepared.group == group and prepared.rule.is_met_by(reading) }
 }
 
 pub spec fn Sorter.fits_plainly(self, group: GroupNumber, reading: Reading) -> Bool {
-  any test in @tests { test.group == group and test.rule.is_plainly_met_by(reading) }
+  any prepared in @rules {
+    prepared.group == group and prepared.rule.is_plainly_met_by(reading)
+  }
 }
 
 pub fn Sorter.new(question: Question, groups: [(GroupNumber, Group)]) -> Sorter {
@@ -187,26 +193,30 @@ pub fn Sorter.new(question: Question, groups: [(GroupNumber, Group)]) -> Sorter 
       == any (number, group) in groups { number == wanted and group.is_plainly_fitted_by(reading) }
   }
 
-  var tests = List<Test>()
+  var rules = List<PreparedRule>()
   for (number, group) in groups {
     for rule in group.rules {
-      tests.push(Test { group: number, rule, wording: rule.wording.map(text => wording_of(text)) })
+      rules.push(PreparedRule {
+        group: number,
+        rule,
+        wording: rule.wording.map(text => wording_of(text)),
+      })
     }
   }
 
   prove every (number, group) in groups {
     every rule in group.rules {
-      any test in tests { test.group == number and identical(test.rule, rule) }
+      any prepared in rules { prepared.group == number and identical(prepared.rule, rule) }
     }
   }
 
-  prove every test in tests {
+  prove every prepared in rules {
     any (number, group) in groups {
-      number == test.group and any rule in group.rules { identical(rule, test.rule) }
+      number == prepared.group and any rule in group.rules { identical(rule, prepared.rule) }
     }
   }
 
-  Sorter { reader: Reader(question), tests }
+  Sorter { reader: Reader(question), rules }
 }
 
 pub fn Sorter.read(self, text: Str) -> Reading { @reader.read(text) }
@@ -218,10 +228,10 @@ pub fn Sorter.is_plain(self, reading: Reading) -> Bool {
   }
 
   claim if result {
-    any test in @tests { @fits_plainly(test.group, reading) }
+    any prepared in @rules { @fits_plainly(prepared.group, reading) }
   }
 
-  @tests.any(test => test.asks_for_all_of(reading) and test.passes(reading))
+  @rules.any(prepared => prepared.asks_for_all_of(reading) and prepared.accepts(reading))
 }
 
 pub type Place =
@@ -254,15 +264,15 @@ pub fn Sorter.place(self, reading: Reading) -> Place {
   }
 
   var fits = List<GroupNumber>()
-  for done, test in @tests {
-    invariant every earlier in @tests[..done] {
+  for done, prepared in @rules {
+    invariant every earlier in @rules[..done] {
       if earlier.rule.is_met_by(reading) { fits.has(earlier.group) }
     }
 
     invariant every group in fits { @fits(group, reading) }
     invariant if fits.size >= 2 { fits[0] != fits[1] }
 
-    if test.passes(reading) { _ = fits.push_unique(test.group) }
+    if prepared.accepts(reading) { _ = fits.push_unique(prepared.group) }
   }
 
   if fits is [only] { :sorted(only) } else { :unsorted(fits) }

@@ -7,7 +7,7 @@ import ./aside
 import ./exchange
 import ./inbox { Inbox }
 import ./notes
-import ./question { QuestionText }
+import ./question { LongText }
 import ./state { database }
 import ./thread { QuestionNumber }
 
@@ -36,7 +36,7 @@ pub fn close(caller: SignedIn<Text>, request: Request, id: Str, closing: Closing
   })
 }
 
-data NewNote is Json { text: QuestionText }
+data NewNote is Json { text: LongText }
 
 // The response that's saved with an idempotency key has just a status, and not the exchange.
 fn write(caller: SignedIn<Text>, request: Request, id: Str, client: Str, new: NewNote) -> Response {

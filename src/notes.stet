@@ -6,12 +6,12 @@ import ./access { Addressee, ManagedQuestion }
 import ./fitting
 import ./inbox { InboxKey, InboxNote }
 import ./promises
-import ./question { QuestionText, ReplyText }
+import ./question { LongText, ShortText }
 import ./state { AnswerKey, QuestionKey, State, max_notes, opening_question }
 import ./thread { Entry, NoteNumber, QuestionNumber, Said, Thread }
 
 // Adds a client's note to their thread, and to their manager's inbox.
-pub fn receive(edit state: State, edit tx: Tx, client: Addressee, text: ReplyText) {
+pub fn receive(edit state: State, edit tx: Tx, client: Addressee, text: ShortText) {
   claim promises.are_kept(old state, state) and leaves_boards(old state, state)
   claim succeeds == ((old state).client_notes.count_in(:under(client.id)) < 100)
   claim if fails refusal {
@@ -48,7 +48,7 @@ fn too_many_written() -> error.Error {
 }
 
 // Adds the manager's note to one client's thread.
-pub fn send(edit state: State, client: Addressee, text: QuestionText, now: Moment) {
+pub fn send(edit state: State, client: Addressee, text: LongText, now: Moment) {
   claim promises.are_kept(old state, state) and leaves_boards(old state, state)
   claim identical(state.inbox, old state.inbox)
   claim succeeds == (notes_sent(old state, client.id) < 100)
@@ -80,7 +80,7 @@ pub data Reminders is Json { sent: Int, skipped: Int }
 pub fn remind(
   edit state: State,
   question: ManagedQuestion,
-  text: QuestionText,
+  text: LongText,
   now: Moment,
 ) -> Reminders {
   claim promises.are_kept(old state, state) and leaves_boards(old state, state)

@@ -3,7 +3,7 @@
 import server/store
 import ./fitting
 import ./groups { GroupNumber }
-import ./question { QuestionText }
+import ./question { LongText }
 import ./seen { Seen }
 import ./state { Answer, AnswerKey, QuestionKey, RevisionKey, State, opening_question }
 import ./thread { Entry, QuestionNumber, Thread }
@@ -11,8 +11,9 @@ import ./thread { Entry, QuestionNumber, Thread }
 type Threads = store.Table<Text, Thread>
 
 pub spec fn are_kept(before: State, after: State) -> Bool {
-  only_adds_to(before.threads, after)
+  keeps_history_and_sends_latest(before.threads, after)
     and keeps_texts(before, after)
+    and loses_no_reply(before, after)
     and takes_back_none(before, after)
     and if fitting.all_in_place(before) {
       fitting.all_in_place(after) and sends_only_what_is_owed(before, after)
@@ -20,7 +21,7 @@ pub spec fn are_kept(before: State, after: State) -> Bool {
 }
 
 // Threads are only added to, and a question that's added has its latest text.
-pub spec fn only_adds_to(before: Threads, after: State) -> Bool {
+pub spec fn keeps_history_and_sends_latest(before: Threads, after: State) -> Bool {
   sends_latest_texts(before, after) and every client: Text {
     if before.row(client) is some(was) {
       after.threads.row(client) is some(now) and was.entries.is_prefix_of(now.entries)
@@ -47,7 +48,7 @@ pub spec fn is_latest(state: State, client: Text, entry: Entry) -> Bool {
 }
 
 // The text that's shown to whoever was sent the question at that revision.
-pub spec fn text_at(state: State, key: RevisionKey) -> QuestionText? {
+pub spec fn text_at(state: State, key: RevisionKey) -> LongText? {
   question = try state.questions.row((key.0, key.1))
   if key.2 == question.revision { return question.text }
   if key.2 < question.revision { state.earlier_texts.row(key) } else { none }
@@ -69,16 +70,21 @@ pub spec fn is_left_to_manager(answer: Answer) -> Bool {
   answer.place is :placed(_) | :held | :wrote_again
 }
 
-// No reply is lost, unless it's set aside to the inbox, and the service never takes over one that's
-// been left to the manager.
+// A reply leaves its board only if it's set aside to the inbox.
+pub spec fn loses_no_reply(before: State, after: State) -> Bool {
+  every key: AnswerKey {
+    if before.answers.row(key) is some(was) and after.answers.row(key) is none {
+      before.inbox.row((key.0, was.reply_id)) is none
+        and after.inbox.row((key.0, was.reply_id)) is not none
+    }
+  }
+}
+
+// The service never takes over a reply that's been left to the manager.
 pub spec fn takes_back_none(before: State, after: State) -> Bool {
   every key: AnswerKey {
-    if before.answers.row(key) is some(was) {
-      match after.answers.row(key) {
-        some(now) => if is_left_to_manager(was) { is_left_to_manager(now) }
-        none => before.inbox.row((key.0, was.reply_id)) is none
-          and after.inbox.row((key.0, was.reply_id)) is not none
-      }
+    if before.answers.row(key) is some(was) and after.answers.row(key) is some(now) {
+      if is_left_to_manager(was) { is_left_to_manager(now) }
     }
   }
 }

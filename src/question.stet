@@ -9,8 +9,13 @@ pub fn is_written(text: Str, max_characters: Int) -> Bool {
 }
 
 pub type Name = Text where is_written(it, 200), "needs 1 to 200 characters"
-pub type QuestionText = Text where is_written(it, 4_000), "needs 1 to 4,000 characters"
-pub type ReplyText = Text where is_written(it, 2_000), "needs 1 to 2,000 characters"
+
+// A question, or a manager's note or reminder.
+pub type LongText = Text where is_written(it, 4_000), "needs 1 to 4,000 characters"
+
+// A reply, a client's note, or a rule's wording.
+pub type ShortText = Text where is_written(it, 2_000), "needs 1 to 2,000 characters"
+
 pub type Choices = List<Name> where it.size <= 20 and all_differ(it), "needs up to 20 that differ"
 
 fn all_differ(names: [Name]) -> Bool {
@@ -19,7 +24,7 @@ fn all_differ(names: [Name]) -> Bool {
 
 // The choices are shown with the text. A client may state one, or write anything else.
 // `revision` is how many times the text has been changed.
-pub data Question { text: QuestionText, choices: Choices = [], revision: Int = 0 }
+pub data Question { text: LongText, choices: Choices = [], revision: Int = 0 }
 
 pub Question is Json { skip revision }
 pub Question is store.Row

@@ -2,12 +2,12 @@
 import error
 import ./access { ManagedQuestion }
 import ./promises
-import ./question { Question, QuestionText, fingerprint }
+import ./question { Question, LongText, fingerprint }
 import ./state { QuestionKey, State }
 import ./thread { QuestionNumber }
 
 // Gives the question this text from now on. Whoever was sent it keeps the text that they were sent.
-pub fn fix(edit state: State, managed: ManagedQuestion, text: QuestionText) {
+pub fn fix(edit state: State, managed: ManagedQuestion, text: LongText) {
   claim promises.are_kept(old state, state)
   claim if fails { identical(state, old state) }
 

@@ -6,7 +6,7 @@ import ./fitting
 import ./follow_ups
 import ./groups { Group, GroupNumber, Place, Reader, Reading, Rule, Sorter }
 import ./promises { has_had, waits_though_plain }
-import ./question { Name, Question, ReplyText }
+import ./question { Name, Question, ShortText }
 import ./question_texts
 import ./readings { Readings }
 import ./seen { Seen }
@@ -108,7 +108,7 @@ pub fn receive(
   edit tx: Tx,
   client: Addressee,
   to: Int,
-  text: ReplyText,
+  text: ShortText,
 ) -> Bool {
   // The client is sent a follow-up only for a plain reply, and a first one always gets it.
   claim every follow_up: QuestionNumber {
@@ -235,13 +235,13 @@ pub spec fn has_answered(state: State, client: Text, to: Int) -> Bool {
 pub fn sort_again(edit state: State, key: QuestionKey, readings: Readings, now: Moment) {
   // What the manager has placed or held stays where it is.
   claim promises.leaves_decisions(old state, state)
-  claim promises.takes_back_none(old state, state)
+  claim promises.loses_no_reply(old state, state) and promises.takes_back_none(old state, state)
 
   // Every other reply goes where the rules put it, and is sent something only if it's plain.
   claim every other: AnswerKey { promises.only_sorts(old state, state, other) }
   claim promises.leaves_sorted(old state, state)
   claim promises.sends_only_for_plain(old state, state, key)
-  claim promises.only_adds_to(old state.threads, state)
+  claim promises.keeps_history_and_sends_latest(old state.threads, state)
   claim if fitting.in_place_but_for(old state, key) { fitting.all_in_place(state) }
 
   // No plain reply is left waiting for a check.
@@ -257,7 +257,7 @@ pub fn sort_again(edit state: State, key: QuestionKey, readings: Readings, now: 
   }
 
   for done, (answer_key, answer) in rows {
-    invariant promises.only_adds_to(old state.threads, state)
+    invariant promises.keeps_history_and_sends_latest(old state.threads, state)
     invariant every other: AnswerKey { promises.only_sorts(old state, state, other) }
     invariant promises.leaves_sorted(old state, state)
     invariant promises.sends_only_for_plain(old state, state, key)
@@ -294,7 +294,7 @@ fn sort_one(
   proved require fitting.goes_by(sorter, state.groups, (key.0, key.1))
   proved require identical(state.answers.row(key), some(answer))
   proved require identical(fitting.reading_of(state, key, answer), some(reading))
-  claim promises.only_adds_to(old state.threads, state)
+  claim promises.keeps_history_and_sends_latest(old state.threads, state)
   claim not waits_though_plain(state, key)
   claim if answer.place is :sorted(_) and fitting.is_in_place(old state, key) {
     state.answers.row(key) == answer
@@ -406,7 +406,8 @@ pub fn refit(edit state: State, key: QuestionKey, readings: Readings) {
   prove every (answer_key, _) in rows { answer_key == (key.0, key.1, answer_key.2) }
   for done, (answer_key, answer) in rows {
     invariant promises.leaves_decisions(old state, state)
-    invariant promises.takes_back_none(old state, state)
+    invariant promises.loses_no_reply(old state, state)
+      and promises.takes_back_none(old state, state)
     invariant every other: AnswerKey {
       identical(state.answers.row(other), (old state).answers.row(other))
         or fitting.is_in_place(state, other)

@@ -6,7 +6,7 @@ import ./fitting
 import ./groups { Group, GroupNumber, Place }
 import ./inbox { InboxIndexes, InboxKey, InboxNote }
 import ./promises
-import ./question { Name, Question, QuestionText, ReplyText, fingerprint }
+import ./question { Name, Question, LongText, ShortText, fingerprint }
 import ./thread { NoteNumber, QuestionNumber, Thread }
 
 pub const max_conversations = 1_000  // for each manager
@@ -58,10 +58,8 @@ pub type RevisionKey = (Text, QuestionNumber, Int)
 
 pub data EarlierTextIndexes { text: store.Index<(Text, [u8; 32])> }
 
-pub EarlierTextIndexes is store.Indexes<RevisionKey, QuestionText> {
-  fn add_keys(edit self, key: RevisionKey, text: QuestionText) {
-    @text.add((key.0, fingerprint(text)))
-  }
+pub EarlierTextIndexes is store.Indexes<RevisionKey, LongText> {
+  fn add_keys(edit self, key: RevisionKey, text: LongText) { @text.add((key.0, fingerprint(text))) }
 }
 
 // A conversation's id, and the number of one of its groups.
@@ -109,16 +107,16 @@ pub type State {
     store.Table(),
   pub questions: store.Table<QuestionKey, Question, store.InMemory, QuestionIndexes> =
     store.Table(),
-  pub earlier_texts: store.Table<RevisionKey, QuestionText, store.InMemory, EarlierTextIndexes> =
+  pub earlier_texts: store.Table<RevisionKey, LongText, store.InMemory, EarlierTextIndexes> =
     store.Table(),
   pub clients: store.Table<Text, Client, store.InMemory, ClientIndexes> = store.Table(),
   pub threads: store.Table<Text, Thread> = store.Table(),            // by client
-  pub replies: store.Table<(Text, Int), ReplyText> = store.Table(),  // by client and message
+  pub replies: store.Table<(Text, Int), ShortText> = store.Table(),  // by client and message
   pub groups: store.Table<GroupKey, Group, store.InMemory, GroupIndexes> = store.Table(),
   pub answers: store.Table<AnswerKey, Answer, store.InMemory, AnswerIndexes> = store.Table(),
   pub past_replies: store.Table<(Text, Int), PastReply> = store.Table(),  // by client and message
-  pub client_notes: store.Table<(Text, Int), ReplyText> = store.Table(),  // by client and message
-  pub manager_notes: store.Table<NoteKey, QuestionText> = store.Table(),
+  pub client_notes: store.Table<(Text, Int), ShortText> = store.Table(),  // by client and message
+  pub manager_notes: store.Table<NoteKey, LongText> = store.Table(),
   pub inbox: store.Table<InboxKey, InboxNote, store.InMemory, InboxIndexes> = store.Table(),
 }
 
@@ -151,7 +149,7 @@ pub fn State.question_at(self, key: RevisionKey) -> Question {
   Question { ..latest, text, revision }
 }
 
-pub fn State.reply(self, client: Str, message: Int) -> ReplyText {
+pub fn State.reply(self, client: Str, message: Int) -> ShortText {
   @replies.get((client, message)) else panic("no such reply")
 }
 
@@ -182,11 +180,11 @@ pub spec fn State.has_standing(self, client: Text, to: Int, message: Int) -> Boo
     and @past_replies.row((client, message)) is not some(:set_aside)
 }
 
-pub fn State.client_note(self, client: Str, message: Int) -> ReplyText {
+pub fn State.client_note(self, client: Str, message: Int) -> ShortText {
   @client_notes.get((client, message)) else panic("no such note")
 }
 
-pub fn State.manager_note(self, conversation: Str, number: NoteNumber) -> QuestionText {
+pub fn State.manager_note(self, conversation: Str, number: NoteNumber) -> LongText {
   @manager_notes.get((conversation, number)) else panic("no such note")
 }
 

@@ -125,7 +125,7 @@ fn tell(edit state: State) {
   _ = state.threads.update("acme", thread => thread.tell(NoteNumber(1), Moment.epoch()))
 }
 
-fn save_managers_note(edit state: State, text: QuestionText = "It's 6%.") {
+fn save_managers_note(edit state: State, text: LongText = "It's 6%.") {
   state.manager_notes.put(("c", NoteNumber(1)), text)
 }
 

@@ -120,7 +120,11 @@ pub fn numbers(all: [Clause]) -> List<Number> {
 
 // For each of the named choices that has a number of its own, returns the lowest and highest of the
 // reply's other numbers, if there are any. A range needs no more, and a reply may name 20 choices.
-pub fn other_numbers(offered: [Choice], named: [Text], all: [Clause]) -> Map<Text, List<Number>> {
+pub fn extremes_outside_choices(
+  offered: [Choice],
+  named: [Text],
+  all: [Clause],
+) -> Map<Text, List<Number>> {
   numbered = offered.filter(choice => named.has(choice.name) and choice.has_number())
   if numbered.is_empty() { return Map() }
 

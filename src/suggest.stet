@@ -3,10 +3,10 @@
 // would have to leave its own and wait.
 import unicode
 import ./groups { Reading, Rule }
-import ./question { ReplyText }
+import ./question { ShortText }
 import ./stated { Number }
 
-pub data Sample { text: ReplyText, reading: Reading }
+pub data Sample { text: ShortText, reading: Reading }
 pub data Suggestion { name: Text, rule: Rule }
 
 // Takes the reply that the most others are like as a group's example, and repeats with the rest.
