@@ -2,7 +2,6 @@
 import server/saved_state { Tx }
 import ./access { ManagedQuestion }
 import ./corrections
-import ./fitting
 import ./inbox { InboxKey, InboxNote }
 import ./promises
 import ./state { Answer, AnswerKey, State }

@@ -1,7 +1,7 @@
 // One question as its manager sees it: who said what, in which group, and who is waiting.
 import json { Json }
 import ./access { ManagedQuestion }
-import ./groups { GroupNumber, Place, Rule }
+import ./groups { GroupNumber, Rule }
 import ./state { Answer, QuestionKey, State }
 import ./thread { QuestionNumber }
 

@@ -2,7 +2,7 @@
 // privacy.stet proves what `own_exchange`, `take_reply` and `take_note` depend on, so put any new
 // logic in those.
 import json { Json }
-import server/http { Created, Reply, Request, Response, SignedIn }
+import server/http { Request, Response, SignedIn }
 import server/members { Members }
 import server/saved_state { Tx }
 import server/verbs { Verbs }

@@ -1,7 +1,7 @@
 // What it means for a reply to fit a stored group. Only claims use this, and it goes by the rows
 // themselves, so that a slip in an index or in the sorter can't change it too.
 import server/store
-import ./groups { Group, GroupNumber, Place, Reader, Reading, Rule, Sorter }
+import ./groups { Group, GroupNumber, Place, Reading, Rule, Sorter }
 import ./promises
 import ./question { Question }
 import ./state { Answer, AnswerKey, GroupIndexes, GroupKey, QuestionKey, State }

@@ -5,10 +5,9 @@ import server/http { Created, Reply, Request, Response, SignedIn }
 import server/verbs { Verbs }
 import ./access
 import ./follow_ups
-import ./group_routes { read_group }
 import ./groups { GroupNumber }
 import ./question { Choices, Question, LongText }
-import ./readings { Readings }
+import ./readings { Readings, read_ahead_for_group }
 import ./seen { Seen }
 import ./sorting
 import ./state { database }
@@ -36,7 +35,12 @@ fn write(
   new: FollowUp,
 ) -> Response {
   seen = Seen(new.seen)
-  readings = if new.seen is none { Readings() } else { read_group(caller, request, id, group) }
+  readings = if new.seen is none {
+    Readings()
+  } else {
+    read_ahead_for_group(caller, request, id, group)
+  }
+
   database.write(request, caller, (state, tx) => {
     conversation = access.writable(state, tx, id)
     managed = access.group_in(state, conversation, group)

@@ -7,7 +7,7 @@ import ./access
 import ./corrections { Basis }
 import ./groups { GroupNumber, Rule }
 import ./question { Name }
-import ./readings { Readings, read_ahead }
+import ./readings { Readings, read_ahead_for_group, read_ahead_for_question }
 import ./seen { Seen }
 import ./state { database }
 import ./thread { QuestionNumber }
@@ -25,31 +25,6 @@ pub fn add_routes(edit router: http.Router<Text>) {
   router.write("POST /conversations/:id/questions/:question/sort", sort)
 }
 
-fn read_question(
-  caller: SignedIn<Text>,
-  request: Request,
-  id: Str,
-  question: QuestionNumber,
-) -> Readings {
-  database.read(request, state => {
-    read_ahead(state, (access.managed(state, caller, id).id, question))
-  })
-}
-
-// A missing group is left for the write to refuse, since this may be a retry of its removal.
-pub fn read_group(
-  caller: SignedIn<Text>,
-  request: Request,
-  id: Str,
-  group: GroupNumber,
-) -> Readings {
-  database.read(request, state => {
-    conversation = access.managed(state, caller, id)
-    row = state.groups.get((conversation.id, group)) else return Readings()
-    read_ahead(state, (conversation.id, row.question))
-  })
-}
-
 data Definition is Json { name: Name, rules: List<Rule> }
 data Added is Json { number: GroupNumber }
 
@@ -60,7 +35,7 @@ fn add(
   question: QuestionNumber,
   new: Definition,
 ) -> Response {
-  readings = read_question(caller, request, id, question)
+  readings = read_ahead_for_question(caller, request, id, question)
   database.write(request, caller, (state, tx) => {
     managed = access.question_in(state, access.writable(state, tx, id), question)
     number = corrections.add(edit state, managed, new.name, new.rules, readings, tx.now)
@@ -75,7 +50,7 @@ fn redefine(
   group: GroupNumber,
   new: Definition,
 ) -> Response {
-  readings = read_group(caller, request, id, group)
+  readings = read_ahead_for_group(caller, request, id, group)
   database.write(request, caller, (state, tx) => {
     managed = access.group_in(state, access.writable(state, tx, id), group)
     corrections.redefine(edit state, managed, new.name, new.rules, readings, tx.now)
@@ -84,7 +59,7 @@ fn redefine(
 }
 
 fn remove(caller: SignedIn<Text>, request: Request, id: Str, group: GroupNumber) -> Response {
-  readings = read_group(caller, request, id, group)
+  readings = read_ahead_for_group(caller, request, id, group)
   database.write(request, caller, (state, tx) => {
     managed = access.group_in(state, access.writable(state, tx, id), group)
     corrections.remove(edit state, managed, readings, tx.now)
@@ -102,7 +77,7 @@ fn merge(
   wanted: Merge,
 ) -> Response {
   seen = Seen(wanted.seen)
-  readings = read_group(caller, request, id, group)
+  readings = read_ahead_for_group(caller, request, id, group)
   database.write(request, caller, (state, tx) => {
     conversation = access.writable(state, tx, id)
     source = access.group_in(state, conversation, group)
@@ -122,7 +97,7 @@ fn put_in(
   group: GroupNumber,
   move: Move,
 ) -> Response {
-  readings = if move.learn { read_group(caller, request, id, group) } else { Readings() }
+  readings = if move.learn { read_ahead_for_group(caller, request, id, group) } else { Readings() }
   database.write(request, caller, (state, tx) => {
     managed = access.group_in(state, access.writable(state, tx, id), group)
     corrections.put_in(edit state, managed, move.replies, tx.now)
@@ -161,7 +136,7 @@ fn sort(
   question: QuestionNumber,
   wanted: Sort,
 ) -> Response {
-  readings = read_question(caller, request, id, question)
+  readings = read_ahead_for_question(caller, request, id, question)
   database.write(request, caller, (state, tx) => {
     managed = access.question_in(state, access.writable(state, tx, id), question)
     added =

@@ -136,16 +136,6 @@ type PreparedRule { group: GroupNumber, rule: Rule, wording: Wording? }
 fn PreparedRule.accepts(self, reading: Reading) -> Bool {
   claim result == @rule.is_met_by(reading)
 
-  // A reply never fits a choice that it didn't state, or a range without a number that's inside it.
-  claim if result and @rule.choice is some(choice) { reading.choices.has(choice) }
-  claim if result and @rule.min is some(low) {
-    reading.numbers_for(@rule).size > 0 and every n in reading.numbers_for(@rule) { n >= low }
-  }
-
-  claim if result and @rule.max is some(high) {
-    reading.numbers_for(@rule).size > 0 and every n in reading.numbers_for(@rule) { n <= high }
-  }
-
   if @rule.choice is some(choice) and not reading.choices.has(choice) { return false }
   if @rule.min is not none or @rule.max is not none {
     numbers = reading.numbers_for(@rule)

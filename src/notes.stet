@@ -10,10 +10,14 @@ import ./question { LongText, ShortText }
 import ./state { AnswerKey, QuestionKey, State, max_notes, opening_question }
 import ./thread { Entry, NoteNumber, QuestionNumber, Said, Thread }
 
+// The quota that README.md gives. The claims go by this and the code by `max_notes`, so that a slip
+// in either one fails the proof.
+const promised_notes = 100
+
 // Adds a client's note to their thread, and to their manager's inbox.
 pub fn receive(edit state: State, edit tx: Tx, client: Addressee, text: ShortText) {
   claim promises.are_kept(old state, state) and leaves_boards(old state, state)
-  claim succeeds == ((old state).client_notes.count_in(:under(client.id)) < 100)
+  claim succeeds == ((old state).client_notes.count_in(:under(client.id)) < promised_notes)
   claim if fails refusal {
     identical(state, old state) and identical(refusal, too_many_written())
   }
@@ -51,7 +55,7 @@ fn too_many_written() -> error.Error {
 pub fn send(edit state: State, client: Addressee, text: LongText, now: Moment) {
   claim promises.are_kept(old state, state) and leaves_boards(old state, state)
   claim identical(state.inbox, old state.inbox)
-  claim succeeds == (notes_sent(old state, client.id) < 100)
+  claim succeeds == (notes_sent(old state, client.id) < promised_notes)
 
   // It's saved as written, and nobody else is sent it.
   claim state.threads.differs_only_at(old state.threads, client.id)
@@ -173,7 +177,7 @@ spec fn is_owed_reminder(state: State, question: QuestionKey, client: Text) -> B
   state.clients.row(client)?.conversation == question.0
     and promises.has_had(state, client, question.1)
     and state.answers.row((question.0, question.1, client)) is none
-    and notes_sent(state, client) < 100
+    and notes_sent(state, client) < promised_notes
     and (question.1 == QuestionNumber(1) or any key: AnswerKey {
       key.2 == client and promises.leads_to(state, key, question.1)
     })

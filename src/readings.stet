@@ -1,7 +1,10 @@
 // Reading a thousand long replies takes too long for a change, which other writers wait for, so
 // it's done beforehand.
-import ./groups { Reader, Reading }
-import ./state { QuestionKey, State }
+import server/http { Request, SignedIn }
+import ./access
+import ./groups { GroupNumber, Reader, Reading }
+import ./state { QuestionKey, State, database }
+import ./thread { QuestionNumber }
 
 // A reading is kept under the text that it's of, so it can't go stale or be given to another reply.
 pub type Readings { reader: Reader? = none, by_text: Map<Text, Reading> = Map() }
@@ -22,6 +25,32 @@ pub fn read_ahead(state: State, key: QuestionKey) -> Readings {
   }
 
   Readings { reader, by_text }
+}
+
+// A route calls this, or the next, before its write. Only the conversation's manager may.
+pub fn read_ahead_for_question(
+  caller: SignedIn<Text>,
+  request: Request,
+  id: Str,
+  question: QuestionNumber,
+) -> Readings {
+  database.read(request, state => {
+    read_ahead(state, (access.managed(state, caller, id).id, question))
+  })
+}
+
+// A missing group is left for the write to refuse, since this may be a retry of its removal.
+pub fn read_ahead_for_group(
+  caller: SignedIn<Text>,
+  request: Request,
+  id: Str,
+  group: GroupNumber,
+) -> Readings {
+  database.read(request, state => {
+    conversation = access.managed(state, caller, id)
+    row = state.groups.get((conversation.id, group)) else return Readings()
+    read_ahead(state, (conversation.id, row.question))
+  })
 }
 
 // A reply that has come in since is read now.

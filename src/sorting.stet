@@ -4,7 +4,7 @@ import server/saved_state { Tx }
 import ./access { Addressee, ManagedGroup }
 import ./fitting
 import ./follow_ups
-import ./groups { Group, GroupNumber, Place, Reader, Reading, Rule, Sorter }
+import ./groups { Group, GroupNumber, Place, Reading, Rule, Sorter }
 import ./promises { has_had, waits_though_plain }
 import ./question { Name, Question, ShortText }
 import ./question_texts
