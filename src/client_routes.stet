@@ -8,9 +8,9 @@ import server/saved_state { Tx }
 import server/verbs { Verbs }
 import ./access
 import ./exchange { Exchange }
+import ./intake
 import ./notes
 import ./question { ShortText }
-import ./sorting
 import ./state { State, database }
 
 pub fn add_routes(edit router: http.Router<Text>) {
@@ -54,7 +54,7 @@ pub fn take_reply(
 ) -> Response {
   client = access.key_holder(state, tx.members, caller)
   to = state.thread(client.id).meant_by(new.reply_to)
-  is_new = sorting.receive(edit state, edit tx, client, to, new.text)
+  is_new = intake.receive(edit state, edit tx, client, to, new.text)
   http.empty(if is_new { 201 } else { 200 })
 }
 

@@ -5,9 +5,9 @@ import server/http { Created, Reply, Request, Response, SignedIn }
 import server/verbs { Verbs }
 import ./access { Managed }
 import ./board { Board }
+import ./branches
 import ./groups { GroupNumber }
 import ./inbox
-import ./sorting
 import ./question { Name, Question, LongText }
 import ./question_texts
 import ./state { Conversation, QuestionKey, State, database, max_conversations }
@@ -34,7 +34,7 @@ fn begin(caller: SignedIn<Text>, request: Request, new: NewConversation) -> Resp
 
     id = tx.new_id()
     state.conversations.insert(id, Conversation { manager: tx.user_id, title: new.title })
-    _ = sorting.add_question(edit state, id, new.question)
+    _ = branches.add_question(edit state, id, new.question)
     Created(Listed { id, title: new.title }).respond()
   })
 }

@@ -1,6 +1,7 @@
 // The changes by which a manager corrects the groups of one question.
 import error
 import ./access { ManagedGroup, ManagedQuestion }
+import ./branches
 import ./clauses
 import ./fitting
 import ./follow_ups
@@ -28,7 +29,7 @@ pub fn add(
   claim if succeeds { fitting.has_rules(state.groups, question.key, result, rules) }
 
   check_rules(state, question.key, rules)
-  number = sorting.add_group(edit state, question.key, name, rules)
+  number = branches.add_group(edit state, question.key, name, rules)
   proof fitting.stays_in_place(old state, state)
   regroup(edit state, question.key, readings, now)
   number
@@ -69,7 +70,7 @@ pub fn add_suggested(
   for found in suggestions {
     invariant fitting.regroups_only(old state.groups, state.groups, question.key)
 
-    added.push(sorting.add_group(edit state, question.key, found.name, [found.rule]))
+    added.push(branches.add_group(edit state, question.key, found.name, [found.rule]))
   }
 
   proof fitting.stays_in_place(old state, state)

@@ -1,8 +1,8 @@
 // A stored conversation, for the tests that call the code directly and need no server.
 import server/saved_state
 import ./access
+import ./branches
 import ./question { Question }
-import ./sorting
 import ./state { Client, Conversation, State, opening_question }
 import ./thread { QuestionNumber, Thread }
 
@@ -13,7 +13,7 @@ pub type Who = acme | bolt | crane
 pub fn opened() -> State {
   var state = State {}
   state.conversations.insert("c", Conversation { manager: "ann", title: "Renewals" })
-  _ = sorting.add_question(edit state, "c", numbered(1))
+  _ = branches.add_question(edit state, "c", numbered(1))
   for who in Who.all {
     var thread = Thread()
     _ = thread.ask(opening_question, 0, Moment.epoch())

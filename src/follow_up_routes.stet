@@ -4,12 +4,12 @@ import json { Json }
 import server/http { Created, Reply, Request, Response, SignedIn }
 import server/verbs { Verbs }
 import ./access
+import ./branches
 import ./follow_ups
 import ./groups { GroupNumber }
 import ./question { Choices, Question, LongText }
 import ./readings { Readings, read_ahead_for_group }
 import ./seen { Seen }
-import ./sorting
 import ./state { database }
 import ./thread { QuestionNumber }
 
@@ -53,7 +53,7 @@ fn write(
 
     question = match (new.text, new.question) {
       (some(text), none) =>
-        sorting.add_question(edit state, conversation.id, Question { text, choices: new.choices })
+        branches.add_question(edit state, conversation.id, Question { text, choices: new.choices })
       (none, some(number)) if new.choices.is_empty() =>
         access.question_in(state, conversation, number).key.1
       else => fail error.bad_request("send either text and choices, or question")

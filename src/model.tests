@@ -4,17 +4,18 @@ import error
 import server/saved_state { Tx }
 import ./access
 import ./aside
+import ./branches
 import ./corrections { Basis }
 import ./exchange
 import ./fixtures { Who, addressee, anns, numbered, opened, reply_id }
 import ./follow_ups
 import ./groups { GroupNumber, Place, Rule }
 import ./inbox
+import ./intake
 import ./notes
 import ./question_texts
 import ./readings { Readings, read_ahead }
 import ./seen { Seen }
-import ./sorting
 import ./state { State }
 import ./stated { Number }
 import ./thread { QuestionNumber }
@@ -284,7 +285,7 @@ fn take_step(edit model: Model, edit state: State, edit tx: Tx, step: Step) {
       question = asked[Int(pick) % asked.size]
       to = (messages.find("Question {question}") else panic("it was asked")) + 1
       model.reply(who, question, say)
-      _ = sorting.receive(edit state, edit tx, addressee(state, who.name), to, say.words)
+      _ = intake.receive(edit state, edit tx, addressee(state, who.name), to, say.words)
     }
     :answer_reminder(who, say) => {
       messages = model.messages[Int(who)]
@@ -292,7 +293,7 @@ fn take_step(edit model: Model, edit state: State, edit tx: Tx, step: Step) {
       question = messages[index].trim_prefix("Reminder of ").to_int() else panic("it has a number")
       model.reply(who, question, say)
       to = state.thread(who.name).meant_by(index + 1)
-      _ = sorting.receive(edit state, edit tx, addressee(state, who.name), to, say.words)
+      _ = intake.receive(edit state, edit tx, addressee(state, who.name), to, say.words)
     }
     :note(who) => {
       model.messages[Int(who)].push("Note")
@@ -385,7 +386,7 @@ fn take_group_step(edit model: Model, edit state: State, now: Moment, step: Step
       model.add_question()
       group.follow_up = model.questions
       model.send_to_group(number, model.questions, listed)
-      question = sorting.add_question(edit state, "c", numbered(model.questions))
+      question = branches.add_question(edit state, "c", numbered(model.questions))
       seen = seen_for(state, group.question, listed)
       _ = follow_ups.attach(edit state, managed, question, seen, readings, now)
     }

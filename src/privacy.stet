@@ -7,8 +7,8 @@ import server/members { Members }
 import server/saved_state { Tx }
 import ./client_routes { NewNote, NewReply }
 import ./exchange { Exchange }
+import ./intake
 import ./promises
-import ./sorting
 import ./state { State }
 import ./thread { Entry, QuestionNumber, Thread }
 
@@ -126,8 +126,8 @@ pub fn replying_tells_nothing(
   }
 
   prove if team is some(client) and one.threads.row(client) is not none {
-    if sorting.admit(one, client, to, new.text) returns asked
-        and sorting.admit(other, client, to, new.text) returns also {
+    if intake.admit(one, client, to, new.text) returns asked
+        and intake.admit(other, client, to, new.text) returns also {
       asked == also
     }
   }

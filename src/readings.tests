@@ -1,12 +1,12 @@
 import server/saved_state
 import ./fixtures { addressee, opened }
+import ./intake
 import ./question { Question }
-import ./sorting
 import ./state { opening_question }
 
 test "what was read ahead serves only the same text and the same choices" {
   var state = opened(), tx = saved_state.fake_tx("ann", Moment.epoch())
-  _ = sorting.receive(edit state, edit tx, addressee(state, "acme"), 1, "Yes")
+  _ = intake.receive(edit state, edit tx, addressee(state, "acme"), 1, "Yes")
   readings = read_ahead(state, ("c", opening_question))
   expect readings.by_text.keys() == ["Yes"]
 

@@ -1,67 +1,13 @@
 // The changes that put replies in groups.
-import error
-import server/saved_state { Tx }
-import ./access { Addressee, ManagedGroup }
+import ./access { ManagedGroup }
 import ./fitting
 import ./follow_ups
-import ./groups { Group, GroupNumber, Place, Reading, Rule, Sorter }
+import ./groups { Place, Reading, Sorter }
 import ./promises { has_had, waits_though_plain }
-import ./question { Name, Question, ShortText }
-import ./question_texts
 import ./readings { Readings }
 import ./seen { Seen }
-import ./state { Answer, AnswerKey, GroupKey, QuestionKey, State, max_questions, max_replies }
-import ./thread { Entry, QuestionNumber }
-
-// Saves a new question, with a group for each of its choices.
-pub fn add_question(edit state: State, conversation: Str, question: Question) -> QuestionNumber {
-  claim if succeeds {
-    (old state).questions.row((conversation, result)) is none
-      and state.questions.differs_only_at(old state.questions, (conversation, result))
-  }
-
-  claim only_adds_groups(old state, state)
-
-  claim if succeeds { promises.are_kept(old state, state) }
-
-  count = state.questions.count_under(conversation)
-  number = QuestionNumber(count + 1)
-  question_texts.check_is_free(state, (conversation, number), question.text)
-  if count >= max_questions {
-    fail error.conflict("a conversation may have {max_questions} questions", code: "too_many")
-  }
-
-  state.questions.insert((conversation, number), question)
-  for choice in question.choices {
-    invariant only_adds_groups(old state, state)
-    invariant fitting.regroups_only(old state.groups, state.groups, (conversation, number))
-
-    _ = add_group(edit state, (conversation, number), choice, [Rule { choice }])
-  }
-
-  proof fitting.stays_in_place(old state, state)
-  number
-}
-
-pub fn add_group(edit state: State, key: QuestionKey, name: Name, rules: [Rule]) -> GroupNumber {
-  claim fitting.has_rules(state.groups, key, result, rules)
-  claim fitting.regroups_only(old state.groups, state.groups, key)
-  claim only_adds_groups(old state, state)
-
-  (conversation, question) = key
-  var row = state.conversations.get(conversation) else panic("no such conversation")
-  row.groups_made += 1
-  number = GroupNumber(row.groups_made)
-  state.conversations.put(conversation, row)
-  state.groups.insert((conversation, number), Group { question, name, rules: copy rules })
-  number
-}
-
-spec fn only_adds_groups(before: State, after: State) -> Bool {
-  every key: GroupKey {
-    before.groups.row(key) is none or identical(after.groups.row(key), before.groups.row(key))
-  }
-}
+import ./state { Answer, AnswerKey, QuestionKey, State }
+import ./thread { QuestionNumber }
 
 pub fn sorter_for(state: State, key: QuestionKey) -> Sorter {
   claim fitting.goes_by(result, state.groups, key)
@@ -73,162 +19,12 @@ pub fn sorter_for(state: State, key: QuestionKey) -> Sorter {
 
 // Returns where a reply goes, given the place that it fits. A follow-up can't be taken back, so a
 // reply that isn't plain waits instead of being sent one.
-fn checked(state: State, key: AnswerKey, fitted: Place, is_plain: Bool) -> Place {
+pub fn checked(state: State, key: AnswerKey, fitted: Place, is_plain: Bool) -> Place {
   if fitted is :sorted(group) and not is_plain and follow_ups.would_send(state, key, fitted) {
     :needs_check(group)
   } else {
     fitted
   }
-}
-
-// Returns the question that a reply answers, or none if it's a retry.
-pub fn admit(state: State, client: Str, to: Int, text: Str) -> QuestionNumber? {
-  thread = state.thread(client)
-  question = error.check_field(
-    "reply_to",
-    thread.question_in(to),
-    "must be the number of a question or a reminder that you were sent",
-  )
-  if state.standing_reply(client, to) is some(last) and state.reply(client, last) == text {
-    return none
-  }
-
-  if state.replies.count_under(client) >= max_replies {
-    fail error.conflict("you may send {max_replies} messages", code: "too_many")
-  }
-
-  question
-}
-
-// Adds a client's reply to their thread, and sorts it. Returns false if it only repeats their last
-// reply to that message, which is a retry and not a change of mind. Here, a reply that's been set
-// aside is neither their last nor their first.
-pub fn receive(
-  edit state: State,
-  edit tx: Tx,
-  client: Addressee,
-  to: Int,
-  text: ShortText,
-) -> Bool {
-  // The client is sent a follow-up only for a plain reply, and a first one always gets it.
-  claim every follow_up: QuestionNumber {
-    if has_had(state, client.id, follow_up) and not has_had(old state, client.id, follow_up) {
-      reply_earns(old state, client, to, text, follow_up)
-    }
-  }
-
-  claim every follow_up: QuestionNumber {
-    if succeeds
-        and not has_answered(old state, client.id, to)
-        and reply_earns(old state, client, to, text, follow_up) {
-      has_had(state, client.id, follow_up)
-    }
-  }
-
-  claim if succeeds { promises.are_kept(old state, state) }
-
-  // Whether it's taken, and what any refusal says, is up to `admit`.
-  claim if admit(old state, client.id, to, text) fails expected {
-    fails refusal and identical(refusal, expected)
-  }
-
-  claim if admit(old state, client.id, to, text) returns asked {
-    succeeds and result == (asked is not none)
-  }
-
-  // Within the quota, any first answer to a message that the client was sent is taken.
-  claim if (old state).threads.row(client.id) is some(own)
-      and own.question_in(to) is not none
-      and not has_answered(old state, client.id, to)
-      and (old state).replies.count_in(:under(client.id)) < max_replies {
-    succeeds and result
-  }
-
-  // A retry changes nothing. Any other is added to the thread as written, with at most a follow-up.
-  claim if succeeds and not result { identical(state, old state) }
-  claim if succeeds and result {
-    (old state).threads.row(client.id) is some(was)
-      and state.threads.row(client.id) is some(now)
-      and now.adds_at_most_a_question(
-        was.entries + [Entry { at: old tx.now, said: :replied(to) }],
-        old tx.now,
-      )
-      and state.replies.differs_only_at(old state.replies, (client.id, was.entries.size + 1))
-      and state.replies.row((client.id, was.entries.size + 1)) == text
-  }
-
-  // It becomes the reply that the manager is shown, and is sorted only if it's the first.
-  claim if succeeds and result {
-    (old state).threads.row(client.id) is some(was)
-      and was.question_in(to) is some(asked)
-      and state.answers.row((client.conversation, asked, client.id)) is some(saved)
-      and saved.message == was.entries.size + 1
-      and if has_answered(old state, client.id, to) {
-        saved.place is :wrote_again
-      } else {
-        saved.place.is_automatic()
-      }
-  }
-
-  // A second answer to a message waits for the manager, and so earns nothing.
-  claim every follow_up: QuestionNumber {
-    if promises.is_sent(old state, state, client.id, follow_up) {
-      not has_answered(old state, client.id, to)
-    }
-  }
-
-  question = admit(state, client.id, to, text) else return false
-  var thread = state.thread(client.id)
-  earlier = state.standing_reply(client.id, to)
-  message = thread.reply(to, tx.now)
-  state.threads.put(client.id, thread)
-  state.replies.insert((client.id, message), text)
-
-  key = (client.conversation, question, client.id)
-  if state.answers.get(key) is some(replaced) {
-    if earlier is none { panic("an answer isn't in its client's thread") }
-    state.past_replies.put((client.id, replaced.message), :replaced(replaced.reply_id))
-  }
-
-  place: Place = if earlier is none {
-    sorter = sorter_for(state, (client.conversation, question))
-    reading = sorter.read(text)
-
-    // This is the reading that the claims speak of.
-    prove identical(sorter.reader.reading_of(text), some(reading))
-    (fitted, is_plain) = (sorter.place(reading), sorter.is_plain(reading))
-    proof fitting.sorts_rightly(
-      sorter,
-      state.groups,
-      (client.conversation, question),
-      reading,
-      fitted,
-      is_plain,
-    )
-
-    checked(state, key, fitted, is_plain)
-  } else {
-    :wrote_again
-  }
-
-  answer = Answer { reply_id: tx.new_id(), message, place }
-  follow_ups.settle(edit state, key, answer, tx.now)
-
-  // Anything that was sent went to this client, because this reply is plain.
-  prove every other: Text, follow_up: QuestionNumber {
-    if promises.is_sent(old state, state, other, follow_up) {
-      other == client.id
-        and promises.is_plain_in_its_group(state, key)
-        and promises.is_owed(old state, state, key, follow_up)
-    }
-  }
-
-  true
-}
-
-// The client has a reply to that message which isn't set aside.
-pub spec fn has_answered(state: State, client: Text, to: Int) -> Bool {
-  any message: Int { state.has_standing(client, to, message) }
 }
 
 // Sorts a question's replies by its groups as they are now.
@@ -433,26 +229,4 @@ fn refitted(state: State, key: AnswerKey, was: Place, sorter: Sorter, reading: R
   fitted = sorter.place(reading)
   if was is :needs_check(group) and fitted == :sorted(group) { return was }
   checked(state, key, fitted, is_plain: false)
-}
-
-// The reply is plain, and fits just one group, which has this follow-up.
-spec fn earns(state: State, key: QuestionKey, reading: Reading, follow_up: QuestionNumber) -> Bool {
-  any number: GroupNumber {
-    fitting.is_plain_in(state.groups, key, number, reading)
-      and state.groups.row((key.0, number))?.follow_up == follow_up
-  }
-}
-
-spec fn reply_earns(
-  state: State,
-  client: Addressee,
-  to: Int,
-  text: Str,
-  follow_up: QuestionNumber,
-) -> Bool {
-  asked = state.threads.row(client.id)?.question_in(to) else return false
-  key = (client.conversation, asked)
-  state.questions.row(key) is some(question)
-    and fitting.read(question, text) is some(reading)
-    and earns(state, key, reading, follow_up)
 }

@@ -1,9 +1,13 @@
 // Where sorting puts a reply, and when it has one wait for a check. How a reply is read is tested
 // in choice_rules.tests, range_rules.tests and wording_rules.tests.
+import server/saved_state { Tx }
 import server/scenarios
+import ./branches
 import ./corrections
 import ./exchange
 import ./fixtures { addressee, anns, numbered, opened, reply_id }
+import ./groups { GroupNumber, Rule }
+import ./intake
 import ./people { ask_for_size, begin, sign_up, with_server }
 import ./readings { read_ahead }
 import ./state { opening_question }
@@ -181,7 +185,7 @@ fn redefine(edit state: State, number: Int, rules: [Rule]) {
 }
 
 fn reply(edit state: State, edit tx: Tx, client: Text, text: Str) {
-  _ = receive(edit state, edit tx, addressee(state, client), 1, text)
+  _ = intake.receive(edit state, edit tx, addressee(state, client), 1, text)
 }
 
 // Returns the state after Acme's reply has been sorted in this way. Group 1 has a follow-up.
@@ -191,7 +195,7 @@ fn sorted_in(way: Way, ask: Ask, text: Str) -> State {
   redefine(edit state, 1, if way is :redefined | :learned { [] } else { [ask.rule()] })
   redefine(edit state, 2, if has_rival { [ask.rule()] } else { [] })
   (target, rival) = (group(state, 1), group(state, 2))
-  follow_up = add_question(edit state, "c", numbered(2))
+  follow_up = branches.add_question(edit state, "c", numbered(2))
   _ = follow_ups.attach(edit state, target, follow_up, Seen(), Readings(), tx.now)
   reply(edit state, edit tx, "acme", text)
 

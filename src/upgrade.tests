@@ -3,11 +3,11 @@ import json { Json }
 import server/rules
 import server/saved_state
 import server/scenarios { checkpoint, kill, move_clock, set_disk_fault, start, wait }
+import ./branches
 import ./groups { GroupNumber, Place, Rule }
 import ./main
 import ./people { add_with_follow_up, begin, restart, sign_up, with_server }
 import ./question { Question }
-import ./sorting
 import ./state { State, database }
 
 with scenarios
@@ -49,7 +49,7 @@ fn Legacy.apply(self, edit state: State, conversation: Text) {
       }
 
       if follow_up is some(text) {
-        question = sorting.add_question(edit state, conversation, Question { text })
+        question = branches.add_question(edit state, conversation, Question { text })
         _ = state.groups.update((conversation, GroupNumber(2)), no => { no.follow_up = question })
       }
     }
