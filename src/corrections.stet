@@ -31,7 +31,7 @@ pub fn add(
   check_rules(state, question.key, rules)
   number = branches.add_group(edit state, question.key, name, rules)
   proof fitting.stays_in_place(old state, state)
-  regroup(edit state, question.key, readings, now)
+  check_quotas_and_sort(edit state, question.key, readings, now)
   number
 }
 
@@ -74,7 +74,7 @@ pub fn add_suggested(
   }
 
   proof fitting.stays_in_place(old state, state)
-  regroup(edit state, question.key, readings, now)
+  check_quotas_and_sort(edit state, question.key, readings, now)
   added
 }
 
@@ -101,7 +101,7 @@ pub fn redefine(
   })
 
   proof fitting.stays_in_place(old state, state)
-  regroup(edit state, group.question, readings, now)
+  check_quotas_and_sort(edit state, group.question, readings, now)
 }
 
 pub fn remove(edit state: State, group: ManagedGroup, readings: Readings, now: Moment) {
@@ -134,7 +134,7 @@ pub fn remove(edit state: State, group: ManagedGroup, readings: Readings, now: M
   state.groups.remove(group.key)
   proof fitting.stays_in_place(old state, state)
   prove if fitting.all_in_place(old state) { fitting.in_place_but_for(state, group.question) }
-  regroup(edit state, group.question, readings, now)
+  check_quotas_and_sort(edit state, group.question, readings, now)
 }
 
 // Gives `source`'s rules and replies to `target`, and removes it. An unseen reply is only sorted
@@ -235,7 +235,7 @@ pub fn merge(
   }
 
   spec moved = state
-  regroup(edit state, source.question, readings, now)
+  check_quotas_and_sort(edit state, source.question, readings, now)
 
   // An unseen one fits only the target too, so it has joined that or waits to.
   prove if fitting.all_in_place(old state) {
@@ -371,7 +371,7 @@ pub fn learn(
 
   state.groups.put(group.key, row)
   proof fitting.stays_in_place(old state, state)
-  regroup(edit state, group.question, readings, now)
+  check_quotas_and_sort(edit state, group.question, readings, now)
 }
 
 // Fails if a client has written again since, so that the manager never files words unseen.
@@ -438,7 +438,7 @@ fn check_rules(state: State, key: QuestionKey, rules: [Rule]) {
 }
 
 // Each change to a question's groups or rules ends with this.
-fn regroup(edit state: State, key: QuestionKey, readings: Readings, now: Moment) {
+fn check_quotas_and_sort(edit state: State, key: QuestionKey, readings: Readings, now: Moment) {
   claim promises.keeps_history_and_sends_latest(old state.threads, state)
   claim promises.leaves_decisions(old state, state)
   claim promises.loses_no_reply(old state, state) and promises.takes_back_none(old state, state)
@@ -461,5 +461,5 @@ fn regroup(edit state: State, key: QuestionKey, readings: Readings, now: Moment)
     )
   }
 
-  sorting.sort_again(edit state, key, readings, now)
+  sorting.sort_and_send(edit state, key, readings, now)
 }

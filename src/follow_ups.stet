@@ -109,7 +109,7 @@ pub fn attach(
   proof fitting.stays_in_place(old state, state)
   var delivery = Delivery { question, sent: 0, already_had: 0 }
   if seen.ids is not none {
-    delivery.needs_check = sorting.check_unseen(edit state, group, seen, readings)
+    delivery.needs_check = take_out_unseen(edit state, group, seen, readings)
   }
 
   spec checked = state
@@ -139,6 +139,70 @@ pub fn attach(
   }
 
   delivery
+}
+
+// Checks the group's unseen replies as if they had just arrived, before its new follow-up is sent.
+// Returns how many it took out to wait.
+fn take_out_unseen(edit state: State, group: ManagedGroup, seen: Seen, readings: Readings) -> Int {
+  proved require group.is_in(state)
+  claim every key: AnswerKey {
+    if is_member(old state, key, group.key) and promises.is_unseen(old state, key, seen) {
+      was_checked(old state, state, key, group)
+    } else {
+      identical(state.answers.row(key), (old state).answers.row(key))
+    }
+  }
+
+  claim if fitting.all_in_place(old state) { fitting.all_in_place(state) }
+
+  sorter = sorting.sorter_for(state, group.question)
+  rows = state.answers_in(group.key)
+  var taken_out = 0
+  for done, (key, answer) in rows {
+    invariant every i in 0..done {
+      if seen.leaves_out(rows[i].1) { was_checked(old state, state, rows[i].0, group) }
+    }
+
+    invariant every other: AnswerKey {
+      identical(state.answers.row(other), (old state).answers.row(other))
+        or any i in 0..done { rows[i].0 == other and seen.leaves_out(rows[i].1) }
+    }
+
+    invariant every later in done..rows.size {
+      identical(state.answers.row(rows[later].0), some(rows[later].1))
+    }
+
+    if seen.covers(answer) { continue }
+    reading = readings.of(sorter.reader, state.reply(key.2, answer.message))
+    (fitted, is_plain) = (sorter.place(reading), sorter.is_plain(reading))
+    proof fitting.sorts_rightly(sorter, state.groups, group.question, reading, fitted, is_plain)
+    prove if key.1 == group.question.1 {
+      promises.is_plain_in_its_group(old state, key) == (is_plain and fitted == answer.place)
+    }
+
+    // After a start that couldn't save, a reply may be plain for some other group.
+    is_plain_here = is_plain and fitted == answer.place
+    place = sorting.place_or_wait(state, key, answer.place, may_send: is_plain_here)
+    if place != answer.place {
+      state.answers.put(key, Answer { ..answer, place })
+      taken_out += 1
+    }
+  }
+
+  taken_out
+}
+
+// The reply waits if it would be sent something and isn't plain, and otherwise stays.
+spec fn was_checked(before: State, after: State, key: AnswerKey, group: ManagedGroup) -> Bool {
+  was = before.answers.row(key) else return false
+  is_owed = before.groups.row(group.key)?.follow_up is some(follow_up)
+    and not promises.has_had(before, key.2, follow_up)
+  waits = after.answers.row(key) == Answer { ..was, place: :needs_check(group.key.1) }
+  stays = after.answers.row(key) == was
+  (stays or (waits and is_owed))
+    and if key.1 == group.question.1 {
+      waits == (is_owed and not promises.is_plain_in_its_group(before, key))
+    }
 }
 
 pub spec fn is_member(state: State, key: AnswerKey, group: GroupKey) -> Bool {

@@ -136,7 +136,7 @@ pub fn receive(
       is_plain,
     )
 
-    sorting.checked(state, key, fitted, is_plain)
+    sorting.place_or_wait(state, key, fitted, may_send: is_plain)
   } else {
     :wrote_again
   }

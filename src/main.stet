@@ -11,8 +11,8 @@
 // - A follow-up goes to someone outside its group, or misses someone inside. `State.rules`.
 // - A reply is sorted into a group that isn't the only one it fits. `promises.are_kept`, and
 //   upgrade.stet for those that an earlier release sorted.
-// - Sorting sends a follow-up for a reply that isn't plain. `sorting.checked` makes that one wait,
-//   and `promises.are_kept` covers every other way to send one.
+// - Sorting sends a follow-up for a reply that isn't plain. `sorting.place_or_wait` makes that one
+//   wait, and `promises.are_kept` covers every other way to send one.
 // - A follow-up is sent on a reading that dropped a true minus sign before a number, or a currency
 //   sign that's beside none. signs.stet keeps both, which signs.tests tries in many places.
 // - A follow-up goes to a reply that the manager left out of `seen`, unless it's plain.
@@ -90,7 +90,7 @@ fn main() {
   opened = database.open()
   operator = opened.operator()
   with saved_state.Store = take opened, settings.Given = settings.give(join_code) {
-    upgrade.refit_replies(operator)
+    upgrade.sort_every_question(operator)
     cores.each(config.core_count(port), _ => {
       http.serve(
         host,

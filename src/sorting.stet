@@ -1,11 +1,10 @@
-// The changes that put replies in groups.
-import ./access { ManagedGroup }
+// Puts replies in the groups that they fit. One that isn't plain waits instead of being sent
+// anything.
 import ./fitting
 import ./follow_ups
 import ./groups { Place, Reading, Sorter }
-import ./promises { has_had, waits_though_plain }
+import ./promises { waits_though_plain }
 import ./readings { Readings }
-import ./seen { Seen }
 import ./state { Answer, AnswerKey, QuestionKey, State }
 import ./thread { QuestionNumber }
 
@@ -17,18 +16,18 @@ pub fn sorter_for(state: State, key: QuestionKey) -> Sorter {
   Sorter(state.question(key.0, key.1), state.groups_of(key))
 }
 
-// Returns where a reply goes, given the place that it fits. A follow-up can't be taken back, so a
-// reply that isn't plain waits instead of being sent one.
-pub fn checked(state: State, key: AnswerKey, fitted: Place, is_plain: Bool) -> Place {
-  if fitted is :sorted(group) and not is_plain and follow_ups.would_send(state, key, fitted) {
+// Returns where a reply goes, given the place that it fits. A follow-up can't be taken back, so if
+// going there would send one, and the caller doesn't allow that, the reply waits for a check.
+pub fn place_or_wait(state: State, key: AnswerKey, fitted: Place, may_send: Bool) -> Place {
+  if fitted is :sorted(group) and not may_send and follow_ups.would_send(state, key, fitted) {
     :needs_check(group)
   } else {
     fitted
   }
 }
 
-// Sorts a question's replies by its groups as they are now.
-pub fn sort_again(edit state: State, key: QuestionKey, readings: Readings, now: Moment) {
+// Sorts a question's replies by its groups as they are now, and sends what the plain ones are owed.
+pub fn sort_and_send(edit state: State, key: QuestionKey, readings: Readings, now: Moment) {
   // What the manager has placed or held stays where it is.
   claim promises.leaves_decisions(old state, state)
   claim promises.loses_no_reply(old state, state) and promises.takes_back_none(old state, state)
@@ -118,115 +117,8 @@ fn sort_one(
   proof fitting.sorts_rightly(sorter, state.groups, (key.0, key.1), reading, fitted, is_plain)
   if fitted == answer.place { return }
 
-  place = checked(state, key, fitted, sorter.is_plain(reading))
+  place = place_or_wait(state, key, fitted, may_send: sorter.is_plain(reading))
   if place != answer.place {
     follow_ups.settle(edit state, key, Answer { ..answer, place }, now)
   }
-}
-
-// Checks the group's unseen replies as if they had just arrived, before its new follow-up is sent.
-// Returns how many it took out to wait.
-pub fn check_unseen(edit state: State, group: ManagedGroup, seen: Seen, readings: Readings) -> Int {
-  proved require group.is_in(state)
-  claim every key: AnswerKey {
-    if follow_ups.is_member(old state, key, group.key)
-        and promises.is_unseen(old state, key, seen) {
-      was_checked(old state, state, key, group)
-    } else {
-      identical(state.answers.row(key), (old state).answers.row(key))
-    }
-  }
-
-  claim if fitting.all_in_place(old state) { fitting.all_in_place(state) }
-
-  sorter = sorter_for(state, group.question)
-  rows = state.answers_in(group.key)
-  var taken_out = 0
-  for done, (key, answer) in rows {
-    invariant every i in 0..done {
-      if seen.leaves_out(rows[i].1) { was_checked(old state, state, rows[i].0, group) }
-    }
-
-    invariant every other: AnswerKey {
-      identical(state.answers.row(other), (old state).answers.row(other))
-        or any i in 0..done { rows[i].0 == other and seen.leaves_out(rows[i].1) }
-    }
-
-    invariant every later in done..rows.size {
-      identical(state.answers.row(rows[later].0), some(rows[later].1))
-    }
-
-    if seen.covers(answer) { continue }
-    reading = readings.of(sorter.reader, state.reply(key.2, answer.message))
-
-    // After a start that couldn't save, a reply may be plain for some other group.
-    (fitted, is_plain) = (sorter.place(reading), sorter.is_plain(reading))
-    proof fitting.sorts_rightly(sorter, state.groups, group.question, reading, fitted, is_plain)
-    prove if key.1 == group.question.1 {
-      promises.is_plain_in_its_group(old state, key) == (is_plain and fitted == answer.place)
-    }
-
-    place = checked(state, key, answer.place, is_plain and fitted == answer.place)
-    if place != answer.place {
-      state.answers.put(key, Answer { ..answer, place })
-      taken_out += 1
-    }
-  }
-
-  taken_out
-}
-
-// The reply waits if it would be sent something and isn't plain, and otherwise stays.
-spec fn was_checked(before: State, after: State, key: AnswerKey, group: ManagedGroup) -> Bool {
-  was = before.answers.row(key) else return false
-  is_owed = before.groups.row(group.key)?.follow_up is some(follow_up)
-    and not has_had(before, key.2, follow_up)
-  waits = after.answers.row(key) == Answer { ..was, place: :needs_check(group.key.1) }
-  stays = after.answers.row(key) == was
-  (stays or (waits and is_owed))
-    and if key.1 == group.question.1 {
-      waits == (is_owed and not promises.is_plain_in_its_group(before, key))
-    }
-}
-
-// Moves just those of a question's replies that aren't where they fit. Nobody asked for this, so
-// one that would be sent a follow-up waits for a check, even if it's plain.
-pub fn refit(edit state: State, key: QuestionKey, readings: Readings) {
-  claim every client: Text { fitting.is_in_place(state, (key.0, key.1, client)) }
-  claim identical(state.threads, old state.threads)
-  claim promises.leaves_decisions(old state, state)
-  claim promises.are_kept(old state, state)
-
-  sorter = sorter_for(state, key)
-  rows = state.answers.all().under(key).to_list()
-  prove every (answer_key, _) in rows { answer_key == (key.0, key.1, answer_key.2) }
-  for done, (answer_key, answer) in rows {
-    invariant promises.leaves_decisions(old state, state)
-    invariant promises.loses_no_reply(old state, state)
-      and promises.takes_back_none(old state, state)
-    invariant every other: AnswerKey {
-      identical(state.answers.row(other), (old state).answers.row(other))
-        or fitting.is_in_place(state, other)
-    }
-
-    invariant every earlier in 0..done { fitting.is_in_place(state, rows[earlier].0) }
-    invariant every later in done..rows.size {
-      identical(state.answers.row(rows[later].0), some(rows[later].1))
-    }
-
-    if not answer.place.is_automatic() { continue }
-    reading = readings.of(sorter.reader, state.reply(answer_key.2, answer.message))
-    prove identical(fitting.reading_of(state, answer_key, answer), some(reading))
-    place = refitted(state, answer_key, answer.place, sorter, reading)
-    if place != answer.place { state.answers.put(answer_key, Answer { ..answer, place }) }
-  }
-}
-
-fn refitted(state: State, key: AnswerKey, was: Place, sorter: Sorter, reading: Reading) -> Place {
-  proved require fitting.goes_by(sorter, state.groups, (key.0, key.1))
-  claim result.is_automatic() and fitting.suits(state.groups, (key.0, key.1), reading, result)
-
-  fitted = sorter.place(reading)
-  if was is :needs_check(group) and fitted == :sorted(group) { return was }
-  checked(state, key, fitted, is_plain: false)
 }

@@ -2,6 +2,7 @@
 // in choice_rules.tests, range_rules.tests and wording_rules.tests.
 import server/saved_state { Tx }
 import server/scenarios
+import ./access { ManagedGroup }
 import ./branches
 import ./corrections
 import ./exchange
@@ -10,6 +11,7 @@ import ./groups { GroupNumber, Rule }
 import ./intake
 import ./people { ask_for_size, begin, sign_up, with_server }
 import ./readings { read_ahead }
+import ./seen { Seen }
 import ./state { opening_question }
 
 test "replies are sorted by their choices, and the doubtful ones wait" with scenarios {

@@ -4,11 +4,10 @@ import server/rules
 import server/saved_state
 import server/scenarios { checkpoint, kill, move_clock, set_disk_fault, start, wait }
 import ./branches
-import ./groups { GroupNumber, Place, Rule }
+import ./groups { GroupNumber, Rule }
 import ./main
 import ./people { add_with_follow_up, begin, restart, sign_up, with_server }
 import ./question { Question }
-import ./state { State, database }
 
 with scenarios
 
