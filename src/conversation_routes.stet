@@ -8,7 +8,7 @@ import ./board { Board }
 import ./branches
 import ./groups { GroupNumber }
 import ./inbox
-import ./question { Name, Question, LongText }
+import ./question { LongText, Name, Question }
 import ./question_texts
 import ./state { Conversation, QuestionKey, State, database, max_conversations }
 import ./thread { QuestionNumber }

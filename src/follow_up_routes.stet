@@ -7,7 +7,7 @@ import ./access
 import ./branches
 import ./follow_ups
 import ./groups { GroupNumber }
-import ./question { Choices, Question, LongText }
+import ./question { Choices, LongText, Question }
 import ./readings { Readings, read_ahead_for_group }
 import ./seen { Seen }
 import ./state { database }

@@ -2,7 +2,7 @@
 import error
 import ./access { ManagedQuestion }
 import ./promises
-import ./question { Question, LongText, fingerprint }
+import ./question { LongText, Question, fingerprint }
 import ./state { QuestionKey, State }
 import ./thread { QuestionNumber }
 

@@ -1,4 +1,6 @@
-// The stored data, and the rules that every change to it has to pass.
+// The stored data, and how to look it up. state_rules.stet has what every change to it has to pass.
+part state_rules
+
 import unicode
 import server/saved_state { Tx }
 import server/store
@@ -6,7 +8,7 @@ import ./fitting
 import ./groups { Group, GroupNumber, Place }
 import ./inbox { InboxIndexes, InboxKey, InboxNote }
 import ./promises
-import ./question { Name, Question, LongText, ShortText, fingerprint }
+import ./question { LongText, Name, Question, ShortText, fingerprint }
 import ./thread { NoteNumber, QuestionNumber, Thread }
 
 pub const max_conversations = 1_000  // for each manager
@@ -236,19 +238,6 @@ pub fn State.groups_of(self, key: QuestionKey) -> List<(GroupNumber, Group)> {
     .map((((_, number), group)) => (number, group))
 }
 
-fn State.manages(self, user_id: Str, conversation: Str) -> Bool {
-  @conversations.get(conversation)?.manager == user_id
-}
-
-fn State.manages_client(self, user_id: Str, client_id: Str) -> Bool {
-  @clients.get(client_id) is some(client) and @manages(user_id, client.conversation)
-}
-
-// This is how server/api_keys names a key's holder.
-fn State.is_client(self, user_id: Str, client_id: Str) -> Bool {
-  @clients.get(client_id) is some(client) and user_id == "key:{client.key_id}"
-}
-
 // Returns whether one of the client's replies is in a group that has this follow-up.
 pub fn State.is_due(self, client: Str, question: QuestionNumber) -> Bool {
   claim result == any key: AnswerKey { key.2 == client and promises.leads_to(self, key, question) }
@@ -258,210 +247,4 @@ pub fn State.is_due(self, client: Str, question: QuestionNumber) -> Bool {
   }
 
   false
-}
-
-// Returns whether this reply is in no group, or is in one of its question's and has had that
-// group's follow-up.
-fn State.is_served(self, key: AnswerKey) -> Bool {
-  (conversation, question, client) = key
-  answer = @answers.get(key) else return true
-  number = answer.place.group() else return true
-  @groups.read((conversation, number), group => {
-    if group.question != question { return false }
-    follow_up = group.follow_up else return true
-    @thread(client).was_asked(follow_up)
-  }) else false
-}
-
-pub State is saved_state.Stored {
-  keeps_members = true
-
-  // This runs after every change. If a rule is broken, nothing is saved.
-  fn rules(before: State, after: State, edit tx: Tx) {
-    // These are proved for every route. To test them here would take reading each reply again.
-    if not tx.skips_proof {
-      proof fitting.stays_in_place(before, after)
-      proved require promises.are_kept(before, after)
-    }
-
-    // A new table won't compile until it's listed here.
-    State {
-      conversations,
-      questions,
-      earlier_texts,
-      clients,
-      threads,
-      replies,
-      groups,
-      answers,
-      past_replies,
-      client_notes,
-      manager_notes,
-      inbox,
-    } = after
-
-    stays_with_manager = conversations.all_changes(before.conversations, (_, was, now) => {
-      now?.manager == tx.user_id and (was is none or was?.manager == tx.user_id)
-    })
-
-    tx.guard_rule("a conversation stays with the manager who began it", stays_with_manager)
-
-    user = tx.user_id
-    by_manager = questions.all_changes(before.questions, ((id, _), _, _) => after.manages(user, id))
-      and earlier_texts.all_changes(
-        before.earlier_texts,
-        ((id, _, _), _, _) => after.manages(user, id),
-      )
-      and clients.all_changes(before.clients, (id, _, _) => after.manages_client(user, id))
-      and groups.all_changes(before.groups, ((id, _), _, _) => after.manages(user, id))
-      and manager_notes.all_changes(
-        before.manager_notes,
-        ((id, _), _, _) => after.manages(user, id),
-      )
-
-    tx.guard_rule("only its manager changes a conversation", by_manager)
-
-    is_private = replies.all_changes(before.replies, ((id, _), _, _) => after.is_client(user, id))
-      and client_notes.all_changes(
-        before.client_notes,
-        ((id, _), _, _) => after.is_client(user, id),
-      )
-      and threads.all_changes(before.threads, (id, _, _) => {
-        after.is_client(user, id) or after.manages_client(user, id)
-      })
-      and answers.all_changes(before.answers, ((conversation, _, id), _, _) => {
-        after.is_client(user, id) or after.manages(user, conversation)
-      })
-      and past_replies.all_changes(before.past_replies, ((id, _), _, _) => {
-        after.is_client(user, id) or after.manages_client(user, id)
-      })
-      and inbox.all_changes(before.inbox, (_, was, now) => {
-        id = now?.client else return true
-        was is not none or after.is_client(user, id) or after.manages_client(user, id)
-      })
-
-    tx.guard_rule("only a client and their manager write in an exchange", is_private)
-
-    is_at_home = answers.all_changes(before.answers, ((conversation, _, id), _, _) => {
-      clients.get(id)?.conversation == conversation
-    })
-
-    tx.guard_rule("a reply is filed only in its client's conversation", is_at_home)
-
-    reaches_own_manager = inbox.all_changes(before.inbox, ((conversation, _), _, now) => {
-      note = now else return true
-      clients.get(note.client)?.conversation == conversation
-    })
-
-    tx.guard_rule("a note reaches only its client's manager", reaches_own_manager)
-
-    // So nobody is shown one that was written for someone else.
-    sent_as_written = threads.all_changes(before.threads, (client, was, now) => {
-      thread = now else return true
-      thread.since(was else Thread()).all(entry => {
-        number = entry.said.managers_note() else return true
-        key = (clients.get(client)?.conversation else return false, number)
-        manager_notes.has(key) and not before.manager_notes.has(key)
-      })
-    })
-
-    tx.guard_rule("a manager's note is sent only as it's written", sent_as_written)
-
-    reminds_the_silent = threads.all_changes(before.threads, (client, was, now) => {
-      thread = now else return true
-      thread.since(was else Thread()).all(entry => {
-        :reminded(_, of) = entry.said else return true
-        thread.question_in(of) is some(question)
-          and clients.get(client) is some(row)
-          and not answers.has((row.conversation, question, client))
-      })
-    })
-
-    tx.guard_rule(
-      "a client is reminded only of a question that they've yet to answer",
-      reminds_the_silent,
-    )
-
-    stays_open = inbox.all_changes(before.inbox, ((conversation, _), was, now) => {
-      note = now else return false
-      earlier = was else return note.is_open
-      (note.client, note.message) == (earlier.client, earlier.message)
-        and after.manages(user, conversation)
-    })
-
-    tx.guard_rule("a note stays open until its manager closes it", stays_open)
-
-    // A question may get a new text, if the one that it had is kept for those who were sent it.
-    keeps_earlier_text = questions.all_changes(before.questions, ((id, number), was, now) => {
-      earlier = was else return true
-      now is some(question)
-        and question.choices == earlier.choices
-        and question.revision - 1 == earlier.revision
-        and earlier_texts.get((id, number, earlier.revision)) == earlier.text
-    })
-
-    history_is_fixed = keeps_earlier_text
-      and earlier_texts.all_old_rows(before.earlier_texts, _ => false)
-      and replies.all_old_rows(before.replies, _ => false)
-      and client_notes.all_old_rows(before.client_notes, _ => false)
-      and manager_notes.all_old_rows(before.manager_notes, _ => false)
-      and threads.all_changes(before.threads, (_, was, now) => {
-        now is some(thread) and thread.continues(was else Thread())
-      })
-      and clients.all_changes(before.clients, (_, was, now) => {
-        was is none or now?.conversation == was?.conversation
-      })
-
-    kept_history = tx.keeps_rule("sent history never changes", history_is_fixed)
-    proved require kept_history
-
-    stays_by_hand = answers.all_changes(before.answers, ((conversation, _, _), was, now) => {
-      earlier = was else return true
-
-      // It may leave the board only for the inbox.
-      answer = now else {
-        key = (conversation, earlier.reply_id)
-        return inbox.has(key) and not before.inbox.has(key)
-      }
-
-      earlier.place is not :placed(_) | :held | :wrote_again or not answer.place.is_automatic()
-    })
-
-    kept_by_hand =
-      tx.keeps_rule("the service never takes a reply back from the manager", stays_by_hand)
-    proved require kept_by_hand
-
-    placed_by_manager = answers.all_changes(before.answers, ((conversation, _, _), _, now) => {
-      now?.place is not some(:placed(_) | :held) or after.manages(user, conversation)
-    })
-
-    tx.guard_rule("only the manager places or holds a reply", placed_by_manager)
-
-    set_aside_by_manager = past_replies.all_changes(before.past_replies, ((id, _), was, now) => {
-      was is not some(:set_aside)
-        and (now is not some(:set_aside) or after.manages_client(user, id))
-    })
-      and answers.all_changes(before.answers, ((conversation, _, id), was, now) => {
-        earlier = was else return true
-        now is not none
-          or (after.manages(user, conversation) and after.is_set_aside(id, earlier.message))
-      })
-
-    tx.guard_rule("only the manager sets a reply aside, and it stays aside", set_aside_by_manager)
-
-    only_what_is_due = threads.all_changes(before.threads, (client, was, now) => {
-      now is some(thread) and thread.questions_since(was else Thread()).all(question => {
-        question == opening_question or after.is_due(client, question)
-      })
-    })
-
-    tx.guard_rule("a follow-up goes only to the clients in its group", only_what_is_due)
-
-    nobody_is_missed = answers.all_changes(before.answers, (key, _, _) => after.is_served(key))
-      and groups.all_changes(before.groups, (key, _, _) => {
-        after.members_of(key).all(member => after.is_served(member))
-      })
-
-    tx.guard_rule("everyone in a group has had its follow-up", nobody_is_missed)
-  }
 }

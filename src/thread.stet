@@ -105,16 +105,7 @@ pub fn Said.managers_note(self) -> NoteNumber? {
   }
 }
 
-// Returns the questions in the part of this thread that comes after `earlier`.
-pub fn Thread.questions_since(self, earlier: Thread) -> List<QuestionNumber> {
-  var questions = List<QuestionNumber>()
-  for index in earlier.entries.size..@entries.size {
-    if @entries[index].said is :asked(question) { questions.push(question) }
-  }
-
-  questions
-}
-
+// Returns the part of this thread that comes after `earlier`.
 pub fn Thread.since(self, earlier: Thread) -> [Entry] {
   @entries.last_items(max(@entries.size - earlier.entries.size, 0))
 }
