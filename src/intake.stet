@@ -111,8 +111,13 @@ pub fn receive(
   var thread = state.thread(client.id)
   earlier = state.standing_reply(client.id, to)
   message = thread.reply(to, tx.now)
+  spec with_reply = thread.entries
   state.threads.put(client.id, thread)
   state.replies.insert((client.id, message), text)
+  prove state.replies.differs_only_at(old state.replies, (client.id, message))
+  prove (old state).threads.row(client.id) is some(was)
+    and message == was.entries.size + 1
+    and with_reply == was.entries + [Entry { at: old tx.now, said: :replied(to) }]
 
   key = (client.conversation, question, client.id)
   if state.answers.get(key) is some(replaced) {
@@ -143,6 +148,9 @@ pub fn receive(
 
   answer = Answer { reply_id: tx.new_id(), message, place }
   follow_ups.settle(edit state, key, answer, tx.now)
+
+  prove state.threads.row(client.id) is some(now)
+    and now.adds_at_most_a_question(with_reply, old tx.now)
 
   // Anything that was sent went to this client, because this reply is plain.
   prove every other: Text, follow_up: QuestionNumber {
