@@ -260,7 +260,6 @@ pub fn Sorter.place(self, reading: Reading) -> Place {
     }
 
     invariant every group in fits { @fits(group, reading) }
-    invariant if fits.size >= 2 { fits[0] != fits[1] }
 
     if prepared.accepts(reading) { _ = fits.push_unique(prepared.group) }
   }

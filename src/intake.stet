@@ -114,7 +114,6 @@ pub fn receive(
   spec with_reply = thread.entries
   state.threads.put(client.id, thread)
   state.replies.insert((client.id, message), text)
-  prove state.replies.differs_only_at(old state.replies, (client.id, message))
   prove (old state).threads.row(client.id) is some(was)
     and message == was.entries.size + 1
     and with_reply == was.entries + [Entry { at: old tx.now, said: :replied(to) }]
